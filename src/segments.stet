@@ -6,7 +6,8 @@ import ./lattice { Site, site_count }
 // The generator has 2^62 distinct streams, and each of the 2^12 sites needs one for each segment.
 pub const max_segments = 1 << 50
 
-pub type SegmentHops = Int where 1 <= it <= u32.max_value()
+// A segment counts its hops in u32s.
+pub type SegmentHops = Int where 1 <= it < 1 << 32
 
 // Asks for one of a site's segments. Each site numbers its own, from 0.
 pub data Order { site: Site, number: Size }

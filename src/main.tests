@@ -1,0 +1,40 @@
+// These tests run the real main on a simulated machine.
+import server/scenarios { CommandResult, run_command }
+import ./segments { Order }
+
+fn with_tool(scene: fn()) { scenarios.run(main, autostart: false, scene) }
+
+// The plain version has no splicer. It simulates each segment when the history needs it.
+fn plain_report(start: lattice.Site, temperature: Kelvin, seed: Int) -> Text {
+  hop_table = HopTable.new(Material.new(seed), temperature)
+  var walker = Walker.new(seed, 25), history = History.new(start), uses = Map<Int, Int>()
+  for _ in 0..60 {
+    site = history.end
+    history.append(walker.simulate(hop_table, Order { site, number: uses.get(site) else 0 }))
+    uses.increment(site)
+  }
+
+  report.of_history(history, 5)
+}
+
+test "the command reports the plain version's history" with scenarios {
+  with_tool(() => {
+    expect run_command("--segments 60 --hops 25 --start abc --temperature 900 --seed -7 --top 5")
+      == CommandResult { stdout: plain_report(start: 18, temperature: 900, seed: -7) }
+  })
+}
+
+test "options that make no sense are refused" with scenarios {
+  (arguments, message) = each(
+    ("--start abq", "--start must be three letters from a to p"),
+    ("--segments 0", "--segments must be 1 to 1125899906842624"),
+    ("--hops 0", "--hops must be 1 to 4294967295"),
+    ("--hops 4294967296", "--hops must be 1 to 4294967295"),
+    ("--temperature 0", "--temperature must be at least 1"),
+    ("--segments 4294967296 --hops 2147483648", "--segments times --hops must be less than 2^63"),
+  )
+  with_tool(() => {
+    expect run_command(arguments)
+      == CommandResult { exit_code: 2, stderr: "splice: {message} (see --help)\n" }
+  })
+}

@@ -1,0 +1,44 @@
+import ./hops
+import ./segments { Order, Segment, Tally }
+
+// The ion goes 3 hops east and 4 north, and on the way rattles up and down 500 times.
+test "the report of a history" {
+  moves = [
+    ("baa", lattice.Direction.east, 1),
+    ("bab", :up, 500),
+    ("baa", :down, 500),
+    ("caa", :east, 1),
+    ("daa", :east, 1),
+    ("dba", :north, 1),
+    ("dca", :north, 1),
+    ("dda", :north, 1),
+    ("dea", :north, 1),
+  ]
+  tallies = moves.map(((name, direction, count)) => {
+    Tally { hop: hops.arriving(site(name), direction), count: u32(count) }
+  })
+
+  var history = History.new(site("aaa"))
+  history.append(Segment {
+    order: Order { site: site("aaa"), number: 0 },
+    end: site("dea"),
+    tallies,
+  })
+
+  expect of_history(history, top: 3) == """
+    History from aaa to dea
+      segments                       1
+      hops                       1,007
+    Distance
+      along the path             302.1 nm
+      start to end                 1.5 nm
+    Visits
+      sites visited                  8 of 4,096
+      baa                          501 (49.8%)
+      bab                          500 (49.7%)
+      caa                            1 (0.1%)
+
+    """
+}
+
+fn site(name: Str) -> lattice.Site { lattice.site_named(name) else panic("no such site") }
