@@ -1,20 +1,12 @@
 // These tests run the real main on a simulated machine.
 import server/scenarios { CommandResult, run_command }
-import ./segments { Order }
+import ./plain
 
 fn with_tool(scene: fn()) { scenarios.run(main, autostart: false, scene) }
 
-// The plain version has no splicer. It simulates each segment when the history needs it.
 fn plain_report(start: lattice.Site, temperature: Kelvin, seed: Int) -> Text {
   hop_table = HopTable.new(Material.new(seed), temperature)
-  var walker = Walker.new(seed, 25), history = History.new(start), uses = Map<Int, Int>()
-  for _ in 0..60 {
-    site = history.end
-    history.append(walker.simulate(hop_table, Order { site, number: uses.get(site) else 0 }))
-    uses.increment(site)
-  }
-
-  report.of_history(history, 5)
+  report.of_history(plain.history_from(start, 60, Walker.new(seed, 25), hop_table), 5)
 }
 
 test "the command reports the plain version's history" with scenarios {

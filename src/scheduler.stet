@@ -38,6 +38,9 @@ fn Scheduler.guess_end(edit self, start: Site) -> Site {
 // Imagines splicing all that has been requested, with a guess for each end that isn't known yet.
 // Returns the site where that runs out, or none if it lasts for the `needed` segments.
 pub fn Scheduler.forecast(edit self, splicer: Splicer, needed: Int) -> Site? {
+  // The current site comes first.
+  claim if needed > 0 and splicer.queued(splicer.current) == 0 { result == splicer.current }
+
   @forecasts += 1
   var site = splicer.current
   for _ in 0..needed {

@@ -63,6 +63,11 @@ pub fn Splicer.end_at(self, site: Site, position: Size) -> Site? {
 // The segment that the history needs next takes no room, because it's spliced as it arrives.
 pub fn Splicer.stockpiled(self) -> Int { @held - Int(@queued(@current) > 0) }
 
+// The order whose segment the history needs next.
+pub fn Splicer.next_needed(self) -> Order {
+  Order { site: @current, number: @queues[@current].used }
+}
+
 // Reserves a slot for the site's next segment. Returns none if there's no room.
 pub fn Splicer.request(edit self, site: Site) -> Order? {
   // The current site is never refused its next segment, and no site is while there's room.
@@ -75,6 +80,10 @@ pub fn Splicer.request(edit self, site: Site) -> Order? {
       and order.number == @queues[site].used + (old self).queued(site)
       and @queued(site) == (old self).queued(site) + 1
       and @awaits(order)
+  }
+
+  claim every other: Order {
+    @awaits(other) == ((old self).awaits(other) or result == other)
   }
 
   is_urgent = site == @current and @queued(site) == 0
@@ -95,6 +104,9 @@ pub fn Splicer.awaits(self, order: Order) -> Bool {
 
 pub fn Splicer.deliver(edit self, take segment: Segment) {
   require @awaits(segment.order)
+  claim every order: Order {
+    @awaits(order) == ((old self).awaits(order) and order != old segment.order)
+  }
 
   edit queue = @queues[segment.order.site]
   position = segment.order.number - queue.used
@@ -108,6 +120,8 @@ pub fn Splicer.splice(edit self) -> Segment? {
   // It takes the front of the current site's queue as soon as that's there, and never skips it.
   claim result == ((old @queues[@current].slots.items()).first() else none)
   claim if result is some(segment) { segment.order.number == old @queues[@current].used }
+  claim if result is none { @queued(@current) == 0 or @awaits(@next_needed()) }
+  claim every order: Order { @awaits(order) == (old self).awaits(order) }
 
   edit queue = @queues[@current]
   if queue.slots.is_empty() or queue.slots[0] is none { return none }

@@ -1,0 +1,62 @@
+import random
+import ./hops { HopTable }
+import ./material { Material }
+import ./plain
+import ./segments { Walker }
+
+// At this temperature, the ion leaves its cage about once in 1,000 hops.
+const hop_table = HopTable.new(Material.new(1), 650)
+
+// Imaginary workers, whose segments come back in whatever order a test likes.
+type Team { dispatcher: Dispatcher, walker: Walker, idle: Int, running: List<Order> = [] }
+
+// Brings back one running order's segment, and then lets the idle workers ask for work.
+fn Team.finish(edit self, which: Int) {
+  segment = @walker.simulate(hop_table, @running.remove(which))
+  if @dispatcher.trade(segment) is :simulate(order) { @running.push(order) } else { @idle += 1 }
+  expect @dispatcher.is_done() or @running.has(@dispatcher.splicer.next_needed())
+  @wake()
+}
+
+fn Team.wake(edit self) {
+  while @idle > 0 and @dispatcher.trade(none) is :simulate(order) {
+    expect not @running.has(order)
+    @running.push(order)
+    @idle -= 1
+  }
+}
+
+type Few = Int where 1 <= it <= 9
+type SmallCapacity = Int where 0 <= it <= 20
+
+test "the history is the plain version's, whoever finishes first" (
+  seed: Int,
+  workers: Few,
+  capacity: SmallCapacity,
+  luck: Int,
+) {
+  walker = Walker.new(seed, 60)
+  var team = Team { dispatcher: Dispatcher.new(0, 80, capacity), walker, idle: workers }
+  var rng = random.new(luck)
+  team.wake()
+  while not team.running.is_empty() {
+    team.finish(rng.below(team.running.size))
+    expect team.dispatcher.splicer.held <= capacity + 1
+  }
+
+  expect team.dispatcher.history == plain.history_from(0, 80, walker, hop_table)
+}
+
+test "while the segment that's needed is late, the others fill the stockpile and then wait" {
+  var team = Team { dispatcher: Dispatcher.new(0, 1000, 10), walker: Walker.new(1, 20), idle: 4 }
+  team.wake()
+  while team.running.size > 1 { team.finish(1) }
+  expect team.dispatcher.history.segment_count == 0
+  expect team.dispatcher.fullest == 10 and team.idle == 3
+}
+
+test "nothing is ordered beyond the goal" {
+  var team = Team { dispatcher: Dispatcher.new(0, 3, 10), walker: Walker.new(1, 20), idle: 8 }
+  team.wake()
+  expect team.running.size == 3
+}

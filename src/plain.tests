@@ -1,0 +1,28 @@
+// The plain version, which other tests compare with. It has no splicer, scheduler or stockpile, and
+// simulates each segment when the history needs it.
+import ./history { History }
+import ./hops { HopTable }
+import ./lattice { Site }
+import ./segments { Order, Segment, Walker }
+
+pub fn segments_from(
+  start: Site,
+  count: Int,
+  take walker: Walker,
+  hop_table: HopTable,
+) -> List<Segment> {
+  var chain = List<Segment>(), uses = Map<Int, Int>()
+  for _ in 0..count {
+    site = chain.last()?.end else start
+    chain.push(walker.simulate(hop_table, Order { site, number: uses.get(site) else 0 }))
+    uses.increment(site)
+  }
+
+  chain
+}
+
+pub fn history_from(start: Site, count: Int, take walker: Walker, hop_table: HopTable) -> History {
+  var history = History.new(start)
+  for segment in segments_from(start, count, walker, hop_table) { history.append(segment) }
+  history
+}
