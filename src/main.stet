@@ -2,14 +2,15 @@
 //
 // Splices one long history of an ion's hops from short segments, and reports on it.
 import cli
+import cores
 import io
-import ./history { History }
+import ./dispatcher { Dispatcher }
 import ./hops { HopTable }
 import ./lattice
 import ./material { Kelvin, Material }
 import ./report
 import ./segments { SegmentHops, Walker, max_segments }
-import ./splicer { Splicer }
+import ./workers { WorkerCount }
 
 type SegmentCount = Int where 1 <= it <= max_segments
 
@@ -20,6 +21,8 @@ data Options {
   start: Text = "aaa",              // the first site, from aaa to ppp
   temperature: Kelvin = 300,        // in kelvins
   seed: Int = 1,                    // chooses the material and the ion's luck
+  workers: WorkerCount?,            // how many threads simulate, if not one for each core
+  stockpile: Size = 256,            // the most segments that may be ordered ahead of need
   top: Size = 8,                    // how many of the busiest sites to list
 } where segments <= Int.max_value() / hops, "--segments times --hops must be less than 2^63"
 
@@ -31,17 +34,15 @@ fn main() -> u8 {
     else return cli.report(cli.invalid("splice", "--start must be three letters from a to p"))
 
   hop_table = HopTable.new(Material.new(options.seed), options.temperature)
-  var walker = Walker.new(options.seed, options.hops)
-  var splicer = Splicer.new(start, capacity: 0), history = History.new(start)
-  for _ in 0..options.segments {
-    order = splicer.request(splicer.current) else panic("the current site is never refused")
-    splicer.deliver(walker.simulate(hop_table, order))
-    history.append(splicer.splice() else panic("it has just been delivered"))
-  }
+  outcome = workers.run(
+    Dispatcher.new(start, options.segments, options.stockpile),
+    options.workers else cores.count(),
+    Walker.new(options.seed, options.hops),
+    hop_table,
+  )
 
-  io.write_stdout(report.of_history(history, options.top)) catch e {
-    return io.report(1, "splice: the report was lost: {e}")
-  }
+  text = report.of_history(outcome.history, options.top) + report.of_work(outcome)
+  io.write_stdout(text) catch e { return io.report(1, "splice: the report was lost: {e}") }
 
   0
 }

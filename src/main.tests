@@ -9,10 +9,28 @@ fn plain_report(start: lattice.Site, temperature: Kelvin, seed: Int) -> Text {
   report.of_history(plain.history_from(start, 60, Walker.new(seed, 25), hop_table), 5)
 }
 
-test "the command reports the plain version's history" with scenarios {
+const sample = "--segments 60 --hops 25 --start abc --temperature 900 --seed -7 --top 5"
+
+test "one worker reports the plain version's history, and wastes nothing" with scenarios {
+  work = """
+    Work, in segments
+      simulated                     60
+      unused                         0 (0.0%)
+      most stockpiled                0 of 256
+
+    """
   with_tool(() => {
-    expect run_command("--segments 60 --hops 25 --start abc --temperature 900 --seed -7 --top 5")
-      == CommandResult { stdout: plain_report(start: 18, temperature: 900, seed: -7) }
+    expect run_command("{sample} --workers 1")
+      == CommandResult { stdout: plain_report(start: 18, temperature: 900, seed: -7) + work }
+  })
+}
+
+test "several workers report the same history" with scenarios {
+  options = each("--workers 4", "--workers 3 --stockpile 0", "--workers 9 --stockpile 2", "")
+  with_tool(() => {
+    outcome = run_command("{sample} {options}")
+    expect outcome.exit_code == 0 and outcome.stderr == ""
+    expect outcome.stdout.cut_text("Work").0 == plain_report(start: 18, temperature: 900, seed: -7)
   })
 }
 
@@ -22,6 +40,8 @@ test "options that make no sense are refused" with scenarios {
     ("--segments 0", "--segments must be 1 to 1125899906842624"),
     ("--hops 0", "--hops must be 1 to 4294967295"),
     ("--hops 4294967296", "--hops must be 1 to 4294967295"),
+    ("--workers 0", "--workers must be 1 to 256"),
+    ("--stockpile -1", "--stockpile must be at least 0, and not too large"),
     ("--temperature 0", "--temperature must be at least 1"),
     ("--segments 4294967296 --hops 2147483648", "--segments times --hops must be less than 2^63"),
   )

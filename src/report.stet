@@ -1,4 +1,5 @@
 // Words what a run found.
+import ./dispatcher { Dispatcher }
 import ./history { History }
 import ./lattice { site_count }
 import ./material { hop_nanometers }
@@ -22,6 +23,18 @@ pub fn of_history(history: History, top: Size) -> Text {
     text += row(lattice.name(site), visits.with_commas(), percent(visits, history.hop_count))
   }
 
+  text
+}
+
+// Unlike the history, these counts depend on the threads' timing.
+pub fn of_work(outcome: Dispatcher) -> Text {
+  unused = outcome.splicer.held
+  limit = outcome.splicer.capacity
+
+  var text = "Work, in segments\n"
+  text += row("simulated", outcome.ordered.with_commas())
+  text += row("unused", unused.with_commas(), percent(unused, outcome.ordered))
+  text += row("most stockpiled", outcome.fullest.with_commas(), "of {limit.with_commas()}")
   text
 }
 
