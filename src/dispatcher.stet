@@ -12,6 +12,7 @@ pub type Dispatcher {
   pub readonly history: History,
   pub readonly splicer: Splicer,
   pub readonly ordered: Size = 0,
+  pub readonly discarded: Size = 0,
   pub readonly fullest: Int = 0,  // the most that the stockpile has held
   scheduler: Scheduler = Scheduler.new(),
 }
@@ -20,7 +21,7 @@ pub type Dispatcher {
   claim @fullest <= @splicer.capacity
 
   // Every segment that was ordered is accounted for.
-  claim @ordered == @history.segment_count + @splicer.held
+  claim @ordered == @history.segment_count + @splicer.held + @discarded
 
 pub fn Dispatcher.new(start: Site, goal: Size, capacity: Size) -> Dispatcher {
   Dispatcher { goal, history: History.new(start), splicer: Splicer.new(start, capacity) }
@@ -74,6 +75,11 @@ fn Dispatcher.assign(edit self) -> Assignment {
   claim if (old @splicer).awaits(@splicer.next_needed()) { @splicer.awaits(@splicer.next_needed()) }
 
   site = @scheduler.forecast(@splicer, @goal - @history.segment_count) else return :wait
+  if not @splicer.has_room_for(site) and @scheduler.stalest(@splicer) is some(stale) {
+    @splicer.discard(stale)
+    @discarded += 1
+  }
+
   order = @splicer.request(site) else return :wait
   @ordered += 1
   @fullest = max(@fullest, @splicer.stockpiled())

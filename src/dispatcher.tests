@@ -60,3 +60,18 @@ test "nothing is ordered beyond the goal" {
   team.wake()
   expect team.running.size == 3
 }
+
+// Segments take equal times here, so one worker would need 4,000 rounds.
+test "eight workers stay useful, long after the stockpile has first filled" {
+  var team = Team { dispatcher: Dispatcher.new(0, 4000, 64), walker: Walker.new(1, 10), idle: 8 }
+  var rounds = 0
+  team.wake()
+  while not team.dispatcher.is_done() {
+    for _ in 0..team.running.size { team.finish(0) }
+    rounds += 1
+  }
+
+  expect rounds < 800
+  expect team.dispatcher.discarded > 64
+  expect team.dispatcher.history == plain.history_from(0, 4000, team.walker, hop_table)
+}

@@ -16,6 +16,8 @@ test "one worker reports the plain version's history, and wastes nothing" with s
     Work, in segments
       simulated                     60
       unused                         0 (0.0%)
+        discarded                    0
+        left over                    0
       most stockpiled                0 of 256
 
     """

@@ -28,12 +28,14 @@ pub fn of_history(history: History, top: Size) -> Text {
 
 // Unlike the history, these counts depend on the threads' timing.
 pub fn of_work(outcome: Dispatcher) -> Text {
-  unused = outcome.splicer.held
+  unused = outcome.discarded + outcome.splicer.held
   limit = outcome.splicer.capacity
 
   var text = "Work, in segments\n"
   text += row("simulated", outcome.ordered.with_commas())
   text += row("unused", unused.with_commas(), percent(unused, outcome.ordered))
+  text += row("  discarded", outcome.discarded.with_commas())
+  text += row("  left over", outcome.splicer.held.with_commas())
   text += row("most stockpiled", outcome.fullest.with_commas(), "of {limit.with_commas()}")
   text
 }

@@ -41,4 +41,27 @@ test "the report of a history" {
     """
 }
 
+test "the report of the work" {
+  var dispatcher = Dispatcher.new(start: 0, goal: 2, capacity: 5)
+  orders = List.filled_by(2, _ => {
+    :simulate(order) = dispatcher.trade(none) else panic("there's room")
+    order
+  })
+
+  // The first segment leaves the site, so the second is never used.
+  _ = dispatcher.trade(Segment { order: orders[1], end: 0, tallies: [] })
+  :simulate(last) = dispatcher.trade(Segment { order: orders[0], end: 1, tallies: [] })
+    else panic("the current site gets a worker")
+  expect dispatcher.trade(Segment { order: last, end: 1, tallies: [] }) is :stop
+  expect of_work(dispatcher) == """
+    Work, in segments
+      simulated                      3
+      unused                         1 (33.3%)
+        discarded                    0
+        left over                    1
+      most stockpiled                1 of 5
+
+    """
+}
+
 fn site(name: Str) -> lattice.Site { lattice.site_named(name) else panic("no such site") }

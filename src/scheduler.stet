@@ -8,6 +8,10 @@ import ./splicer { Splicer }
 // A guess is one of a site's latest ends, which takes constant time and memory.
 const remembered_ends = 16
 
+// A site keeps its segments until this many forecasts in a row have missed it. Without that, a
+// small stockpile would keep trading one useful segment for another.
+const patience = 32
+
 type SiteNotes {
   ends: [u16; remembered_ends] = [0; remembered_ends],  // a ring
   ends_seen: Size = 0,
@@ -19,6 +23,8 @@ pub type Scheduler {
   rng: random.Rng = random.new(0),
   notes: List<SiteNotes> = List.filled(site_count, SiteNotes {}),
   forecasts: Int = 0,
+  // has every site with a delivered segment, to save searching them all
+  stocked: Set<Site> = Set(),
 } where notes.size == site_count
 
 pub fn Scheduler.new() -> Scheduler { Scheduler {} }
@@ -27,6 +33,7 @@ pub fn Scheduler.learn(edit self, start: Site, end: Site) {
   edit notes = @notes[start]
   notes.ends[notes.ends_seen % remembered_ends] = u16(end)
   notes.ends_seen += 1
+  @stocked.add(start)
 }
 
 // With nothing to go on, the guess is that the ion stays where it is.
@@ -58,4 +65,19 @@ fn SiteNotes.pass(edit self, forecast: Int) -> Size {
   @last_forecast = forecast
   @passed = position + 1
   position
+}
+
+// Returns the site whose last segment is least likely to be missed, or none if all are worth
+// keeping.
+pub fn Scheduler.stalest(edit self, splicer: Splicer) -> Site? {
+  @stocked.retain(site => splicer.queued(site) > 0)
+  var found: Site? = none, oldest = @forecasts - patience
+  for site in @stocked {
+    if @notes[site].last_forecast <= oldest and splicer.can_discard(site) {
+      found = site
+      oldest = @notes[site].last_forecast
+    }
+  }
+
+  found
 }

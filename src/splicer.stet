@@ -63,6 +63,11 @@ pub fn Splicer.end_at(self, site: Site, position: Size) -> Site? {
 // The segment that the history needs next takes no room, because it's spliced as it arrives.
 pub fn Splicer.stockpiled(self) -> Int { @held - Int(@queued(@current) > 0) }
 
+// The current site's next segment is never refused.
+pub fn Splicer.has_room_for(self, site: Site) -> Bool {
+  (site == @current and @queued(site) == 0) or @stockpiled() < @capacity
+}
+
 // The order whose segment the history needs next.
 pub fn Splicer.next_needed(self) -> Order {
   Order { site: @current, number: @queues[@current].used }
@@ -86,8 +91,7 @@ pub fn Splicer.request(edit self, site: Site) -> Order? {
     @awaits(other) == ((old self).awaits(other) or result == other)
   }
 
-  is_urgent = site == @current and @queued(site) == 0
-  if not is_urgent and @stockpiled() >= @capacity { return none }
+  if not @has_room_for(site) { return none }
   edit queue = @queues[site]
   order = Order { site, number: queue.used + queue.slots.size }
   queue.slots.push_back(none)
@@ -131,4 +135,22 @@ pub fn Splicer.splice(edit self) -> Segment? {
   @current = segment.end
   @spliced = proof_only(@spliced + [segment])
   segment
+}
+
+// Only a site's last order can go, since a gap would break the order of the rest, and only once no
+// worker has it.
+pub fn Splicer.can_discard(self, site: Site) -> Bool {
+  slots = @queues[site].slots
+  site != @current and not slots.is_empty() and slots[slots.size - 1] is not none
+}
+
+// Frees the room of the site's last segment. The site's next order gets its number, and so the same
+// segment, which keeps the choice of what to discard from biasing the history.
+pub fn Splicer.discard(edit self, site: Site) {
+  require @can_discard(site)
+  claim @stockpiled() == (old self).stockpiled() - 1
+  claim every order: Order { @awaits(order) == (old self).awaits(order) }
+
+  @queues[site].slots.pop_back()
+  @held -= 1
 }

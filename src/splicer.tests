@@ -68,3 +68,17 @@ test "the splicer agrees with a plain list" (capacity: SmallCapacity, steps: Lis
     expect splicer.current == current and splicer.held == entries.size
   }
 }
+
+test "only a delivered last segment is discarded, and its number is asked for again" {
+  var splicer = Splicer.new(start: 0, capacity: 4)
+  splicer.deliver(segment_for(splicer.granted(0), end: 0))
+  expect not splicer.can_discard(0) and not splicer.can_discard(1)
+
+  splicer.deliver(segment_for(splicer.granted(1), end: 0))
+  last = splicer.granted(1)
+  expect not splicer.can_discard(1)
+
+  splicer.deliver(segment_for(last, end: 0))
+  splicer.discard(1)
+  expect splicer.request(1) == last
+}
