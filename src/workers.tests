@@ -1,3 +1,4 @@
+import ./lattice
 import ./material { Material }
 import ./plain
 
@@ -10,5 +11,12 @@ test "workers that act at once splice the plain version's history" {
   simulate(only: [], () => {
     outcome = run(Dispatcher.new(0, 24, capacity), 3, walker, hop_table)
     expect outcome.history == expected
+
+    // Whatever is reported as simulated has been delivered.
+    for site in 0..lattice.site_count {
+      for position in 0..outcome.splicer.queued(site) {
+        expect outcome.splicer.end_at(site, position) is not none
+      }
+    }
   })
 }

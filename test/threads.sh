@@ -8,7 +8,7 @@ for material in '--temperature 300 --hops 20000' '--temperature 2000 --hops 101'
   sed '/^Work/,$d' report > expected
   grep -q 'segments  *5,000$' expected
 
-  for workers in 2 4 32; do
+  for workers in 2 4 256; do
     for stockpile in 0 1 16 100000; do
       "$PROGRAM" $material --segments 5000 --top 4096 \
         --workers $workers --stockpile $stockpile > report
