@@ -21,7 +21,7 @@ data Options {
   start: Text = "aaa",              // the first site, from aaa to ppp
   temperature: Kelvin = 300,        // in kelvins
   seed: Int = 1,                    // chooses the material and the ion's luck
-  workers: WorkerCount?,            // how many threads simulate, if not one for each core
+  workers: WorkerCount?,            // the most threads to use, if fewer than one for each core
   stockpile: Size = 256,            // the most segments that may be ordered ahead of need
   top: Size = 8,                    // how many of the busiest sites to list
 } where segments <= Int.max_value() / hops, "--segments times --hops must be less than 2^63"
@@ -33,15 +33,19 @@ fn main() -> u8 {
   start = lattice.site_named(options.start)
     else return cli.report(cli.invalid("splice", "--start must be three letters from a to p"))
 
+  // More threads than cores would only queue for the dispatcher's lock.
+  if options.workers is some(most) { cores.at_most(most) }
+  worker_count = cores.count()
+
   hop_table = HopTable.new(Material.new(options.seed), options.temperature)
   outcome = workers.run(
     Dispatcher.new(start, options.segments, options.stockpile),
-    options.workers else cores.count(),
+    worker_count,
     Walker.new(options.seed, options.hops),
     hop_table,
   )
 
-  text = report.of_history(outcome.history, options.top) + report.of_work(outcome)
+  text = report.of_history(outcome.history, options.top) + report.of_work(outcome, worker_count)
   io.write_stdout(text) catch e { return io.report(1, "splice: the report was lost: {e}") }
 
   0

@@ -2,7 +2,9 @@
 import server/scenarios { CommandResult, run_command }
 import ./plain
 
-fn with_tool(scene: fn()) { scenarios.run(main, autostart: false, scene) }
+fn with_tool(scene: fn()) {
+  scenarios.run(main, autostart: false, settings: ["STET_CORES=4"], scene)
+}
 
 fn plain_report(start: lattice.Site, temperature: Kelvin, seed: Int) -> Text {
   hop_table = HopTable.new(Material.new(seed), temperature)
@@ -13,7 +15,7 @@ const sample = "--segments 60 --hops 25 --start abc --temperature 900 --seed -7 
 
 test "one worker reports the plain version's history, and wastes nothing" with scenarios {
   work = """
-    Work, in segments
+    Work, in segments, by 1 worker
       simulated                     60
       unused                         0 (0.0%)
         discarded                    0
@@ -28,10 +30,16 @@ test "one worker reports the plain version's history, and wastes nothing" with s
 }
 
 test "several workers report the same history" with scenarios {
-  options = each("--workers 4", "--workers 3 --stockpile 0", "--workers 9 --stockpile 2", "")
+  (options, count) = each(
+    ("--workers 4", 4),
+    ("--workers 3 --stockpile 0", 3),
+    ("--workers 9 --stockpile 2", 4),
+    ("", 4),
+  )
   with_tool(() => {
     outcome = run_command("{sample} {options}")
     expect outcome.exit_code == 0 and outcome.stderr == ""
+    expect outcome.stdout.contains("by {count} workers")
     expect outcome.stdout.cut_text("Work").0 == plain_report(start: 18, temperature: 900, seed: -7)
   })
 }

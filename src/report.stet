@@ -27,11 +27,11 @@ pub fn of_history(history: History, top: Size) -> Text {
 }
 
 // Unlike the history, these counts depend on the threads' timing.
-pub fn of_work(outcome: Dispatcher) -> Text {
+pub fn of_work(outcome: Dispatcher, worker_count: Int) -> Text {
   unused = outcome.discarded + outcome.splicer.held
   limit = outcome.splicer.capacity
 
-  var text = "Work, in segments\n"
+  var text = "Work, in segments, by {worker_count.with_noun("worker", "workers")}\n"
   text += row("simulated", outcome.ordered.with_commas())
   text += row("unused", unused.with_commas(), percent(unused, outcome.ordered))
   text += row("  discarded", outcome.discarded.with_commas())

@@ -53,8 +53,8 @@ test "the report of the work" {
   :simulate(last) = dispatcher.trade(Segment { order: orders[0], end: 1, tallies: [] })
     else panic("the current site gets a worker")
   expect dispatcher.trade(Segment { order: last, end: 1, tallies: [] }) is :stop
-  expect of_work(dispatcher) == """
-    Work, in segments
+  expect of_work(dispatcher, worker_count: 2) == """
+    Work, in segments, by 2 workers
       simulated                      3
       unused                         1 (33.3%)
         discarded                    0
