@@ -22,7 +22,7 @@ data Options {
   temperature: Kelvin = 300,        // in kelvins
   seed: Int = 1,                    // chooses the material and the ion's luck
   workers: WorkerCount?,            // the most threads to use, if fewer than one for each core
-  stockpile: Size = 256,            // the most segments that may be ordered ahead of need
+  stockpile: Size = 1024,           // the most segments that may be ordered ahead of need
   top: Size = 8,                    // how many of the busiest sites to list
 } where segments <= Int.max_value() / hops, "--segments times --hops must be less than 2^63"
 

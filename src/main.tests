@@ -20,7 +20,7 @@ test "one worker reports the plain version's history, and wastes nothing" with s
       unused                         0 (0.0%)
         discarded                    0
         left over                    0
-      most stockpiled                0 of 256
+      most stockpiled                0 of 1,024
 
     """
   with_tool(() => {
