@@ -35,6 +35,7 @@ pub fn Dispatcher.is_done(self) -> Bool { @history.segment_count == @goal }
 // it is always free for the new site, however busy the others are.
 pub fn Dispatcher.trade(edit self, take finished: Segment?) -> Assignment {
   claim (result is :stop) == @is_done()
+  claim @ordered == old @ordered + Int(result is :simulate(_))
 
   // The segment that the history needs is always with a worker: this one, unless another has it.
   claim @is_done() or @splicer.awaits(@splicer.next_needed())

@@ -38,6 +38,12 @@ pub type Splicer {
   // The stockpile stays within its bound.
   claim @held == @queues.sum(queue => queue.slots.size)
   claim @held <= @capacity + Int(@queues[@current].slots.size > 0)
+  claim every method { @capacity == old @capacity }
+
+  // None is skipped: a site's queue starts just after the segments that the history has used.
+  claim every site, queue in @queues {
+    queue.used == @spliced.count(segment => segment.order.site == site)
+  }
 
   claim every site, queue in @queues { queue.is_filed_right(site) }
   claim every segment in @spliced { segment.order.number < @queues[segment.order.site].used }
@@ -47,6 +53,8 @@ spec fn end_of(start: Int, history: [Segment]) -> Int {
 }
 
 pub fn Splicer.new(start: Site, capacity: Size) -> Splicer {
+  claim result.start == start and result.capacity == capacity
+
   Splicer { capacity, start, current: start }
 }
 
