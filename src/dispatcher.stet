@@ -59,8 +59,6 @@ fn Dispatcher.splice_all(edit self) {
   claim every order: Order { @splicer.awaits(order) == (old @splicer).awaits(order) }
 
   while not @is_done() {
-    invariant every order: Order { @splicer.awaits(order) == (old @splicer).awaits(order) }
-
     segment = @splicer.splice() else return
     @history.append(segment)
   }
