@@ -14,3 +14,14 @@ SPEC.md is a brief, so these were decided here.
 5. The stockpile never outgrows its bound.
 6. The number of workers, their timing and the stockpile's size never change the history.
 7. The report adds up: every hop is one visit, and every simulated segment is either spliced or unused.
+
+## Other rules
+- The history is summed up as it grows. Its hops aren't kept or printed, and it's measured in hops, not in time.
+- A visit is a hop that lands on a site, so starting at a site doesn't count as one.
+- The distance from start to end doesn't wrap around: a lap of the cube is 4.8 nm.
+- Busiest sites that tie are listed by name.
+- `--workers` is a ceiling, and never gives more workers than cores. The report says how many there were.
+- A site's segments are discarded only when room is needed and 32 forecasts in a row have missed the site. The site that has been missed longest goes first.
+- Chances are rounded to one in 2^32, so a cold enough ion never leaves its cage.
+- The limits on `--segments` (2^50), `--hops` (below 2^32) and their product (below 2^63) are what the random streams and the counters can hold.
+- A bad option exits with 2, and a report that can't be written with 1.
