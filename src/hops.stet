@@ -1,21 +1,30 @@
 // Chooses a hop with one load and one comparison, by Walker's alias method.
+import ./cages { Place }
 import ./lattice { Direction, Site, site_count }
 import ./material { Kelvin, Material, certain }
 
-// Each site has a row of eight equally likely columns, and each column is split between two hops.
+// Each place has a row of eight equally likely columns, and each column is split between two hops.
 const columns = 8
 const column_width = certain / columns
 
-// A hop is the index of its destination's row, plus its direction. So the next lookup needs only a
-// mask, and one count for each hop gives both the visits and the distance.
+// A hop is the index of its destination's row, so the next lookup needs only a mask. Its low bits
+// say through which face it left the cube, as a Direction's position, or else are `no_exit`.
 pub const hop_limit = site_count * columns
 pub type Hop = u16 where it < hop_limit
 
-pub fn arriving(site: Site, direction: Direction) -> Hop { u16(site * columns + Int(direction)) }
+pub const no_exit = 7
 
-pub fn destination(hop: Hop) -> Site { Int(hop) / columns }
+pub fn arriving(place: Place) -> Hop { u16(place * columns + no_exit) }
 
-pub fn direction_of(hop: Hop) -> Direction { Direction.all[Int(hop) % columns] }
+pub fn leaving(site: Site, direction: Direction) -> Hop {
+  place = cages.place_of(lattice.neighbor(site, direction))
+  is_exit = not (0 <= lattice.coordinates(site)[direction.axis] + direction.step < lattice.side)
+  if is_exit { u16(place * columns + Int(direction)) } else { arriving(place) }
+}
+
+pub fn destination(hop: Hop) -> Place { Int(hop) / columns }
+
+pub fn exit_of(hop: Hop) -> Int { Int(hop) % columns }
 
 type Column { threshold: u32, below: Hop, above: Hop }
 
@@ -23,7 +32,11 @@ pub type HopTable { cells: List<Column> } where cells.size == hop_limit
 
 pub fn HopTable.new(crystal: Material, temperature: Kelvin) -> HopTable {
   var cells = List<Column>()
-  for site in 0..site_count { cells.append(row(site, crystal.chances(site, temperature))) }
+  for place in 0..site_count {
+    site = cages.site_at(place)
+    cells.append(row(site, crystal.chances(site, temperature)))
+  }
+
   HopTable { cells }
 }
 
@@ -45,10 +58,6 @@ fn row(site: Site, take chances: List<Int>) -> List<Column> {
   }
 
   cells
-}
-
-fn leaving(site: Site, direction: Direction) -> Hop {
-  arriving(lattice.neighbor(site, direction), direction)
 }
 
 // Returns the hop that follows `last`, for a uniformly random `draw`.

@@ -5,21 +5,28 @@ fn draws_by_direction(hop_table: HopTable, site: Site) -> List<Int> {
   var draws = List.filled(6, 0)
   for column in 0..8 {
     first = hop_for(hop_table, site, column, 0)
+    last = hop_for(hop_table, site, column, (1 << 29) - 1)
     var low = 0, high = 1 << 29
     while high - low > 1 {
       middle = (low + high) / 2
       if hop_for(hop_table, site, column, middle) == first { low = middle } else { high = middle }
     }
 
-    draws[Int(direction_of(first))] += high
-    draws[Int(direction_of(hop_for(hop_table, site, column, (1 << 29) - 1)))] += (1 << 29) - high
+    draws[Int(direction_of(site, first))] += high
+    draws[Int(direction_of(site, last))] += (1 << 29) - high
   }
 
   draws
 }
 
+fn direction_of(site: Site, hop: Hop) -> Direction {
+  end = cages.site_at(destination(hop))
+  Direction.all.first_where(direction => lattice.neighbor(site, direction) == end)
+    else panic("a hop has to land on a neighbor")
+}
+
 fn hop_for(hop_table: HopTable, site: Site, column: Int, height: Int) -> Hop {
-  hop_table.next(arriving(site, :down), u32(height * 8 + column))
+  hop_table.next(arriving(cages.place_of(site)), u32(height * 8 + column))
 }
 
 test "at every site, each direction gets exactly its share of the draws" {
@@ -32,7 +39,11 @@ test "at every site, each direction gets exactly its share of the draws" {
 
 const hot = HopTable.new(crystal, 2000)
 
-test "a hop lands on the neighbor in its direction" (site: Site, came: Direction, draw: u32) {
-  hop = hot.next(arriving(site, came), draw)
-  expect destination(hop) == lattice.neighbor(site, direction_of(hop))
+test "a hop lands on a neighbor, and says if it left the cube" (last: Hop, draw: u32) {
+  site = cages.site_at(destination(last))
+  hop = hot.next(last, draw)
+  direction = direction_of(site, hop)
+  from = lattice.coordinates(site)[direction.axis]
+  to = lattice.coordinates(cages.site_at(destination(hop)))[direction.axis]
+  expect exit_of(hop) == if (to - from).abs() == 1 { no_exit } else { Int(direction) }
 }

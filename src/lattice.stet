@@ -19,7 +19,7 @@ pub fn coordinates(site: Site) -> [Int; 3] {
   [site / (side * side), site / side % side, site % side]
 }
 
-fn site_at(place: [Int; 3]) -> Site { (place[0] * side + place[1]) * side + place[2] }
+pub fn site_at(place: [Int; 3]) -> Site { (place[0] * side + place[1]) * side + place[2] }
 
 // A step through one face of the cube comes back in through the opposite face.
 pub fn neighbor(site: Site, direction: Direction) -> Site {

@@ -2,7 +2,8 @@
 // simulates each segment when the history needs it.
 import ./history { History }
 import ./hops { HopTable }
-import ./lattice { Site }
+import ./lattice { Direction, Site }
+import ./ledger { Ledger }
 import ./segments { Order, Segment, Walker }
 
 pub fn segments_from(
@@ -25,4 +26,16 @@ pub fn history_from(start: Site, count: Int, take walker: Walker, hop_table: Hop
   var history = History.new(start)
   for segment in segments_from(start, count, walker, hop_table) { history.append(segment) }
   history
+}
+
+// Makes the segment of an ion that's told which way to go.
+pub fn segment_along(start: Site, path: [Direction]) -> Segment {
+  var ledger = Ledger.new(), site = start
+  for direction in path {
+    ledger.record(hops.leaving(site, direction))
+    site = lattice.neighbor(site, direction)
+  }
+
+  (tallies, laps) = ledger.close()
+  Segment { order: Order { site: start, number: 0 }, end: site, laps, tallies }
 }

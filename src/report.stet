@@ -6,21 +6,22 @@ import ./material { hop_nanometers }
 
 // Lists at most `top` of the busiest sites.
 pub fn of_history(history: History, top: Size) -> Text {
-  busiest = history.busiest_sites()
-  [x, y, z] = history.displacement
+  busiest = history.visits.busiest_sites()
+  hop_count = history.visits.total()
+  [x, y, z] = history.displacement()
   straight_hops = (F64(x).powi(2) + F64(y).powi(2) + F64(z).powi(2)).sqrt()
 
   var text = "History from {lattice.name(history.start)} to {lattice.name(history.end)}\n"
   text += row("segments", history.segment_count.with_commas())
-  text += row("hops", history.hop_count.with_commas())
+  text += row("hops", hop_count.with_commas())
   text += "Distance\n"
-  text += row("along the path", nanometers(F64(history.hop_count)), "nm")
+  text += row("along the path", nanometers(F64(hop_count)), "nm")
   text += row("start to end", nanometers(straight_hops), "nm")
   text += "Visits\n"
   text += row("sites visited", busiest.size.with_commas(), "of {site_count.with_commas()}")
   for site in busiest.first_items(top) {
-    visits = history.visits[site]
-    text += row(lattice.name(site), visits.with_commas(), percent(visits, history.hop_count))
+    visits = history.visits.at(site)
+    text += row(lattice.name(site), visits.with_commas(), percent(visits, hop_count))
   }
 
   text

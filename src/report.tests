@@ -1,29 +1,13 @@
-import ./hops
-import ./segments { Order, Segment, Tally }
+import ./lattice { Direction }
+import ./plain
+import ./segments { Segment }
 
 // The ion goes 3 hops east and 4 north, and on the way rattles up and down 500 times.
 test "the report of a history" {
-  moves = [
-    ("baa", lattice.Direction.east, 1),
-    ("bab", :up, 500),
-    ("baa", :down, 500),
-    ("caa", :east, 1),
-    ("daa", :east, 1),
-    ("dba", :north, 1),
-    ("dca", :north, 1),
-    ("dda", :north, 1),
-    ("dea", :north, 1),
-  ]
-  tallies = moves.map(((name, direction, count)) => {
-    Tally { hop: hops.arriving(site(name), direction), count: u32(count) }
-  })
-
+  var path = [Direction.east] + List.filled_by(1000, i => [Direction.up, :down][i % 2])
+  path.extend([:east, :east, :north, :north, :north, :north])
   var history = History.new(site("aaa"))
-  history.append(Segment {
-    order: Order { site: site("aaa"), number: 0 },
-    end: site("dea"),
-    tallies,
-  })
+  history.append(plain.segment_along(site("aaa"), path))
 
   expect of_history(history, top: 3) == """
     History from aaa to dea

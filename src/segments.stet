@@ -1,7 +1,9 @@
 // A segment is a short piece of the ion's wandering, and a walker simulates one.
 import random
-import ./hops { Hop, HopTable, hop_limit }
+import ./cages
+import ./hops { HopTable }
 import ./lattice { Site, site_count }
+import ./ledger { Laps, Ledger, Tally }
 
 // The generator has 2^62 distinct streams, and each of the 2^12 sites needs one for each segment.
 pub const max_segments = 1 << 50
@@ -12,14 +14,11 @@ pub type SegmentHops = Int where 1 <= it < 1 << 32
 // Asks for one of a site's segments. Each site numbers its own, from 0.
 pub data Order { site: Site, number: Size }
 
-pub data Tally { hop: Hop, count: u32 }
+// It keeps totals and not hops, so its size hardly grows with its length.
+pub data Segment { order: Order, end: Site, laps: Laps = [0; 3], tallies: List<Tally> = [] }
 
-// `tallies` says how often each hop was made, so a segment's size doesn't grow with its length.
-pub data Segment { order: Order, end: Site, tallies: List<Tally> }
-
-// One worker's scratch space. Between segments, all of its counts are zero.
-pub type Walker { seed: Int, length: SegmentHops, counts: List<u32> = List.filled(hop_limit, 0) }
-  where counts.size == hop_limit
+// One worker's scratch space.
+pub type Walker { seed: Int, length: SegmentHops, ledger: Box<Ledger> = Box.of(Ledger.new()) }
 
 pub fn Walker.new(seed: Int, length: SegmentHops) -> Walker { Walker { seed, length } }
 
@@ -30,13 +29,12 @@ pub fn Walker.simulate(edit self, hop_table: HopTable, order: Order) -> Segment 
 
   // Stream 0 makes the material.
   var rng = random.stream(@seed, 1 + order.number * site_count + order.site)
-  var last = hops.arriving(order.site, :east), made = List<Hop>()
+  var last = hops.arriving(cages.place_of(order.site))
   for _ in 0..@length {
     last = hop_table.next(last, u32(rng.next() >> 32))
-    if @counts[last] == 0 { made.push(last) }
-    @counts[last] += 1
+    @ledger.record(last)
   }
 
-  tallies = made.map(hop => Tally { hop, count: replace(edit @counts[hop], 0) })
-  Segment { order, end: hops.destination(last), tallies }
+  (tallies, laps) = @ledger.close()
+  Segment { order, end: cages.site_at(hops.destination(last)), laps, tallies }
 }

@@ -1,4 +1,4 @@
-import ./hops { Hop }
+import ./history { History }
 import ./lattice { Direction }
 import ./material { Material }
 
@@ -8,17 +8,35 @@ const warm = HopTable.new(crystal, 1500)
 type ShortLength = Int where 1 <= it <= 300
 data SmallOrder { site: Site, number: u16 }
 
-// The plain version lists every hop.
-fn plain_path(seed: Int, order: Order, length: Int) -> List<Hop> {
+// The plain version lists the site after every hop.
+fn plain_path(seed: Int, order: Order, length: Int) -> List<Site> {
   var rng = random.stream(seed, 1 + order.number * 4096 + order.site)
-  var site = order.site, path = List<Hop>()
+  var site = order.site, path = List<Site>()
   for _ in 0..length {
-    hop = warm.next(hops.arriving(site, :up), u32(rng.next() >> 32))
-    site = lattice.neighbor(site, hops.direction_of(hop))
-    path.push(hop)
+    hop = warm.next(hops.arriving(cages.place_of(site)), u32(rng.next() >> 32))
+    site = cages.site_at(hops.destination(hop))
+    path.push(site)
   }
 
   path
+}
+
+fn plain_displacement(start: Site, path: [Site]) -> [Int; 3] {
+  var moved = [0; 3], site = start
+  for next in path {
+    direction = Direction.all.first_where(direction => lattice.neighbor(site, direction) == next)
+      else panic("the path jumps")
+    moved[direction.axis] += direction.step
+    site = next
+  }
+
+  moved
+}
+
+fn history_of(segment: Segment) -> History {
+  var history = History.new(segment.order.site)
+  history.append(segment)
+  history
 }
 
 test "a segment sums up the plain path, whatever its walker did before" (
@@ -29,19 +47,20 @@ test "a segment sums up the plain path, whatever its walker did before" (
   var walker = Walker.new(seed, length)
   for request in requests {
     order = Order { site: request.site, number: request.number }
-    segment = walker.simulate(warm, order)
+    history = history_of(walker.simulate(warm, order))
     path = plain_path(seed, order, length)
-    expect segment.end == hops.destination(path[length - 1])
-    expect segment.tallies.flat_map(tally => List.filled(tally.count, tally.hop)).sorted()
-      == path.sorted()
+    expect history.end == path[length - 1]
+    expect history.displacement() == plain_displacement(order.site, path)
+    expect history.visits.total() == length
+    expect path.all(site => history.visits.at(site) == path.count(other => other == site))
   }
 }
 
 test "no two orders give the same segment" {
-  var walker = Walker.new(1, 200), seen = Set<List<Hop>>()
+  var walker = Walker.new(1, 200), seen = List<List<Tally>>()
   for site in 0..4 {
     for number in [0, 1, 2, 4096, max_segments - 1] {
-      seen.add(walker.simulate(warm, Order { site, number }).tallies.map(tally => tally.hop))
+      seen.push_unique(walker.simulate(warm, Order { site, number }).tallies)
     }
   }
 
@@ -60,9 +79,7 @@ test "an ion that's trapped in a cage visits its sites as Boltzmann says" {
   var walker = Walker.new(1, 2_000_000)
   segment = walker.simulate(HopTable.new(crystal, 150), Order { site: 0, number: 0 })
   for i, site in cage {
-    visits = segment.tallies
-      .filter(tally => hops.destination(tally.hop) == site)
-      .sum(tally => Int(tally.count))
+    visits = history_of(segment).visits.at(site)
     expect (F64(visits) / 2e6 - rates[i] / rates.sum()).abs() < 0.005
   }
 }

@@ -1,0 +1,78 @@
+// Counts a segment's visits while it's being simulated, and then packs them small.
+import arrays
+import ./cages { Cage, cage_count, spots_per_cage }
+import ./hops { Hop }
+import ./lattice { Direction, site_count }
+
+// One byte of the visits to each spot in a cage. A busy cage has a tally for each byte that its
+// counts need, so `counts` are in units of 256 to the power of `rank`.
+pub type Tally { label: u16, pub readonly counts: [u8; spots_per_cage] }
+
+type Rank = Int where 0 <= it < 4
+
+fn Tally.new(cage: Cage, rank: Rank, counts: [u8; spots_per_cage]) -> Tally {
+  Tally { label: u16(rank * cage_count + cage), counts }
+}
+
+pub fn Tally.cage(self) -> Cage { Int(@label) % cage_count }
+
+pub fn Tally.unit(self) -> Int { 1 << (Int(@label) / cage_count % 4 * 8) }
+
+pub fn Tally.total(self) -> Int { @counts.sum(count => Int(count)) * @unit() }
+
+// How many more times the ion left the cube forward than backward, along each axis. A lap takes 16
+// hops, so a segment's fit.
+pub type Laps = [i32; 3]
+
+// Between segments, all of it is zero.
+pub type Ledger {
+  visits: [u32; site_count] = [0; site_count],  // by place
+  entered: [u8; cage_count] = [0; cage_count],  // 1 for each cage that has visits
+  exits: [u32; 8] = [0; 8],                     // by `hops.exit_of`
+}
+
+pub fn Ledger.new() -> Ledger { Ledger {} }
+
+pub inline fn Ledger.record(edit self, hop: Hop) {
+  place = hops.destination(hop)
+  @visits[place] += 1
+  @entered[cages.cage_of(place)] = 1
+  if hops.exit_of(hop) != hops.no_exit { @exits[hops.exit_of(hop)] += 1 }
+}
+
+// Returns all that has been recorded, and forgets it.
+pub simd fn Ledger.close(edit self) -> (List<Tally>, Laps) {
+  var tallies = List<Tally>()
+  for first in 0..cage_count by 64 {
+    var entered: u64 = 0
+    for k in 0..64 {
+      entered |= if @entered[first + k] != 0 { u64(1) << k } else { 0 }
+    }
+
+    for k in 0..64 { @entered[first + k] = 0 }
+    while entered != 0 {
+      @close_cage(first + entered.trailing_zeros(), edit tallies)
+      entered &= entered - 1
+    }
+  }
+
+  var laps = [0; 3]
+  for direction in Direction.all {
+    laps[direction.axis] += direction.step * @exits[Int(direction)]
+  }
+
+  @exits = [0; 8]
+  (tallies, arrays.map(laps, lap => i32(lap)))
+}
+
+inline fn Ledger.close_cage(edit self, cage: Cage, edit tallies: List<Tally>) {
+  var visits = [u32(0); spots_per_cage], any: u32 = 0
+  for k in 0..spots_per_cage { visits[k] = @visits[cage * spots_per_cage + k] }
+  for k in 0..spots_per_cage { @visits[cage * spots_per_cage + k] = 0 }
+  for k in 0..spots_per_cage { any |= visits[k] }
+  for rank in 0..any.bit_width().ceil_div(8) {
+    var counts = [u8(0); spots_per_cage]
+    for k in 0..spots_per_cage { counts[k] = u8.wrap(visits[k] >> (rank * 8)) }
+    tallies.push(Tally.new(cage, rank, counts))
+  }
+}
