@@ -4,8 +4,8 @@ import ./lattice { Direction, Site, site_count }
 import ./material { Kelvin, Material, certain }
 
 // Each place has a row of eight equally likely columns, and each column is split between two hops.
-const columns = 8
-const column_width = certain / columns
+pub const columns = 8
+pub const column_width = certain / columns
 
 // A hop is the index of its destination's row, so the next lookup needs only a mask. Its low bits
 // say through which face it left the cube, as a Direction's position, or else are `no_exit`.
@@ -26,9 +26,9 @@ pub fn destination(hop: Hop) -> Place { Int(hop) / columns }
 
 pub fn exit_of(hop: Hop) -> Int { Int(hop) % columns }
 
-type Column { threshold: u32, below: Hop, above: Hop }
+pub data Column { threshold: u32, below: Hop, above: Hop }
 
-pub type HopTable { cells: List<Column> } where cells.size == hop_limit
+pub type HopTable { pub readonly cells: List<Column> } where cells.size == hop_limit
 
 pub fn HopTable.new(crystal: Material, temperature: Kelvin) -> HopTable {
   var cells = List<Column>()
