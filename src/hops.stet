@@ -62,6 +62,9 @@ fn row(site: Site, take chances: List<Int>) -> List<Column> {
 
 // Returns the hop that follows `last`, for a uniformly random `draw`.
 pub inline fn HopTable.next(self, last: Hop, draw: u32) -> Hop {
-  cell = @cells[destination(last) * columns + Int(draw % columns)]
-  if draw / columns < cell.threshold { cell.below } else { cell.above }
+  @cells[destination(last) * columns + Int(draw % columns)].choose(draw)
+}
+
+pub inline fn Column.choose(self, draw: u32) -> Hop {
+  if draw / columns < @threshold { @below } else { @above }
 }

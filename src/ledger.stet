@@ -1,6 +1,6 @@
 // Counts a segment's visits while it's being simulated, and then packs them small.
 import arrays
-import ./cages { Cage, cage_count, spots_per_cage }
+import ./cages { Cage, Place, cage_count, spots_per_cage }
 import ./hops { Hop }
 import ./lattice { Direction, site_count }
 
@@ -37,7 +37,24 @@ pub inline fn Ledger.record(edit self, hop: Hop) {
   place = hops.destination(hop)
   @visits[place] += 1
   @entered[cages.cage_of(place)] = 1
-  if hops.exit_of(hop) != hops.no_exit { @exits[hops.exit_of(hop)] += 1 }
+  if hops.exit_of(hop) != hops.no_exit { @record_exit(hop) }
+}
+
+// These three record a segment in bulk.
+pub inline fn Ledger.record_stay(edit self, cage: Cage, visits: [u32; spots_per_cage]) {
+  var sums = [u32(0); spots_per_cage]
+  for k in 0..spots_per_cage { sums[k] = @visits[cage * spots_per_cage + k] }
+  for k in 0..spots_per_cage { sums[k] += visits[k] }
+  for k in 0..spots_per_cage { @visits[cage * spots_per_cage + k] = sums[k] }
+  @entered[cage] = 1
+}
+
+pub inline fn Ledger.record_exit(edit self, hop: Hop) { @exits[hops.exit_of(hop)] += 1 }
+
+pub fn Ledger.move_visit(edit self, from: Place, to: Place) {
+  @visits[from] -= 1
+  @visits[to] += 1
+  @entered[cages.cage_of(to)] = 1
 }
 
 // Returns all that has been recorded, and forgets it.

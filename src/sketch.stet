@@ -135,3 +135,27 @@ pub inline fn Sketch.unsure_hops(self, place: Place, block: Block, trail: Row) -
 
   unsure
 }
+
+// Counts a trail's spots, at the hops that have a bit in `taken`.
+pub inline fn count_spots(place: Place, trail: Row, taken: u64) -> [u32; spots_per_cage] {
+  // Each of these has one of the spot's bits, for every hop.
+  odd = u64(0xaaaa_aaaa_aaaa_aaaa) >> (place & 1)
+  var middle: u64 = 0, top: u64 = 0
+  for k in 0..64 {
+    middle |= if trail[k] & 16 != 0 { u64(1) << k } else { 0 }
+  }
+
+  for k in 0..64 {
+    top |= if trail[k] & 32 != 0 { u64(1) << k } else { 0 }
+  }
+
+  flip = [u64.max_value(), 0]
+  var wide = [u64(0); spots_per_cage], counts = [u32(0); spots_per_cage]
+  for k in 0..spots_per_cage {
+    here = (odd ^ flip[k % 2]) & (middle ^ flip[k / 2 % 2]) & (top ^ flip[k / 4])
+    wide[k] = u64((here & taken).count_ones())
+  }
+
+  for k in 0..spots_per_cage { counts[k] = u32(wide[k]) }
+  counts
+}

@@ -28,34 +28,47 @@ pub fn Streams.set(edit self, lane: Lane, rng: random.Rng) {
 const one_step_factor = 5 * 128 * 9
 const most_left_out = 127 * 9
 
-// Fills `draws` with the top halves of the generators' outputs, 16 at a time.
-pub simd fn Streams.fill(edit self, edit draws: [u32]) {
-  require draws.size % lane_count == 0
+// Fills `draws` with the top halves of the generators' outputs, a lane at a time.
+pub fn Streams.fill(edit self, edit draws: [u32]) {
+  require draws.size % (2 * lane_count) == 0
 
-  simd512.enable()
   before = copy self
-  if @fill_by(edit draws, b => b *% one_step_factor) > u32.max_value() - most_left_out {
+  if @fill_quickly(edit draws, one_step_factor) > u32.max_value() - most_left_out {
     self = before
-    _ = @fill_by(edit draws, b => (b *% 5).rotate_left(7) *% 9)
+    @fill_exactly(edit draws)
   }
+}
+
+// As a constant, the factor would be compiled into five instructions in place of one.
+simd fn Streams.fill_quickly(edit self, edit draws: [u32], factor: u64) -> u32 {
+  simd512.enable()
+  @fill_by(edit draws, b => b *% factor)
+}
+
+simd fn Streams.fill_exactly(edit self, edit draws: [u32]) {
+  simd512.enable()
+  _ = @fill_by(edit draws, b => (b *% 5).rotate_left(7) *% 9)
 }
 
 // Returns the largest of the outputs' bottom halves.
 inline fn Streams.fill_by(edit self, edit draws: [u32], output: fn(u64) -> u64) -> u32 {
-  var low = @low, high = @high, largest = [u32(0); 16], at: Size = 0
-  while at + lane_count <= draws.size {
-    (first, second) = (low.next(output), high.next(output))
-    for k in 0..16 { largest[k] = max(largest[k], max(first[k], second[k])) }
-    var tops = [u32(0); 16]
-    for k in 0..16 {
-      tops[k] = if k < 8 { first[k % 8 * 2 + 1] } else { second[k % 8 * 2 + 1] }
-    }
+  var low = @low, high = @high, largest = [u32(0); 16]
+  for pair in 0..draws.size / (2 * lane_count) {
+    for step in 0..2 {
+      first = low.next(output)
+      second = high.next(output)
+      for k in 0..16 { largest[k] = max(largest[k], max(first[k], second[k])) }
+      var tops = [u32(0); 16]
+      for k in 0..16 {
+        tops[k] = if k < 8 { first[k % 8 * 2 + 1] } else { second[k % 8 * 2 + 1] }
+      }
 
-    for k in 0..16 { draws[at + k] = tops[k] }
-    at += lane_count
+      for k in 0..16 { draws[(pair * 2 + step) * lane_count + k] = tops[k] }
+    }
   }
 
-  (@low, @high) = (low, high)
+  @low = low
+  @high = high
   var bottom: u32 = 0
   for k in 0..8 { bottom = max(bottom, largest[2 * k]) }
   bottom

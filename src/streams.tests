@@ -1,5 +1,5 @@
 fn expect_same_draws(take rngs: List<random.Rng>) {
-  var streams = Streams.new(), draws = [u32(0); 3 * lane_count]
+  var streams = Streams.new(), draws = [u32(0); 4 * lane_count]
   for lane, rng in rngs { streams.set(lane, rng) }
   for _ in 0..2 {
     streams.fill(edit draws)
