@@ -7,23 +7,47 @@ import ./segments { Walker }
 // At this temperature, the ion leaves its cage about once in 1,000 hops.
 const hop_table = HopTable.new(Material.new(1), 650)
 
-// Imaginary workers, whose segments come back in whatever order a test likes.
-type Team { dispatcher: Dispatcher, walker: Walker, idle: Int, running: List<Order> = [] }
+// Imaginary workers, whose trays come back in whatever order a test likes.
+type Team {
+  dispatcher: Dispatcher,
+  walker: Walker,
+  idle: Int,
+  running: List<Tray> = [],
+  visits: Visits = Visits.new(),
+}
 
-// Brings back one running order's segment, and then lets the idle workers ask for work.
+fn Team.is_running(self, order: Order) -> Bool { @running.any(tray => tray.orders.has(order)) }
+
+// Returns false if the worker is left idle.
+fn Team.trade(edit self, take tray: Tray) -> Bool {
+  assignment = @dispatcher.trade(edit tray)
+  while tray.spliced.pop() is some(segment) { @visits.add(segment.tallies) }
+  expect tray.orders.size <= @dispatcher.batch_size
+  expect not tray.orders.any(order => @is_running(order))
+  if assignment is :simulate { @running.push(tray) } else { @idle += 1 }
+  assignment is :simulate
+}
+
+// Brings back one running tray, and then lets the idle workers ask for work.
 fn Team.finish(edit self, which: Int) {
-  segment = @walker.simulate(hop_table, @running.remove(which))
-  if @dispatcher.trade(segment) is :simulate(order) { @running.push(order) } else { @idle += 1 }
-  expect @dispatcher.is_done() or @running.has(@dispatcher.splicer.next_needed())
+  var tray = @running.remove(which)
+  @walker.fill_orders(hop_table, edit tray)
+  _ = @trade(tray)
+  expect @dispatcher.is_done() or @is_running(@dispatcher.splicer.next_needed())
   @wake()
 }
 
 fn Team.wake(edit self) {
-  while @idle > 0 and @dispatcher.trade(none) is :simulate(order) {
-    expect not @running.has(order)
-    @running.push(order)
+  while @idle > 0 {
     @idle -= 1
+    if not @trade(Tray {}) { break }
   }
+}
+
+fn Team.history(self) -> History {
+  var history = @dispatcher.history
+  history.add_visits(@visits)
+  history
 }
 
 type Few = Int where 1 <= it <= 9
@@ -33,10 +57,11 @@ test "the history is the plain version's, whoever finishes first" (
   seed: Int,
   workers: Few,
   capacity: SmallCapacity,
+  batch_size: Few,
   luck: Int,
 ) {
   walker = Walker.new(seed, 60)
-  var team = Team { dispatcher: Dispatcher.new(0, 80, capacity), walker, idle: workers }
+  var team = Team { dispatcher: Dispatcher.new(0, 80, capacity, batch_size), walker, idle: workers }
   var rng = random.new(luck)
   team.wake()
   while not team.running.is_empty() {
@@ -44,11 +69,11 @@ test "the history is the plain version's, whoever finishes first" (
     expect team.dispatcher.splicer.held <= capacity + 1
   }
 
-  expect team.dispatcher.history == plain.history_from(0, 80, walker, hop_table)
+  expect team.history() == plain.history_from(0, 80, walker, hop_table)
 }
 
 test "while the segment that's needed is late, the others fill the stockpile and then wait" {
-  var team = Team { dispatcher: Dispatcher.new(0, 1000, 10), walker: Walker.new(1, 20), idle: 4 }
+  var team = Team { dispatcher: Dispatcher.new(0, 1000, 10, 1), walker: Walker.new(1, 20), idle: 4 }
   team.wake()
   while team.running.size > 1 { team.finish(1) }
   expect team.dispatcher.history.segment_count == 0
@@ -56,14 +81,14 @@ test "while the segment that's needed is late, the others fill the stockpile and
 }
 
 test "nothing is ordered beyond the goal" {
-  var team = Team { dispatcher: Dispatcher.new(0, 3, 10), walker: Walker.new(1, 20), idle: 8 }
+  var team = Team { dispatcher: Dispatcher.new(0, 3, 10, 1), walker: Walker.new(1, 20), idle: 8 }
   team.wake()
   expect team.running.size == 3
 }
 
 // Segments take equal times here, so one worker would need 4,000 rounds.
 test "eight workers stay useful, long after the stockpile has first filled" {
-  var team = Team { dispatcher: Dispatcher.new(0, 4000, 64), walker: Walker.new(1, 10), idle: 8 }
+  var team = Team { dispatcher: Dispatcher.new(0, 4000, 64, 1), walker: Walker.new(1, 10), idle: 8 }
   var rounds = 0
   team.wake()
   while not team.dispatcher.is_done() {
@@ -73,5 +98,5 @@ test "eight workers stay useful, long after the stockpile has first filled" {
 
   expect rounds < 800
   expect team.dispatcher.discarded > 64
-  expect team.dispatcher.history == plain.history_from(0, 4000, team.walker, hop_table)
+  expect team.history() == plain.history_from(0, 4000, team.walker, hop_table)
 }

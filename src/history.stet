@@ -46,14 +46,20 @@ pub type History {
 
 pub fn History.new(start: Site) -> History { History { start, end: start } }
 
+// This leaves out the segment's visits. The workers add those up, and hand them in at the end.
 pub fn History.append(edit self, segment: Segment) {
   require segment.order.site == @end
   claim @end == segment.end and @segment_count == old @segment_count + 1
 
-  @visits.add(segment.tallies)
   for axis in 0..3 { @laps[axis] += segment.laps[axis] }
   @end = segment.end
   @segment_count += 1
+}
+
+pub fn History.add_visits(edit self, visits: Visits) {
+  tested claim @visits.total() == old @visits.total() + visits.total()
+
+  for place, count in visits.by_place { @visits.by_place[place] += count }
 }
 
 // From the start to the end, in hops along each axis. It doesn't wrap at the cube's faces.

@@ -1,7 +1,11 @@
 import ./lattice { Direction }
 import ./plain
 
-fn History.walk(edit self, path: [Direction]) { @append(plain.segment_along(@end, path)) }
+fn History.walk(edit self, path: [Direction]) {
+  segment = plain.segment_along(@end, path)
+  @append(segment)
+  @add_visits(plain.history_of([segment]).visits)
+}
 
 test "a lap of the cube comes back to its site, but a long way off" {
   var history = History.new(0)

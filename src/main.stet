@@ -39,7 +39,7 @@ fn main() -> u8 {
 
   hop_table = HopTable.new(Material.new(options.seed), options.temperature)
   outcome = workers.run(
-    Dispatcher.new(start, options.segments, options.stockpile),
+    Dispatcher.new(start, options.segments, options.stockpile, batch_size: 1),
     worker_count,
     Walker.new(options.seed, options.hops),
     hop_table,

@@ -1,6 +1,6 @@
 // The plain version, which other tests compare with. It has no splicer, scheduler or stockpile, and
 // simulates each segment when the history needs it.
-import ./history { History }
+import ./history { History, Visits }
 import ./hops { HopTable }
 import ./lattice { Direction, Site }
 import ./ledger { Ledger }
@@ -23,8 +23,17 @@ pub fn segments_from(
 }
 
 pub fn history_from(start: Site, count: Int, take walker: Walker, hop_table: HopTable) -> History {
-  var history = History.new(start)
-  for segment in segments_from(start, count, walker, hop_table) { history.append(segment) }
+  history_of(segments_from(start, count, walker, hop_table))
+}
+
+pub fn history_of(chain: [Segment]) -> History {
+  var history = History.new(chain[0].order.site), visits = Visits.new()
+  for segment in chain {
+    history.append(segment)
+    visits.add(segment.tallies)
+  }
+
+  history.add_visits(visits)
   history
 }
 

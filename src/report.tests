@@ -1,13 +1,13 @@
+import ./dispatcher { Assignment }
 import ./lattice { Direction }
 import ./plain
-import ./segments { Segment }
+import ./segments { Segment, Tray }
 
 // The ion goes 3 hops east and 4 north, and on the way rattles up and down 500 times.
 test "the report of a history" {
   var path = [Direction.east] + List.filled_by(1000, i => [Direction.up, :down][i % 2])
   path.extend([:east, :east, :north, :north, :north, :north])
-  var history = History.new(site("aaa"))
-  history.append(plain.segment_along(site("aaa"), path))
+  history = plain.history_of([plain.segment_along(site("aaa"), path)])
 
   expect of_history(history, top: 3) == """
     History from aaa to dea
@@ -26,17 +26,15 @@ test "the report of a history" {
 }
 
 test "the report of the work" {
-  var dispatcher = Dispatcher.new(start: 0, goal: 2, capacity: 5)
-  orders = List.filled_by(2, _ => {
-    :simulate(order) = dispatcher.trade(none) else panic("there's room")
-    order
-  })
+  var dispatcher = Dispatcher.new(start: 0, goal: 2, capacity: 5, batch_size: 2), tray = Tray {}
+  expect dispatcher.trade(edit tray) is :simulate
 
   // The first segment leaves the site, so the second is never used.
-  _ = dispatcher.trade(Segment { order: orders[1], end: 0, tallies: [] })
-  :simulate(last) = dispatcher.trade(Segment { order: orders[0], end: 1, tallies: [] })
-    else panic("the current site gets a worker")
-  expect dispatcher.trade(Segment { order: last, end: 1, tallies: [] }) is :stop
+  for assignment in [Assignment.simulate, :stop] {
+    tray = Tray { finished: tray.orders.map(order => Segment { order, end: 1 }) }
+    expect dispatcher.trade(edit tray) == assignment
+  }
+
   expect of_work(dispatcher, worker_count: 2) == """
     Work, in segments, by 2 workers
       simulated                      3

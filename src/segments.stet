@@ -17,10 +17,22 @@ pub data Order { site: Site, number: Size }
 // It keeps totals and not hops, so its size hardly grows with its length.
 pub data Segment { order: Order, end: Site, laps: Laps = [0; 3], tallies: List<Tally> = [] }
 
+// What a worker carries to the dispatcher and back. Its lists are used over and over.
+pub data Tray {
+  orders: List<Order> = [],      // to simulate
+  finished: List<Segment> = [],  // to deliver
+  spliced: List<Segment> = [],   // to add up the visits of
+}
+
 // One worker's scratch space.
 pub type Walker { seed: Int, length: SegmentHops, ledger: Box<Ledger> = Box.of(Ledger.new()) }
 
 pub fn Walker.new(seed: Int, length: SegmentHops) -> Walker { Walker { seed, length } }
+
+pub fn Walker.fill_orders(edit self, hop_table: HopTable, edit tray: Tray) {
+  for order in tray.orders { tray.finished.push(@simulate(hop_table, order)) }
+  tray.orders.clear()
+}
 
 // The segment depends only on the seed and the order, and not on who simulates it, or when.
 pub fn Walker.simulate(edit self, hop_table: HopTable, order: Order) -> Segment {

@@ -1,6 +1,6 @@
-import ./history { History }
 import ./lattice { Direction }
 import ./material { Material }
+import ./plain
 
 const crystal = Material.new(1)
 const warm = HopTable.new(crystal, 1500)
@@ -33,12 +33,6 @@ fn plain_displacement(start: Site, path: [Site]) -> [Int; 3] {
   moved
 }
 
-fn history_of(segment: Segment) -> History {
-  var history = History.new(segment.order.site)
-  history.append(segment)
-  history
-}
-
 test "a segment sums up the plain path, whatever its walker did before" (
   seed: Int,
   length: ShortLength,
@@ -47,7 +41,7 @@ test "a segment sums up the plain path, whatever its walker did before" (
   var walker = Walker.new(seed, length)
   for request in requests {
     order = Order { site: request.site, number: request.number }
-    history = history_of(walker.simulate(warm, order))
+    history = plain.history_of([walker.simulate(warm, order)])
     path = plain_path(seed, order, length)
     expect history.end == path[length - 1]
     expect history.displacement() == plain_displacement(order.site, path)
@@ -79,7 +73,7 @@ test "an ion that's trapped in a cage visits its sites as Boltzmann says" {
   var walker = Walker.new(1, 2_000_000)
   segment = walker.simulate(HopTable.new(crystal, 150), Order { site: 0, number: 0 })
   for i, site in cage {
-    visits = history_of(segment).visits.at(site)
+    visits = plain.history_of([segment]).visits.at(site)
     expect (F64(visits) / 2e6 - rates[i] / rates.sum()).abs() < 0.005
   }
 }

@@ -1,32 +1,31 @@
 // Runs the workers, each on a thread of its own. They share only the dispatcher, and take its lock
-// once for each segment.
+// once for each batch of segments.
 import cores
 import tasks { Notify }
 import ./dispatcher { Assignment, Dispatcher }
+import ./history { Visits }
 import ./hops { HopTable }
-import ./segments { Segment, Walker }
+import ./segments { Tray, Walker }
 
 // The runtime starts at most this many threads.
 pub type WorkerCount = Int where 1 <= it <= 256
 
-locked port Desk = SharedDispatcher { trade, outcome }
+locked port Desk = SharedDispatcher { trade, add_visits, outcome }
 
 // Each worker has a bell of its own, and `idle` has those of the workers that are waiting.
 type SharedDispatcher { dispatcher: Dispatcher, idle: List<Notify> = [] }
 
 // Also returns the bell to ring. A worker that gets an assignment wakes one more, and so on until
 // one is told to wait. Waking them all at once would have them fight over the lock.
-fn SharedDispatcher.trade(
-  edit self,
-  bell: Notify,
-  take finished: Segment?,
-) -> (Assignment, Notify?) {
-  assignment = @dispatcher.trade(finished)
+fn SharedDispatcher.trade(edit self, bell: Notify, edit tray: Tray) -> (Assignment, Notify?) {
+  assignment = @dispatcher.trade(edit tray)
   @idle.retain(other => other != bell)
   if assignment is not :wait { return (assignment, @idle.pop()) }
   @idle.push(bell)
   (assignment, none)
 }
+
+fn SharedDispatcher.add_visits(edit self, visits: Visits) { @dispatcher.add_visits(visits) }
 
 fn SharedDispatcher.outcome(self) -> Dispatcher { @dispatcher }
 
@@ -45,26 +44,28 @@ pub fn run(
 
 fn work(take walker: Walker, hop_table: HopTable) {
   bell = Notify.new()
-  var assignment = trade(bell, none)
+  var tray = Tray {}, visits = Visits.new()
   loop {
-    assignment = match assignment {
-      :simulate(order) => trade(bell, walker.simulate(hop_table, order))
-      :wait => wait_for_assignment(bell)
-      :stop => return
-    }
+    var assignment = trade(bell, edit tray)
+    if assignment is :wait { assignment = wait_for_assignment(bell, edit tray) }
+    while tray.spliced.pop() is some(segment) { visits.add(segment.tallies) }
+    if assignment is :stop { break }
+    walker.fill_orders(hop_table, edit tray)
   }
+
+  Desk.add_visits(visits)
 }
 
 // The bell is rung outside the lock, since the thread that wakes may take this one's core.
-fn trade(bell: Notify, take finished: Segment?) -> Assignment {
-  (assignment, to_wake) = Desk.trade(bell, finished)
+fn trade(bell: Notify, edit tray: Tray) -> Assignment {
+  (assignment, to_wake) = Desk.trade(bell, edit tray)
   if to_wake is some(other) { other.wake_all() }
   assignment
 }
 
-fn wait_for_assignment(bell: Notify) -> Assignment {
+fn wait_for_assignment(bell: Notify, edit tray: Tray) -> Assignment {
   next = bell.wait_for_item(() => {
-    assignment = trade(bell, none)
+    assignment = trade(bell, edit tray)
     if assignment is :wait { none } else { assignment }
   })
 
