@@ -3,7 +3,8 @@
 ## Open questions
 SPEC.md is a brief, so these were decided here.
 - **What happens to a stockpile that's full of segments for sites the ion has left?** Keeping them would leave all but one worker idle. So a site's last requested segment may be discarded. It counts as unused work, and if it's ever needed, the very same segment is simulated again.
-- **Does the bound count segments that are still being simulated?** Yes, since each will need a place. The one that the history is waiting for doesn't count, because it's spliced as it arrives.
+- **May the scheduler remember where a discarded segment ended?** Yes: that's how it learns, and it takes two bytes. It also orders *scouts*, which are discarded as they arrive, just to learn their ends. So a segment may be simulated twice, and the first time counts as unused work.
+- **Does the bound count segments that are still being simulated?** Yes, scouts too. The one that the history is waiting for doesn't count, because it's spliced as it arrives.
 - **Which distance?** Both the length of the path, and the straight line from its start to its end.
 
 ## Rules that must always hold
@@ -21,7 +22,7 @@ SPEC.md is a brief, so these were decided here.
 - The distance from start to end doesn't wrap around: a lap of the cube is 4.8 nm.
 - Busiest sites that tie are listed by name.
 - `--workers` is a ceiling, and never gives more workers than cores. The report says how many there were.
-- A site's segments are discarded only when room is needed and 32 forecasts in a row have missed the site. The site that has been missed longest goes first.
+- A stockpiled segment is discarded only when the stockpile is full, the history isn't known to need it, and 32 batches of orders have gone by without the scheduler expecting its site.
 - Chances are rounded to one in 2^32, so a cold enough ion never leaves its cage.
 - The limits on `--segments` (2^50), `--hops` (below 2^32) and their product (below 2^63) are what the random streams and the counters can hold.
 - A bad option exits with 2, and a report that can't be written with 1.

@@ -26,3 +26,6 @@ pub fn site_at(place: Place) -> Site {
 }
 
 pub fn cage_of(place: Place) -> Cage { place / spots_per_cage }
+
+// Each coordinate is a hexadecimal digit of a site, and only its lowest bit varies within a cage.
+pub fn share_a_cage(a: Site, b: Site) -> Bool { (a ^ b) & 0xeee == 0 }

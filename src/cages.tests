@@ -10,3 +10,9 @@ test "every hop flips a place's parity, and half of them leave its cage" (site: 
   expect around.all(place => place % 2 != here % 2)
   expect around.count(place => cage_of(place) == cage_of(here)) == 3
 }
+
+test "sites share a cage if their places do" (site: Site) {
+  for other in 0..site_count {
+    expect share_a_cage(site, other) == (cage_of(place_of(site)) == cage_of(place_of(other)))
+  }
+}

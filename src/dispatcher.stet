@@ -1,43 +1,38 @@
 // Decides all that happens when a worker comes back: what's spliced, and what the worker does next.
 import ./history { History, Visits }
 import ./lattice { Site }
-import ./scheduler { Scheduler }
+import ./scheduler { Crew, Scheduler }
 import ./segments { Order, Tray }
 import ./splicer { Splicer }
 
 pub type Assignment = simulate | wait | stop
 
-// The most orders that a worker gets at once.
-pub type BatchSize = Int where it >= 1
-
 pub type Dispatcher {
   pub readonly goal: Size,  // how many segments to splice
-  pub readonly batch_size: BatchSize,
+  pub readonly crew: Crew,
   pub readonly history: History,
   pub readonly splicer: Splicer,
   pub readonly ordered: Size = 0,
+  pub readonly scouting: Size = 0,  // how many scouts are with workers
   pub readonly discarded: Size = 0,
   pub readonly fullest: Int = 0,  // the most that the stockpile has held
-  scheduler: Scheduler = Scheduler.new(),
+  scheduler: Scheduler,
 }
   claim @history.end == @splicer.current
   claim @history.segment_count <= @goal
   claim @fullest <= @splicer.capacity
+  claim @splicer.stockpiled() + @scouting <= @splicer.capacity
 
   // Every segment that was ordered is accounted for.
-  claim @ordered == @history.segment_count + @splicer.held + @discarded
+  claim @ordered == @history.segment_count + @splicer.held + @scouting + @discarded
 
-pub fn Dispatcher.new(
-  start: Site,
-  goal: Size,
-  capacity: Size,
-  batch_size: BatchSize,
-) -> Dispatcher {
+pub fn Dispatcher.new(start: Site, goal: Size, capacity: Size, crew: Crew) -> Dispatcher {
   Dispatcher {
     goal,
-    batch_size,
+    crew,
     history: History.new(start),
     splicer: Splicer.new(start, capacity),
+    scheduler: Scheduler.new(start, goal, crew),
   }
 }
 
@@ -50,10 +45,10 @@ pub fn Dispatcher.add_visits(edit self, visits: Visits) { @history.add_visits(vi
 // This has to be one step. The ion only moves when a segment comes in, so the worker that brought
 // it is always free for the new site, however busy the others are.
 pub fn Dispatcher.trade(edit self, edit tray: Tray) -> Assignment {
-  require tray.orders.is_empty()
+  require tray.load() == 0
   tested claim (result is :stop) == @is_done()
-  tested claim (result is :simulate) == not tray.orders.is_empty()
-  tested claim @ordered == old @ordered + tray.orders.size
+  tested claim (result is :simulate) == (tray.load() > 0)
+  tested claim @ordered == old @ordered + tray.load()
 
   // The segment that the history needs is always with a worker: this one, unless another has it.
   tested claim @is_done() or @splicer.awaits(@splicer.next_needed())
@@ -61,15 +56,26 @@ pub fn Dispatcher.trade(edit self, edit tray: Tray) -> Assignment {
     or tray.orders.has(@splicer.next_needed())
     or (old @splicer).awaits(@splicer.next_needed())
 
+  @receive(edit tray)
+  @scheduler.extend_route(@splicer)
+  @splice_all(edit tray)
+  if @is_done() { return :stop }
+  if @splicer.queued(@splicer.current) == 0 { @keep(@splicer.current, edit tray) }
+  @order_ahead(edit tray)
+  @fullest = max(@fullest, @splicer.capacity - @room())
+  if tray.load() == 0 { :wait } else { :simulate }
+}
+
+fn Dispatcher.receive(edit self, edit tray: Tray) {
   while tray.finished.pop() is some(segment) {
-    @scheduler.learn(segment.order.site, segment.end)
+    @scheduler.learn(segment.order, segment.end)
     @splicer.deliver(segment)
   }
 
-  @splice_all(edit tray)
-  if @is_done() { return :stop }
-  while tray.orders.size < @batch_size and @assign() is some(order) { tray.orders.push(order) }
-  if tray.orders.is_empty() { :wait } else { :simulate }
+  for sighting in tray.sightings { @scheduler.learn(sighting.order, sighting.end) }
+  @scouting -= tray.sightings.size
+  @discarded += tray.sightings.size
+  tray.sightings.clear()
 }
 
 fn Dispatcher.splice_all(edit self, edit tray: Tray) {
@@ -85,23 +91,35 @@ fn Dispatcher.splice_all(edit self, edit tray: Tray) {
   }
 }
 
-fn Dispatcher.assign(edit self) -> Order? {
-  require not @is_done()
-  claim @splicer.next_needed() == (old @splicer).next_needed()
-  claim if (old @splicer).queued(@splicer.current) == 0 {
-    result == @splicer.next_needed() and @splicer.awaits(@splicer.next_needed())
+// A scout needs no place in the stockpile, but it's ordered ahead of need, and so it counts.
+fn Dispatcher.room(self) -> Int { @splicer.capacity - @splicer.stockpiled() - @scouting }
+
+fn Dispatcher.order_ahead(edit self, edit tray: Tray) {
+  while tray.load() < @crew.batch_size {
+    if @room() == 0 {
+      stale = @scheduler.find_stale(@splicer) else return
+      @splicer.discard(stale)
+      @discarded += 1
+    }
+
+    advice = @scheduler.advise(@splicer, @room()) else return
+    match advice {
+      :keep(site) => @keep(site, edit tray)
+      :scout(order) => @scout(order, edit tray)
+    }
   }
+}
 
-  claim if (old @splicer).awaits(@splicer.next_needed()) { @splicer.awaits(@splicer.next_needed()) }
-
-  site = try @scheduler.forecast(@splicer, @goal - @history.segment_count)
-  if not @splicer.has_room_for(site) and @scheduler.stalest(@splicer) is some(stale) {
-    @splicer.discard(stale)
-    @discarded += 1
-  }
-
-  order = try @splicer.request(site)
+fn Dispatcher.keep(edit self, site: Site, edit tray: Tray) {
+  order = @splicer.request(site) else panic("there's room")
+  @scheduler.note_order(order)
   @ordered += 1
-  @fullest = max(@fullest, @splicer.stockpiled())
-  order
+  tray.orders.push(order)
+}
+
+fn Dispatcher.scout(edit self, order: Order, edit tray: Tray) {
+  @scheduler.note_order(order)
+  @ordered += 1
+  @scouting += 1
+  tray.scouts.push(order)
 }

@@ -6,15 +6,23 @@ import ./segments { Walker }
 
 // At this temperature, the ion leaves its cage about once in 1,000 hops.
 const hop_table = HopTable.new(Material.new(1), 650)
+const hot_table = HopTable.new(Material.new(1), 3000)
 
 // Imaginary workers, whose trays come back in whatever order a test likes.
 type Team {
   dispatcher: Dispatcher,
   walker: Walker,
   idle: Int,
+  hop_table: HopTable = hop_table,
   running: List<Tray> = [],
   visits: Visits = Visits.new(),
 }
+
+fn Team.new(goal: Size, capacity: Size, crew: Crew, take walker: Walker) -> Team {
+  Team { dispatcher: Dispatcher.new(0, goal, capacity, crew), walker, idle: crew.workers }
+}
+
+fn one_at_a_time(workers: Int) -> Crew { Crew { workers, batch_size: 1 } }
 
 fn Team.is_running(self, order: Order) -> Bool { @running.any(tray => tray.orders.has(order)) }
 
@@ -22,7 +30,7 @@ fn Team.is_running(self, order: Order) -> Bool { @running.any(tray => tray.order
 fn Team.trade(edit self, take tray: Tray) -> Bool {
   assignment = @dispatcher.trade(edit tray)
   while tray.spliced.pop() is some(segment) { @visits.add(segment.tallies) }
-  expect tray.orders.size <= @dispatcher.batch_size
+  expect tray.load() <= @dispatcher.crew.batch_size
   expect not tray.orders.any(order => @is_running(order))
   if assignment is :simulate { @running.push(tray) } else { @idle += 1 }
   assignment is :simulate
@@ -31,7 +39,7 @@ fn Team.trade(edit self, take tray: Tray) -> Bool {
 // Brings back one running tray, and then lets the idle workers ask for work.
 fn Team.finish(edit self, which: Int) {
   var tray = @running.remove(which)
-  @walker.fill_orders(hop_table, edit tray)
+  @walker.fill_orders(@hop_table, edit tray)
   _ = @trade(tray)
   expect @dispatcher.is_done() or @is_running(@dispatcher.splicer.next_needed())
   @wake()
@@ -58,22 +66,24 @@ test "the history is the plain version's, whoever finishes first" (
   workers: Few,
   capacity: SmallCapacity,
   batch_size: Few,
+  is_roaming: Bool,
   luck: Int,
 ) {
-  walker = Walker.new(seed, 60)
-  var team = Team { dispatcher: Dispatcher.new(0, 80, capacity, batch_size), walker, idle: workers }
+  walker = Walker.new(seed, if is_roaming { 2000 } else { 60 })
+  var team = Team.new(goal: 80, capacity, Crew { workers, batch_size }, walker)
   var rng = random.new(luck)
   team.wake()
   while not team.running.is_empty() {
     team.finish(rng.below(team.running.size))
-    expect team.dispatcher.splicer.held <= capacity + 1
+    scouts = team.running.sum(tray => tray.scouts.size)
+    expect team.dispatcher.splicer.held + scouts <= capacity + 1
   }
 
   expect team.history() == plain.history_from(0, 80, walker, hop_table)
 }
 
 test "while the segment that's needed is late, the others fill the stockpile and then wait" {
-  var team = Team { dispatcher: Dispatcher.new(0, 1000, 10, 1), walker: Walker.new(1, 20), idle: 4 }
+  var team = Team.new(goal: 1000, capacity: 10, one_at_a_time(4), Walker.new(1, 20))
   team.wake()
   while team.running.size > 1 { team.finish(1) }
   expect team.dispatcher.history.segment_count == 0
@@ -81,14 +91,14 @@ test "while the segment that's needed is late, the others fill the stockpile and
 }
 
 test "nothing is ordered beyond the goal" {
-  var team = Team { dispatcher: Dispatcher.new(0, 3, 10, 1), walker: Walker.new(1, 20), idle: 8 }
+  var team = Team.new(goal: 3, capacity: 10, one_at_a_time(8), Walker.new(1, 20))
   team.wake()
   expect team.running.size == 3
 }
 
 // Segments take equal times here, so one worker would need 4,000 rounds.
 test "eight workers stay useful, long after the stockpile has first filled" {
-  var team = Team { dispatcher: Dispatcher.new(0, 4000, 64, 1), walker: Walker.new(1, 10), idle: 8 }
+  var team = Team.new(goal: 4000, capacity: 64, one_at_a_time(8), Walker.new(1, 10))
   var rounds = 0
   team.wake()
   while not team.dispatcher.is_done() {
@@ -99,4 +109,19 @@ test "eight workers stay useful, long after the stockpile has first filled" {
   expect rounds < 800
   expect team.dispatcher.discarded > 64
   expect team.history() == plain.history_from(0, 4000, team.walker, hop_table)
+}
+
+// The ion hardly ever stays in its cage here, so few guesses come true.
+test "packs stay useful when the ion roams, by scouting" {
+  crew = Crew { workers: 2, batch_size: 16 }
+  var team = Team.new(goal: 30_000, capacity: 1024, crew, Walker.new(1, 30)), rounds = 0
+  team.hop_table = hot_table
+  team.wake()
+  while not team.dispatcher.is_done() {
+    for _ in 0..team.running.size { team.finish(0) }
+    rounds += 1
+  }
+
+  expect rounds < 2000
+  expect team.history() == plain.history_from(0, 30_000, team.walker, hot_table)
 }

@@ -9,6 +9,7 @@ import ./hops { HopTable }
 import ./lattice
 import ./material { Kelvin, Material }
 import ./report
+import ./scheduler { Crew }
 import ./segments { SegmentHops, Walker, max_segments }
 import ./workers { WorkerCount }
 
@@ -37,15 +38,17 @@ fn main() -> u8 {
   if options.workers is some(most) { cores.at_most(most) }
   worker_count = cores.count()
 
+  // A short segment takes less time than the dispatcher's lock does.
+  batch_size = if worker_count > 1 and options.hops < 5000 { 16 } else { 1 }
+  crew = Crew { workers: worker_count, batch_size }
   hop_table = HopTable.new(Material.new(options.seed), options.temperature)
   outcome = workers.run(
-    Dispatcher.new(start, options.segments, options.stockpile, batch_size: 1),
-    worker_count,
+    Dispatcher.new(start, options.segments, options.stockpile, crew),
     Walker.new(options.seed, options.hops),
     hop_table,
   )
 
-  text = report.of_history(outcome.history, options.top) + report.of_work(outcome, worker_count)
+  text = report.of_history(outcome.history, options.top) + report.of_work(outcome)
   io.write_stdout(text) catch e { return io.report(1, "splice: the report was lost: {e}") }
 
   0

@@ -28,7 +28,8 @@ pub fn of_history(history: History, top: Size) -> Text {
 }
 
 // Unlike the history, these counts depend on the threads' timing.
-pub fn of_work(outcome: Dispatcher, worker_count: Int) -> Text {
+pub fn of_work(outcome: Dispatcher) -> Text {
+  worker_count = outcome.crew.workers
   unused = outcome.discarded + outcome.splicer.held
   limit = outcome.splicer.capacity
 

@@ -1,6 +1,7 @@
 import ./dispatcher { Assignment }
 import ./lattice { Direction }
 import ./plain
+import ./scheduler { Crew }
 import ./segments { Segment, Tray }
 
 // The ion goes 3 hops east and 4 north, and on the way rattles up and down 500 times.
@@ -26,7 +27,8 @@ test "the report of a history" {
 }
 
 test "the report of the work" {
-  var dispatcher = Dispatcher.new(start: 0, goal: 2, capacity: 5, batch_size: 2), tray = Tray {}
+  crew = Crew { workers: 2, batch_size: 2 }
+  var dispatcher = Dispatcher.new(start: 0, goal: 2, capacity: 5, crew), tray = Tray {}
   expect dispatcher.trade(edit tray) is :simulate
 
   // The first segment leaves the site, so the second is never used.
@@ -35,7 +37,7 @@ test "the report of the work" {
     expect dispatcher.trade(edit tray) == assignment
   }
 
-  expect of_work(dispatcher, worker_count: 2) == """
+  expect of_work(dispatcher) == """
     Work, in segments, by 2 workers
       simulated                      3
       unused                         1 (33.3%)

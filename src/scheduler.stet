@@ -1,83 +1,196 @@
-// Learns where segments lead, and forecasts where the history will run out of them.
+// Learns where segments lead, and advises which to order next.
 //
-// It only gives advice. A bad forecast wastes work, but can't change the history.
+// An end takes two bytes, so the scheduler remembers it even if the segment was discarded. By
+// following those ends it finds the route: the segments that the history is sure to use. All of
+// those can then be simulated at once, however hard they were to foresee.
+//
+// It only gives advice. Bad advice wastes work, but can't change the history.
 import random
+import ./cages
 import ./lattice { Site, site_count }
+import ./segments { Order }
 import ./splicer { Splicer }
 
-// A guess is one of a site's latest ends, which takes constant time and memory.
-const remembered_ends = 16
+// `keep` asks for the next segment of the site's queue. `scout` asks for a later one, only to learn
+// where it ends.
+pub type Advice = keep(Site) | scout(Order)
 
-// A site keeps its segments until this many forecasts in a row have missed it. Without that, a
-// small stockpile would keep trading one useful segment for another.
+// How many workers there are, and the most orders that each gets at once.
+pub data Crew { workers: Int, batch_size: Int } where workers >= 1 and batch_size >= 1
+
+fn Crew.lanes(self) -> Int { @workers * @batch_size }
+
+// A guess is one of the latest ends, which takes constant time and memory.
+const remembered_ends = 8
+
+// A site keeps its segments until this many batches in a row have missed it. Without that, a small
+// stockpile would keep trading one useful segment for another.
 const patience = 32
 
+const unknown = u16.max_value()
+
+// These are counted in orders for each of the crew's lanes. Beyond `most_used`, the route's older
+// steps aren't replaced, which keeps sites from gaining known ends that they seldom need.
+const most_used = 4
+const most_hunches = 2
+
 type SiteNotes {
-  ends: [u16; remembered_ends] = [0; remembered_ends],  // a ring
-  ends_seen: Size = 0,
-  last_forecast: Int = 0,  // the latest forecast that reached this site
-  passed: Size = 0,        // how many of the site's segments that forecast used up
+  routed: Size = 0,             // how many of the site's segments are on the route
+  ahead: Deque<u16> = Deque(),  // the ends of those that have been ordered after them
+  last_wanted: Int = 0,         // how many orders there had been when it was last thought of
+  last_forecast: Int = 0,       // the latest forecast that reached this site
+  imagined: Size = 0,           // how many of `ahead` that forecast used up
+  ends: Ring = Ring {},
+  is_stocked: Bool = false,
 }
+
+// The number of the first segment that has never been ordered.
+fn SiteNotes.fresh(self) -> Int { @routed + @ahead.size }
+
+type Ring { items: [u16; remembered_ends] = [0; remembered_ends], added: Size = 0 }
+
+fn Ring.add(edit self, item: Site) {
+  @items[@added % remembered_ends] = u16(item)
+  @added += 1
+}
+
+fn Ring.pick(self, edit rng: random.Rng) -> Site? {
+  if @added == 0 { none } else { Site(@items[rng.below(min(@added, remembered_ends))]) }
+}
+
+// An imagined history, which goes on from the route's end.
+type Forecast { serial: Int, site: Site, steps_left: Size }
 
 pub type Scheduler {
-  rng: random.Rng = random.new(0),
+  crew: Crew,
   notes: List<SiteNotes> = List.filled(site_count, SiteNotes {}),
-  forecasts: Int = 0,
-  // has every site with a delivered segment, to save searching them all
-  stocked: Set<Site> = Set(),
+  orders: Int = 0,
+  route_end: Site,
+  unrouted: Size,                  // how many segments the history needs after the route
+  sure: Deque<Order> = Deque(),    // on the route, and not in the stockpile when it got there
+  used: Deque<Site> = Deque(),     // where the route has lately used up a segment
+  stocked: Deque<Site> = Deque(),  // has every site with a segment that's off the route
+  hunches: Int = 0,                // how many orders have been guesses since the route last grew
+  forecast: Forecast,
+  moves: Ring = Ring {},  // the bits that differed between a start and its end
+  roaming: Int = 0,       // of 1,024 recent segments, about how many left their cages
+  rng: random.Rng = random.new(0),
 } where notes.size == site_count
 
-pub fn Scheduler.new() -> Scheduler { Scheduler {} }
-
-pub fn Scheduler.learn(edit self, start: Site, end: Site) {
-  edit notes = @notes[start]
-  notes.ends[notes.ends_seen % remembered_ends] = u16(end)
-  notes.ends_seen += 1
-  @stocked.add(start)
+pub fn Scheduler.new(start: Site, goal: Size, crew: Crew) -> Scheduler {
+  forecast = Forecast { serial: 1, site: start, steps_left: goal }
+  Scheduler { crew, route_end: start, unrouted: goal, forecast }
 }
 
-// With nothing to go on, the guess is that the ion stays where it is.
-fn Scheduler.guess_end(edit self, start: Site) -> Site {
-  known = min(@notes[start].ends_seen, remembered_ends)
-  if known == 0 { start } else { @notes[start].ends[@rng.below(known)] }
+pub fn Scheduler.note_order(edit self, order: Order) {
+  @orders += 1
+  edit notes = @notes[order.site]
+  notes.last_wanted = @orders
+  if order.number == notes.fresh() { notes.ahead.push_back(unknown) }
 }
 
-// Imagines splicing all that has been requested, with a guess for each end that isn't known yet.
-// Returns the site where that runs out, or none if it lasts for the `needed` segments.
-pub fn Scheduler.forecast(edit self, splicer: Splicer, needed: Int) -> Site? {
-  // The current site comes first.
-  claim if needed > 0 and splicer.queued(splicer.current) == 0 { result == splicer.current }
+pub fn Scheduler.learn(edit self, order: Order, end: Site) {
+  edit notes = @notes[order.site]
+  if order.number < notes.routed { return }
+  notes.ahead[order.number - notes.routed] = u16(end)
+  notes.ends.add(end)
+  @moves.add(order.site ^ end)
+  @roaming += (Int(not cages.share_a_cage(order.site, end)) * 1024 - @roaming) / 64
+}
 
-  @forecasts += 1
-  var site = splicer.current
-  for _ in 0..needed {
-    position = @notes[site].pass(@forecasts)
-    if position >= splicer.queued(site) { return site }
-    site = splicer.end_at(site, position) else @guess_end(site)
+// Takes the route as far as the known ends go, and starts a new forecast from there.
+pub fn Scheduler.extend_route(edit self, splicer: Splicer) {
+  while @unrouted > 0 {
+    site = @route_end
+    edit notes = @notes[site]
+    @route_end = Site.of(notes.ahead.first() else unknown) else break
+    if notes.routed >= splicer.next_number(site) {
+      @sure.push_back(Order { site, number: notes.routed })
+    }
+
+    notes.ahead.pop_front()
+    notes.routed += 1
+    notes.last_wanted = @orders
+    @unrouted -= 1
+    @hunches = 0
+    if @used.size >= most_used * @crew.lanes() { @used.pop_front() }
+    @used.push_back(site)
+  }
+
+  @forecast = Forecast { serial: @forecast.serial + 1, site: @route_end, steps_left: @unrouted }
+}
+
+// `room` is how many more orders the stockpile has room for.
+pub fn Scheduler.advise(edit self, splicer: Splicer, room: Int) -> Advice? {
+  // Finding the route's next step comes first, unless the history is far behind.
+  if @unrouted > 0 and @notes[@route_end].ahead.is_empty() and @sure.size <= @crew.lanes() {
+    return @deepen(splicer, @route_end, may_keep: true)
+  }
+
+  while @sure.pop_front() is some(order) {
+    if order.number >= splicer.next_number(order.site) { return Advice.keep(order.site) }
+  }
+
+  // An ion that lingers in its cage will soon use most of what's forecast.
+  if @roaming < 1024 / 4 { return @keep_ahead(try @foresee(splicer, only_kept: true)) }
+
+  // One that roams could be anywhere, so each site needs a few ends to be known.
+  if @unrouted == 0 or @hunches >= most_hunches * @crew.lanes() { return none }
+  @hunches += 1
+  site = @used.pop_front() else try @foresee(splicer, only_kept: false)
+
+  // Some room is left for the route.
+  @deepen(splicer, site, may_keep: room > @crew.lanes())
+}
+
+// Asks for the first of the site's segments that has never been ordered.
+fn Scheduler.deepen(edit self, splicer: Splicer, site: Site, may_keep: Bool) -> Advice {
+  number = @notes[site].fresh()
+  can_keep = may_keep and splicer.next_number(site) == number
+  if can_keep { @keep_ahead(site) } else { :scout(Order { site, number }) }
+}
+
+fn Scheduler.keep_ahead(edit self, site: Site) -> Advice {
+  if not replace(edit @notes[site].is_stocked, true) { @stocked.push_back(site) }
+  :keep(site)
+}
+
+// Goes on with the forecast, with a guess for each end that isn't known yet. Returns the site where
+// it runs out of segments, or none if it lasts as long as the history.
+fn Scheduler.foresee(edit self, splicer: Splicer, only_kept: Bool) -> Site? {
+  while @forecast.steps_left > 0 {
+    site = @forecast.site
+    edit notes = @notes[site]
+    if notes.last_forecast != @forecast.serial { notes.imagined = 0 }
+    notes.last_forecast = @forecast.serial
+    notes.last_wanted = @orders
+    end = notes.ahead.get(notes.imagined) else return site
+    if only_kept and notes.routed + notes.imagined >= splicer.next_number(site) { return site }
+
+    notes.imagined += 1
+    @forecast.steps_left -= 1
+    @forecast.site = Site.of(end) else @guess_end(site)
   }
 
   none
 }
 
-// Returns the position in the site's queue of the next segment that this forecast would use.
-fn SiteNotes.pass(edit self, forecast: Int) -> Size {
-  position = if @last_forecast == forecast { @passed } else { 0 }
-  @last_forecast = forecast
-  @passed = position + 1
-  position
+// For a new site, the guess is a move that was made elsewhere, or else that the ion stays.
+fn Scheduler.guess_end(edit self, site: Site) -> Site {
+  @notes[site].ends.pick(edit @rng) else (site ^ (@moves.pick(edit @rng) else 0))
 }
 
-// Returns the site whose last segment is least likely to be missed, or none if all are worth
-// keeping.
-pub fn Scheduler.stalest(edit self, splicer: Splicer) -> Site? {
-  @stocked.retain(site => splicer.queued(site) > 0)
-  var found: Site? = none, oldest = @forecasts - patience
-  for site in @stocked {
-    if @notes[site].last_forecast <= oldest and splicer.can_discard(site) {
-      found = site
-      oldest = @notes[site].last_forecast
-    }
+// Returns a site whose last segment is unlikely to be missed, or none if all are worth keeping.
+pub fn Scheduler.find_stale(edit self, splicer: Splicer) -> Site? {
+  for _ in 0..@stocked.size {
+    site = @stocked[0]
+    edit notes = @notes[site]
+    has_spare = splicer.next_number(site) > notes.routed
+    is_stale = @orders - notes.last_wanted >= patience * @crew.batch_size
+    if has_spare and is_stale and splicer.can_discard(site) { return site }
+    @stocked.pop_front()
+    if has_spare { @stocked.push_back(site) } else { notes.is_stocked = false }
   }
 
-  found
+  none
 }

@@ -1,53 +1,100 @@
 import ./segments { Segment }
 
-fn stock(edit splicer: Splicer, site: Site, end: Site) {
-  order = splicer.request(site) else panic("it was refused")
-  splicer.deliver(Segment { order, end, tallies: [] })
+// A splicer and its scheduler, with no dispatcher between them.
+type Pair { splicer: Splicer, scheduler: Scheduler }
+
+fn Pair.new(goal: Size) -> Pair {
+  Pair {
+    splicer: Splicer.new(start: 1, capacity: 99),
+    scheduler: Scheduler.new(start: 1, goal, Crew { workers: 4, batch_size: 1 }),
+  }
 }
 
-test "a forecast follows the stockpile until it runs out" {
-  var splicer = Splicer.new(start: 1, capacity: 9), scheduler = Scheduler.new()
-  expect scheduler.forecast(splicer, needed: 9) == 1
-  stock(edit splicer, 1, end: 2)
-  stock(edit splicer, 2, end: 1)
-  expect scheduler.forecast(splicer, needed: 9) == 1
-  stock(edit splicer, 1, end: 3)
-  expect scheduler.forecast(splicer, needed: 4) == 3
-  expect scheduler.forecast(splicer, needed: 3) is none
+fn Pair.order(edit self, site: Site) -> Order {
+  order = @splicer.request(site) else panic("it was refused")
+  _ = @scheduler.keep_ahead(site)
+  @scheduler.note_order(order)
+  order
+}
+
+fn Pair.stock(edit self, site: Site, end: Site) {
+  order = @order(site)
+  @scheduler.learn(order, end)
+  @splicer.deliver(Segment { order, end })
+}
+
+fn Pair.scout(edit self, site: Site, end: Site) {
+  order = Order { site, number: @scheduler.notes[site].fresh() }
+  @scheduler.note_order(order)
+  @scheduler.learn(order, end)
+}
+
+fn Pair.advice(edit self, room: Int = 99) -> Advice? {
+  @scheduler.extend_route(@splicer)
+  @scheduler.advise(@splicer, room)
+}
+
+test "the route follows the stockpile until it runs out" {
+  var pair = Pair.new(goal: 4)
+  expect pair.advice() == :keep(1)
+  pair.stock(1, end: 2)
+  pair.stock(2, end: 1)
+  expect pair.advice() == :keep(1)
+  pair.stock(1, end: 3)
+  expect pair.advice() == :keep(3)
+  pair.stock(3, end: 3)
+  expect pair.advice() is none
+}
+
+test "the route goes on through scouted segments, which are then ordered again" {
+  var pair = Pair.new(goal: 4)
+  for (site, end) in [(7, 1), (1, 5), (5, 7), (9, 9)] { pair.scout(site, end) }
+
+  // Site 1's first segment has to be ordered before its second can be.
+  expect pair.advice() == :scout(Order { site: 1, number: 1 })
+  pair.scout(1, end: 9)
+  for site in [1, 5, 7, 1] {
+    expect pair.advice() == :keep(site)
+    _ = pair.order(site)
+  }
+
+  expect pair.advice() is none
 }
 
 test "it guesses an unfinished segment's end from what it has learned" {
-  var splicer = Splicer.new(start: 1, capacity: 9), scheduler = Scheduler.new()
-  _ = splicer.request(1)
-  expect scheduler.forecast(splicer, needed: 9) == 1
-  for end in [2, 2, 2, 3] { scheduler.learn(1, end) }
-  guesses = List.filled_by(1000, _ => scheduler.forecast(splicer, needed: 9))
-  expect guesses.all(site => site == 2 or site == 3)
-  expect 700 < guesses.count(site => site == 2) < 800
-
-  for _ in 0..remembered_ends { scheduler.learn(1, 4) }
-  for _ in 0..100 { expect scheduler.forecast(splicer, needed: 9) == 4 }
+  var pair = Pair.new(goal: 9)
+  _ = pair.order(1)
+  expect pair.advice() == :keep(1)
+  for end in [16, 16, 16, 256] { pair.stock(1, end) }
+  guesses = List.filled_by(1000, _ => pair.advice())
+  expect guesses.all(advice => advice == :keep(16) or advice == :keep(256))
+  expect 700 < guesses.count(advice => advice == :keep(16)) < 830
 }
 
-test "the site that forecasts left longest ago gives up its segments first" {
-  var splicer = Splicer.new(start: 1, capacity: 9), scheduler = Scheduler.new()
-  for (site, end) in [(1, 2), (2, 3), (1, 4), (2, 4)] {
-    stock(edit splicer, site, end)
-    scheduler.learn(site, end)
-  }
+test "a roaming ion's segments are replaced, and only scouted if room is short" {
+  var pair = Pair.new(goal: 999)
+  for i in 0..40 { pair.stock(1 + 100 * i, end: 101 + 100 * i) }
+  _ = pair.order(4001)
+  expect pair.advice() == :keep(2401)
+  expect pair.advice(room: 1) == :scout(Order { site: 2501, number: 1 })
+}
+
+test "a site gives up its spare segments once it has been missed for long enough" {
+  var pair = Pair.new(goal: 999)
+  for (site, end) in [(1, 2), (2, 3), (1, 4), (2, 4)] { pair.stock(site, end) }
 
   // The ion goes from 1 to 2 to 3, and leaves a segment behind at each of the first two.
-  for _ in 0..2 {
-    expect scheduler.forecast(splicer, needed: 9) == 3
-    expect scheduler.stalest(splicer) is none
-    _ = splicer.splice()
+  expect pair.advice() == :keep(3)
+  for _ in 0..2 { _ = pair.splicer.splice() }
+  for _ in 0..patience {
+    expect pair.scheduler.find_stale(pair.splicer) is none
+    _ = pair.order(3)
   }
 
-  for _ in 0..patience { _ = scheduler.forecast(splicer, needed: 9) }
   for site in [1, 2] {
-    expect scheduler.stalest(splicer) == site
-    splicer.discard(site)
+    expect pair.scheduler.find_stale(pair.splicer) == site
+    pair.splicer.discard(site)
   }
 
-  expect scheduler.stalest(splicer) is none
+  expect pair.scheduler.find_stale(pair.splicer) is none
 }

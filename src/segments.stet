@@ -17,12 +17,19 @@ pub data Order { site: Site, number: Size }
 // It keeps totals and not hops, so its size hardly grows with its length.
 pub data Segment { order: Order, end: Site, laps: Laps = [0; 3], tallies: List<Tally> = [] }
 
+// All that's kept of a segment that was only scouted.
+pub data Sighting { order: Order, end: Site }
+
 // What a worker carries to the dispatcher and back. Its lists are used over and over.
 pub data Tray {
-  orders: List<Order> = [],      // to simulate
-  finished: List<Segment> = [],  // to deliver
-  spliced: List<Segment> = [],   // to add up the visits of
+  orders: List<Order> = [],        // to simulate
+  scouts: List<Order> = [],        // to simulate, for their ends alone
+  finished: List<Segment> = [],    // to deliver
+  sightings: List<Sighting> = [],  // to deliver
+  spliced: List<Segment> = [],     // to add up the visits of
 }
+
+pub fn Tray.load(self) -> Int { @orders.size + @scouts.size }
 
 // One worker's scratch space.
 pub type Walker { seed: Int, length: SegmentHops, ledger: Box<Ledger> = Box.of(Ledger.new()) }
@@ -31,7 +38,12 @@ pub fn Walker.new(seed: Int, length: SegmentHops) -> Walker { Walker { seed, len
 
 pub fn Walker.fill_orders(edit self, hop_table: HopTable, edit tray: Tray) {
   for order in tray.orders { tray.finished.push(@simulate(hop_table, order)) }
+  for order in tray.scouts {
+    tray.sightings.push(Sighting { order, end: @simulate(hop_table, order).end })
+  }
+
   tray.orders.clear()
+  tray.scouts.clear()
 }
 
 // The segment depends only on the seed and the order, and not on who simulates it, or when.

@@ -61,12 +61,8 @@ pub fn Splicer.new(start: Site, capacity: Size) -> Splicer {
 // How many of the site's segments have been requested and not yet spliced.
 pub fn Splicer.queued(self, site: Site) -> Size { @queues[site].slots.size }
 
-// Where the segment at this position in the site's queue ends, if it has been delivered.
-pub fn Splicer.end_at(self, site: Site, position: Size) -> Site? {
-  require position < @queued(site)
-
-  @queues[site].slots[position]?.end
-}
+// The number that the site's next order will get.
+pub fn Splicer.next_number(self, site: Site) -> Int { @queues[site].used + @queued(site) }
 
 // The segment that the history needs next takes no room, because it's spliced as it arrives.
 pub fn Splicer.stockpiled(self) -> Int { @held - Int(@queued(@current) > 0) }

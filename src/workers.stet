@@ -30,12 +30,8 @@ fn SharedDispatcher.add_visits(edit self, visits: Visits) { @dispatcher.add_visi
 fn SharedDispatcher.outcome(self) -> Dispatcher { @dispatcher }
 
 // Returns the dispatcher once its history is complete, and all of its orders have been delivered.
-pub fn run(
-  take dispatcher: Dispatcher,
-  count: WorkerCount,
-  walker: Walker,
-  hop_table: HopTable,
-) -> Dispatcher {
+pub fn run(take dispatcher: Dispatcher, walker: Walker, hop_table: HopTable) -> Dispatcher {
+  count = dispatcher.crew.workers
   with Desk = SharedDispatcher { dispatcher } {
     cores.each(count, _ => work(walker, hop_table))
     Desk.outcome()

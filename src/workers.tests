@@ -1,6 +1,8 @@
 import ./lattice
 import ./material { Material }
 import ./plain
+import ./scheduler { Crew }
+import ./segments { Order }
 
 const hop_table = HopTable.new(Material.new(1), 650)
 
@@ -9,13 +11,16 @@ test "workers that act at once splice the plain version's history" {
   walker = Walker.new(3, 100)
   expected = plain.history_from(0, 24, walker, hop_table)
   simulate(only: [], () => {
-    outcome = run(Dispatcher.new(0, 24, capacity, batch_size), 3, walker, hop_table)
+    outcome =
+      run(Dispatcher.new(0, 24, capacity, Crew { workers: 3, batch_size }), walker, hop_table)
     expect outcome.history == expected
 
     // Whatever is reported as simulated has been delivered.
+    expect outcome.scouting == 0
     for site in 0..lattice.site_count {
-      for position in 0..outcome.splicer.queued(site) {
-        expect outcome.splicer.end_at(site, position) is not none
+      next = outcome.splicer.next_number(site)
+      for number in next - outcome.splicer.queued(site)..next {
+        expect not outcome.splicer.awaits(Order { site, number })
       }
     }
   })
