@@ -2,7 +2,7 @@ import random
 import ./hops { HopTable }
 import ./material { Material }
 import ./plain
-import ./segments { Walker }
+import ./walker { Walker }
 
 // At this temperature, the ion leaves its cage about once in 1,000 hops.
 const hop_table = HopTable.new(Material.new(1), 650)
@@ -39,7 +39,7 @@ fn Team.trade(edit self, take tray: Tray) -> Bool {
 // Brings back one running tray, and then lets the idle workers ask for work.
 fn Team.finish(edit self, which: Int) {
   var tray = @running.remove(which)
-  @walker.fill_orders(@hop_table, edit tray)
+  @walker.fill_orders(@hop_table, :hop_by_hop, edit tray)
   _ = @trade(tray)
   expect @dispatcher.is_done() or @is_running(@dispatcher.splicer.next_needed())
   @wake()

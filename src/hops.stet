@@ -60,6 +60,18 @@ fn row(site: Site, take chances: List<Int>) -> List<Column> {
   cells
 }
 
+// About how many hops the ion makes in a cage before it leaves. It's infinite if it never does.
+pub fn HopTable.mean_stay(self) -> F64 {
+  var escapes = 0
+  for i, cell in @cells {
+    cage = cages.cage_of(i / columns)
+    if cages.cage_of(destination(cell.below)) != cage { escapes += cell.threshold }
+    if cages.cage_of(destination(cell.above)) != cage { escapes += column_width - cell.threshold }
+  }
+
+  F64(site_count * certain) / F64(escapes)
+}
+
 // Returns the hop that follows `last`, for a uniformly random `draw`.
 pub inline fn HopTable.next(self, last: Hop, draw: u32) -> Hop {
   @cells[destination(last) * columns + Int(draw % columns)].choose(draw)

@@ -47,3 +47,9 @@ test "a hop lands on a neighbor, and says if it left the cube" (last: Hop, draw:
   to = lattice.coordinates(cages.site_at(destination(hop)))[direction.axis]
   expect exit_of(hop) == if (to - from).abs() == 1 { no_exit } else { Int(direction) }
 }
+
+test "the hotter the ion, the sooner it leaves its cage" {
+  expect HopTable.new(crystal, 1).mean_stay() == F64.infinity()
+  expect 800.0 < HopTable.new(crystal, 650).mean_stay() < 1200.0
+  expect (HopTable.new(crystal, Int.max_value()).mean_stay() - 2.0).abs() < 0.001
+}

@@ -57,6 +57,8 @@ pub fn Ledger.move_visit(edit self, from: Place, to: Place) {
   @entered[cages.cage_of(to)] = 1
 }
 
+pub fn Ledger.forget_exits(edit self) { @exits = [0; 8] }
+
 // Returns all that has been recorded, and forgets it.
 pub simd fn Ledger.close(edit self) -> (List<Tally>, Laps) {
   var tallies = List<Tally>()
@@ -78,7 +80,7 @@ pub simd fn Ledger.close(edit self) -> (List<Tally>, Laps) {
     laps[direction.axis] += direction.step * @exits[Int(direction)]
   }
 
-  @exits = [0; 8]
+  @forget_exits()
   (tallies, arrays.map(laps, lap => i32(lap)))
 }
 

@@ -8,9 +8,10 @@ import ./dispatcher { Dispatcher }
 import ./hops { HopTable }
 import ./lattice
 import ./material { Kelvin, Material }
+import ./plan { Job, Plan }
 import ./report
-import ./scheduler { Crew }
-import ./segments { SegmentHops, Walker, max_segments }
+import ./segments { SegmentHops, max_segments }
+import ./walker { Walker }
 import ./workers { WorkerCount }
 
 type SegmentCount = Int where 1 <= it <= max_segments
@@ -36,16 +37,21 @@ fn main() -> u8 {
 
   // More threads than cores would only queue for the dispatcher's lock.
   if options.workers is some(most) { cores.at_most(most) }
-  worker_count = cores.count()
+  job = Job {
+    segments: options.segments,
+    hops: options.hops,
+    stockpile: options.stockpile,
+    workers: cores.count(),
+    has_avx512: Chip.vector_width() is :bytes64,
+  }
 
-  // A short segment takes less time than the dispatcher's lock does.
-  batch_size = if worker_count > 1 and options.hops < 5000 { 16 } else { 1 }
-  crew = Crew { workers: worker_count, batch_size }
   hop_table = HopTable.new(Material.new(options.seed), options.temperature)
+  Plan { method, crew } = plan.choose(job, hop_table)
   outcome = workers.run(
     Dispatcher.new(start, options.segments, options.stockpile, crew),
     Walker.new(options.seed, options.hops),
     hop_table,
+    method,
   )
 
   text = report.of_history(outcome.history, options.top) + report.of_work(outcome)

@@ -48,7 +48,7 @@ pub fn Pack.start(edit self, lane: Lane, place: Place, rng: random.Rng) {
 pub fn Pack.place(self, lane: Lane) -> Place { @places[lane] }
 
 // Makes `length` hops in each of the `walking` lanes. Those that are also `counted` record them in
-// their ledgers.
+// their ledgers, and the rest only their exits.
 pub fn Pack.walk(
   edit self,
   hop_table: HopTable,

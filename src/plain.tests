@@ -4,7 +4,8 @@ import ./history { History, Visits }
 import ./hops { HopTable }
 import ./lattice { Direction, Site }
 import ./ledger { Ledger }
-import ./segments { Order, Segment, Walker }
+import ./segments { Order, Segment }
+import ./walker { Walker }
 
 pub fn segments_from(
   start: Site,

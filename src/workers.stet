@@ -5,7 +5,9 @@ import tasks { Notify }
 import ./dispatcher { Assignment, Dispatcher }
 import ./history { Visits }
 import ./hops { HopTable }
-import ./segments { Tray, Walker }
+import ./plan { Method }
+import ./segments { Tray }
+import ./walker { Walker }
 
 // The runtime starts at most this many threads.
 pub type WorkerCount = Int where 1 <= it <= 256
@@ -30,15 +32,20 @@ fn SharedDispatcher.add_visits(edit self, visits: Visits) { @dispatcher.add_visi
 fn SharedDispatcher.outcome(self) -> Dispatcher { @dispatcher }
 
 // Returns the dispatcher once its history is complete, and all of its orders have been delivered.
-pub fn run(take dispatcher: Dispatcher, walker: Walker, hop_table: HopTable) -> Dispatcher {
+pub fn run(
+  take dispatcher: Dispatcher,
+  walker: Walker,
+  hop_table: HopTable,
+  method: Method,
+) -> Dispatcher {
   count = dispatcher.crew.workers
   with Desk = SharedDispatcher { dispatcher } {
-    cores.each(count, _ => work(walker, hop_table))
+    cores.each(count, _ => work(walker, hop_table, method))
     Desk.outcome()
   }
 }
 
-fn work(take walker: Walker, hop_table: HopTable) {
+fn work(take walker: Walker, hop_table: HopTable, method: Method) {
   bell = Notify.new()
   var tray = Tray {}, visits = Visits.new()
   loop {
@@ -46,7 +53,7 @@ fn work(take walker: Walker, hop_table: HopTable) {
     if assignment is :wait { assignment = wait_for_assignment(bell, edit tray) }
     while tray.spliced.pop() is some(segment) { visits.add(segment.tallies) }
     if assignment is :stop { break }
-    walker.fill_orders(hop_table, edit tray)
+    walker.fill_orders(hop_table, method, edit tray)
   }
 
   Desk.add_visits(visits)

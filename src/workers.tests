@@ -11,8 +11,12 @@ test "workers that act at once splice the plain version's history" {
   walker = Walker.new(3, 100)
   expected = plain.history_from(0, 24, walker, hop_table)
   simulate(only: [], () => {
-    outcome =
-      run(Dispatcher.new(0, 24, capacity, Crew { workers: 3, batch_size }), walker, hop_table)
+    outcome = run(
+      Dispatcher.new(0, 24, capacity, Crew { workers: 3, batch_size }),
+      walker,
+      hop_table,
+      :hop_by_hop,
+    )
     expect outcome.history == expected
 
     // Whatever is reported as simulated has been delivered.

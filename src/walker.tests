@@ -1,4 +1,5 @@
-import ./lattice { Direction }
+import ./lattice { Direction, Site }
+import ./ledger { Tally }
 import ./material { Material }
 import ./plain
 
@@ -40,7 +41,7 @@ test "a segment sums up the plain path, whatever its walker did before" (
 ) {
   var walker = Walker.new(seed, length)
   for request in requests {
-    order = Order { site: request.site, number: request.number }
+    order = widened(request)
     history = plain.history_of([walker.simulate(warm, order)])
     path = plain_path(seed, order, length)
     expect history.end == path[length - 1]
@@ -77,3 +78,24 @@ test "an ion that's trapped in a cage visits its sites as Boltzmann says" {
     expect (F64(visits) / 2e6 - rates[i] / rates.sum()).abs() < 0.005
   }
 }
+
+const warm_sketch = Sketch.new(warm)
+
+type FewOrders = List<SmallOrder> where it.size <= 20
+
+test "packs fill a tray as going hop by hop does, whatever they did before" (
+  seed: Int,
+  length: ShortLength,
+  trays: [(FewOrders, FewOrders); 2],
+) {
+  var walker = Walker.new(seed, length)
+  for (orders, scouts) in trays {
+    var tray = Tray { orders: orders.map(widened), scouts: scouts.map(widened) }
+    var expected = copy tray
+    walker.fill_orders(warm, :in_packs(warm_sketch), edit tray)
+    walker.fill_orders(warm, :hop_by_hop, edit expected)
+    expect tray == expected
+  }
+}
+
+fn widened(order: SmallOrder) -> Order { Order { site: order.site, number: order.number } }
