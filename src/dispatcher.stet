@@ -1,8 +1,8 @@
 // Decides all that happens when a worker comes back: what's spliced, and what the worker does next.
-import ./history { History, Visits }
+import ./history { History, Totals }
 import ./lattice { Site }
 import ./scheduler { Crew, Scheduler }
-import ./segments { Order, Tray }
+import ./segments { Order, Receipts, Tray }
 import ./splicer { Splicer }
 
 pub type Assignment = simulate | wait | stop
@@ -17,6 +17,7 @@ pub type Dispatcher {
   pub readonly discarded: Size = 0,
   pub readonly fullest: Int = 0,  // the most that the stockpile has held
   scheduler: Scheduler,
+  receipts: List<Receipts>,  // for each worker to collect
 }
   claim @history.end == @splicer.current
   claim @history.segment_count <= @goal
@@ -33,14 +34,15 @@ pub fn Dispatcher.new(start: Site, goal: Size, capacity: Size, crew: Crew) -> Di
     history: History.new(start),
     splicer: Splicer.new(start, capacity),
     scheduler: Scheduler.new(start, goal, crew),
+    receipts: List.filled(crew.workers, Receipts {}),
   }
 }
 
 pub fn Dispatcher.is_done(self) -> Bool { @history.segment_count == @goal }
 
-pub fn Dispatcher.add_visits(edit self, visits: Visits) { @history.add_visits(visits) }
+pub fn Dispatcher.add_totals(edit self, totals: Totals) { @history.add_totals(totals) }
 
-// Takes a worker's finished segments, and gives it those that could be spliced and its next orders.
+// Takes a worker's finished segments, and gives it its receipts and its next orders.
 //
 // This has to be one step. The ion only moves when a segment comes in, so the worker that brought
 // it is always free for the new site, however busy the others are.
@@ -58,7 +60,8 @@ pub fn Dispatcher.trade(edit self, edit tray: Tray) -> Assignment {
 
   @receive(edit tray)
   @scheduler.extend_route(@splicer)
-  @splice_all(edit tray)
+  @splice_all()
+  @hand_over_receipts(edit tray)
   if @is_done() { return :stop }
   if @splicer.queued(@splicer.current) == 0 { @keep(@splicer.current, edit tray) }
   @order_ahead(edit tray)
@@ -78,7 +81,7 @@ fn Dispatcher.receive(edit self, edit tray: Tray) {
   tray.sightings.clear()
 }
 
-fn Dispatcher.splice_all(edit self, edit tray: Tray) {
+fn Dispatcher.splice_all(edit self) {
   claim @is_done()
     or @splicer.queued(@splicer.current) == 0
     or @splicer.awaits(@splicer.next_needed())
@@ -87,8 +90,16 @@ fn Dispatcher.splice_all(edit self, edit tray: Tray) {
   while not @is_done() {
     segment = @splicer.splice() else return
     @history.append(segment)
-    tray.spliced.push(segment)
+    @receipts[segment.ticket.worker].spliced.push(segment.ticket.slot)
   }
+}
+
+fn Dispatcher.hand_over_receipts(edit self, edit tray: Tray) {
+  edit waiting = @receipts[tray.worker]
+  tray.receipts.spliced.extend(waiting.spliced)
+  tray.receipts.discarded.extend(waiting.discarded)
+  waiting.spliced.clear()
+  waiting.discarded.clear()
 }
 
 // A scout needs no place in the stockpile, but it's ordered ahead of need, and so it counts.
@@ -98,7 +109,8 @@ fn Dispatcher.order_ahead(edit self, edit tray: Tray) {
   while tray.load() < @crew.batch_size {
     if @room() == 0 {
       stale = @scheduler.find_stale(@splicer) else return
-      @splicer.discard(stale)
+      ticket = @splicer.discard(stale).ticket
+      @receipts[ticket.worker].discarded.push(ticket.slot)
       @discarded += 1
     }
 

@@ -11,15 +11,18 @@ const hot_table = HopTable.new(Material.new(1), 3000)
 // Imaginary workers, whose trays come back in whatever order a test likes.
 type Team {
   dispatcher: Dispatcher,
-  walker: Walker,
-  idle: Int,
+  walkers: List<Walker>,
+  idle: List<Tray>,
   hop_table: HopTable = hop_table,
   running: List<Tray> = [],
-  visits: Visits = Visits.new(),
 }
 
-fn Team.new(goal: Size, capacity: Size, crew: Crew, take walker: Walker) -> Team {
-  Team { dispatcher: Dispatcher.new(0, goal, capacity, crew), walker, idle: crew.workers }
+fn Team.new(goal: Size, capacity: Size, crew: Crew, walker: Walker) -> Team {
+  Team {
+    dispatcher: Dispatcher.new(0, goal, capacity, crew),
+    walkers: List.filled(crew.workers, walker),
+    idle: List.filled_by(crew.workers, worker => Tray { worker: u8(worker) }),
+  }
 }
 
 fn one_at_a_time(workers: Int) -> Crew { Crew { workers, batch_size: 1 } }
@@ -29,33 +32,35 @@ fn Team.is_running(self, order: Order) -> Bool { @running.any(tray => tray.order
 // Returns false if the worker is left idle.
 fn Team.trade(edit self, take tray: Tray) -> Bool {
   assignment = @dispatcher.trade(edit tray)
-  while tray.spliced.pop() is some(segment) { @visits.add(segment.tallies) }
   expect tray.load() <= @dispatcher.crew.batch_size
   expect not tray.orders.any(order => @is_running(order))
-  if assignment is :simulate { @running.push(tray) } else { @idle += 1 }
+  if assignment is :simulate { @running.push(tray) } else { @idle.push(tray) }
   assignment is :simulate
 }
 
 // Brings back one running tray, and then lets the idle workers ask for work.
 fn Team.finish(edit self, which: Int) {
   var tray = @running.remove(which)
-  @walker.fill_orders(@hop_table, :hop_by_hop, edit tray)
+  @walkers[tray.worker].work_on(@hop_table, :hop_by_hop, edit tray)
   _ = @trade(tray)
   expect @dispatcher.is_done() or @is_running(@dispatcher.splicer.next_needed())
   @wake()
 }
 
 fn Team.wake(edit self) {
-  while @idle > 0 {
-    @idle -= 1
-    if not @trade(Tray {}) { break }
-  }
+  while @idle.pop() is some(tray) and @trade(tray) {}
 }
 
-fn Team.history(self) -> History {
-  var history = @dispatcher.history
-  history.add_visits(@visits)
-  history
+// Each worker trades once more, to collect its last receipts.
+fn Team.history(edit self) -> History {
+  while not @running.is_empty() { @finish(0) }
+  for edit tray in @idle {
+    expect @dispatcher.trade(edit tray) is :stop
+    @walkers[tray.worker].work_on(@hop_table, :hop_by_hop, edit tray)
+    @dispatcher.add_totals(@walkers[tray.worker].shelf.totals)
+  }
+
+  @dispatcher.history
 }
 
 type Few = Int where 1 <= it <= 9
@@ -87,7 +92,7 @@ test "while the segment that's needed is late, the others fill the stockpile and
   team.wake()
   while team.running.size > 1 { team.finish(1) }
   expect team.dispatcher.history.segment_count == 0
-  expect team.dispatcher.fullest == 10 and team.idle == 3
+  expect team.dispatcher.fullest == 10 and team.idle.size == 3
 }
 
 test "nothing is ordered beyond the goal" {
@@ -108,7 +113,7 @@ test "eight workers stay useful, long after the stockpile has first filled" {
 
   expect rounds < 800
   expect team.dispatcher.discarded > 64
-  expect team.history() == plain.history_from(0, 4000, team.walker, hop_table)
+  expect team.history() == plain.history_from(0, 4000, team.walkers[0], hop_table)
 }
 
 // The ion hardly ever stays in its cage here, so few guesses come true.
@@ -123,5 +128,5 @@ test "packs stay useful when the ion roams, by scouting" {
   }
 
   expect rounds < 2000
-  expect team.history() == plain.history_from(0, 30_000, team.walker, hot_table)
+  expect team.history() == plain.history_from(0, 30_000, team.walkers[0], hot_table)
 }

@@ -20,9 +20,13 @@ pub fn Tally.unit(self) -> Int { 1 << (Int(@label) / cage_count % 4 * 8) }
 
 pub fn Tally.total(self) -> Int { @counts.sum(count => Int(count)) * @unit() }
 
-// How many more times the ion left the cube forward than backward, along each axis. A lap takes 16
-// hops, so a segment's fit.
-pub type Laps = [i32; 3]
+// What happened in a segment. These are totals and not hops, so they hardly grow with its length.
+pub data Contents {
+  tallies: List<Tally>,
+  // How many more times the ion left the cube forward than backward, along each axis. A lap takes
+  // 16 hops, so they fit.
+  laps: [i32; 3],
+}
 
 // Between segments, all of it is zero.
 pub type Ledger {
@@ -60,7 +64,7 @@ pub fn Ledger.move_visit(edit self, from: Place, to: Place) {
 pub fn Ledger.forget_exits(edit self) { @exits = [0; 8] }
 
 // Returns all that has been recorded, and forgets it.
-pub simd fn Ledger.close(edit self) -> (List<Tally>, Laps) {
+pub simd fn Ledger.close(edit self) -> Contents {
   var tallies = List<Tally>()
   for first in 0..cage_count by 64 {
     var entered: u64 = 0
@@ -81,7 +85,7 @@ pub simd fn Ledger.close(edit self) -> (List<Tally>, Laps) {
   }
 
   @forget_exits()
-  (tallies, arrays.map(laps, lap => i32(lap)))
+  Contents { tallies, laps: arrays.map(laps, lap => i32(lap)) }
 }
 
 inline fn Ledger.close_cage(edit self, cage: Cage, edit tallies: List<Tally>) {

@@ -21,7 +21,7 @@ const strip = 32
 const plane_size = window + 64
 
 type Position = u32 where it <= window
-type SmallPlace = u32 where it < lattice.site_count
+pub type SmallPlace = u32 where it < lattice.site_count
 
 // A bit for each lane.
 pub type Lanes = u16
@@ -33,7 +33,7 @@ pub type Pack {
   forks: [u8; lane_count * forks_size] = [0; lane_count * forks_size],
   trails: [u8; lane_count * 64] = [0; lane_count * 64],
   streams: Streams = Streams.new(),
-  places: [SmallPlace; lane_count] = [0; lane_count],
+  pub readonly places: [SmallPlace; lane_count] = [0; lane_count],
   positions: [Position; lane_count] = [0; lane_count],
   unsure: [u64; lane_count] = [0; lane_count],
 }
@@ -44,8 +44,6 @@ pub fn Pack.start(edit self, lane: Lane, place: Place, rng: random.Rng) {
   @places[lane] = u32(place)
   @streams.set(lane, rng)
 }
-
-pub fn Pack.place(self, lane: Lane) -> Place { @places[lane] }
 
 // Makes `length` hops in each of the `walking` lanes. Those that are also `counted` record them in
 // their ledgers, and the rest only their exits.
@@ -150,7 +148,7 @@ simd fn Pack.walk_window(
     })
 
     each_lane(going, lane => {
-      (place, block) = (@place(lane), @block(lane))
+      (place, block) = (@places[lane], @block(lane))
       trail = follow_forks(place, block, @forks.chunk(lane, forks_size))
       rows.store(edit @trails, lane * 64, trail)
       last = min(limit - 1 - @positions[lane], 63)

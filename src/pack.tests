@@ -20,7 +20,7 @@ fn check_pack(heat: Heat, seed: Int, length: Int, walking: Lanes, counted: Lanes
       plain.record(last)
     }
 
-    expect pack.place(lane) == hops.destination(last)
+    expect pack.places[lane] == hops.destination(last)
     if (counted >> lane) & 1 == 1 { expect ledgers[lane].close() == plain.close() }
   })
 }

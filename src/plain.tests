@@ -1,51 +1,47 @@
 // The plain version, which other tests compare with. It has no splicer, scheduler or stockpile, and
-// simulates each segment when the history needs it.
-import ./history { History, Visits }
+// simulates each segment hop by hop, when the history needs it.
+import ./history { History, Totals }
 import ./hops { HopTable }
 import ./lattice { Direction, Site }
-import ./ledger { Ledger }
+import ./ledger { Contents, Ledger }
 import ./segments { Order, Segment }
 import ./walker { Walker }
 
-pub fn segments_from(
-  start: Site,
-  count: Int,
-  take walker: Walker,
-  hop_table: HopTable,
-) -> List<Segment> {
-  var chain = List<Segment>(), uses = Map<Int, Int>()
-  for _ in 0..count {
-    site = chain.last()?.end else start
-    chain.push(walker.simulate(hop_table, Order { site, number: uses.get(site) else 0 }))
-    uses.increment(site)
-  }
-
-  chain
-}
-
 pub fn history_from(start: Site, count: Int, take walker: Walker, hop_table: HopTable) -> History {
-  history_of(segments_from(start, count, walker, hop_table))
-}
-
-pub fn history_of(chain: [Segment]) -> History {
-  var history = History.new(chain[0].order.site), visits = Visits.new()
-  for segment in chain {
-    history.append(segment)
-    visits.add(segment.tallies)
+  var history = History.new(start), totals = Totals.new(), uses = Map<Int, Int>()
+  for _ in 0..count {
+    order = Order { site: history.end, number: uses.get(history.end) else 0 }
+    (end, contents) = walker.simulate(hop_table, order)
+    history.append(Segment { order, end })
+    totals.add(contents)
+    uses.increment(order.site)
   }
 
-  history.add_visits(visits)
+  history.add_totals(totals)
   history
 }
 
-// Makes the segment of an ion that's told which way to go.
-pub fn segment_along(start: Site, path: [Direction]) -> Segment {
+// Makes the history of a single segment.
+pub fn history_of(start: Site, simulated: (Site, Contents)) -> History {
+  var history = History.new(start)
+  extend(edit history, simulated)
+  history
+}
+
+pub fn extend(edit history: History, simulated: (Site, Contents)) {
+  var totals = Totals.new()
+  totals.add(simulated.1)
+  history.append(Segment { order: Order { site: history.end, number: 0 }, end: simulated.0 })
+  history.add_totals(totals)
+}
+
+// Simulates an ion that's told which way to go.
+pub fn walk_along(start: Site, path: [Direction]) -> (Site, Contents) {
   var ledger = Ledger.new(), site = start
   for direction in path {
     ledger.record(hops.leaving(site, direction))
     site = lattice.neighbor(site, direction)
   }
 
-  (tallies, laps) = ledger.close()
-  Segment { order: Order { site: start, number: 0 }, end: site, laps, tallies }
+  (site, ledger.close())
 }

@@ -6,8 +6,8 @@ import ./material { hop_nanometers }
 
 // Lists at most `top` of the busiest sites.
 pub fn of_history(history: History, top: Size) -> Text {
-  busiest = history.visits.busiest_sites()
-  hop_count = history.visits.total()
+  busiest = history.totals.busiest_sites()
+  hop_count = history.totals.hop_count()
   [x, y, z] = history.displacement()
   straight_hops = (F64(x).powi(2) + F64(y).powi(2) + F64(z).powi(2)).sqrt()
 
@@ -20,7 +20,7 @@ pub fn of_history(history: History, top: Size) -> Text {
   text += "Visits\n"
   text += row("sites visited", busiest.size.with_commas(), "of {site_count.with_commas()}")
   for site in busiest.first_items(top) {
-    visits = history.visits.at(site)
+    visits = history.totals.visits(site)
     text += row(lattice.name(site), visits.with_commas(), percent(visits, hop_count))
   }
 

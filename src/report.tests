@@ -8,7 +8,7 @@ import ./segments { Segment, Tray }
 test "the report of a history" {
   var path = [Direction.east] + List.filled_by(1000, i => [Direction.up, :down][i % 2])
   path.extend([:east, :east, :north, :north, :north, :north])
-  history = plain.history_of([plain.segment_along(site("aaa"), path)])
+  history = plain.history_of(site("aaa"), plain.walk_along(site("aaa"), path))
 
   expect of_history(history, top: 3) == """
     History from aaa to dea

@@ -1,6 +1,5 @@
 // A segment is a short piece of the ion's wandering.
 import ./lattice { Site }
-import ./ledger { Laps, Tally }
 
 // The generator has 2^62 distinct streams, and each of the 2^12 sites needs one for each segment.
 pub const max_segments = 1 << 50
@@ -11,19 +10,25 @@ pub type SegmentHops = Int where 1 <= it < 1 << 32
 // Asks for one of a site's segments. Each site numbers its own, from 0.
 pub data Order { site: Site, number: Size }
 
-// It keeps totals and not hops, so its size hardly grows with its length.
-pub data Segment { order: Order, end: Site, laps: Laps = [0; 3], tallies: List<Tally> = [] }
+// Says which worker has a segment's contents, and in which slot of its shelf.
+pub data Ticket { worker: u8, slot: Size }
+
+pub data Segment { order: Order, end: Site, ticket: Ticket = Ticket { worker: 0, slot: 0 } }
+
+// The slots of a worker's segments that have left the stockpile.
+pub data Receipts { spliced: List<Size> = [], discarded: List<Size> = [] }
 
 // All that's kept of a segment that was only scouted.
 pub data Sighting { order: Order, end: Site }
 
 // What a worker carries to the dispatcher and back. Its lists are used over and over.
 pub data Tray {
+  worker: u8 = 0,
   orders: List<Order> = [],        // to simulate
   scouts: List<Order> = [],        // to simulate, for their ends alone
   finished: List<Segment> = [],    // to deliver
   sightings: List<Sighting> = [],  // to deliver
-  spliced: List<Segment> = [],     // to add up the visits of
+  receipts: Receipts = Receipts {},
 }
 
 pub fn Tray.load(self) -> Int { @orders.size + @scouts.size }
@@ -31,4 +36,8 @@ pub fn Tray.load(self) -> Int { @orders.size + @scouts.size }
 // Counts through the orders, and then the scouts.
 pub fn Tray.order_at(self, i: Size) -> Order {
   if i < @orders.size { @orders[i] } else { @scouts[i - @orders.size] }
+}
+
+pub fn Tray.sight(edit self, i: Size, end: Site) {
+  @sightings.push(Sighting { order: @order_at(i), end })
 }

@@ -150,11 +150,14 @@ pub fn Splicer.can_discard(self, site: Site) -> Bool {
 
 // Frees the room of the site's last segment. The site's next order gets its number, and so the same
 // segment, which keeps the choice of what to discard from biasing the history.
-pub fn Splicer.discard(edit self, site: Site) {
+pub fn Splicer.discard(edit self, site: Site) -> ignorable Segment {
   require @can_discard(site)
   claim @stockpiled() == (old self).stockpiled() - 1
   claim every order: Order { @awaits(order) == (old self).awaits(order) }
 
-  @queues[site].slots.pop_back()
+  edit slots = @queues[site].slots
+  some(some(segment)) = slots.pop_back() else panic("the last slot is full")
+  if slots.is_empty() { slots = Deque() }  // It may have been long, and the ion has gone.
   @held -= 1
+  segment
 }

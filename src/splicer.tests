@@ -1,4 +1,4 @@
-fn segment_for(order: Order, end: Site) -> Segment { Segment { order, end, tallies: [] } }
+fn segment_for(order: Order, end: Site) -> Segment { Segment { order, end } }
 
 fn Splicer.granted(edit self, site: Site) -> Order { @request(site) else panic("it was refused") }
 

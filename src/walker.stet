@@ -3,18 +3,25 @@
 import random
 import ./cages
 import ./hops { HopTable }
-import ./lattice { site_count }
-import ./ledger { Ledger }
+import ./lattice { Site, site_count }
+import ./ledger { Contents, Ledger }
 import ./pack { Pack }
 import ./plan { Method }
-import ./segments { Order, Segment, SegmentHops, Sighting, Tray, max_segments }
+import ./segments { Order, Segment, SegmentHops, Ticket, Tray, max_segments }
+import ./shelf { Shelf }
 import ./sketch { Sketch }
 import ./streams { lane_count }
 
-// One worker's scratch space, which is made when it's first needed.
-pub type Walker { seed: Int, length: SegmentHops, ledgers: List<Ledger> = [], pack: Box<Pack>? }
+// Each worker has one. Its scratch space is made when it's first needed.
+pub type Walker {
+  seed: Int,
+  length: SegmentHops,
+  pub readonly shelf: Shelf = Shelf.new(),
+  ledgers: List<Ledger> = [],
+  pack: Box<Pack>? = none,
+}
 
-pub fn Walker.new(seed: Int, length: SegmentHops) -> Walker { Walker { seed, length, pack: none } }
+pub fn Walker.new(seed: Int, length: SegmentHops) -> Walker { Walker { seed, length } }
 
 // Stream 0 makes the material.
 fn stream_of(seed: Int, order: Order) -> random.Rng {
@@ -23,13 +30,19 @@ fn stream_of(seed: Int, order: Order) -> random.Rng {
   random.stream(seed, 1 + order.number * site_count + order.site)
 }
 
-pub fn Walker.fill_orders(edit self, hop_table: HopTable, method: Method, edit tray: Tray) {
+// Files the tray's receipts, and turns its orders and scouts into segments and sightings.
+pub fn Walker.work_on(edit self, hop_table: HopTable, method: Method, edit tray: Tray) {
+  for slot in tray.receipts.spliced { @shelf.count_in(slot) }
+  for slot in tray.receipts.discarded { @shelf.remove(slot) }
+  tray.receipts.spliced.clear()
+  tray.receipts.discarded.clear()
+
   if method is :in_packs(sketch) and tray.load() > 1 {
     for first in 0..tray.load() by lane_count { @fill_pack(hop_table, sketch, first, edit tray) }
   } else {
-    for order in tray.orders { tray.finished.push(@simulate(hop_table, order)) }
-    for order in tray.scouts {
-      tray.sightings.push(Sighting { order, end: @simulate(hop_table, order).end })
+    for i in 0..tray.load() {
+      (end, contents) = @simulate(hop_table, tray.order_at(i))
+      if i < tray.orders.size { @finish(i, end, contents, edit tray) } else { tray.sight(i, end) }
     }
   }
 
@@ -37,10 +50,13 @@ pub fn Walker.fill_orders(edit self, hop_table: HopTable, method: Method, edit t
   tray.scouts.clear()
 }
 
-// Goes hop by hop.
-pub fn Walker.simulate(edit self, hop_table: HopTable, order: Order) -> Segment {
-  claim result.order == order
+fn Walker.finish(edit self, i: Size, end: Site, take contents: Contents, edit tray: Tray) {
+  ticket = Ticket { worker: tray.worker, slot: @shelf.put(contents) }
+  tray.finished.push(Segment { order: tray.orders[i], end, ticket })
+}
 
+// Goes hop by hop, and returns the segment's end and its contents.
+pub fn Walker.simulate(edit self, hop_table: HopTable, order: Order) -> (Site, Contents) {
   if @ledgers.is_empty() { @ledgers.push(Ledger.new()) }
   edit ledger = @ledgers[0]
   var rng = stream_of(@seed, order), last = hops.arriving(cages.place_of(order.site))
@@ -49,8 +65,7 @@ pub fn Walker.simulate(edit self, hop_table: HopTable, order: Order) -> Segment 
     ledger.record(last)
   }
 
-  (tallies, laps) = ledger.close()
-  Segment { order, end: cages.site_at(hops.destination(last)), laps, tallies }
+  (cages.site_at(hops.destination(last)), ledger.close())
 }
 
 // Simulates as many as a pack holds of the tray's orders and then its scouts, from `first` on.
@@ -69,14 +84,14 @@ fn Walker.fill_pack(edit self, hop_table: HopTable, sketch: Sketch, first: Size,
   }
 
   pack.walk(hop_table, sketch, @length, u16((1 << count) - 1), u16((1 << kept) - 1), edit @ledgers)
+  places = pack.places
   for lane in 0..count {
-    (order, end) = (tray.order_at(first + lane), cages.site_at(pack.place(lane)))
+    end = cages.site_at(places[lane])
     if lane < kept {
-      (tallies, laps) = @ledgers[lane].close()
-      tray.finished.push(Segment { order, end, laps, tallies })
+      @finish(first + lane, end, @ledgers[lane].close(), edit tray)
     } else {
       @ledgers[lane].forget_exits()
-      tray.sightings.push(Sighting { order, end })
+      tray.sight(first + lane, end)
     }
   }
 }

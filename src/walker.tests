@@ -42,12 +42,12 @@ test "a segment sums up the plain path, whatever its walker did before" (
   var walker = Walker.new(seed, length)
   for request in requests {
     order = widened(request)
-    history = plain.history_of([walker.simulate(warm, order)])
+    history = plain.history_of(order.site, walker.simulate(warm, order))
     path = plain_path(seed, order, length)
     expect history.end == path[length - 1]
     expect history.displacement() == plain_displacement(order.site, path)
-    expect history.visits.total() == length
-    expect path.all(site => history.visits.at(site) == path.count(other => other == site))
+    expect history.totals.hop_count() == length
+    expect path.all(site => history.totals.visits(site) == path.count(other => other == site))
   }
 }
 
@@ -55,7 +55,7 @@ test "no two orders give the same segment" {
   var walker = Walker.new(1, 200), seen = List<List<Tally>>()
   for site in 0..4 {
     for number in [0, 1, 2, 4096, max_segments - 1] {
-      seen.push_unique(walker.simulate(warm, Order { site, number }).tallies)
+      seen.push_unique(walker.simulate(warm, Order { site, number }).1.tallies)
     }
   }
 
@@ -74,7 +74,7 @@ test "an ion that's trapped in a cage visits its sites as Boltzmann says" {
   var walker = Walker.new(1, 2_000_000)
   segment = walker.simulate(HopTable.new(crystal, 150), Order { site: 0, number: 0 })
   for i, site in cage {
-    visits = plain.history_of([segment]).visits.at(site)
+    visits = plain.history_of(0, segment).totals.visits(site)
     expect (F64(visits) / 2e6 - rates[i] / rates.sum()).abs() < 0.005
   }
 }
@@ -88,13 +88,13 @@ test "packs fill a tray as going hop by hop does, whatever they did before" (
   length: ShortLength,
   trays: [(FewOrders, FewOrders); 2],
 ) {
-  var walker = Walker.new(seed, length)
+  var packed = Walker.new(seed, length), single = Walker.new(seed, length)
   for (orders, scouts) in trays {
     var tray = Tray { orders: orders.map(widened), scouts: scouts.map(widened) }
     var expected = copy tray
-    walker.fill_orders(warm, :in_packs(warm_sketch), edit tray)
-    walker.fill_orders(warm, :hop_by_hop, edit expected)
-    expect tray == expected
+    packed.work_on(warm, :in_packs(warm_sketch), edit tray)
+    single.work_on(warm, :hop_by_hop, edit expected)
+    expect tray == expected and packed.shelf == single.shelf
   }
 }
 

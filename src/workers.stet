@@ -3,7 +3,7 @@
 import cores
 import tasks { Notify }
 import ./dispatcher { Assignment, Dispatcher }
-import ./history { Visits }
+import ./history { Totals }
 import ./hops { HopTable }
 import ./plan { Method }
 import ./segments { Tray }
@@ -12,7 +12,7 @@ import ./walker { Walker }
 // The runtime starts at most this many threads.
 pub type WorkerCount = Int where 1 <= it <= 256
 
-locked port Desk = SharedDispatcher { trade, add_visits, outcome }
+locked port Desk = SharedDispatcher { trade, add_totals, outcome }
 
 // Each worker has a bell of its own, and `idle` has those of the workers that are waiting.
 type SharedDispatcher { dispatcher: Dispatcher, idle: List<Notify> = [] }
@@ -27,7 +27,7 @@ fn SharedDispatcher.trade(edit self, bell: Notify, edit tray: Tray) -> (Assignme
   (assignment, none)
 }
 
-fn SharedDispatcher.add_visits(edit self, visits: Visits) { @dispatcher.add_visits(visits) }
+fn SharedDispatcher.add_totals(edit self, totals: Totals) { @dispatcher.add_totals(totals) }
 
 fn SharedDispatcher.outcome(self) -> Dispatcher { @dispatcher }
 
@@ -40,23 +40,22 @@ pub fn run(
 ) -> Dispatcher {
   count = dispatcher.crew.workers
   with Desk = SharedDispatcher { dispatcher } {
-    cores.each(count, _ => work(walker, hop_table, method))
+    cores.each(count, worker => work(u8(worker), walker, hop_table, method))
     Desk.outcome()
   }
 }
 
-fn work(take walker: Walker, hop_table: HopTable, method: Method) {
+fn work(worker: u8, take walker: Walker, hop_table: HopTable, method: Method) {
   bell = Notify.new()
-  var tray = Tray {}, visits = Visits.new()
+  var tray = Tray { worker }
   loop {
     var assignment = trade(bell, edit tray)
     if assignment is :wait { assignment = wait_for_assignment(bell, edit tray) }
-    while tray.spliced.pop() is some(segment) { visits.add(segment.tallies) }
+    walker.work_on(hop_table, method, edit tray)
     if assignment is :stop { break }
-    walker.fill_orders(hop_table, method, edit tray)
   }
 
-  Desk.add_visits(visits)
+  Desk.add_totals(walker.shelf.totals)
 }
 
 // The bell is rung outside the lock, since the thread that wakes may take this one's core.
