@@ -61,7 +61,7 @@ pub fn Dispatcher.trade(edit self, edit tray: Tray) -> Assignment {
   @receive(edit tray)
   @scheduler.extend_route(@splicer)
   @splice_all()
-  @hand_over_receipts(edit tray)
+  tray.receipts.take_all(edit @receipts[tray.worker])
   if @is_done() { return :stop }
   if @splicer.queued(@splicer.current) == 0 { @keep(@splicer.current, edit tray) }
   @order_ahead(edit tray)
@@ -94,19 +94,11 @@ fn Dispatcher.splice_all(edit self) {
   }
 }
 
-fn Dispatcher.hand_over_receipts(edit self, edit tray: Tray) {
-  edit waiting = @receipts[tray.worker]
-  tray.receipts.spliced.extend(waiting.spliced)
-  tray.receipts.discarded.extend(waiting.discarded)
-  waiting.spliced.clear()
-  waiting.discarded.clear()
-}
-
 // A scout needs no place in the stockpile, but it's ordered ahead of need, and so it counts.
 fn Dispatcher.room(self) -> Int { @splicer.capacity - @splicer.stockpiled() - @scouting }
 
 fn Dispatcher.order_ahead(edit self, edit tray: Tray) {
-  while tray.load() < @crew.batch_size {
+  while tray.load() < @crew.batch_for(tray.worker) {
     if @room() == 0 {
       stale = @scheduler.find_stale(@splicer) else return
       ticket = @splicer.discard(stale).ticket

@@ -47,13 +47,9 @@ fn main() -> u8 {
 
   hop_table = HopTable.new(Material.new(options.seed), options.temperature)
   Plan { method, crew } = plan.choose(job, hop_table)
-  outcome = workers.run(
-    Dispatcher.new(start, options.segments, options.stockpile, crew),
-    Walker.new(options.seed, options.hops),
-    hop_table,
-    method,
-  )
-
+  dispatcher = Dispatcher.new(start, options.segments, options.stockpile, crew)
+  walker = Walker.new(options.seed, options.hops)
+  outcome = workers.run(dispatcher, walker, hop_table, method)
   text = report.of_history(outcome.history, options.top) + report.of_work(outcome)
   io.write_stdout(text) catch e { return io.report(1, "splice: the report was lost: {e}") }
 

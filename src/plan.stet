@@ -15,26 +15,45 @@ pub data Job { segments: Int, hops: Int, stockpile: Size, workers: Int, has_avx5
 // A pack gains nothing if an ion's block nearly always ends after a few hops.
 const least_stay_for_packs = 10.0
 
-// A shorter segment takes less time than a trade does.
-const least_hops_to_trade = 5000
+// With shorter segments than these, the workers would spend their time queuing to trade.
+const least_hops_to_trade_packs = 10_000
+const least_hops_to_trade_singly = 3000
+
+const mailed_batch_size = 2 * lane_count
 
 pub fn choose(job: Job, hop_table: HopTable) -> Plan {
-  batch_size = largest_batch(job)
-  if job.has_avx512 and batch_size >= 4 and hop_table.mean_stay() >= least_stay_for_packs {
-    Plan {
-      method: :in_packs(Sketch.new(hop_table)),
-      crew: Crew { workers: job.workers, batch_size },
+  if job.has_avx512 and most_lanes(job) >= 4 and hop_table.mean_stay() >= least_stay_for_packs {
+    crew = if job.hops < least_hops_to_trade_packs {
+      by_mail(job)
+    } else {
+      trading(job, lane_count)
     }
-  } else if job.hops < least_hops_to_trade {
-    Plan { method: :hop_by_hop, crew: Crew { workers: job.workers, batch_size } }
+
+    Plan { method: :in_packs(Sketch.new(hop_table)), crew }
   } else {
-    Plan { method: :hop_by_hop, crew: Crew { workers: job.workers, batch_size: 1 } }
+    crew = if job.hops < least_hops_to_trade_singly { by_mail(job) } else { trading(job, 1) }
+    Plan { method: :hop_by_hop, crew }
   }
 }
 
-// A lone worker never guesses, and so wastes nothing. Others each need a share of the stockpile,
-// and a history that's long enough for their guesses to be used.
-fn largest_batch(job: Job) -> Int {
-  if job.workers == 1 { return 1 }
-  (min(job.stockpile / 2, job.segments / 16) / job.workers).clamp(1, lane_count)
+fn trading(job: Job, batch_size: Int) -> Crew {
+  Crew { workers: job.workers, batch_size: min(batch_size, most_lanes(job)) }
+}
+
+// A helper has two batches out at once.
+fn by_mail(job: Job) -> Crew {
+  batch_size = min(mailed_batch_size, most_lanes(job) / 2)
+  if batch_size < 4 { return trading(job, lane_count) }
+  Crew { workers: job.workers, batch_size, has_foreman: true }
+}
+
+// The most orders that one worker should have out. A lone worker never guesses, and so wastes
+// nothing. Others each need a share of the stockpile, and a history that's long enough for their
+// guesses to be used.
+fn most_lanes(job: Job) -> Int {
+  if job.workers == 1 {
+    1
+  } else {
+    max(min(job.stockpile / 2, job.segments / 16) / job.workers, 1)
+  }
 }

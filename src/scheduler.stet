@@ -10,15 +10,26 @@ import ./cages
 import ./lattice { Site, site_count }
 import ./segments { Order }
 import ./splicer { Splicer }
+import ./streams { lane_count }
 
 // `keep` asks for the next segment of the site's queue. `scout` asks for a later one, only to learn
 // where it ends.
 pub type Advice = keep(Site) | scout(Order)
 
-// How many workers there are, and the most orders that each gets at once.
-pub data Crew { workers: Int, batch_size: Int } where workers >= 1 and batch_size >= 1
+// How many workers there are, and the most orders that each gets at once. If there's a foreman,
+// it's worker 0, and the others each have a second batch waiting.
+pub data Crew { workers: Int, batch_size: Int, has_foreman: Bool = false }
+  where workers >= 1 and batch_size >= 1
 
-fn Crew.lanes(self) -> Int { @workers * @batch_size }
+// The foreman's batches are short, so that it can look at the mail often.
+pub fn Crew.batch_for(self, worker: Int) -> Int {
+  if @has_foreman and worker == 0 { min(@batch_size, lane_count) } else { @batch_size }
+}
+
+// How many orders may be out at once.
+fn Crew.lanes(self) -> Int {
+  @batch_for(0) + (@workers - 1) * @batch_size * if @has_foreman { 2 } else { 1 }
+}
 
 // A guess is one of the latest ends, which takes constant time and memory.
 const remembered_ends = 8

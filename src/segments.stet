@@ -41,3 +41,28 @@ pub fn Tray.order_at(self, i: Size) -> Order {
 pub fn Tray.sight(edit self, i: Size, end: Site) {
   @sightings.push(Sighting { order: @order_at(i), end })
 }
+
+pub fn Tray.has_results(self) -> Bool { @finished.size + @sightings.size > 0 }
+
+pub fn Tray.take_results(edit self, edit from: Tray) {
+  move(edit from.finished, edit @finished)
+  move(edit from.sightings, edit @sightings)
+}
+
+// Receipts go with them.
+pub fn Tray.take_orders(edit self, edit from: Tray) {
+  move(edit from.orders, edit @orders)
+  move(edit from.scouts, edit @scouts)
+  @receipts.take_all(edit from.receipts)
+}
+
+pub fn Receipts.take_all(edit self, edit from: Receipts) {
+  move(edit from.spliced, edit @spliced)
+  move(edit from.discarded, edit @discarded)
+}
+
+// Each list keeps its own memory.
+fn move<T: Plain>(edit from: List<T>, edit to: List<T>) {
+  to.extend(from)
+  from.clear()
+}

@@ -1,10 +1,15 @@
-// Runs the workers, each on a thread of its own. They share only the dispatcher, and take its lock
-// once for each batch of segments.
+// Runs the workers, each on a thread of its own.
+//
+// If segments are long, each worker takes the dispatcher's lock and makes its own trades. With
+// short ones, that would keep moving the dispatcher's memory from core to core, which takes longer
+// than simulating does. So then worker 0, the foreman, trades for all, and the rest get theirs by
+// mail.
 import cores
 import tasks { Notify }
 import ./dispatcher { Assignment, Dispatcher }
 import ./history { Totals }
 import ./hops { HopTable }
+import ./mail { Mail, Mailbox }
 import ./plan { Method }
 import ./segments { Tray }
 import ./walker { Walker }
@@ -12,14 +17,20 @@ import ./walker { Walker }
 // The runtime starts at most this many threads.
 pub type WorkerCount = Int where 1 <= it <= 256
 
-locked port Desk = SharedDispatcher { trade, add_totals, outcome }
+locked port Desk = SharedDispatcher { trade, trade_in_line, add_totals, outcome }
 
 // Each worker has a bell of its own, and `idle` has those of the workers that are waiting.
 type SharedDispatcher { dispatcher: Dispatcher, idle: List<Notify> = [] }
 
+fn SharedDispatcher.trade(edit self, edit tray: Tray) -> Assignment { @dispatcher.trade(edit tray) }
+
 // Also returns the bell to ring. A worker that gets an assignment wakes one more, and so on until
 // one is told to wait. Waking them all at once would have them fight over the lock.
-fn SharedDispatcher.trade(edit self, bell: Notify, edit tray: Tray) -> (Assignment, Notify?) {
+fn SharedDispatcher.trade_in_line(
+  edit self,
+  bell: Notify,
+  edit tray: Tray,
+) -> (Assignment, Notify?) {
   assignment = @dispatcher.trade(edit tray)
   @idle.retain(other => other != bell)
   if assignment is not :wait { return (assignment, @idle.pop()) }
@@ -38,39 +49,79 @@ pub fn run(
   hop_table: HopTable,
   method: Method,
 ) -> Dispatcher {
-  count = dispatcher.crew.workers
-  with Desk = SharedDispatcher { dispatcher } {
-    cores.each(count, worker => work(u8(worker), walker, hop_table, method))
+  has_foreman = dispatcher.crew.has_foreman
+  bells = List.filled_by(dispatcher.crew.workers, _ => Notify.new())
+  with Desk = SharedDispatcher { dispatcher }, Mail = bells.map(_ => Mailbox.new()) {
+    cores.each(bells.size, worker => {
+      role: Role = if not has_foreman { :trader } else if worker == 0 { :foreman } else { :helper }
+      work(Post { role, bells, tray: Tray { worker: u8(worker) } }, walker, hop_table, method)
+    })
+
     Desk.outcome()
   }
 }
 
-fn work(worker: u8, take walker: Walker, hop_table: HopTable, method: Method) {
-  bell = Notify.new()
-  var tray = Tray { worker }
-  loop {
-    var assignment = trade(bell, edit tray)
-    if assignment is :wait { assignment = wait_for_assignment(bell, edit tray) }
-    walker.work_on(hop_table, method, edit tray)
-    if assignment is :stop { break }
+type Role = trader | foreman | helper
+
+// How one worker gets its work. The foreman carries the others' trades in `spare`.
+type Post { role: Role, bells: [Notify], tray: Tray, spare: Tray = Tray {} }
+
+fn work(take post: Post, take walker: Walker, hop_table: HopTable, method: Method) {
+  while post.wait_for_assignment() is :simulate {
+    walker.work_on(hop_table, method, edit post.tray)
   }
 
+  if post.role is :foreman { post.close_mail() }
+
+  // This delivers the last results, and collects the last receipts.
+  _ = Desk.trade(edit post.tray)
+  walker.work_on(hop_table, method, edit post.tray)
   Desk.add_totals(walker.shelf.totals)
 }
 
-// The bell is rung outside the lock, since the thread that wakes may take this one's core.
-fn trade(bell: Notify, edit tray: Tray) -> Assignment {
-  (assignment, to_wake) = Desk.trade(bell, edit tray)
-  if to_wake is some(other) { other.wake_all() }
-  assignment
-}
-
-fn wait_for_assignment(bell: Notify, edit tray: Tray) -> Assignment {
+fn Post.wait_for_assignment(edit self) -> Assignment {
+  first = @ask(wants_bell: false)
+  if first is not :wait { return first }
+  bell = @bells[@tray.worker]
   next = bell.wait_for_item(() => {
-    assignment = trade(bell, edit tray)
+    assignment = @ask(wants_bell: true)
     if assignment is :wait { none } else { assignment }
   })
 
   :ok(assignment) = next else panic("nothing cancels a worker")
   assignment
+}
+
+// Bells are rung outside the locks, since the thread that wakes may take this one's core.
+fn Post.ask(edit self, wants_bell: Bool) -> Assignment {
+  match @role {
+    :trader => {
+      (assignment, to_wake) = Desk.trade_in_line(@bells[@tray.worker], edit @tray)
+      if to_wake is some(other) { other.wake_all() }
+      assignment
+    }
+    :helper => {
+      (assignment, wakes_foreman) = Mail.exchange(@tray.worker, edit @tray)
+      if wakes_foreman { @bells[0].wake_all() }
+      assignment
+    }
+    :foreman => {
+      for helper in 1..@bells.size { @trade_for(u8(helper), wants_bell) }
+      Desk.trade(edit @tray)
+    }
+  }
+}
+
+fn Post.trade_for(edit self, helper: u8, wants_bell: Bool) {
+  @spare.worker = helper
+  if not Mail.collect(helper, edit @spare, wants_bell) { return }
+  _ = Desk.trade(edit @spare)
+  if Mail.post(helper, edit @spare) { @bells[helper].wake_all() }
+}
+
+fn Post.close_mail(self) {
+  for helper in 1..@bells.size {
+    Mail.close(helper)
+    @bells[helper].wake_all()
+  }
 }
