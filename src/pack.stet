@@ -32,7 +32,7 @@ pub type Pack {
   planes: [u8; lane_count * 2 * plane_size] = [0; lane_count * 2 * plane_size],
   forks: [u8; lane_count * forks_size] = [0; lane_count * forks_size],
   trails: [u8; lane_count * 64] = [0; lane_count * 64],
-  streams: Streams = Streams.new(),
+  streams: Streams = streams.unset,
   pub readonly places: [SmallPlace; lane_count] = [0; lane_count],
   positions: [Position; lane_count] = [0; lane_count],
   unsure: [u64; lane_count] = [0; lane_count],
@@ -42,7 +42,7 @@ pub fn Pack.new() -> Pack { Pack {} }
 
 pub fn Pack.start(edit self, lane: Lane, place: Place, rng: random.Rng) {
   @places[lane] = u32(place)
-  @streams.set(lane, rng)
+  streams.set(edit @streams, lane, rng)
 }
 
 // Makes `length` hops in each of the `walking` lanes. Those that are also `counted` record them in
@@ -61,7 +61,7 @@ pub fn Pack.walk(
   starts = @places
   for done in 0..length by window {
     limit = min(length - done, window)
-    @streams.fill(edit @draws[..limit.round_up(strip) * lane_count])
+    streams.fill(edit @streams, edit @draws[..limit.round_up(strip) * lane_count])
     @deal(limit.ceil_div(strip))
     @walk_window(hop_table, sketch, limit, walking, counted, edit ledgers)
   }
