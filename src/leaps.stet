@@ -39,9 +39,9 @@ inline fn times_x(power: [u64; 4]) -> [u64; 4] {
   product
 }
 
-pub simd fn Leaps.from(self, take rng: random.Rng) -> Streams {
+pub simd fn Leaps.from(self, origin: random.Rng) -> Streams {
   simd512.enable()
-  var sums = [[u64(0); 8]; 8], leapt = streams.unset
+  var sums = [[u64(0); 8]; 8], leapt = streams.unset, rng = copy origin
   for term in @terms {
     (a, b, c, d) = rng.stand_in()
     for row in 0..8 {

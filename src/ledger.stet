@@ -1,7 +1,8 @@
 // Counts a segment's visits while it's being simulated, and then packs them small.
 import arrays
+import random
 import ./cages { Cage, Place, cage_count, spots_per_cage }
-import ./hops { Hop }
+import ./hops { Hop, HopTable }
 import ./lattice { Direction, site_count }
 
 // One byte of the visits to each spot in a cage. A busy cage has a tally for each byte that its
@@ -36,6 +37,23 @@ pub type Ledger {
 }
 
 pub fn Ledger.new() -> Ledger { Ledger {} }
+
+// Makes `length` hops, one at a time, and returns where they end.
+pub fn Ledger.walk(
+  edit self,
+  hop_table: HopTable,
+  start: Place,
+  edit rng: random.Rng,
+  length: Size,
+) -> Place {
+  var last = hops.arriving(start)
+  for _ in 0..length {
+    last = hop_table.next(last, u32(rng.next() >> 32))
+    @record(last)
+  }
+
+  hops.destination(last)
+}
 
 pub inline fn Ledger.record(edit self, hop: Hop) {
   place = hops.destination(hop)

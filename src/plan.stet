@@ -1,11 +1,12 @@
 // Chooses how to do the work. No choice here can change the history.
 import ./hops { HopTable }
+import ./relay { Relay }
 import ./scheduler { Crew }
 import ./sketch { Sketch }
 import ./streams { lane_count }
 
-// `in_packs` walks a batch's segments side by side.
-pub type Method = hop_by_hop | in_packs(Sketch)
+// `in_packs` walks a batch's segments side by side, and `by_relay` the parts of one segment.
+pub type Method = hop_by_hop | in_packs(Sketch) | by_relay(Relay)
 
 pub data Plan { method: Method, crew: Crew }
 
@@ -15,6 +16,11 @@ pub data Job { segments: Int, hops: Int, stockpile: Size, workers: Int, has_avx5
 // A pack gains nothing if an ion's block nearly always ends after a few hops.
 const least_stay_for_packs = 10.0
 
+// A relay needs this many hops in a segment, and twice as many in a cage, to beat going hop by hop
+// and to beat packs.
+const least_for_relays = 2000.0
+const least_to_prefer_relays = 20_000.0
+
 // With shorter segments than these, the workers would spend their time queuing to trade.
 const least_hops_to_trade_packs = 10_000
 const least_hops_to_trade_singly = 3000
@@ -22,7 +28,12 @@ const least_hops_to_trade_singly = 3000
 const mailed_batch_size = 2 * lane_count
 
 pub fn choose(job: Job, hop_table: HopTable) -> Plan {
-  if job.has_avx512 and most_lanes(job) >= 4 and hop_table.mean_stay() >= least_stay_for_packs {
+  stay = hop_table.mean_stay()
+  suits_packs = job.has_avx512 and most_lanes(job) >= 4 and stay >= least_stay_for_packs
+  least = if suits_packs { least_to_prefer_relays } else { least_for_relays }
+  if job.has_avx512 and min(F64(job.hops), stay / 2.0) >= least {
+    Plan { method: :by_relay(Relay.new(job.hops, best_race(stay))), crew: trading(job, 1) }
+  } else if suits_packs {
     crew = if job.hops < least_hops_to_trade_packs {
       by_mail(job)
     } else {
@@ -35,6 +46,9 @@ pub fn choose(job: Job, hop_table: HopTable) -> Plan {
     Plan { method: :hop_by_hop, crew }
   }
 }
+
+// This balances the time to set a race up against the time that its escapes cost.
+fn best_race(stay: F64) -> Size { (10_000.0 * stay).sqrt().to_int_clamped(1000, 250_000) }
 
 fn trading(job: Job, batch_size: Int) -> Crew {
   Crew { workers: job.workers, batch_size: min(batch_size, most_lanes(job)) }

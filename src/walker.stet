@@ -41,7 +41,7 @@ pub fn Walker.work_on(edit self, hop_table: HopTable, method: Method, edit tray:
     for first in 0..tray.load() by lane_count { @fill_pack(hop_table, sketch, first, edit tray) }
   } else {
     for i in 0..tray.load() {
-      (end, contents) = @simulate(hop_table, tray.order_at(i))
+      (end, contents) = @simulate(hop_table, tray.order_at(i), method)
       if i < tray.orders.size { @finish(i, end, contents, edit tray) } else { tray.sight(i, end) }
     }
   }
@@ -55,17 +55,22 @@ fn Walker.finish(edit self, i: Size, end: Site, take contents: Contents, edit tr
   tray.finished.push(Segment { order: tray.orders[i], end, ticket })
 }
 
-// Goes hop by hop, and returns the segment's end and its contents.
-pub fn Walker.simulate(edit self, hop_table: HopTable, order: Order) -> (Site, Contents) {
+// Returns one segment's end and its contents.
+pub fn Walker.simulate(
+  edit self,
+  hop_table: HopTable,
+  order: Order,
+  method: Method = :hop_by_hop,
+) -> (Site, Contents) {
   if @ledgers.is_empty() { @ledgers.push(Ledger.new()) }
-  edit ledger = @ledgers[0]
-  var rng = stream_of(@seed, order), last = hops.arriving(cages.place_of(order.site))
-  for _ in 0..@length {
-    last = hop_table.next(last, u32(rng.next() >> 32))
-    ledger.record(last)
+  start = cages.place_of(order.site)
+  var rng = stream_of(@seed, order)
+  end = match method {
+    :hop_by_hop | :in_packs(_) => @ledgers[0].walk(hop_table, start, edit rng, @length)
+    :by_relay(relay) => relay.walk(hop_table, start, edit rng, edit @ledgers[0])
   }
 
-  (cages.site_at(hops.destination(last)), ledger.close())
+  (cages.site_at(end), @ledgers[0].close())
 }
 
 // Simulates as many as a pack holds of the tray's orders and then its scouts, from `first` on.
