@@ -31,6 +31,13 @@ fn Crew.lanes(self) -> Int {
   @batch_for(0) + (@workers - 1) * @batch_size * if @has_foreman { 2 } else { 1 }
 }
 
+// How many of the route's latest steps may be waiting for a replacement. With few, only the sites
+// that need known ends get them, which wastes least. A foreman has no time for the forecasts that
+// this takes.
+fn Crew.most_used(self) -> Int {
+  if @has_foreman { 12 * @lanes() } else { @lanes().ceil_div(4) }
+}
+
 // A guess is one of the latest ends, which takes constant time and memory.
 const remembered_ends = 8
 
@@ -40,10 +47,8 @@ const patience = 32
 
 const unknown = u16.max_value()
 
-// These are counted in orders for each of the crew's lanes. Beyond `most_used`, the route's older
-// steps aren't replaced, which keeps sites from gaining known ends that they seldom need.
-const most_used = 4
-const most_hunches = 2
+// While the route is stuck, each of the crew's lanes gets at most this many guesses.
+const most_hunches = 4
 
 type SiteNotes {
   routed: Size = 0,             // how many of the site's segments are on the route
@@ -124,7 +129,7 @@ pub fn Scheduler.extend_route(edit self, splicer: Splicer) {
     notes.last_wanted = @orders
     @unrouted -= 1
     @hunches = 0
-    if @used.size >= most_used * @crew.lanes() { @used.pop_front() }
+    if @used.size >= @crew.most_used() { @used.pop_front() }
     @used.push_back(site)
   }
 
@@ -151,7 +156,7 @@ pub fn Scheduler.advise(edit self, splicer: Splicer, room: Int) -> Advice? {
   site = @used.pop_front() else try @foresee(splicer, only_kept: false)
 
   // Some room is left for the route.
-  @deepen(splicer, site, may_keep: room > @crew.lanes())
+  @deepen(splicer, site, may_keep: room > @crew.lanes().ceil_div(8))
 }
 
 // Asks for the first of the site's segments that has never been ordered.

@@ -75,8 +75,9 @@ test "a roaming ion's segments are replaced, and only scouted if room is short" 
   var pair = Pair.new(goal: 999)
   for i in 0..40 { pair.stock(1 + 100 * i, end: 101 + 100 * i) }
   _ = pair.order(4001)
-  expect pair.advice() == :keep(2401)
-  expect pair.advice(room: 1) == :scout(Order { site: 2501, number: 1 })
+  var crowded = copy pair
+  expect pair.advice() == :keep(3901)
+  expect crowded.advice(room: 1) == :scout(Order { site: 3901, number: 1 })
 }
 
 test "a site gives up its spare segments once it has been missed for long enough" {
