@@ -40,6 +40,29 @@ pub fn Dispatcher.new(start: Site, goal: Size, capacity: Size, crew: Crew) -> Di
 
 pub fn Dispatcher.is_done(self) -> Bool { @history.segment_count == @goal }
 
+// What became of the segments that were simulated. `running` are still with workers.
+pub data Work {
+  workers: Int,
+  simulated: Size,
+  discarded: Size,
+  left_over: Size,
+  running: Int,
+  fullest: Int,
+  capacity: Size,
+}
+
+pub fn Dispatcher.work(self) -> Work {
+  Work {
+    workers: @crew.workers,
+    simulated: @ordered,
+    discarded: @discarded,
+    left_over: @splicer.held,
+    running: @splicer.awaited() + @scouting,
+    fullest: @fullest,
+    capacity: @splicer.capacity,
+  }
+}
+
 pub fn Dispatcher.add_totals(edit self, totals: Totals) { @history.add_totals(totals) }
 
 // Takes a worker's finished segments, and gives it its receipts and its next orders.

@@ -64,8 +64,7 @@ pub inline fn Ledger.record(edit self, hop: Hop) {
 
 // These three record a segment in bulk.
 pub inline fn Ledger.record_stay(edit self, cage: Cage, visits: [u32; spots_per_cage]) {
-  var sums = [u32(0); spots_per_cage]
-  for k in 0..spots_per_cage { sums[k] = @visits[cage * spots_per_cage + k] }
+  var sums = @visits_to(cage)
   for k in 0..spots_per_cage { sums[k] += visits[k] }
   for k in 0..spots_per_cage { @visits[cage * spots_per_cage + k] = sums[k] }
   @entered[cage] = 1
@@ -83,19 +82,27 @@ pub fn Ledger.forget_exits(edit self) { @exits = [0; 8] }
 
 // Returns all that has been recorded, and forgets it.
 pub simd fn Ledger.close(edit self) -> Contents {
-  var tallies = List<Tally>()
+  // The tallies are counted first, since a stockpile of lists with room to spare adds up.
+  var entered = [u16(0); cage_count], entered_count = 0, tally_count = 0
   for first in 0..cage_count by 64 {
-    var entered: u64 = 0
+    var bits: u64 = 0
     for k in 0..64 {
-      entered |= if @entered[first + k] != 0 { u64(1) << k } else { 0 }
+      bits |= if @entered[first + k] != 0 { u64(1) << k } else { 0 }
     }
 
     for k in 0..64 { @entered[first + k] = 0 }
-    while entered != 0 {
-      @close_cage(first + entered.trailing_zeros(), edit tallies)
-      entered &= entered - 1
+    while bits != 0 {
+      cage = first + bits.trailing_zeros()
+      entered[entered_count] = u16(cage)
+      entered_count += 1
+      tally_count += ranks_for(@visits_to(cage))
+      bits &= bits - 1
     }
   }
+
+  var tallies = List<Tally>()
+  tallies.reserve(tally_count)
+  for cage in entered[..entered_count] { @close_cage(cage, edit tallies) }
 
   var laps = [0; 3]
   for direction in Direction.all {
@@ -107,13 +114,24 @@ pub simd fn Ledger.close(edit self) -> Contents {
 }
 
 inline fn Ledger.close_cage(edit self, cage: Cage, edit tallies: List<Tally>) {
-  var visits = [u32(0); spots_per_cage], any: u32 = 0
-  for k in 0..spots_per_cage { visits[k] = @visits[cage * spots_per_cage + k] }
+  visits = @visits_to(cage)
   for k in 0..spots_per_cage { @visits[cage * spots_per_cage + k] = 0 }
-  for k in 0..spots_per_cage { any |= visits[k] }
-  for rank in 0..any.bit_width().ceil_div(8) {
+  for rank in 0..ranks_for(visits) {
     var counts = [u8(0); spots_per_cage]
     for k in 0..spots_per_cage { counts[k] = u8.wrap(visits[k] >> (rank * 8)) }
     tallies.push(Tally.new(cage, rank, counts))
   }
+}
+
+inline fn Ledger.visits_to(self, cage: Cage) -> [u32; spots_per_cage] {
+  var visits = [u32(0); spots_per_cage]
+  for k in 0..spots_per_cage { visits[k] = @visits[cage * spots_per_cage + k] }
+  visits
+}
+
+// How many bytes the largest count needs.
+inline fn ranks_for(visits: [u32; spots_per_cage]) -> Int {
+  var any: u32 = 0
+  for k in 0..spots_per_cage { any |= visits[k] }
+  any.bit_width().ceil_div(8)
 }

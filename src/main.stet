@@ -49,8 +49,8 @@ fn main() -> u8 {
   Plan { method, crew } = plan.choose(job, hop_table)
   dispatcher = Dispatcher.new(start, options.segments, options.stockpile, crew)
   walker = Walker.new(options.seed, options.hops)
-  outcome = workers.run(dispatcher, walker, hop_table, method)
-  text = report.of_history(outcome.history, options.top) + report.of_work(outcome)
+  (history, work) = workers.run(dispatcher, walker, hop_table, method)
+  text = report.of_history(history, options.top) + report.of_work(work)
   io.write_stdout(text) catch e { return io.report(1, "splice: the report was lost: {e}") }
 
   0

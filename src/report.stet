@@ -1,5 +1,5 @@
 // Words what a run found.
-import ./dispatcher { Dispatcher }
+import ./dispatcher { Work }
 import ./history { History }
 import ./lattice { site_count }
 import ./material { hop_nanometers }
@@ -28,17 +28,15 @@ pub fn of_history(history: History, top: Size) -> Text {
 }
 
 // Unlike the history, these counts depend on the threads' timing.
-pub fn of_work(outcome: Dispatcher) -> Text {
-  worker_count = outcome.crew.workers
-  unused = outcome.discarded + outcome.splicer.held
-  limit = outcome.splicer.capacity
+pub fn of_work(work: Work) -> Text {
+  unused = work.discarded + work.left_over
 
-  var text = "Work, in segments, by {worker_count.with_noun("worker", "workers")}\n"
-  text += row("simulated", outcome.ordered.with_commas())
-  text += row("unused", unused.with_commas(), percent(unused, outcome.ordered))
-  text += row("  discarded", outcome.discarded.with_commas())
-  text += row("  left over", outcome.splicer.held.with_commas())
-  text += row("most stockpiled", outcome.fullest.with_commas(), "of {limit.with_commas()}")
+  var text = "Work, in segments, by {work.workers.with_noun("worker", "workers")}\n"
+  text += row("simulated", work.simulated.with_commas())
+  text += row("unused", unused.with_commas(), percent(unused, work.simulated))
+  text += row("  discarded", work.discarded.with_commas())
+  text += row("  left over", work.left_over.with_commas())
+  text += row("most stockpiled", work.fullest.with_commas(), "of {work.capacity.with_commas()}")
   text
 }
 

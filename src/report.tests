@@ -1,4 +1,4 @@
-import ./dispatcher { Assignment }
+import ./dispatcher { Assignment, Dispatcher }
 import ./lattice { Direction }
 import ./plain
 import ./scheduler { Crew }
@@ -37,7 +37,7 @@ test "the report of the work" {
     expect dispatcher.trade(edit tray) == assignment
   }
 
-  expect of_work(dispatcher) == """
+  expect of_work(dispatcher.work()) == """
     Work, in segments, by 2 workers
       simulated                      3
       unused                         1 (33.3%)

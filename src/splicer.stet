@@ -110,6 +110,11 @@ pub fn Splicer.awaits(self, order: Order) -> Bool {
   0 <= position < queue.slots.size and queue.slots[position] is none
 }
 
+// How many orders it awaits.
+pub fn Splicer.awaited(self) -> Int {
+  @queues.sum(queue => queue.slots.count(slot => slot is none))
+}
+
 pub fn Splicer.deliver(edit self, take segment: Segment) {
   require @awaits(segment.order)
   claim every order: Order {

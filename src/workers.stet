@@ -6,8 +6,8 @@
 // mail.
 import cores
 import tasks { Notify }
-import ./dispatcher { Assignment, Dispatcher }
-import ./history { Totals }
+import ./dispatcher { Assignment, Dispatcher, Work }
+import ./history { History, Totals }
 import ./hops { HopTable }
 import ./mail { Mail, Mailbox }
 import ./plan { Method }
@@ -40,15 +40,15 @@ fn SharedDispatcher.trade_in_line(
 
 fn SharedDispatcher.add_totals(edit self, totals: Totals) { @dispatcher.add_totals(totals) }
 
-fn SharedDispatcher.outcome(self) -> Dispatcher { @dispatcher }
+fn SharedDispatcher.outcome(self) -> (History, Work) { (@dispatcher.history, @dispatcher.work()) }
 
-// Returns the dispatcher once its history is complete, and all of its orders have been delivered.
+// Returns once the history is complete, and all orders have been delivered.
 pub fn run(
   take dispatcher: Dispatcher,
   walker: Walker,
   hop_table: HopTable,
   method: Method,
-) -> Dispatcher {
+) -> (History, Work) {
   has_foreman = dispatcher.crew.has_foreman
   bells = List.filled_by(dispatcher.crew.workers, _ => Notify.new())
   with Desk = SharedDispatcher { dispatcher }, Mail = bells.map(_ => Mailbox.new()) {
