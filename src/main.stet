@@ -42,7 +42,7 @@ fn main() -> u8 {
     hops: options.hops,
     stockpile: options.stockpile,
     workers: cores.count(),
-    has_avx512: Chip.vector_width() is :bytes64,
+    width: Chip.vector_width(),
   }
 
   hop_table = HopTable.new(Material.new(options.seed), options.temperature)

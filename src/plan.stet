@@ -1,4 +1,5 @@
 // Chooses how to do the work. No choice here can change the history.
+import chip { VectorWidth }
 import ./hops { HopTable }
 import ./relay { Relay }
 import ./scheduler { Crew }
@@ -11,15 +12,15 @@ pub type Method = hop_by_hop | in_packs(Sketch) | by_relay(Relay)
 pub data Plan { method: Method, crew: Crew }
 
 // What a plan depends on, besides the material.
-pub data Job { segments: Int, hops: Int, stockpile: Size, workers: Int, has_avx512: Bool }
+pub data Job { segments: Int, hops: Int, stockpile: Size, workers: Int, width: VectorWidth }
 
 // A pack gains nothing if an ion's block nearly always ends after a few hops.
 const least_stay_for_packs = 10.0
 
-// A relay needs this many hops in a segment, and twice as many in a cage, to beat going hop by hop
-// and to beat packs.
+// A relay needs this many hops in a segment, and twice as many in a cage, to beat going hop by hop.
+// It needs more if it has to beat packs, or if the vectors are narrow.
 const least_for_relays = 2000.0
-const least_to_prefer_relays = 20_000.0
+const least_for_rival_relays = 20_000.0
 
 // With shorter segments than these, the workers would spend their time queuing to trade.
 const least_hops_to_trade_packs = 10_000
@@ -29,9 +30,10 @@ const mailed_batch_size = 2 * lane_count
 
 pub fn choose(job: Job, hop_table: HopTable) -> Plan {
   stay = hop_table.mean_stay()
-  suits_packs = job.has_avx512 and most_lanes(job) >= 4 and stay >= least_stay_for_packs
-  least = if suits_packs { least_to_prefer_relays } else { least_for_relays }
-  if job.has_avx512 and min(F64(job.hops), stay / 2.0) >= least {
+  is_wide = job.width is :bytes64
+  suits_packs = is_wide and most_lanes(job) >= 4 and stay >= least_stay_for_packs
+  least = if is_wide and not suits_packs { least_for_relays } else { least_for_rival_relays }
+  if job.width is not :bytes16 and min(F64(job.hops), stay / 2.0) >= least {
     Plan { method: :by_relay(Relay.new(job.hops, best_race(stay))), crew: trading(job, 1) }
   } else if suits_packs {
     crew = if job.hops < least_hops_to_trade_packs {

@@ -1,6 +1,6 @@
 import ./material { Material }
 
-const usual = Job { segments: 50_000, hops: 100_000, stockpile: 1024, workers: 4, has_avx512: true }
+const usual = Job { segments: 50_000, hops: 100_000, stockpile: 1024, workers: 4, width: :bytes64 }
 
 fn summary(job: Job, temperature: Int = 1000) -> Text {
   Plan { method, crew } = choose(job, HopTable.new(Material.new(1), temperature))
@@ -16,8 +16,8 @@ fn summary(job: Job, temperature: Int = 1000) -> Text {
 expect summary(usual) == "16 in packs"
 expect summary(usual, temperature: 5000) == "1 singly"
 expect summary(Job { ..usual, hops: 100 }) == "32 in packs by mail"
-expect summary(Job { ..usual, has_avx512: false }) == "1 singly"
-expect summary(Job { ..usual, has_avx512: false, hops: 100 }) == "32 singly by mail"
+expect summary(Job { ..usual, width: :bytes32 }) == "1 singly"
+expect summary(Job { ..usual, width: :bytes32, hops: 100 }) == "32 singly by mail"
 expect summary(Job { ..usual, workers: 1, hops: 100 }) == "1 singly"
 expect summary(Job { ..usual, stockpile: 0 }) == "1 singly"
 expect summary(Job { ..usual, stockpile: 64 }) == "8 in packs"
@@ -26,3 +26,5 @@ expect summary(usual, temperature: 300) == "1 by relay"
 expect summary(Job { ..usual, hops: 1000 }, temperature: 300) == "32 in packs by mail"
 expect summary(usual, temperature: 500) == "16 in packs"
 expect summary(Job { ..usual, workers: 1 }, temperature: 500) == "1 by relay"
+expect summary(Job { ..usual, width: :bytes32 }, temperature: 300) == "1 by relay"
+expect summary(Job { ..usual, width: :bytes16 }, temperature: 300) == "1 singly"

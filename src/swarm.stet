@@ -1,4 +1,4 @@
-// Walks a swarm of 32 ions that are all in one cage, for a processor that has AVX-512. A cage's
+// Walks a swarm of 32 ions that are all in one cage, for a processor with wide vectors. A cage's
 // part of the hop table fits in a few vectors, so this costs little more than the draws do.
 import random
 import cpu/simd512
