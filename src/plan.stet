@@ -5,9 +5,10 @@ import ./relay { Relay }
 import ./scheduler { Crew }
 import ./sketch { Sketch }
 import ./streams { lane_count }
+import ./swarm { swarm_size }
 
-// `in_packs` walks a batch's segments side by side, and `by_relay` the parts of one segment.
-pub type Method = hop_by_hop | in_packs(Sketch) | by_relay(Relay)
+// Packs and swarms walk a batch's segments side by side, and a relay the parts of one segment.
+pub type Method = hop_by_hop | in_packs(Sketch) | in_swarms | by_relay(Relay)
 
 pub data Plan { method: Method, crew: Crew }
 
@@ -22,6 +23,9 @@ const least_stay_for_packs = 10.0
 const least_for_relays = 2000.0
 const least_for_rival_relays = 20_000.0
 
+// Swarms need the ion to stay in its cage for this many segments.
+const least_stay_for_swarms = 200.0
+
 // With shorter segments than these, the workers would spend their time queuing to trade.
 const least_hops_to_trade_packs = 10_000
 const least_hops_to_trade_singly = 3000
@@ -30,11 +34,15 @@ const mailed_batch_size = 2 * lane_count
 
 pub fn choose(job: Job, hop_table: HopTable) -> Plan {
   stay = hop_table.mean_stay()
-  is_wide = job.width is :bytes64
+  (has_avx2, is_wide) = (job.width is not :bytes16, job.width is :bytes64)
   suits_packs = is_wide and most_lanes(job) >= 4 and stay >= least_stay_for_packs
+  suits_swarms =
+    has_avx2 and most_lanes(job) >= 2 * swarm_size and stay >= least_stay_for_swarms * F64(job.hops)
   least = if is_wide and not suits_packs { least_for_relays } else { least_for_rival_relays }
-  if job.width is not :bytes16 and min(F64(job.hops), stay / 2.0) >= least {
+  if has_avx2 and min(F64(job.hops), stay / 2.0) >= least {
     Plan { method: :by_relay(Relay.new(job.hops, best_race(stay))), crew: trading(job, 1) }
+  } else if suits_swarms {
+    Plan { method: :in_swarms, crew: by_mail(job, foreman_batch_size: swarm_size) }
   } else if suits_packs {
     crew = if job.hops < least_hops_to_trade_packs {
       by_mail(job)
@@ -56,11 +64,11 @@ fn trading(job: Job, batch_size: Int) -> Crew {
   Crew { workers: job.workers, batch_size: min(batch_size, most_lanes(job)) }
 }
 
-// A helper has two batches out at once.
-fn by_mail(job: Job) -> Crew {
+// A helper has two batches out at once. The foreman's are short, so that it sees the mail often.
+fn by_mail(job: Job, foreman_batch_size: Int = lane_count) -> Crew {
   batch_size = min(mailed_batch_size, most_lanes(job) / 2)
   if batch_size < 4 { return trading(job, lane_count) }
-  Crew { workers: job.workers, batch_size, has_foreman: true }
+  Crew { workers: job.workers, batch_size, foreman_batch_size: min(foreman_batch_size, batch_size) }
 }
 
 // The most orders that one worker should have out. A lone worker never guesses, and so wastes

@@ -7,10 +7,11 @@ fn summary(job: Job, temperature: Int = 1000) -> Text {
   how = match method {
     :hop_by_hop => "singly"
     :in_packs(_) => "in packs"
+    :in_swarms => "in swarms"
     :by_relay(_) => "by relay"
   }
 
-  "{crew.batch_size} {how}{if crew.has_foreman { " by mail" } else { "" }}"
+  "{crew.batch_size} {how}{if crew.has_foreman() { " by mail" } else { "" }}"
 }
 
 expect summary(usual) == "16 in packs"
@@ -23,7 +24,7 @@ expect summary(Job { ..usual, stockpile: 0 }) == "1 singly"
 expect summary(Job { ..usual, stockpile: 64 }) == "8 in packs"
 expect summary(Job { ..usual, segments: 40 }) == "1 singly"
 expect summary(usual, temperature: 300) == "1 by relay"
-expect summary(Job { ..usual, hops: 1000 }, temperature: 300) == "32 in packs by mail"
+expect summary(Job { ..usual, hops: 1000 }, temperature: 300) == "32 in swarms by mail"
 expect summary(usual, temperature: 500) == "16 in packs"
 expect summary(Job { ..usual, workers: 1 }, temperature: 500) == "1 by relay"
 expect summary(Job { ..usual, width: :bytes32 }, temperature: 300) == "1 by relay"

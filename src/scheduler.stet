@@ -10,7 +10,6 @@ import ./cages
 import ./lattice { Site, site_count }
 import ./segments { Order }
 import ./splicer { Splicer }
-import ./streams { lane_count }
 
 // `keep` asks for the next segment of the site's queue. `scout` asks for a later one, only to learn
 // where it ends.
@@ -18,24 +17,25 @@ pub type Advice = keep(Site) | scout(Order)
 
 // How many workers there are, and the most orders that each gets at once. If there's a foreman,
 // it's worker 0, and the others each have a second batch waiting.
-pub data Crew { workers: Int, batch_size: Int, has_foreman: Bool = false }
-  where workers >= 1 and batch_size >= 1
+pub data Crew { workers: Int, batch_size: Int, foreman_batch_size: Int? = none }
+  where workers >= 1 and batch_size >= 1 and (foreman_batch_size else 1) >= 1
 
-// The foreman's batches are short, so that it can look at the mail often.
+pub fn Crew.has_foreman(self) -> Bool { @foreman_batch_size is not none }
+
 pub fn Crew.batch_for(self, worker: Int) -> Int {
-  if @has_foreman and worker == 0 { min(@batch_size, lane_count) } else { @batch_size }
+  if worker == 0 and @foreman_batch_size is some(size) { size } else { @batch_size }
 }
 
 // How many orders may be out at once.
 fn Crew.lanes(self) -> Int {
-  @batch_for(0) + (@workers - 1) * @batch_size * if @has_foreman { 2 } else { 1 }
+  @batch_for(0) + (@workers - 1) * @batch_size * if @has_foreman() { 2 } else { 1 }
 }
 
 // How many of the route's latest steps may be waiting for a replacement. With few, only the sites
 // that need known ends get them, which wastes least. A foreman has no time for the forecasts that
 // this takes.
 fn Crew.most_used(self) -> Int {
-  if @has_foreman { 12 * @lanes() } else { @lanes().ceil_div(4) }
+  if @has_foreman() { 12 * @lanes() } else { @lanes().ceil_div(4) }
 }
 
 // A guess is one of the latest ends, which takes constant time and memory.

@@ -63,6 +63,17 @@ pub fn Swarm.new(hop_table: HopTable, home: Place, take generators: [Streams; 2]
   }
 }
 
+// Whether a member could start there.
+pub fn suits(home: Place, place: Place) -> Bool {
+  cages.cage_of(place) == cages.cage_of(home) and place % 2 == home % 2
+}
+
+pub fn Swarm.move(edit self, member: Member, place: Place) {
+  require suits(@home, place)
+
+  @states[member / lane_count][member % lane_count] = state_of(place)
+}
+
 pub fn Swarm.stream(self, member: Member) -> random.Rng {
   streams.get(@streams[member / lane_count], member % lane_count)
 }

@@ -1,7 +1,7 @@
 // Simulates segments. Each depends only on the seed and its order, and not on who simulates it,
 // when or by what method.
 import random
-import ./cages
+import ./cages { Place }
 import ./hops { HopTable }
 import ./lattice { Site, site_count }
 import ./ledger { Contents, Ledger }
@@ -11,6 +11,7 @@ import ./segments { Order, Segment, SegmentHops, Ticket, Tray, max_segments }
 import ./shelf { Shelf }
 import ./sketch { Sketch }
 import ./streams { lane_count }
+import ./swarm { Swarm, swarm_size }
 
 // Each worker has one. Its scratch space is made when it's first needed.
 pub type Walker {
@@ -37,12 +38,16 @@ pub fn Walker.work_on(edit self, hop_table: HopTable, method: Method, edit tray:
   tray.receipts.spliced.clear()
   tray.receipts.discarded.clear()
 
-  if method is :in_packs(sketch) and tray.load() > 1 {
-    for first in 0..tray.load() by lane_count { @fill_pack(hop_table, sketch, first, edit tray) }
-  } else {
-    for i in 0..tray.load() {
+  match method {
+    :in_packs(sketch) if tray.load() > 1 => for first in 0..tray.load() by lane_count {
+      @fill_pack(hop_table, sketch, first, edit tray)
+    }
+    :in_swarms => for first in 0..tray.load() by swarm_size {
+      @fill_swarm(hop_table, first, edit tray)
+    }
+    else => for i in 0..tray.load() {
       (end, contents) = @simulate(hop_table, tray.order_at(i), method)
-      if i < tray.orders.size { @finish(i, end, contents, edit tray) } else { tray.sight(i, end) }
+      @finish(i, end, contents, edit tray)
     }
   }
 
@@ -51,6 +56,7 @@ pub fn Walker.work_on(edit self, hop_table: HopTable, method: Method, edit tray:
 }
 
 fn Walker.finish(edit self, i: Size, end: Site, take contents: Contents, edit tray: Tray) {
+  if i >= tray.orders.size { return tray.sight(i, end) }
   ticket = Ticket { worker: tray.worker, slot: @shelf.put(contents) }
   tray.finished.push(Segment { order: tray.orders[i], end, ticket })
 }
@@ -66,7 +72,7 @@ pub fn Walker.simulate(
   start = cages.place_of(order.site)
   var rng = stream_of(@seed, order)
   end = match method {
-    :hop_by_hop | :in_packs(_) => @ledgers[0].walk(hop_table, start, edit rng, @length)
+    :hop_by_hop | :in_packs(_) | :in_swarms => @ledgers[0].walk(hop_table, start, edit rng, @length)
     :by_relay(relay) => relay.walk(hop_table, start, edit rng, edit @ledgers[0])
   }
 
@@ -99,4 +105,58 @@ fn Walker.fill_pack(edit self, hop_table: HopTable, sketch: Sketch, first: Size,
       tray.sight(first + lane, end)
     }
   }
+}
+
+// Fewer segments than this are quicker hop by hop.
+const smallest_swarm = 3
+
+// Like `fill_pack`, for an ion that seldom leaves its cage. One swarm usually suits every order.
+fn Walker.fill_swarm(edit self, hop_table: HopTable, first: Size, edit tray: Tray) {
+  if @ledgers.is_empty() { @ledgers.push(Ledger.new()) }
+  count = min(tray.load() - first, swarm_size)
+  var starts = [0; swarm_size], generators = [streams.unset; 2], swarms = List<Swarm>()
+  for member in 0..count {
+    order = tray.order_at(first + member)
+    starts[member] = cages.place_of(order.site)
+    streams.set(edit generators[member / lane_count], member % lane_count, stream_of(@seed, order))
+  }
+
+  for member, start in starts[..count] {
+    if not swarms.any(other => swarm.suits(other.home, start))
+        and starts[member..count].count(place => swarm.suits(start, place)) >= smallest_swarm {
+      swarms.push(walked_swarm(hop_table, start, starts[..count], generators, @length / 2))
+    }
+
+    (end, contents) = match swarms.first_where(other => swarm.suits(other.home, start)) {
+      some(found) if not found.has_escaped(member) => @sum_up(hop_table, found, member)
+      else => @simulate(hop_table, tray.order_at(first + member))
+    }
+
+    @finish(first + member, end, contents, edit tray)
+  }
+}
+
+fn walked_swarm(
+  hop_table: HopTable,
+  home: Place,
+  starts: [Int],
+  generators: [streams.Streams; 2],
+  pairs: Size,
+) -> Swarm {
+  var walking = Swarm.new(hop_table, home, generators)
+  for member, start in starts {
+    if swarm.suits(home, start) { walking.move(member, start) }
+  }
+
+  walking.walk(pairs)
+  walking
+}
+
+// A swarm hops in pairs, so a segment of odd length has one hop left.
+fn Walker.sum_up(edit self, hop_table: HopTable, walked: Swarm, member: Size) -> (Site, Contents) {
+  edit ledger = @ledgers[0]
+  var end = walked.place(member), rng = walked.stream(member)
+  ledger.record_stay(cages.cage_of(end), walked.visits_of(member))
+  end = ledger.walk(hop_table, end, edit rng, @length % 2)
+  (cages.site_at(end), ledger.close())
 }

@@ -99,3 +99,26 @@ test "packs fill a tray as going hop by hop does, whatever they did before" (
 }
 
 fn widened(order: SmallOrder) -> Order { Order { site: order.site, number: order.number } }
+
+const tepid = HopTable.new(crystal, 650)
+
+// These sites are in two cages, and have both parities.
+type NearSite = Int where 0 <= it < 4
+type ManyOrders = List<(NearSite, u8)> where it.size <= 40
+
+test "swarms fill a tray as going hop by hop does" (
+  seed: Int,
+  length: ShortLength,
+  orders: ManyOrders,
+  scouts: ManyOrders,
+) {
+  var tray = Tray {
+    orders: orders.map(((site, number)) => Order { site: site ^ (Int(number) % 2 * 256), number }),
+    scouts: scouts.map(((site, number)) => Order { site, number }),
+  }
+
+  var expected = copy tray, swarming = Walker.new(seed, length), single = Walker.new(seed, length)
+  swarming.work_on(tepid, :in_swarms, edit tray)
+  single.work_on(tepid, :hop_by_hop, edit expected)
+  expect tray == expected and swarming.shelf == single.shelf
+}

@@ -49,7 +49,7 @@ pub fn run(
   hop_table: HopTable,
   method: Method,
 ) -> (History, Work) {
-  has_foreman = dispatcher.crew.has_foreman
+  has_foreman = dispatcher.crew.has_foreman()
   bells = List.filled_by(dispatcher.crew.workers, _ => Notify.new())
   with Desk = SharedDispatcher { dispatcher }, Mail = bells.map(_ => Mailbox.new()) {
     cores.each(bells.size, worker => {
