@@ -66,10 +66,11 @@ pub fn Dispatcher.work(self) -> Work {
 pub fn Dispatcher.add_totals(edit self, totals: Totals) { @history.add_totals(totals) }
 
 // Takes a worker's finished segments, and gives it its receipts and its next orders.
+// One that `is_busy` only gets the segment that the history needs.
 //
 // This has to be one step. The ion only moves when a segment comes in, so the worker that brought
 // it is always free for the new site, however busy the others are.
-pub fn Dispatcher.trade(edit self, edit tray: Tray) -> Assignment {
+pub fn Dispatcher.trade(edit self, edit tray: Tray, is_busy: Bool = false) -> Assignment {
   require tray.load() == 0
   tested claim (result is :stop) == @is_done()
   tested claim (result is :simulate) == (tray.load() > 0)
@@ -87,7 +88,7 @@ pub fn Dispatcher.trade(edit self, edit tray: Tray) -> Assignment {
   tray.receipts.take_all(edit @receipts[tray.worker])
   if @is_done() { return :stop }
   if @splicer.queued(@splicer.current) == 0 { @keep(@splicer.current, edit tray) }
-  @order_ahead(edit tray)
+  if not is_busy { @order_ahead(edit tray) }
   @fullest = max(@fullest, @splicer.capacity - @room())
   if tray.load() == 0 { :wait } else { :simulate }
 }

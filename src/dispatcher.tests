@@ -32,7 +32,7 @@ fn Team.is_running(self, order: Order) -> Bool { @running.any(tray => tray.order
 // Returns false if the worker is left idle.
 fn Team.trade(edit self, take tray: Tray) -> Bool {
   assignment = @dispatcher.trade(edit tray)
-  expect tray.load() <= @dispatcher.crew.batch_size
+  expect tray.load() <= @dispatcher.crew.batch_for(tray.worker)
   expect not tray.orders.any(order => @is_running(order))
   if assignment is :simulate { @running.push(tray) } else { @idle.push(tray) }
   assignment is :simulate
@@ -71,11 +71,13 @@ test "the history is the plain version's, whoever finishes first" (
   workers: Few,
   capacity: SmallCapacity,
   batch_size: Few,
+  foreman_batch_size: Few?,
   is_roaming: Bool,
   luck: Int,
 ) {
   walker = Walker.new(seed, if is_roaming { 2000 } else { 60 })
-  var team = Team.new(goal: 80, capacity, Crew { workers, batch_size }, walker)
+  crew = Crew { workers, batch_size, foreman_batch_size }
+  var team = Team.new(goal: 80, capacity, crew, walker)
   var rng = random.new(luck)
   team.wake()
   while not team.running.is_empty() {
@@ -129,4 +131,12 @@ test "packs stay useful when the ion roams, by scouting" {
 
   expect rounds < 2000
   expect team.history() == plain.history_from(0, 30_000, team.walkers[0], hot_table)
+}
+
+test "a busy worker only gets the segment that the history needs" {
+  var dispatcher = Dispatcher.new(0, 100, 10, Crew { workers: 2, batch_size: 4 })
+  var first = Tray { worker: 0 }, second = Tray { worker: 1 }
+  expect dispatcher.trade(edit first, is_busy: true) is :simulate
+  expect first.orders == [Order { site: 0, number: 0 }]
+  expect dispatcher.trade(edit second, is_busy: true) is :wait
 }

@@ -55,7 +55,7 @@ type SiteNotes {
   ahead: Deque<u16> = Deque(),  // the ends of those that have been ordered after them
   last_wanted: Int = 0,         // how many orders there had been when it was last thought of
   last_forecast: Int = 0,       // the latest forecast that reached this site
-  imagined: Size = 0,           // how many of `ahead` that forecast used up
+  imagined: Size = 0,           // the number of the next segment that it would use
   ends: Ring = Ring {},
   is_stocked: Bool = false,
 }
@@ -75,7 +75,7 @@ fn Ring.pick(self, edit rng: random.Rng) -> Site? {
 }
 
 // An imagined history, which goes on from the route's end.
-type Forecast { serial: Int, site: Site, steps_left: Size }
+type Forecast { serial: Int, age: Size = 0, site: Site, steps_left: Size }
 
 pub type Scheduler {
   crew: Crew,
@@ -114,7 +114,7 @@ pub fn Scheduler.learn(edit self, order: Order, end: Site) {
   @roaming += (Int(not cages.share_a_cage(order.site, end)) * 1024 - @roaming) / 64
 }
 
-// Takes the route as far as the known ends go, and starts a new forecast from there.
+// Takes the route as far as the known ends go, and starts the forecast again from there.
 pub fn Scheduler.extend_route(edit self, splicer: Splicer) {
   while @unrouted > 0 {
     site = @route_end
@@ -129,11 +129,16 @@ pub fn Scheduler.extend_route(edit self, splicer: Splicer) {
     notes.last_wanted = @orders
     @unrouted -= 1
     @hunches = 0
+    @forecast.age += 1
     if @used.size >= @crew.most_used() { @used.pop_front() }
     @used.push_back(site)
   }
 
-  @forecast = Forecast { serial: @forecast.serial + 1, site: @route_end, steps_left: @unrouted }
+  // A foreman can't afford a new forecast for every trade.
+  is_fresh = @forecast.age < @crew.lanes() and cages.share_a_cage(@forecast.site, @route_end)
+  if not (@crew.has_foreman() and is_fresh) {
+    @forecast = Forecast { serial: @forecast.serial + 1, site: @route_end, steps_left: @unrouted }
+  }
 }
 
 // `room` is how many more orders the stockpile has room for.
@@ -177,11 +182,11 @@ fn Scheduler.foresee(edit self, splicer: Splicer, only_kept: Bool) -> Site? {
   while @forecast.steps_left > 0 {
     site = @forecast.site
     edit notes = @notes[site]
-    if notes.last_forecast != @forecast.serial { notes.imagined = 0 }
-    notes.last_forecast = @forecast.serial
+    is_first_visit = replace(edit notes.last_forecast, @forecast.serial) != @forecast.serial
+    if is_first_visit or notes.imagined < notes.routed { notes.imagined = notes.routed }
     notes.last_wanted = @orders
-    end = notes.ahead.get(notes.imagined) else return site
-    if only_kept and notes.routed + notes.imagined >= splicer.next_number(site) { return site }
+    end = notes.ahead.get(notes.imagined - notes.routed) else return site
+    if only_kept and notes.imagined >= splicer.next_number(site) { return site }
 
     notes.imagined += 1
     @forecast.steps_left -= 1

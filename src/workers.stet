@@ -22,7 +22,9 @@ locked port Desk = SharedDispatcher { trade, trade_in_line, add_totals, outcome 
 // Each worker has a bell of its own, and `idle` has those of the workers that are waiting.
 type SharedDispatcher { dispatcher: Dispatcher, idle: List<Notify> = [] }
 
-fn SharedDispatcher.trade(edit self, edit tray: Tray) -> Assignment { @dispatcher.trade(edit tray) }
+fn SharedDispatcher.trade(edit self, edit tray: Tray, is_busy: Bool) -> Assignment {
+  @dispatcher.trade(edit tray, is_busy)
+}
 
 // Also returns the bell to ring. A worker that gets an assignment wakes one more, and so on until
 // one is told to wait. Waking them all at once would have them fight over the lock.
@@ -74,7 +76,7 @@ fn work(take post: Post, take walker: Walker, hop_table: HopTable, method: Metho
   if post.role is :foreman { post.close_mail() }
 
   // This delivers the last results, and collects the last receipts.
-  _ = Desk.trade(edit post.tray)
+  _ = Desk.trade(edit post.tray, is_busy: false)
   walker.work_on(hop_table, method, edit post.tray)
   Desk.add_totals(walker.shelf.totals)
 }
@@ -105,18 +107,32 @@ fn Post.ask(edit self, wants_bell: Bool) -> Assignment {
       if wakes_foreman { @bells[0].wake_all() }
       assignment
     }
-    :foreman => {
-      for helper in 1..@bells.size { @trade_for(u8(helper), wants_bell) }
-      Desk.trade(edit @tray)
-    }
+    :foreman => @make_rounds(wants_bell)
   }
 }
 
-fn Post.trade_for(edit self, helper: u8, wants_bell: Bool) {
+// The foreman takes no orders of its own for as long as it finds helpers waiting.
+fn Post.make_rounds(edit self, wants_bell: Bool) -> Assignment {
+  loop {
+    var is_busy = false
+    for helper in 1..@bells.size {
+      if @trade_for(u8(helper), wants_bell) {
+        @bells[helper].wake_all()
+        is_busy = true
+      }
+    }
+
+    assignment = Desk.trade(edit @tray, is_busy)
+    if not (is_busy and assignment is :wait) { return assignment }
+  }
+}
+
+// Returns true if the helper was waiting for the orders that it got.
+fn Post.trade_for(edit self, helper: u8, wants_bell: Bool) -> Bool {
   @spare.worker = helper
-  if not Mail.collect(helper, edit @spare, wants_bell) { return }
-  _ = Desk.trade(edit @spare)
-  if Mail.post(helper, edit @spare) { @bells[helper].wake_all() }
+  if not Mail.collect(helper, edit @spare, wants_bell) { return false }
+  _ = Desk.trade(edit @spare, is_busy: false)
+  Mail.post(helper, edit @spare)
 }
 
 fn Post.close_mail(self) {
