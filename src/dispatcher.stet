@@ -72,14 +72,14 @@ pub fn Dispatcher.add_totals(edit self, totals: Totals) { @history.add_totals(to
 // it is always free for the new site, however busy the others are.
 pub fn Dispatcher.trade(edit self, edit tray: Tray, is_busy: Bool = false) -> Assignment {
   require tray.load() == 0
-  tested claim (result is :stop) == @is_done()
-  tested claim (result is :simulate) == (tray.load() > 0)
-  tested claim @ordered == old @ordered + tray.load()
+  claim (result is :stop) == @is_done()
+  claim (result is :simulate) == (tray.load() > 0)
+  claim @ordered == old @ordered + tray.load()
 
   // The segment that the history needs is always with a worker: this one, unless another has it.
-  tested claim @is_done() or @splicer.awaits(@splicer.next_needed())
-  tested claim @is_done()
-    or tray.orders.has(@splicer.next_needed())
+  claim @is_done() or @splicer.awaits(@splicer.next_needed())
+  claim @is_done()
+    or tray.orders.first() == @splicer.next_needed()
     or (old @splicer).awaits(@splicer.next_needed())
 
   @receive(edit tray)
@@ -94,6 +94,10 @@ pub fn Dispatcher.trade(edit self, edit tray: Tray, is_busy: Bool = false) -> As
 }
 
 fn Dispatcher.receive(edit self, edit tray: Tray) {
+  claim every order: Order {
+    if @splicer.awaits(order) { (old @splicer).awaits(order) }
+  }
+
   while tray.finished.pop() is some(segment) {
     @scheduler.learn(segment.order, segment.end)
     @splicer.deliver(segment)
@@ -122,6 +126,13 @@ fn Dispatcher.splice_all(edit self) {
 fn Dispatcher.room(self) -> Int { @splicer.capacity - @splicer.stockpiled() - @scouting }
 
 fn Dispatcher.order_ahead(edit self, edit tray: Tray) {
+  claim @ordered - tray.load() == old @ordered - (old tray).load()
+  claim @splicer.next_needed() == (old @splicer).next_needed()
+  claim if (old @splicer).awaits(@splicer.next_needed()) { @splicer.awaits(@splicer.next_needed()) }
+  claim if old tray.orders.size > 0 {
+    tray.orders.size > 0 and tray.orders[0] == old tray.orders[0]
+  }
+
   while tray.load() < @crew.batch_for(tray.worker) {
     if @room() == 0 {
       stale = @scheduler.find_stale(@splicer) else return
@@ -139,6 +150,8 @@ fn Dispatcher.order_ahead(edit self, edit tray: Tray) {
 }
 
 fn Dispatcher.keep(edit self, site: Site, edit tray: Tray) {
+  require @room() > 0 or (site == @splicer.current and @splicer.queued(site) == 0)
+
   order = @splicer.request(site) else panic("there's room")
   @scheduler.note_order(order)
   @ordered += 1
@@ -146,6 +159,8 @@ fn Dispatcher.keep(edit self, site: Site, edit tray: Tray) {
 }
 
 fn Dispatcher.scout(edit self, order: Order, edit tray: Tray) {
+  require @room() > 0
+
   @scheduler.note_order(order)
   @ordered += 1
   @scouting += 1

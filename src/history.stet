@@ -2,7 +2,7 @@
 import arrays
 import ./cages { spots_per_cage }
 import ./lattice { Site, side, site_count }
-import ./ledger { Contents }
+import ./ledger { Contents, Tally }
 import ./segments { Segment }
 
 // The sum of some segments' contents.
@@ -15,17 +15,30 @@ pub fn Totals.new() -> Totals { Totals {} }
 pub fn Totals.visits(self, site: Site) -> Int { @by_place[cages.place_of(site)] }
 
 // Every hop is one visit.
-pub fn Totals.hop_count(self) -> Int { @by_place.sum() }
+pub fn Totals.hop_count(self) -> Int {
+  claim result == @all_visits()
+
+  @by_place.sum()
+}
+
+pub spec fn Totals.all_visits(self) -> Int { @by_place.sum() }
 
 pub simd fn Totals.add(edit self, contents: Contents) {
-  tested claim @hop_count() == old @hop_count() + contents.tallies.sum(tally => tally.total())
-
-  for tally in contents.tallies {
-    first = tally.cage() * spots_per_cage
-    for k in 0..spots_per_cage { @by_place[first + k] += tally.counts[k] * tally.unit() }
-  }
+  claim @all_visits() == old @all_visits() + contents.tallies.sum(tally => tally.total())
 
   for axis in 0..3 { @laps[axis] += contents.laps[axis] }
+  for i, tally in contents.tallies {
+    invariant @all_visits() == old @all_visits() + contents.tallies[..i].sum(other => other.total())
+
+    @add_tally(tally)
+  }
+}
+
+inline fn Totals.add_tally(edit self, tally: Tally) {
+  claim @all_visits() == old @all_visits() + tally.total()
+
+  first = tally.cage() * spots_per_cage
+  for k in 0..spots_per_cage { @by_place[first + k] += tally.counts[k] * tally.unit() }
 }
 
 // Returns the sites that have been visited, busiest first. Ties are in the order of their names.
@@ -58,7 +71,7 @@ pub fn History.append(edit self, segment: Segment) {
 }
 
 pub fn History.add_totals(edit self, totals: Totals) {
-  tested claim @totals.hop_count() == old @totals.hop_count() + totals.hop_count()
+  claim @totals.all_visits() == old @totals.all_visits() + totals.all_visits()
 
   for place, count in totals.by_place { @totals.by_place[place] += count }
   for axis in 0..3 { @totals.laps[axis] += totals.laps[axis] }

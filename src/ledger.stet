@@ -19,7 +19,7 @@ pub fn Tally.cage(self) -> Cage { Int(@label) % cage_count }
 
 pub fn Tally.unit(self) -> Int { 1 << (Int(@label) / cage_count % 4 * 8) }
 
-pub fn Tally.total(self) -> Int { @counts.sum(count => Int(count)) * @unit() }
+pub spec fn Tally.total(self) -> Int { @counts.sum(count => count * @unit()) }
 
 // What happened in a segment. These are totals and not hops, so they hardly grow with its length.
 pub data Contents {
