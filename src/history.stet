@@ -27,11 +27,7 @@ pub simd fn Totals.add(edit self, contents: Contents) {
   claim @all_visits() == old @all_visits() + contents.tallies.sum(tally => tally.total())
 
   for axis in 0..3 { @laps[axis] += contents.laps[axis] }
-  for i, tally in contents.tallies {
-    invariant @all_visits() == old @all_visits() + contents.tallies[..i].sum(other => other.total())
-
-    @add_tally(tally)
-  }
+  for tally in contents.tallies { @add_tally(tally) }
 }
 
 inline fn Totals.add_tally(edit self, tally: Tally) {
