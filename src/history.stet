@@ -1,5 +1,4 @@
 // Adds up the spliced segments, in memory that doesn't grow with the history.
-import arrays
 import ./cages { spots_per_cage }
 import ./lattice { Site, side, site_count }
 import ./ledger { Contents, Tally }
@@ -76,5 +75,10 @@ pub fn History.add_totals(edit self, totals: Totals) {
 // From the start to the end, in hops along each axis. It doesn't wrap at the cube's faces.
 pub fn History.displacement(self) -> [Int; 3] {
   (from, to) = (lattice.coordinates(@start), lattice.coordinates(@end))
-  arrays.map([0, 1, 2], axis => @totals.laps[axis] * side + to[axis] - from[axis])
+  var moved = [0; 3]
+  for axis in 0..3 {
+    moved[axis] = @totals.laps[axis] * side + to[axis] - from[axis]
+  }
+
+  moved
 }

@@ -3,7 +3,6 @@
 // A generator's step is linear in the bits of its state. So the state after any number of steps is
 // the XOR of some of its first 256, and a polynomial says which.
 import random
-import cpu/simd512
 import ./streams { Streams, lane_count }
 
 // Bit k of `terms[i]` says if lane k's XOR includes the state after i steps.
@@ -40,7 +39,6 @@ inline fn times_x(power: [u64; 4]) -> [u64; 4] {
 }
 
 pub simd fn Leaps.from(self, origin: random.Rng) -> Streams {
-  simd512.enable()
   var sums = [[u64(0); 8]; 8], leapt = streams.unset, rng = copy origin
   for term in @terms {
     (a, b, c, d) = rng.stand_in()

@@ -1,5 +1,4 @@
 // Counts a segment's visits while it's being simulated, and then packs them small.
-import arrays
 import random
 import ./cages { Cage, Place, cage_count, spots_per_cage }
 import ./hops { Hop, HopTable }
@@ -110,7 +109,7 @@ pub simd fn Ledger.close(edit self) -> Contents {
   }
 
   @forget_exits()
-  Contents { tallies, laps: arrays.map(laps, lap => i32(lap)) }
+  Contents { tallies, laps: [i32(laps[0]), i32(laps[1]), i32(laps[2])] }
 }
 
 inline fn Ledger.close_cage(edit self, cage: Cage, edit tallies: List<Tally>) {

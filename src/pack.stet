@@ -4,7 +4,6 @@
 // as the sketch is sure, and makes one more hop by the hop table. So there's no branch for an
 // escape, and one ion's waits are filled with the others' work.
 import random
-import cpu/simd512
 import ./cages { Place }
 import ./hops { HopTable }
 import ./lattice
@@ -82,7 +81,6 @@ inline fn each_lane(lanes: Lanes, visit: fn(Lane)) {
 simd fn Pack.deal(edit self, strips: Int) {
   require strips <= window / strip
 
-  simd512.enable()
   var parities = [u32(0); lane_count]
   for k in 0..lane_count {
     parities[k] = if @places[k] & 1 == 1 { parity_bit } else { parity_bit << 8 }
@@ -139,7 +137,6 @@ simd fn Pack.walk_window(
 ) {
   require 1 <= limit <= window, ledgers.size == lane_count
 
-  simd512.enable()
   @positions = [0; lane_count]
   var going = walking
   while going != 0 {

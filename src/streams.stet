@@ -1,6 +1,5 @@
 // Runs 16 of random's generators side by side. The algorithm is xoshiro256**.
 import random
-import cpu/simd512
 
 pub const lane_count = 16
 pub type Lane = Int where 0 <= it < lane_count
@@ -50,12 +49,10 @@ pub fn fill(edit streams: Streams, edit draws: [u32]) {
 }
 
 simd fn try_quickly(edit streams: Streams, edit draws: [u32], factor: u64) -> Bool {
-  simd512.enable()
   fill_by(edit streams, edit draws, is_exact: false, b => b *% factor)
 }
 
 simd fn fill_exactly(edit streams: Streams, edit draws: [u32]) {
-  simd512.enable()
   _ = fill_by(edit streams, edit draws, is_exact: true, exact_output)
 }
 

@@ -1,7 +1,6 @@
 // Walks a swarm of 32 ions that are all in one cage, for a processor with wide vectors. A cage's
 // part of the hop table fits in a few vectors, so this costs little more than the draws do.
 import random
-import cpu/simd512
 import ./cages { Cage, Place, spots_per_cage }
 import ./hops { Hop, HopTable, column_width, columns }
 import ./streams { Streams, Words, lane_count, one_step_factor }
@@ -115,12 +114,10 @@ pub fn Swarm.walk(edit self, pair_count: Size) {
 }
 
 simd fn Swarm.try_quickly(edit self, pairs: Pairs, factor: u64) -> Bool {
-  simd512.enable()
   @walk_by(pairs, is_exact: false, b => b *% factor)
 }
 
 simd fn Swarm.walk_exactly(edit self, pairs: Pairs) {
-  simd512.enable()
   _ = @walk_by(pairs, is_exact: true, streams.exact_output)
 }
 
