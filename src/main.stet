@@ -11,6 +11,7 @@ import ./material { Kelvin, Material }
 import ./plan { Job, Plan }
 import ./report
 import ./segments { SegmentHops, max_segments }
+import ./trial { Gains }
 import ./walker { Walker }
 import ./workers { WorkerCount }
 
@@ -42,11 +43,11 @@ fn main() -> u8 {
     hops: options.hops,
     stockpile: options.stockpile,
     workers: cores.count(),
-    width: Chip.vector_width(),
   }
 
   hop_table = HopTable.new(Material.new(options.seed), options.temperature)
-  Plan { method, crew } = plan.choose(job, hop_table)
+  gains = if job.is_worth_a_trial() { trial.measure(hop_table) } else { Gains {} }
+  Plan { method, crew } = plan.choose(job, gains, hop_table)
   dispatcher = Dispatcher.new(start, options.segments, options.stockpile, crew)
   walker = Walker.new(options.seed, options.hops)
   (history, work) = workers.run(dispatcher, walker, hop_table, method)

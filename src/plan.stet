@@ -1,11 +1,11 @@
 // Chooses how to do the work. No choice here can change the history.
-import chip { VectorWidth }
 import ./hops { HopTable }
 import ./relay { Relay }
 import ./scheduler { Crew }
 import ./sketch { Sketch }
 import ./streams { lane_count }
 import ./swarm { swarm_size }
+import ./trial { Gains }
 
 // Packs and swarms walk a batch's segments side by side, and a relay the parts of one segment.
 pub type Method = hop_by_hop | in_packs(Sketch) | in_swarms | by_relay(Relay)
@@ -13,15 +13,19 @@ pub type Method = hop_by_hop | in_packs(Sketch) | in_swarms | by_relay(Relay)
 pub data Plan { method: Method, crew: Crew }
 
 // What a plan depends on, besides the material.
-pub data Job { segments: Int, hops: Int, stockpile: Size, workers: Int, width: VectorWidth }
+pub data Job { segments: Int, hops: Int, stockpile: Size, workers: Int }
 
-// A pack gains nothing if an ion's block nearly always ends after a few hops.
-const least_stay_for_packs = 10.0
+// A shorter history is over before a trial could pay for itself.
+pub fn Job.is_worth_a_trial(self) -> Bool { @segments * @hops >= 1_000_000 }
+
+// A method has to gain this much to make up for the work that it wastes.
+const least_gain = 1.7
 
 // A relay needs this many hops in a segment, and twice as many in a cage, to beat going hop by hop.
-// It needs more if it has to beat packs, or if the vectors are narrow.
+// It needs more if it has to beat packs, or if swarms gain less than they do with AVX-512.
 const least_for_relays = 2000.0
 const least_for_rival_relays = 20_000.0
+const large_gain = 6.0
 
 // Swarms need the ion to stay in its cage for this many segments.
 const least_stay_for_swarms = 200.0
@@ -32,28 +36,25 @@ const least_hops_to_trade_singly = 3000
 
 const mailed_batch_size = 2 * lane_count
 
-pub fn choose(job: Job, hop_table: HopTable) -> Plan {
-  stay = hop_table.mean_stay()
-  (has_avx2, is_wide) = (job.width is not :bytes16, job.width is :bytes64)
-  suits_packs = is_wide and most_lanes(job) >= 4 and stay >= least_stay_for_packs
-  suits_swarms =
-    has_avx2 and most_lanes(job) >= 2 * swarm_size and stay >= least_stay_for_swarms * F64(job.hops)
-  least = if is_wide and not suits_packs { least_for_relays } else { least_for_rival_relays }
-  if has_avx2 and min(F64(job.hops), stay / 2.0) >= least {
-    Plan { method: :by_relay(Relay.new(job.hops, best_race(stay))), crew: trading(job, 1) }
-  } else if suits_swarms {
-    Plan { method: :in_swarms, crew: by_mail(job, foreman_batch_size: swarm_size) }
-  } else if suits_packs {
-    crew = if job.hops < least_hops_to_trade_packs {
-      by_mail(job)
-    } else {
-      trading(job, lane_count)
-    }
+pub fn choose(job: Job, gains: Gains, hop_table: HopTable) -> Plan {
+  (hop_count, stay) = (F64(job.hops), hop_table.mean_stay())
+  can_pack = gains.pack >= least_gain and most_lanes(job) >= 4
+  can_swarm = gains.swarm >= least_gain
+  is_unrivaled = gains.swarm >= large_gain and not can_pack
+  least_for_relay = if is_unrivaled { least_for_relays } else { least_for_rival_relays }
+  lingers = stay >= least_stay_for_swarms * hop_count
 
+  if can_swarm and min(hop_count, stay / 2.0) >= least_for_relay {
+    Plan { method: :by_relay(Relay.new(job.hops, best_race(stay))), crew: trading(job, 1) }
+  } else if can_swarm and lingers and most_lanes(job) >= 2 * swarm_size {
+    Plan { method: :in_swarms, crew: by_mail(job, foreman_batch_size: swarm_size) }
+  } else if can_pack {
+    is_short = job.hops < least_hops_to_trade_packs
+    crew = if is_short { by_mail(job) } else { trading(job, lane_count) }
     Plan { method: :in_packs(Sketch.new(hop_table)), crew }
   } else {
-    crew = if job.hops < least_hops_to_trade_singly { by_mail(job) } else { trading(job, 1) }
-    Plan { method: :hop_by_hop, crew }
+    is_short = job.hops < least_hops_to_trade_singly
+    Plan { method: :hop_by_hop, crew: if is_short { by_mail(job) } else { trading(job, 1) } }
   }
 }
 

@@ -1,9 +1,11 @@
 import ./material { Material }
 
-const usual = Job { segments: 50_000, hops: 100_000, stockpile: 1024, workers: 4, width: :bytes64 }
+const usual = Job { segments: 50_000, hops: 100_000, stockpile: 1024, workers: 4 }
+const avx512 = Gains { pack: 5.0, swarm: 13.0 }
+const avx2 = Gains { pack: 1.0, swarm: 2.7 }
 
-fn summary(job: Job, temperature: Int = 1000) -> Text {
-  Plan { method, crew } = choose(job, HopTable.new(Material.new(1), temperature))
+fn summary(job: Job, temperature: Int = 1000, gains: Gains = avx512) -> Text {
+  Plan { method, crew } = choose(job, gains, HopTable.new(Material.new(1), temperature))
   how = match method {
     :hop_by_hop => "singly"
     :in_packs(_) => "in packs"
@@ -15,10 +17,10 @@ fn summary(job: Job, temperature: Int = 1000) -> Text {
 }
 
 expect summary(usual) == "16 in packs"
-expect summary(usual, temperature: 5000) == "1 singly"
+expect summary(usual, temperature: 5000, gains: Gains { ..avx512, pack: 0.8 }) == "1 singly"
 expect summary(Job { ..usual, hops: 100 }) == "32 in packs by mail"
-expect summary(Job { ..usual, width: :bytes32 }) == "1 singly"
-expect summary(Job { ..usual, width: :bytes32, hops: 100 }) == "32 singly by mail"
+expect summary(usual, gains: avx2) == "1 singly"
+expect summary(Job { ..usual, hops: 100 }, gains: avx2) == "32 singly by mail"
 expect summary(Job { ..usual, workers: 1, hops: 100 }) == "1 singly"
 expect summary(Job { ..usual, stockpile: 0 }) == "1 singly"
 expect summary(Job { ..usual, stockpile: 64 }) == "8 in packs"
@@ -27,5 +29,5 @@ expect summary(usual, temperature: 300) == "1 by relay"
 expect summary(Job { ..usual, hops: 1000 }, temperature: 300) == "32 in swarms by mail"
 expect summary(usual, temperature: 500) == "16 in packs"
 expect summary(Job { ..usual, workers: 1 }, temperature: 500) == "1 by relay"
-expect summary(Job { ..usual, width: :bytes32 }, temperature: 300) == "1 by relay"
-expect summary(Job { ..usual, width: :bytes16 }, temperature: 300) == "1 singly"
+expect summary(usual, temperature: 300, gains: avx2) == "1 by relay"
+expect summary(usual, temperature: 300, gains: Gains {}) == "1 singly"
