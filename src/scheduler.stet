@@ -38,6 +38,15 @@ fn Crew.most_used(self) -> Int {
   if @has_foreman() { 12 * @lanes() } else { @lanes().ceil_div(4) }
 }
 
+// Shares are counted in millionths.
+const whole = 1_000_000
+
+// Below this share of segments that leave their cages, it pays to stock up on what's forecast. A
+// foreman's big batches fill the stockpile so fast that each escape leaves it full of stale ones.
+fn Crew.most_roaming(self) -> Int {
+  whole / if @has_foreman() { 100 } else { 4 }
+}
+
 // A guess is one of the latest ends, which takes constant time and memory.
 const remembered_ends = 8
 
@@ -89,7 +98,7 @@ pub type Scheduler {
   hunches: Int = 0,                // how many orders have been guesses since the route last grew
   forecast: Forecast,
   moves: Ring = Ring {},  // the bits that differed between a start and its end
-  roaming: Int = 0,       // of 1,024 recent segments, about how many left their cages
+  roaming: Int = 0,       // the share of recent segments that left their cages
   rng: random.Rng = random.new(0),
 } where notes.size == site_count
 
@@ -111,7 +120,7 @@ pub fn Scheduler.learn(edit self, order: Order, end: Site) {
   notes.ahead[order.number - notes.routed] = u16(end)
   notes.ends.add(end)
   @moves.add(order.site ^ end)
-  @roaming += (Int(not cages.share_a_cage(order.site, end)) * 1024 - @roaming) / 64
+  @roaming += (Int(not cages.share_a_cage(order.site, end)) * whole - @roaming) / 64
 }
 
 // Takes the route as far as the known ends go, and starts the forecast again from there.
@@ -153,7 +162,7 @@ pub fn Scheduler.advise(edit self, splicer: Splicer, room: Int) -> Advice? {
   }
 
   // An ion that lingers in its cage will soon use most of what's forecast.
-  if @roaming < 1024 / 4 { return @keep_ahead(try @foresee(splicer, only_kept: true)) }
+  if @roaming < @crew.most_roaming() { return @keep_ahead(try @foresee(splicer, only_kept: true)) }
 
   // One that roams could be anywhere, so each site needs a few ends to be known.
   if @unrouted == 0 or @hunches >= most_hunches * @crew.lanes() { return none }
