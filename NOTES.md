@@ -13,7 +13,7 @@ SPEC.md is a brief, so these were decided here.
 3. Segments from one site are used in the order they were requested, whichever finished first.
 4. The current site can always get a worker, even with the stockpile full, so a run never stalls.
 5. The stockpile never outgrows its bound.
-6. The number of workers, their timing and the stockpile's size never change the history.
+6. The number of workers, their timing, the stockpile's size and the method of walking never change the history.
 7. The report adds up: every hop is one visit, and every simulated segment is either spliced or unused.
 
 ## Other rules
@@ -22,6 +22,7 @@ SPEC.md is a brief, so these were decided here.
 - The distance from start to end doesn't wrap around: a lap of the cube is 4.8 nm.
 - Busiest sites that tie are listed by name.
 - `--workers` is a ceiling, and never gives more workers than cores. The report says how many there were.
+- A lone worker never orders ahead, so it wastes nothing.
 - A stockpiled segment is discarded only when the stockpile is full, the history isn't known to need it, and 32 batches of orders have gone by without the scheduler expecting its site.
 - Chances are rounded to one in 2^32, so a cold enough ion never leaves its cage.
 - The limits on `--segments` (2^50), `--hops` (below 2^32) and their product (below 2^63) are what the random streams and the counters can hold.
