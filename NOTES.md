@@ -22,6 +22,7 @@ SPEC.md is a brief, so these were decided here.
 - The distance from start to end doesn't wrap around: a lap of the cube is 4.8 nm.
 - Busiest sites that tie are listed by name.
 - `--workers` is a ceiling, and never gives more workers than cores. The report says how many there were.
+- Whatever `--method` says, a batch that's too small for a pack or a swarm goes hop by hop, and so does a segment that escapes from its swarm. `--method relays` is refused below 128 hops.
 - A lone worker never orders ahead, so it wastes nothing.
 - A stockpiled segment is discarded only when the stockpile is full, the history isn't known to need it, and 32 batches of orders have gone by without the scheduler expecting its site.
 - Chances are rounded to one in 2^32, so a cold enough ion never leaves its cage.

@@ -44,6 +44,8 @@ Every hop is still drawn from its segment's own random stream, but most are work
 - A **relay** cuts a cold ion's long segment into 32 legs, and walks them as a swarm (src/relay.stet).
 - Where none of those gains, a segment goes hop by hop.
 
+`--method` picks one without a timing, and `--verbose` reports how many segments each really walked.
+
 To keep so many segments going at once, the scheduler also orders *scouts*, just to learn where they end. They're reported as discarded, so a run with short segments may simulate twice as many as it splices. Short segments also get a *foreman*, one worker that deals with the splicer for all the others (src/workers.stet).
 
 ## What's proved

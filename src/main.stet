@@ -8,7 +8,8 @@ import ./dispatcher { Dispatcher }
 import ./hops { HopTable }
 import ./lattice
 import ./material { Kelvin, Material }
-import ./plan { Job, Plan }
+import ./plan { Job, Plan, Way }
+import ./relay
 import ./report
 import ./segments { SegmentHops, max_segments }
 import ./trial { Gains }
@@ -27,14 +28,20 @@ data Options {
   workers: WorkerCount?,            // the most threads to use, if fewer than one for each core
   stockpile: Size = 1024,           // the most segments that may be ordered ahead of need
   top: Size = 8,                    // how many of the busiest sites to list
+  method: Way?,                     // how to walk the segments, if not the quickest way
+  verbose: Bool,                    // also report how the segments were walked
 } where segments <= Int.max_value() / hops, "--segments times --hops must be less than 2^63"
 
-Options is cli.Cli { start as "--start SITE" }
+Options is cli.Cli { start as "--start SITE", method as "--method" }
 
 fn main() -> u8 {
   options = cli.read<Options>("splice") catch e { return cli.report(e) }
   start = lattice.site_named(options.start)
     else return cli.report(cli.invalid("splice", "--start must be three letters from a to p"))
+
+  if options.method == :relays and options.hops < relay.shortest {
+    return cli.report(cli.invalid("splice", "--method relays needs --hops of at least 128"))
+  }
 
   // More threads than cores would only queue for the dispatcher's lock.
   if options.workers is some(most) { cores.at_most(most) }
@@ -46,13 +53,19 @@ fn main() -> u8 {
   }
 
   hop_table = HopTable.new(Material.new(options.seed), options.temperature)
-  gains = if job.is_worth_a_trial() { trial.measure(hop_table) } else { Gains {} }
-  Plan { method, crew } = plan.choose(job, gains, hop_table)
+  way = options.method else timed_way(job, hop_table)
+  Plan { method, crew } = Plan.new(way, job, hop_table)
   dispatcher = Dispatcher.new(start, options.segments, options.stockpile, crew)
   walker = Walker.new(options.seed, options.hops)
-  (history, work) = workers.run(dispatcher, walker, hop_table, method)
-  text = report.of_history(history, options.top) + report.of_work(work)
+  (history, work, walks) = workers.run(dispatcher, walker, hop_table, method)
+  var text = report.of_history(history, options.top) + report.of_work(work)
+  if options.verbose { text += report.of_walks(walks) }
   io.write_stdout(text) catch e { return io.report(1, "splice: the report was lost: {e}") }
 
   0
+}
+
+fn timed_way(job: Job, hop_table: HopTable) -> Way {
+  gains = if job.is_worth_a_trial() { trial.measure(hop_table) } else { Gains {} }
+  plan.quickest_way(job, gains, hop_table)
 }

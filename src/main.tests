@@ -44,6 +44,37 @@ test "several workers report the same history" with scenarios {
   })
 }
 
+// Returns how many segments a verbose report says were walked in that way.
+fn walked(stdout: Str, way: Way) -> Int {
+  rest = stdout.cut_text(way.label).1 else panic("the report has no such row")
+  rest.cut('\n').0.trim().replace(",", "").to_int() else panic("the row has no number")
+}
+
+// Runs a history that's long enough for a foreman, and checks that `way` walked most of it.
+fn check_way(way: Way, temperature: Kelvin, segments: Int, hops: Int, options: Str) {
+  hop_table = HopTable.new(Material.new(1), temperature)
+  expected = plain.history_from(0, segments, Walker.new(1, hops), hop_table)
+  job = "--segments {segments} --hops {hops} --temperature {temperature}"
+  with_tool(() => {
+    outcome = run_command("{job} --top 4096 --verbose {options}")
+    expect outcome.exit_code == 0 and outcome.stderr == ""
+    expect outcome.stdout.cut_text("Work").0 == report.of_history(expected, 4096)
+    expect walked(outcome.stdout, way) > segments / 2
+  })
+}
+
+test "every method reports the plain version's history" with scenarios {
+  way = each(Way.all)
+  check_way(way, temperature: 500, segments: 2400, hops: 129, "--method {way.name}")
+}
+
+// The simulated clock stands still during a trial, so packs and swarms seem to gain all they can.
+test "so does each method that a trial chooses" with scenarios {
+  (way, temperature, segments, hops) =
+    each((Way.packs, 900, 1000, 1001), (:swarms, 300, 2100, 501), (:relays, 300, 50, 20_001))
+  check_way(way, temperature, segments, hops, "--workers 2")
+}
+
 test "options that make no sense are refused" with scenarios {
   (arguments, message) = each(
     ("--start abq", "--start must be three letters from a to p"),
@@ -52,6 +83,7 @@ test "options that make no sense are refused" with scenarios {
     ("--hops 4294967296", "--hops must be 1 to 4294967295"),
     ("--workers 0", "--workers must be 1 to 256"),
     ("--stockpile -1", "--stockpile must be at least 0, and not too large"),
+    ("--method relays --hops 127", "--method relays needs --hops of at least 128"),
     ("--temperature 0", "--temperature must be at least 1"),
     ("--segments 4294967296 --hops 2147483648", "--segments times --hops must be less than 2^63"),
   )

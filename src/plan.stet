@@ -10,6 +10,14 @@ import ./trial { Gains }
 // Packs and swarms walk a batch's segments side by side, and a relay the parts of one segment.
 pub type Method = hop_by_hop | in_packs(Sketch) | in_swarms | by_relay(Relay)
 
+// A method's name, as `--method` takes it and as the report shows it.
+pub table Way | label: Str {
+  single      | "hop by hop"
+  packs       | "in packs"
+  swarms      | "in swarms"
+  relays      | "by relay"
+}
+
 pub data Plan { method: Method, crew: Crew }
 
 // What a plan depends on, besides the material.
@@ -36,7 +44,7 @@ const least_hops_to_trade_singly = 3000
 
 const mailed_batch_size = 2 * lane_count
 
-pub fn choose(job: Job, gains: Gains, hop_table: HopTable) -> Plan {
+pub fn quickest_way(job: Job, gains: Gains, hop_table: HopTable) -> Way {
   (hop_count, stay) = (F64(job.hops), hop_table.mean_stay())
   can_pack = gains.pack >= least_gain and most_lanes(job) >= 4
   can_swarm = gains.swarm >= least_gain
@@ -44,17 +52,27 @@ pub fn choose(job: Job, gains: Gains, hop_table: HopTable) -> Plan {
   least_for_relay = if is_unrivaled { least_for_relays } else { least_for_rival_relays }
   lingers = stay >= least_stay_for_swarms * hop_count
 
-  if can_swarm and min(hop_count, stay / 2.0) >= least_for_relay {
-    Plan { method: :by_relay(Relay.new(job.hops, best_race(stay))), crew: trading(job, 1) }
-  } else if can_swarm and lingers and most_lanes(job) >= 2 * swarm_size {
-    Plan { method: :in_swarms, crew: by_mail(job, foreman_batch_size: swarm_size) }
-  } else if can_pack {
-    is_short = job.hops < least_hops_to_trade_packs
-    crew = if is_short { by_mail(job) } else { trading(job, lane_count) }
-    Plan { method: :in_packs(Sketch.new(hop_table)), crew }
-  } else {
-    is_short = job.hops < least_hops_to_trade_singly
-    Plan { method: :hop_by_hop, crew: if is_short { by_mail(job) } else { trading(job, 1) } }
+  if can_swarm and min(hop_count, stay / 2.0) >= least_for_relay { return :relays }
+  if can_swarm and lingers and most_lanes(job) >= 2 * swarm_size { return :swarms }
+  if can_pack { :packs } else { :single }
+}
+
+pub fn Plan.new(way: Way, job: Job, hop_table: HopTable) -> Plan {
+  match way {
+    :relays => {
+      longest_race = best_race(hop_table.mean_stay())
+      Plan { method: :by_relay(Relay.new(job.hops, longest_race)), crew: trading(job, 1) }
+    }
+    :swarms => Plan { method: :in_swarms, crew: by_mail(job, foreman_batch_size: swarm_size) }
+    :packs => {
+      is_short = job.hops < least_hops_to_trade_packs
+      crew = if is_short { by_mail(job) } else { trading(job, lane_count) }
+      Plan { method: :in_packs(Sketch.new(hop_table)), crew }
+    }
+    :single => {
+      is_short = job.hops < least_hops_to_trade_singly
+      Plan { method: :hop_by_hop, crew: if is_short { by_mail(job) } else { trading(job, 1) } }
+    }
   }
 }
 

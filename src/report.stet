@@ -3,6 +3,8 @@ import ./dispatcher { Work }
 import ./history { History }
 import ./lattice { site_count }
 import ./material { hop_nanometers }
+import ./plan { Way }
+import ./walker { Walks }
 
 // Lists at most `top` of the busiest sites.
 pub fn of_history(history: History, top: Size) -> Text {
@@ -37,6 +39,12 @@ pub fn of_work(work: Work) -> Text {
   text += row("  discarded", work.discarded.with_commas())
   text += row("  left over", work.left_over.with_commas())
   text += row("most stockpiled", work.fullest.with_commas(), "of {work.capacity.with_commas()}")
+  text
+}
+
+pub fn of_walks(walks: Walks) -> Text {
+  var text = "Walked, in segments\n"
+  for way in Way.all { text += row(way.label, walks[Int(way)].with_commas()) }
   text
 }
 

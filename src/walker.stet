@@ -6,18 +6,22 @@ import ./hops { HopTable }
 import ./lattice { Site, site_count }
 import ./ledger { Contents, Ledger }
 import ./pack { Pack }
-import ./plan { Method }
+import ./plan { Method, Way }
 import ./segments { Order, Segment, SegmentHops, Ticket, Tray, max_segments }
 import ./shelf { Shelf }
 import ./sketch { Sketch }
 import ./streams { lane_count }
 import ./swarm { Swarm, swarm_size }
 
+// How many segments were walked in each Way. A tray that doesn't suit its method goes hop by hop.
+pub type Walks = [Size; 4]
+
 // Each worker has one. Its scratch space is made when it's first needed.
 pub type Walker {
   seed: Int,
   length: SegmentHops,
   pub readonly shelf: Shelf = Shelf.new(),
+  pub readonly walks: Walks = [0; 4],
   ledgers: List<Ledger> = [],
   pack: Box<Pack>? = none,
 }
@@ -76,6 +80,7 @@ pub fn Walker.simulate(
     :by_relay(relay) => relay.walk(hop_table, start, edit rng, edit @ledgers[0])
   }
 
+  @walks[Int(if method is :by_relay(_) { Way.relays } else { :single })] += 1
   (cages.site_at(end), @ledgers[0].close())
 }
 
@@ -96,6 +101,7 @@ fn Walker.fill_pack(edit self, hop_table: HopTable, sketch: Sketch, first: Size,
 
   pack.walk(hop_table, sketch, @length, u16((1 << count) - 1), u16((1 << kept) - 1), edit @ledgers)
   places = pack.places
+  @walks[Int(Way.packs)] += count
   for lane in 0..count {
     end = cages.site_at(places[lane])
     if lane < kept {
@@ -154,6 +160,7 @@ fn walked_swarm(
 
 // A swarm hops in pairs, so a segment of odd length has one hop left.
 fn Walker.sum_up(edit self, hop_table: HopTable, walked: Swarm, member: Size) -> (Site, Contents) {
+  @walks[Int(Way.swarms)] += 1
   edit ledger = @ledgers[0]
   var end = walked.place(member), rng = walked.stream(member)
   ledger.record_stay(cages.cage_of(end), walked.visits_of(member))

@@ -12,15 +12,15 @@ import ./hops { HopTable }
 import ./mail { Mail, Mailbox }
 import ./plan { Method }
 import ./segments { Tray }
-import ./walker { Walker }
+import ./walker { Walker, Walks }
 
 // The runtime starts at most this many threads.
 pub type WorkerCount = Int where 1 <= it <= 256
 
-locked port Desk = SharedDispatcher { trade, trade_in_line, add_totals, outcome }
+locked port Desk = SharedDispatcher { trade, trade_in_line, hand_in, outcome }
 
 // Each worker has a bell of its own, and `idle` has those of the workers that are waiting.
-type SharedDispatcher { dispatcher: Dispatcher, idle: List<Notify> = [] }
+type SharedDispatcher { dispatcher: Dispatcher, idle: List<Notify> = [], walks: Walks = [0; 4] }
 
 fn SharedDispatcher.trade(edit self, edit tray: Tray, is_busy: Bool) -> Assignment {
   @dispatcher.trade(edit tray, is_busy)
@@ -40,9 +40,14 @@ fn SharedDispatcher.trade_in_line(
   (assignment, none)
 }
 
-fn SharedDispatcher.add_totals(edit self, totals: Totals) { @dispatcher.add_totals(totals) }
+fn SharedDispatcher.hand_in(edit self, totals: Totals, walks: Walks) {
+  @dispatcher.add_totals(totals)
+  for way, count in walks { @walks[way] += count }
+}
 
-fn SharedDispatcher.outcome(self) -> (History, Work) { (@dispatcher.history, @dispatcher.work()) }
+fn SharedDispatcher.outcome(self) -> (History, Work, Walks) {
+  (@dispatcher.history, @dispatcher.work(), @walks)
+}
 
 // Returns once the history is complete, and all orders have been delivered.
 pub fn run(
@@ -50,7 +55,7 @@ pub fn run(
   walker: Walker,
   hop_table: HopTable,
   method: Method,
-) -> (History, Work) {
+) -> (History, Work, Walks) {
   has_foreman = dispatcher.crew.has_foreman()
   bells = List.filled_by(dispatcher.crew.workers, _ => Notify.new())
   with Desk = SharedDispatcher { dispatcher }, Mail = bells.map(_ => Mailbox.new()) {
@@ -78,7 +83,7 @@ fn work(take post: Post, take walker: Walker, hop_table: HopTable, method: Metho
   // This delivers the last results, and collects the last receipts.
   _ = Desk.trade(edit post.tray, is_busy: false)
   walker.work_on(hop_table, method, edit post.tray)
-  Desk.add_totals(walker.shelf.totals)
+  Desk.hand_in(walker.shelf.totals, walker.walks)
 }
 
 fn Post.wait_for_assignment(edit self) -> Assignment {

@@ -10,7 +10,7 @@ test "workers that act at once splice the plain version's history" {
   walker = Walker.new(3, 100)
   expected = plain.history_from(0, 24, walker, hop_table)
   simulate(only: [], () => {
-    (history, work) = run(Dispatcher.new(0, 24, capacity, crew), walker, hop_table, :hop_by_hop)
+    (history, work, _) = run(Dispatcher.new(0, 24, capacity, crew), walker, hop_table, :hop_by_hop)
     expect history == expected
 
     // Whatever is reported as simulated has been delivered.
