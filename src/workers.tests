@@ -1,6 +1,9 @@
 import ./material { Material }
 import ./plain
+import ./plan { Way }
+import ./relay { Relay }
 import ./scheduler { Crew }
+import ./sketch { Sketch }
 
 const hop_table = HopTable.new(Material.new(1), 650)
 
@@ -15,5 +18,29 @@ test "workers that act at once splice the plain version's history" {
 
     // Whatever is reported as simulated has been delivered.
     expect work.running == 0 and work.simulated == 24 + work.discarded + work.left_over
+  })
+}
+
+const table_sketch = Sketch.new(hop_table)
+
+// The ion escapes from about one in eight of these segments.
+const length = 129
+
+test "so do workers that race with packs, swarms or relays" {
+  way = each(Way.packs, :swarms, :relays)
+  method: Method = match way {
+    :single => :hop_by_hop
+    :packs => :in_packs(table_sketch)
+    :swarms => :in_swarms
+    :relays => :by_relay(Relay.new(length, longest_race: 1000))
+  }
+
+  crew = Crew { workers: 3, batch_size: 8, foreman_batch_size: each(none, 6) }
+  walker = Walker.new(3, length)
+  expected = plain.history_from(0, 40, walker, hop_table)
+  simulate(only: [], () => {
+    (history, work, walks) = run(Dispatcher.new(0, 40, 32, crew), walker, hop_table, method)
+    expect history == expected and work.running == 0
+    expect walks[Int(way)] > 0 and walks.sum() == work.simulated
   })
 }
