@@ -66,3 +66,22 @@ fn move<T: Plain>(edit from: List<T>, edit to: List<T>) {
   to.extend(from)
   from.clear()
 }
+
+// Whether it has just the orders, scouts and receipts of `first`, followed by those of `second`.
+pub spec fn Tray.has_orders_of(self, first: Tray, second: Tray) -> Bool {
+  @orders == first.orders + second.orders
+    and @scouts == first.scouts + second.scouts
+    and @receipts.spliced == first.receipts.spliced + second.receipts.spliced
+    and @receipts.discarded == first.receipts.discarded + second.receipts.discarded
+}
+
+pub spec fn Tray.has_same_orders(self, other: Tray) -> Bool { @has_orders_of(other, Tray {}) }
+
+pub spec fn Tray.has_no_orders(self) -> Bool { @has_same_orders(Tray {}) }
+
+// The same, for segments and sightings.
+pub spec fn Tray.has_results_of(self, first: Tray, second: Tray) -> Bool {
+  @finished == first.finished + second.finished and @sightings == first.sightings + second.sightings
+}
+
+pub spec fn Tray.has_same_results(self, other: Tray) -> Bool { @has_results_of(other, Tray {}) }

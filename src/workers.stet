@@ -101,6 +101,8 @@ fn Post.wait_for_assignment(edit self) -> Assignment {
 
 // Bells are rung outside the locks, since the thread that wakes may take this one's core.
 fn Post.ask(edit self, wants_bell: Bool) -> Assignment {
+  claim after Mail.exchange returned (_, true) { Post.ring(_, 0) called }
+
   match @role {
     :trader => {
       (assignment, to_wake) = Desk.trade_in_line(@bells[@tray.worker], edit @tray)
@@ -109,7 +111,7 @@ fn Post.ask(edit self, wants_bell: Bool) -> Assignment {
     }
     :helper => {
       (assignment, wakes_foreman) = Mail.exchange(@tray.worker, edit @tray)
-      if wakes_foreman { @bells[0].wake_all() }
+      if wakes_foreman { @ring(0) }
       assignment
     }
     :foreman => @make_rounds(wants_bell)
@@ -118,11 +120,13 @@ fn Post.ask(edit self, wants_bell: Bool) -> Assignment {
 
 // The foreman takes no orders of its own for as long as it finds helpers waiting.
 fn Post.make_rounds(edit self, wants_bell: Bool) -> Assignment {
+  claim after Mail.post(helper, _) returned true { Post.ring(_, helper) called }
+
   loop {
     var is_busy = false
     for helper in 1..@bells.size {
       if @trade_for(u8(helper), wants_bell) {
-        @bells[helper].wake_all()
+        @ring(helper)
         is_busy = true
       }
     }
@@ -134,6 +138,15 @@ fn Post.make_rounds(edit self, wants_bell: Bool) -> Assignment {
 
 // Returns true if the helper was waiting for the orders that it got.
 fn Post.trade_for(edit self, helper: u8, wants_bell: Bool) -> Bool {
+  // Whatever the dispatcher hands over for a helper goes into that helper's mailbox.
+  claim before Desk.trade(tray, _) { tray.worker == helper }
+  claim after Desk.trade returned _ { Mail.post called }
+  claim before Mail.post(worker, posted) {
+    worker == helper and any Desk.trade(traded, _) returned _ { posted == traded }
+  }
+
+  claim result == (Mail.post returned true)
+
   @spare.worker = helper
   if not Mail.collect(helper, edit @spare, wants_bell) { return false }
   _ = Desk.trade(edit @spare, is_busy: false)
@@ -143,6 +156,8 @@ fn Post.trade_for(edit self, helper: u8, wants_bell: Bool) -> Bool {
 fn Post.close_mail(self) {
   for helper in 1..@bells.size {
     Mail.close(helper)
-    @bells[helper].wake_all()
+    @ring(helper)
   }
 }
+
+fn Post.ring(self, worker: Int) { @bells[worker].wake_all() }
