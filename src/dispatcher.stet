@@ -118,7 +118,7 @@ fn Dispatcher.splice_all(edit self) {
   while not @is_done() {
     segment = @splicer.splice() else return
     @history.append(segment)
-    @receipts[segment.ticket.worker].spliced.push(segment.ticket.slot)
+    @receipts[segment.ticket.worker].spliced.push(segment)
   }
 }
 
@@ -136,8 +136,8 @@ fn Dispatcher.order_ahead(edit self, edit tray: Tray) {
   while tray.load() < @crew.batch_for(tray.worker) {
     if @room() == 0 {
       stale = @scheduler.find_stale(@splicer) else return
-      ticket = @splicer.discard(stale).ticket
-      @receipts[ticket.worker].discarded.push(ticket.slot)
+      segment = @splicer.discard(stale)
+      @receipts[segment.ticket.worker].discarded.push(segment)
       @discarded += 1
     }
 

@@ -5,8 +5,10 @@ import ./ledger { Contents, Tally }
 import ./segments { Segment }
 
 // The sum of some segments' contents.
-pub type Totals { by_place: List<Int> = List.filled(site_count, 0), laps: [Int; 3] = [0; 3] }
-  where by_place.size == site_count
+pub type Totals {
+  pub readonly by_place: List<Int> = List.filled(site_count, 0),
+  pub readonly laps: [Int; 3] = [0; 3],
+} where by_place.size == site_count
 
 pub fn Totals.new() -> Totals { Totals {} }
 
@@ -23,7 +25,12 @@ pub fn Totals.hop_count(self) -> Int {
 pub spec fn Totals.all_visits(self) -> Int { @by_place.sum() }
 
 pub simd fn Totals.add(edit self, contents: Contents) {
-  claim @all_visits() == old @all_visits() + contents.tallies.sum(tally => tally.total())
+  claim @all_visits() == old @all_visits() + contents.hop_count()
+  claim every place in 0..site_count {
+    @by_place[place] == old @by_place[place] + contents.visits(place)
+  }
+
+  claim every axis in 0..3 { @laps[axis] == old @laps[axis] + contents.laps[axis] }
 
   for axis in 0..3 { @laps[axis] += contents.laps[axis] }
   for tally in contents.tallies { @add_tally(tally) }
@@ -31,6 +38,9 @@ pub simd fn Totals.add(edit self, contents: Contents) {
 
 inline fn Totals.add_tally(edit self, tally: Tally) {
   claim @all_visits() == old @all_visits() + tally.total()
+  claim every place in 0..site_count {
+    @by_place[place] == old @by_place[place] + tally.visits(place)
+  }
 
   first = tally.cage() * spots_per_cage
   for k in 0..spots_per_cage { @by_place[first + k] += tally.counts[k] * tally.unit() }
@@ -67,6 +77,11 @@ pub fn History.append(edit self, segment: Segment) {
 
 pub fn History.add_totals(edit self, totals: Totals) {
   claim @totals.all_visits() == old @totals.all_visits() + totals.all_visits()
+  claim every place, count in totals.by_place {
+    @totals.by_place[place] == old @totals.by_place[place] + count
+  }
+
+  claim every axis, laps in totals.laps { @totals.laps[axis] == old @totals.laps[axis] + laps }
 
   for place, count in totals.by_place { @totals.by_place[place] += count }
   for axis in 0..3 { @totals.laps[axis] += totals.laps[axis] }

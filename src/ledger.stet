@@ -20,6 +20,10 @@ pub fn Tally.unit(self) -> Int { 1 << (Int(@label) / cage_count % 4 * 8) }
 
 pub spec fn Tally.total(self) -> Int { @counts.sum(count => count * @unit()) }
 
+pub spec fn Tally.visits(self, place: Place) -> Int {
+  if cages.cage_of(place) == @cage() { @counts[place % spots_per_cage] * @unit() } else { 0 }
+}
+
 // What happened in a segment. These are totals and not hops, so they hardly grow with its length.
 pub data Contents {
   tallies: List<Tally>,
@@ -27,6 +31,12 @@ pub data Contents {
   // 16 hops, so they fit.
   laps: [i32; 3],
 }
+
+pub spec fn Contents.visits(self, place: Place) -> Int {
+  @tallies.sum(tally => tally.visits(place))
+}
+
+pub spec fn Contents.hop_count(self) -> Int { @tallies.sum(tally => tally.total()) }
 
 // Between segments, all of it is zero.
 pub type Ledger {

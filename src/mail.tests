@@ -2,19 +2,18 @@ import ./segments { Order, Receipts, Segment, Sighting }
 
 fn order(number: Size) -> Order { Order { site: 0, number } }
 
+fn segment(number: Size) -> Segment { Segment { order: order(number), end: 1 } }
+
 fn orders_tray(number: Size) -> Tray {
   Tray {
     orders: [order(number)],
     scouts: [order(number + 1)],
-    receipts: Receipts { spliced: [number], discarded: [number + 1] },
+    receipts: Receipts { spliced: [segment(number)], discarded: [segment(number + 1)] },
   }
 }
 
 fn results_tray(number: Size) -> Tray {
-  Tray {
-    finished: [Segment { order: order(number), end: 1 }],
-    sightings: [Sighting { order: order(number + 1), end: 2 }],
-  }
+  Tray { finished: [segment(number)], sightings: [Sighting { order: order(number + 1), end: 2 }] }
 }
 
 test "a waiting worker is woken once, by orders, and gets them all" with Mail = Mailbox.new() {
@@ -59,7 +58,7 @@ test "a closed mailbox hands out its orders, and then gives back the results"
 
   mine = results_tray(2)
   expect Mail.exchange(1, edit mine) == (:stop, false)
-  expect mine.finished.map(segment => segment.order) == [order(0), order(2)]
+  expect mine.finished.map(done => done.order) == [order(0), order(2)]
   expect mine.sightings.map(sighting => sighting.order) == [order(1), order(3)]
 }
 

@@ -15,8 +15,8 @@ pub data Ticket { worker: u8, slot: Size }
 
 pub data Segment { order: Order, end: Site, ticket: Ticket = Ticket { worker: 0, slot: 0 } }
 
-// The slots of a worker's segments that have left the stockpile.
-pub data Receipts { spliced: List<Size> = [], discarded: List<Size> = [] }
+// A worker's segments that have left the stockpile.
+pub data Receipts { spliced: List<Segment> = [], discarded: List<Segment> = [] }
 
 // All that's kept of a segment that was only scouted.
 pub data Sighting { order: Order, end: Site }

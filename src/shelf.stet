@@ -1,30 +1,93 @@
 // Holds the contents of the segments that one worker has simulated, until it hears what became of
 // them. Moving memory between cores is slow, so the splicer only handles tickets.
 import ./history { Totals }
+import ./lattice { Site }
 import ./ledger { Contents }
+import ./segments { Order, Receipts, Segment, Ticket }
+
+pub data Parcel { segment: Segment, contents: Contents }
 
 pub type Shelf {
   pub readonly totals: Totals = Totals.new(),  // of the segments that have been spliced
-  slots: List<Contents?> = [],
+  pub readonly slots: List<Parcel?> = [],
   vacant: List<Size> = [],
+  pub readonly counted: ProofOnly<List<Parcel>> = proof_only([]),
 }
+  // The totals have all that's in the parcels that were counted, and nothing else.
+  claim every place, visits in @totals.by_place {
+    visits == @counted.sum(parcel => parcel.contents.visits(place))
+  }
+
+  claim every axis, laps in @totals.laps {
+    laps == @counted.sum(parcel => Int(parcel.contents.laps[axis]))
+  }
+
+  claim @totals.all_visits() == @counted.sum(parcel => parcel.contents.hop_count())
+
+  // Each empty slot is listed once, so no parcel is put on top of another.
+  claim every slot in @vacant { slot < @slots.size }
+  claim every slot, held in @slots { @vacant.count_of(slot) == Int(held is none) }
 
 pub fn Shelf.new() -> Shelf { Shelf {} }
 
-// Returns the slot that it was put in.
-pub fn Shelf.put(edit self, take contents: Contents) -> Size {
-  if @vacant.pop() is some(slot) {
-    @slots[slot] = contents
-    return slot
-  }
-
-  @slots.push(contents)
-  @slots.size - 1
+// How many times the segment's contents have been added to the totals.
+pub spec fn Shelf.times_counted(self, segment: Segment) -> Int {
+  @counted.count(parcel => parcel.segment == segment)
 }
 
-pub fn Shelf.count_in(edit self, slot: Size) { @totals.add(@remove(slot)) }
+// Keeps the contents of an order's segment, and returns that segment with its ticket.
+pub fn Shelf.put(
+  edit self,
+  worker: u8,
+  order: Order,
+  end: Site,
+  take contents: Contents,
+) -> Segment {
+  claim result.order == order and result.end == end and result.ticket.worker == worker
+  claim @slots.get(result.ticket.slot) is some(some(parcel))
+    and parcel.segment == result
+    and parcel.contents == contents
+  claim every slot, held in old @slots { held is none or @slots.get(slot) == some(held) }
 
-pub fn Shelf.remove(edit self, slot: Size) -> ignorable Contents {
-  @vacant.push(slot)
-  @slots[slot].take() else panic("a ticket is used only once")
+  slot = @vacant.pop() else @slots.size
+  segment = Segment { order, end, ticket: Ticket { worker, slot } }
+  if slot == @slots.size { @slots.push(none) }
+  @slots[slot] = Parcel { segment, contents }
+  segment
+}
+
+// Clears away the receipts' segments, and adds up those that were spliced.
+pub fn Shelf.file(edit self, edit receipts: Receipts) {
+  claim every segment: Segment {
+    @times_counted(segment)
+      == (old self).times_counted(segment) + (old receipts.spliced).count_of(segment)
+  }
+
+  claim receipts.spliced.is_empty() and receipts.discarded.is_empty()
+
+  for segment in receipts.spliced { @count_in(segment) }
+  for segment in receipts.discarded { @remove(segment) }
+  receipts.spliced.clear()
+  receipts.discarded.clear()
+}
+
+fn Shelf.count_in(edit self, segment: Segment) {
+  claim (old @slots).get(segment.ticket.slot) is some(some(parcel))
+    and parcel.segment == segment
+    and @counted == old @counted + [parcel]
+
+  parcel = @remove(segment)
+  @totals.add(parcel.contents)
+  @counted = proof_only(@counted + [parcel])
+}
+
+fn Shelf.remove(edit self, segment: Segment) -> ignorable Parcel {
+  claim result.segment == segment
+  claim (old @slots).get(segment.ticket.slot) == some(some(result))
+  claim @slots == (old @slots).with_item_at(segment.ticket.slot, none)
+
+  parcel = @slots[segment.ticket.slot].take() else panic("a ticket is used only once")
+  if parcel.segment != segment { panic("a ticket is for just one segment") }
+  @vacant.push(segment.ticket.slot)
+  parcel
 }

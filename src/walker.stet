@@ -7,7 +7,7 @@ import ./lattice { Site, site_count }
 import ./ledger { Contents, Ledger }
 import ./pack { Pack }
 import ./plan { Method, Way }
-import ./segments { Order, Segment, SegmentHops, Ticket, Tray, max_segments }
+import ./segments { Order, SegmentHops, Tray, max_segments }
 import ./shelf { Shelf }
 import ./sketch { Sketch }
 import ./streams { lane_count }
@@ -37,11 +37,7 @@ fn stream_of(seed: Int, order: Order) -> random.Rng {
 
 // Files the tray's receipts, and turns its orders and scouts into segments and sightings.
 pub fn Walker.work_on(edit self, hop_table: HopTable, method: Method, edit tray: Tray) {
-  for slot in tray.receipts.spliced { @shelf.count_in(slot) }
-  for slot in tray.receipts.discarded { @shelf.remove(slot) }
-  tray.receipts.spliced.clear()
-  tray.receipts.discarded.clear()
-
+  @shelf.file(edit tray.receipts)
   match method {
     :in_packs(sketch) if tray.load() > 1 => for first in 0..tray.load() by lane_count {
       @fill_pack(hop_table, sketch, first, edit tray)
@@ -61,8 +57,7 @@ pub fn Walker.work_on(edit self, hop_table: HopTable, method: Method, edit tray:
 
 fn Walker.finish(edit self, i: Size, end: Site, take contents: Contents, edit tray: Tray) {
   if i >= tray.orders.size { return tray.sight(i, end) }
-  ticket = Ticket { worker: tray.worker, slot: @shelf.put(contents) }
-  tray.finished.push(Segment { order: tray.orders[i], end, ticket })
+  tray.finished.push(@shelf.put(tray.worker, tray.orders[i], end, contents))
 }
 
 // Returns one segment's end and its contents.

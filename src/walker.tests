@@ -94,7 +94,7 @@ test "packs fill a tray as going hop by hop does, whatever they did before" (
     var expected = copy tray
     packed.work_on(warm, :in_packs(warm_sketch), edit tray)
     single.work_on(warm, :hop_by_hop, edit expected)
-    expect tray == expected and packed.shelf == single.shelf
+    expect tray == expected and packed.shelf.slots == single.shelf.slots
   }
 }
 
@@ -120,5 +120,5 @@ test "swarms fill a tray as going hop by hop does" (
   var expected = copy tray, swarming = Walker.new(seed, length), single = Walker.new(seed, length)
   swarming.work_on(tepid, :in_swarms, edit tray)
   single.work_on(tepid, :hop_by_hop, edit expected)
-  expect tray == expected and swarming.shelf == single.shelf
+  expect tray == expected and swarming.shelf.slots == single.shelf.slots
 }
