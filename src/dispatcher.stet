@@ -2,7 +2,7 @@
 import ./history { History, Totals }
 import ./lattice { Site }
 import ./scheduler { Crew, Scheduler }
-import ./segments { Order, Receipts, Tray }
+import ./segments { Order, Receipts, Segment, Tray }
 import ./splicer { Splicer }
 
 pub type Assignment = simulate | wait | stop
@@ -20,12 +20,17 @@ pub type Dispatcher {
   receipts: List<Receipts>,  // for each worker to collect
 }
   claim @history.end == @splicer.current
-  claim @history.segment_count <= @goal
+  claim @history.segment_count == @splicer.spliced.size <= @goal
   claim @fullest <= @splicer.capacity
   claim @splicer.stockpiled() + @scouting <= @splicer.capacity
 
   // Every segment that was ordered is accounted for.
   claim @ordered == @history.segment_count + @splicer.held + @scouting + @discarded
+
+  // A receipt waits for the worker that has its segment.
+  claim every worker, receipts in @receipts {
+    every segment in receipts.spliced { segment.ticket.worker == worker }
+  }
 
 pub fn Dispatcher.new(start: Site, goal: Size, capacity: Size, crew: Crew) -> Dispatcher {
   Dispatcher {
@@ -39,6 +44,13 @@ pub fn Dispatcher.new(start: Site, goal: Size, capacity: Size, crew: Crew) -> Di
 }
 
 pub fn Dispatcher.is_done(self) -> Bool { @history.segment_count == @goal }
+
+// How many times the segment has been spliced, less its receipts that haven't been collected.
+pub spec fn Dispatcher.times_receipted(self, segment: Segment) -> Int {
+  worker = segment.ticket.worker
+  waiting = if worker < @receipts.size { @receipts[worker].spliced.count_of(segment) } else { 0 }
+  @splicer.spliced.count_of(segment) - waiting
+}
 
 // What became of the segments that were simulated. `running` are still with workers.
 pub data Work {
@@ -82,6 +94,22 @@ pub fn Dispatcher.trade(edit self, edit tray: Tray, is_busy: Bool = false) -> As
     or tray.orders.first() == @splicer.next_needed()
     or (old @splicer).awaits(@splicer.next_needed())
 
+  // The tray gets a receipt for each of its worker's segments that was spliced, and for no other.
+  claim tray.worker == old tray.worker and not tray.has_results()
+  claim every segment: Segment {
+    tray.receipts.spliced.count_of(segment) - (old tray.receipts.spliced).count_of(segment)
+      == @times_receipted(segment) - (old self).times_receipted(segment)
+  }
+
+  claim every segment: Segment {
+    @times_receipted(segment)
+      == if segment.ticket.worker == tray.worker {
+        @splicer.spliced.count_of(segment)
+      } else {
+        (old self).times_receipted(segment)
+      }
+  }
+
   @receive(edit tray)
   @scheduler.extend_route(@splicer)
   @splice_all()
@@ -97,6 +125,8 @@ fn Dispatcher.receive(edit self, edit tray: Tray) {
   claim every order: Order {
     if @splicer.awaits(order) { (old @splicer).awaits(order) }
   }
+
+  claim not tray.has_results()
 
   while tray.finished.pop() is some(segment) {
     @scheduler.learn(segment.order, segment.end)
@@ -114,6 +144,9 @@ fn Dispatcher.splice_all(edit self) {
     or @splicer.queued(@splicer.current) == 0
     or @splicer.awaits(@splicer.next_needed())
   claim every order: Order { @splicer.awaits(order) == (old @splicer).awaits(order) }
+  claim every segment: Segment {
+    @times_receipted(segment) == (old self).times_receipted(segment)
+  }
 
   while not @is_done() {
     segment = @splicer.splice() else return
@@ -131,6 +164,10 @@ fn Dispatcher.order_ahead(edit self, edit tray: Tray) {
   claim if (old @splicer).awaits(@splicer.next_needed()) { @splicer.awaits(@splicer.next_needed()) }
   claim if old tray.orders.size > 0 {
     tray.orders.size > 0 and tray.orders[0] == old tray.orders[0]
+  }
+
+  claim every segment: Segment {
+    @times_receipted(segment) == (old self).times_receipted(segment)
   }
 
   while tray.load() < @crew.batch_for(tray.worker) {

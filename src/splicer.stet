@@ -20,7 +20,7 @@ pub type Splicer {
   pub readonly current: Site,   // where the history ends
   pub readonly held: Size = 0,  // how many orders are in the queues, delivered or not
   queues: List<Queue> = List.filled(site_count, Queue {}),
-  spliced: ProofOnly<List<Segment>> = proof_only([]),
+  pub readonly spliced: ProofOnly<List<Segment>> = proof_only([]),
 } where queues.size == site_count
   // Each spliced segment starts where the previous one ended.
   claim @current == end_of(@start, @spliced)
