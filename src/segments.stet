@@ -85,3 +85,23 @@ pub spec fn Tray.has_results_of(self, first: Tray, second: Tray) -> Bool {
 }
 
 pub spec fn Tray.has_same_results(self, other: Tray) -> Bool { @has_results_of(other, Tray {}) }
+
+// Whether its results are those of `asked`, and then a segment for each order and a sighting for
+// each scout, from `first` up to `last` as `order_at` counts them.
+pub spec fn Tray.has_answered(self, asked: Tray, first: Int, last: Int) -> Bool {
+  split = asked.orders.size
+  (segments, sightings) = (asked.finished.size, asked.sightings.size)
+  0 <= first <= last <= split + asked.scouts.size
+    and @worker == asked.worker
+    and @finished.size == segments + min(last, split) - min(first, split)
+    and @sightings.size == sightings + max(last, split) - max(first, split)
+    and @finished[..segments] == asked.finished
+    and @sightings[..sightings] == asked.sightings
+    and (every i in segments..@finished.size {
+      @finished[i].order == asked.orders[first + i - segments]
+        and @finished[i].ticket.worker == @worker
+    })
+    and every i in sightings..@sightings.size {
+      @sightings[i].order == asked.scouts[max(first - split, 0) + i - sightings]
+    }
+}

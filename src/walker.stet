@@ -7,7 +7,7 @@ import ./lattice { Site, site_count }
 import ./ledger { Contents, Ledger }
 import ./pack { Pack }
 import ./plan { Method, Way }
-import ./segments { Order, SegmentHops, Tray, max_segments }
+import ./segments { Order, Segment, SegmentHops, Tray, max_segments }
 import ./shelf { Shelf }
 import ./sketch { Sketch }
 import ./streams { lane_count }
@@ -37,27 +37,47 @@ fn stream_of(seed: Int, order: Order) -> random.Rng {
 
 // Files the tray's receipts, and turns its orders and scouts into segments and sightings.
 pub fn Walker.work_on(edit self, hop_table: HopTable, method: Method, edit tray: Tray) {
-  @shelf.file(edit tray.receipts)
-  match method {
-    :in_packs(sketch) if tray.load() > 1 => for first in 0..tray.load() by lane_count {
-      @fill_pack(hop_table, sketch, first, edit tray)
-    }
-    :in_swarms => for first in 0..tray.load() by swarm_size {
-      @fill_swarm(hop_table, first, edit tray)
-    }
-    else => for i in 0..tray.load() {
-      (end, contents) = @simulate(hop_table, tray.order_at(i), method)
-      @finish(i, end, contents, edit tray)
-    }
+  // Each order becomes one segment that carries it, and each scout one sighting.
+  claim tray.has_answered(old tray, 0, (old tray).load()) and tray.has_no_orders()
+  claim every segment: Segment {
+    @shelf.times_counted(segment)
+      == (old @shelf).times_counted(segment) + (old tray.receipts.spliced).count_of(segment)
   }
 
+  @shelf.file(edit tray.receipts)
+  @answer(hop_table, method, edit tray)
   tray.orders.clear()
   tray.scouts.clear()
 }
 
-fn Walker.finish(edit self, i: Size, end: Site, take contents: Contents, edit tray: Tray) {
+fn Walker.answer(edit self, hop_table: HopTable, method: Method, edit tray: Tray) {
+  claim tray.has_answered(old tray, 0, tray.load())
+
+  match method {
+    :in_packs(sketch) if tray.load() > 1 => for first in 0..tray.load() by lane_count {
+      invariant tray.has_answered(old tray, 0, min(first, tray.load()))
+
+      @fill_pack(hop_table, sketch, first, edit tray)
+    }
+    :in_swarms => for first in 0..tray.load() by swarm_size {
+      invariant tray.has_answered(old tray, 0, min(first, tray.load()))
+
+      @fill_swarm(hop_table, first, edit tray)
+    }
+    else => for i in 0..tray.load() {
+      invariant tray.has_answered(old tray, 0, i)
+
+      (end, contents) = @simulate(hop_table, tray.order_at(i), method)
+      finish(i, end, contents, edit @shelf, edit tray)
+    }
+  }
+}
+
+fn finish(i: Size, end: Site, take contents: Contents, edit shelf: Shelf, edit tray: Tray) {
+  claim tray.has_answered(old tray, i, i + 1)
+
   if i >= tray.orders.size { return tray.sight(i, end) }
-  tray.finished.push(@shelf.put(tray.worker, tray.orders[i], end, contents))
+  tray.finished.push(shelf.put(tray.worker, tray.orders[i], end, contents))
 }
 
 // Returns one segment's end and its contents.
@@ -81,6 +101,9 @@ pub fn Walker.simulate(
 
 // Simulates as many as a pack holds of the tray's orders and then its scouts, from `first` on.
 fn Walker.fill_pack(edit self, hop_table: HopTable, sketch: Sketch, first: Size, edit tray: Tray) {
+  require first < tray.load()
+  claim tray.has_answered(old tray, first, min(first + lane_count, tray.load()))
+
   if @pack is none {
     @pack = Box.of(Pack.new())
     @ledgers = List.filled(lane_count, Ledger.new())
@@ -98,9 +121,11 @@ fn Walker.fill_pack(edit self, hop_table: HopTable, sketch: Sketch, first: Size,
   places = pack.places
   @walks[Int(Way.packs)] += count
   for lane in 0..count {
+    invariant tray.has_answered(old tray, first, first + lane)
+
     end = cages.site_at(places[lane])
     if lane < kept {
-      @finish(first + lane, end, @ledgers[lane].close(), edit tray)
+      finish(first + lane, end, @ledgers[lane].close(), edit @shelf, edit tray)
     } else {
       @ledgers[lane].forget_exits()
       tray.sight(first + lane, end)
@@ -113,6 +138,9 @@ const smallest_swarm = 3
 
 // Like `fill_pack`, for an ion that seldom leaves its cage. One swarm usually suits every order.
 fn Walker.fill_swarm(edit self, hop_table: HopTable, first: Size, edit tray: Tray) {
+  require first < tray.load()
+  claim tray.has_answered(old tray, first, min(first + swarm_size, tray.load()))
+
   if @ledgers.is_empty() { @ledgers.push(Ledger.new()) }
   count = min(tray.load() - first, swarm_size)
   var starts = [0; swarm_size], generators = [streams.unset; 2], swarms = List<Swarm>()
@@ -123,6 +151,8 @@ fn Walker.fill_swarm(edit self, hop_table: HopTable, first: Size, edit tray: Tra
   }
 
   for member, start in starts[..count] {
+    invariant tray.has_answered(old tray, first, first + member)
+
     if not swarms.any(other => swarm.suits(other.home, start))
         and starts[member..count].count(place => swarm.suits(start, place)) >= smallest_swarm {
       swarms.push(walked_swarm(hop_table, start, starts[..count], generators, @length / 2))
@@ -133,7 +163,7 @@ fn Walker.fill_swarm(edit self, hop_table: HopTable, first: Size, edit tray: Tra
       else => @simulate(hop_table, tray.order_at(first + member))
     }
 
-    @finish(first + member, end, contents, edit tray)
+    finish(first + member, end, contents, edit @shelf, edit tray)
   }
 }
 
