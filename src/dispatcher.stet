@@ -85,6 +85,7 @@ pub fn Dispatcher.add_totals(edit self, totals: Totals) { @history.add_totals(to
 pub fn Dispatcher.trade(edit self, edit tray: Tray, is_busy: Bool = false) -> Assignment {
   require tray.load() == 0
   claim (result is :stop) == @is_done()
+  claim if (old self).is_done() { @splicer.spliced == old @splicer.spliced }
   claim (result is :simulate) == (tray.load() > 0)
   claim @ordered == old @ordered + tray.load()
 
@@ -140,6 +141,7 @@ fn Dispatcher.receive(edit self, edit tray: Tray) {
 }
 
 fn Dispatcher.splice_all(edit self) {
+  claim if (old self).is_done() { @splicer.spliced == old @splicer.spliced }
   claim @is_done()
     or @splicer.queued(@splicer.current) == 0
     or @splicer.awaits(@splicer.next_needed())
@@ -159,6 +161,7 @@ fn Dispatcher.splice_all(edit self) {
 fn Dispatcher.room(self) -> Int { @splicer.capacity - @splicer.stockpiled() - @scouting }
 
 fn Dispatcher.order_ahead(edit self, edit tray: Tray) {
+  claim @splicer.spliced == old @splicer.spliced
   claim @ordered - tray.load() == old @ordered - (old tray).load()
   claim @splicer.next_needed() == (old @splicer).next_needed()
   claim if (old @splicer).awaits(@splicer.next_needed()) { @splicer.awaits(@splicer.next_needed()) }

@@ -15,7 +15,7 @@ pub port Mail {
 }
 
 pub locked type Mailbox {
-  contents: Tray = Tray {},
+  pub readonly contents: Tray = Tray {},
   worker_waits: Bool = false,
   foreman_waits: Bool = false,
   is_closed: Bool = false,
@@ -28,7 +28,7 @@ pub fn Mailbox.new() -> Mailbox { Mailbox {} }
 pub Mailbox is Mail {
   // The worker leaves its results, and takes its orders. Also returns whether to wake the foreman.
   // A worker that's told to stop gets back any results that the foreman didn't collect.
-  fn exchange(edit self, _worker: Int, edit tray: Tray) -> (Assignment, Bool) {
+  pub fn exchange(edit self, _worker: Int, edit tray: Tray) -> (Assignment, Bool) {
     // It gets all of its orders and receipts, and isn't told to wait or stop while it has any work.
     claim tray.has_orders_of(old tray, old @contents) and @contents.has_no_orders()
     claim (result.0 is :simulate) == (tray.load() > 0)
@@ -63,7 +63,7 @@ pub Mailbox is Mail {
   }
 
   // The foreman takes the worker's results. Returns false if its last orders are still here.
-  fn collect(edit self, _worker: Int, edit tray: Tray, wants_bell: Bool) -> Bool {
+  pub fn collect(edit self, _worker: Int, edit tray: Tray, wants_bell: Bool) -> Bool {
     claim result == (@contents.load() == 0)
     claim @foreman_waits == wants_bell and @worker_waits == old @worker_waits
     claim tray.has_same_orders(old tray) and @contents.has_same_orders(old @contents)
@@ -80,7 +80,7 @@ pub Mailbox is Mail {
   }
 
   // The foreman leaves orders. Returns whether to wake the worker.
-  fn post(edit self, _worker: Int, edit tray: Tray) -> Bool {
+  pub fn post(edit self, _worker: Int, edit tray: Tray) -> Bool {
     claim @contents.has_orders_of(old @contents, old tray) and tray.has_no_orders()
     claim tray.has_same_results(old tray) and @contents.has_same_results(old @contents)
     claim result == (old @worker_waits and @contents.load() > 0)
@@ -90,7 +90,7 @@ pub Mailbox is Mail {
     @contents.load() > 0 and replace(edit @worker_waits, false)
   }
 
-  fn close(edit self, _worker: Int) {
+  pub fn close(edit self, _worker: Int) {
     claim @is_closed and @contents == old @contents
 
     @is_closed = true

@@ -35,6 +35,8 @@ pub type Splicer {
     }
   }
 
+  claim every segment: Segment { @spliced.count_of(segment) <= 1 }
+
   // The stockpile stays within its bound.
   claim @held == @queues.sum(queue => queue.slots.size)
   claim @held <= @capacity + Int(@queues[@current].slots.size > 0)

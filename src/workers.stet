@@ -74,6 +74,15 @@ type Role = trader | foreman | helper
 type Post { role: Role, bells: [Notify], tray: Tray, spare: Tray = Tray {} }
 
 fn work(take post: Post, take walker: Walker, hop_table: HopTable, method: Method) {
+  // It hands in its totals once, and only after it has filed the receipts of its last trade.
+  claim Desk.hand_in.calls.size == 1
+  claim before Desk.hand_in(totals, _) {
+    Desk.trade called
+      and (after Desk.trade returned _ { Walker.work_on called })
+      and last Walker.work_on(done, _, _, _) returned _
+      and totals == done.shelf.totals
+  }
+
   while post.wait_for_assignment() is :simulate {
     walker.work_on(hop_table, method, edit post.tray)
   }
