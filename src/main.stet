@@ -35,6 +35,14 @@ data Options {
 Options is cli.Cli { start as "--start SITE", method as "--method" }
 
 fn main() -> u8 {
+  // No history is reported unless its visits come to --segments times --hops.
+  claim before report.of_history(history, _) {
+    any cli.read<Options>(_, _, _, _, _) returned asked {
+      history.segment_count == asked.segments
+        and history.totals.all_visits() == asked.segments * asked.hops
+    }
+  }
+
   options = cli.read<Options>("splice") catch e { return cli.report(e) }
   start = lattice.site_named(options.start)
     else return cli.report(cli.invalid("splice", "--start must be three letters from a to p"))

@@ -19,7 +19,7 @@ pub type Walks = [Size; 4]
 // Each worker has one. Its scratch space is made when it's first needed.
 pub type Walker {
   seed: Int,
-  length: SegmentHops,
+  pub readonly length: SegmentHops,
   pub readonly shelf: Shelf = Shelf.new(),
   pub readonly walks: Walks = [0; 4],
   ledgers: List<Ledger> = [],

@@ -56,6 +56,10 @@ pub fn run(
   hop_table: HopTable,
   method: Method,
 ) -> (History, Work, Walks) {
+  claim result.0.segment_count == dispatcher.goal
+  claim result.0.totals.all_visits() == dispatcher.goal * walker.length
+
+  goal = dispatcher.goal
   has_foreman = dispatcher.crew.has_foreman()
   bells = List.filled_by(dispatcher.crew.workers, _ => Notify.new())
   with Desk = SharedDispatcher { dispatcher }, Mail = bells.map(_ => Mailbox.new()) {
@@ -64,7 +68,13 @@ pub fn run(
       work(Post { role, bells, tray: Tray { worker: u8(worker) } }, walker, hop_table, method)
     })
 
-    Desk.outcome()
+    // No proof follows the threads themselves, so this checks that they've handed everything in.
+    (history, work_done, walks) = Desk.outcome()
+    if history.segment_count != goal or history.totals.hop_count() != goal * walker.length {
+      panic("the visits don't add up to the hops that were asked for")
+    }
+
+    (history, work_done, walks)
   }
 }
 

@@ -1,3 +1,5 @@
+import sim
+import tasks
 import ./material { Material }
 import ./plain
 import ./plan { Way }
@@ -43,4 +45,24 @@ test "so do workers that race with packs, swarms or relays" {
     expect history == expected and work.running == 0
     expect walks[Int(way)] > 0 and walks.sum() == work.simulated
   })
+}
+
+test "a lost receipt ends the run, and doesn't shorten the report" {
+  var dispatcher = Dispatcher.new(0, 5, 0, Crew { workers: 1, batch_size: 1 }), tray = Tray {}
+  var walker = Walker.new(3, 100)
+  while dispatcher.trade(edit tray) is :simulate {
+    walker.work_on(hop_table, :hop_by_hop, edit tray)
+  }
+
+  // The last receipt is on the tray.
+  is_lost = each(false, true)
+  if not is_lost { walker.work_on(hop_table, :hop_by_hop, edit tray) }
+  sim.allow_panics(1)
+  hop_count = tasks.isolated(() => {
+    some(run(dispatcher, walker, hop_table, :hop_by_hop).0.totals.hop_count())
+  }) catch _ {
+    none
+  }
+
+  expect hop_count == if is_lost { none } else { 500 }
 }
