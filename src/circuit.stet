@@ -28,6 +28,19 @@ pub type Circuit {
       == if segment.ticket.worker == @worker { @dispatcher.times_receipted(segment) } else { 0 }
   }
 
+  // The shelf never outgrows the stockpile, and won't when the orders on their way arrive.
+  claim @walker.shelf.slots.size <= @dispatcher.splicer.capacity + 1
+  claim every trays in 0..=3 { @parcels_after(trays) <= @dispatcher.splicer.capacity + 1 }
+  claim @parcels_after(3) == @dispatcher.uncleared(@worker)
+
+// How many parcels the shelf will have once the worker has dealt with that many trays.
+spec fn Circuit.parcels_after(self, trays: Int) -> Int {
+  @walker.shelf.parcel_count()
+    + (if trays >= 1 { @tray.shelf_change() } else { 0 })
+    + (if trays >= 2 { @mailbox.contents.shelf_change() } else { 0 })
+    + if trays >= 3 { @spare.shelf_change() } else { 0 }
+}
+
 spec fn Circuit.receipts_on_the_way(self, segment: Segment) -> Int {
   @spare.receipts.spliced.count_of(segment)
     + @mailbox.contents.receipts.spliced.count_of(segment)

@@ -18,6 +18,7 @@ pub type Dispatcher {
   pub readonly fullest: Int = 0,  // the most that the stockpile has held
   scheduler: Scheduler,
   receipts: List<Receipts>,  // for each worker to collect
+  shares: List<Size>,        // how many of the splicer's orders went to each worker
 }
   claim @history.end == @splicer.current
   claim @history.segment_count == @splicer.spliced.size <= @goal
@@ -26,6 +27,8 @@ pub type Dispatcher {
 
   // Every segment that was ordered is accounted for.
   claim @ordered == @history.segment_count + @splicer.held + @scouting + @discarded
+
+  claim @shares.size == @receipts.size and @shares.sum() == @splicer.held
 
   // A receipt waits for the worker that has its segment.
   claim every worker, receipts in @receipts {
@@ -40,6 +43,7 @@ pub fn Dispatcher.new(start: Site, goal: Size, capacity: Size, crew: Crew) -> Di
     splicer: Splicer.new(start, capacity),
     scheduler: Scheduler.new(start, goal, crew),
     receipts: List.filled(crew.workers, Receipts {}),
+    shares: List.filled(crew.workers, 0),
   }
 }
 
@@ -50,6 +54,30 @@ pub spec fn Dispatcher.times_receipted(self, segment: Segment) -> Int {
   worker = segment.ticket.worker
   waiting = if worker < @receipts.size { @receipts[worker].spliced.count_of(segment) } else { 0 }
   @splicer.spliced.count_of(segment) - waiting
+}
+
+// How many orders the worker has been given, less the receipts that it has collected.
+pub spec fn Dispatcher.uncleared(self, worker: u8) -> Int {
+  if worker < @receipts.size { @shares[worker] + @receipts[worker].size() } else { 0 }
+}
+
+// Whether its books have changed by just what has been put on the tray.
+pub spec fn Dispatcher.has_booked(self, tray: Tray, before: Dispatcher, brought: Tray) -> Bool {
+  tray.worker == brought.worker
+    and @splicer.capacity == before.splicer.capacity
+    and (every segment: Segment {
+      added = tray.receipts.spliced.count_of(segment) - brought.receipts.spliced.count_of(segment)
+      @times_receipted(segment) == before.times_receipted(segment) + added
+        and (added == 0 or segment.ticket.worker == tray.worker)
+    })
+    and every worker: u8 {
+      added = if worker == tray.worker { tray.shelf_change() - brought.shelf_change() } else { 0 }
+      @uncleared(worker) == before.uncleared(worker) + added
+    }
+}
+
+pub spec fn Dispatcher.has_no_receipts_for(self, worker: u8) -> Bool {
+  worker < @receipts.size and @receipts[worker].size() == 0
 }
 
 // What became of the segments that were simulated. `running` are still with workers.
@@ -96,30 +124,17 @@ pub fn Dispatcher.trade(edit self, edit tray: Tray, is_busy: Bool = false) -> As
     or (old @splicer).awaits(@splicer.next_needed())
 
   // The tray gets a receipt for each of its worker's segments that was spliced, and for no other.
-  claim tray.worker == old tray.worker and not tray.has_results()
-  claim every segment: Segment {
-    tray.receipts.spliced.count_of(segment) - (old tray.receipts.spliced).count_of(segment)
-      == @times_receipted(segment) - (old self).times_receipted(segment)
-  }
-
-  claim every segment: Segment {
-    @times_receipted(segment)
-      == if segment.ticket.worker == tray.worker {
-        @splicer.spliced.count_of(segment)
-      } else {
-        (old self).times_receipted(segment)
-      }
-  }
+  claim @has_booked(tray, old self, old tray) and @has_no_receipts_for(tray.worker)
+  claim not tray.has_results()
 
   @receive(edit tray)
   @scheduler.extend_route(@splicer)
   @splice_all()
-  tray.receipts.take_all(edit @receipts[tray.worker])
-  if @is_done() { return :stop }
-  if @splicer.queued(@splicer.current) == 0 { @keep(@splicer.current, edit tray) }
-  if not is_busy { @order_ahead(edit tray) }
-  @fullest = max(@fullest, @splicer.capacity - @room())
-  if tray.load() == 0 { :wait } else { :simulate }
+  @hand_orders(edit tray, is_busy)
+
+  // This comes last, so that what was discarded leaves the shelf before its replacement arrives.
+  @hand_receipts(edit tray)
+  if @is_done() { :stop } else if tray.load() == 0 { :wait } else { :simulate }
 }
 
 fn Dispatcher.receive(edit self, edit tray: Tray) {
@@ -127,7 +142,7 @@ fn Dispatcher.receive(edit self, edit tray: Tray) {
     if @splicer.awaits(order) { (old @splicer).awaits(order) }
   }
 
-  claim not tray.has_results()
+  claim @has_booked(tray, old self, old tray) and not tray.has_results()
 
   while tray.finished.pop() is some(segment) {
     @scheduler.learn(segment.order, segment.end)
@@ -141,6 +156,7 @@ fn Dispatcher.receive(edit self, edit tray: Tray) {
 }
 
 fn Dispatcher.splice_all(edit self) {
+  claim every worker: u8 { @uncleared(worker) == (old self).uncleared(worker) }
   claim if (old self).is_done() { @splicer.spliced == old @splicer.spliced }
   claim @is_done()
     or @splicer.queued(@splicer.current) == 0
@@ -154,14 +170,38 @@ fn Dispatcher.splice_all(edit self) {
     segment = @splicer.splice() else return
     @history.append(segment)
     @receipts[segment.ticket.worker].spliced.push(segment)
+    @shares[segment.ticket.worker] -= 1
   }
+}
+
+fn Dispatcher.hand_orders(edit self, edit tray: Tray, is_busy: Bool) {
+  require tray.load() == 0
+  claim @has_booked(tray, old self, old tray) and @splicer.spliced == old @splicer.spliced
+  claim @ordered == old @ordered + tray.load()
+  claim @splicer.next_needed() == (old @splicer).next_needed()
+  claim if (old @splicer).awaits(@splicer.next_needed()) { @splicer.awaits(@splicer.next_needed()) }
+  claim if @is_done() { tray.load() == 0 }
+  claim if not @is_done() and (old @splicer).queued(@splicer.current) == 0 {
+    tray.orders.first() == @splicer.next_needed() and @splicer.awaits(@splicer.next_needed())
+  }
+
+  if @is_done() { return }
+  if @splicer.queued(@splicer.current) == 0 { @keep(@splicer.current, edit tray) }
+  if not is_busy { @order_ahead(edit tray) }
+  @fullest = max(@fullest, @splicer.capacity - @room())
+}
+
+fn Dispatcher.hand_receipts(edit self, edit tray: Tray) {
+  claim @has_booked(tray, old self, old tray) and @has_no_receipts_for(tray.worker)
+
+  tray.receipts.take_all(edit @receipts[tray.worker])
 }
 
 // A scout needs no place in the stockpile, but it's ordered ahead of need, and so it counts.
 fn Dispatcher.room(self) -> Int { @splicer.capacity - @splicer.stockpiled() - @scouting }
 
 fn Dispatcher.order_ahead(edit self, edit tray: Tray) {
-  claim @splicer.spliced == old @splicer.spliced
+  claim @has_booked(tray, old self, old tray) and @splicer.spliced == old @splicer.spliced
   claim @ordered - tray.load() == old @ordered - (old tray).load()
   claim @splicer.next_needed() == (old @splicer).next_needed()
   claim if (old @splicer).awaits(@splicer.next_needed()) { @splicer.awaits(@splicer.next_needed()) }
@@ -169,15 +209,12 @@ fn Dispatcher.order_ahead(edit self, edit tray: Tray) {
     tray.orders.size > 0 and tray.orders[0] == old tray.orders[0]
   }
 
-  claim every segment: Segment {
-    @times_receipted(segment) == (old self).times_receipted(segment)
-  }
-
   while tray.load() < @crew.batch_for(tray.worker) {
     if @room() == 0 {
       stale = @scheduler.find_stale(@splicer) else return
       segment = @splicer.discard(stale)
       @receipts[segment.ticket.worker].discarded.push(segment)
+      @shares[segment.ticket.worker] -= 1
       @discarded += 1
     }
 
@@ -195,6 +232,7 @@ fn Dispatcher.keep(edit self, site: Site, edit tray: Tray) {
   order = @splicer.request(site) else panic("there's room")
   @scheduler.note_order(order)
   @ordered += 1
+  @shares[tray.worker] += 1
   tray.orders.push(order)
 }
 

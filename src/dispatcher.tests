@@ -42,6 +42,7 @@ fn Team.trade(edit self, take tray: Tray) -> Bool {
 fn Team.finish(edit self, which: Int) {
   var tray = @running.remove(which)
   @walkers[tray.worker].work_on(@hop_table, :hop_by_hop, edit tray)
+  expect @walkers[tray.worker].shelf.slots.size <= @dispatcher.splicer.capacity + 1
   _ = @trade(tray)
   expect @dispatcher.is_done() or @is_running(@dispatcher.splicer.next_needed())
   @wake()

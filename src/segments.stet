@@ -56,6 +56,11 @@ pub fn Tray.take_orders(edit self, edit from: Tray) {
   @receipts.take_all(edit from.receipts)
 }
 
+pub spec fn Receipts.size(self) -> Int { @spliced.size + @discarded.size }
+
+// How many more segments will be on the worker's shelf once it has dealt with this tray.
+pub spec fn Tray.shelf_change(self) -> Int { @orders.size - @receipts.size() }
+
 pub fn Receipts.take_all(edit self, edit from: Receipts) {
   move(edit from.spliced, edit @spliced)
   move(edit from.discarded, edit @discarded)

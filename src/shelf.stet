@@ -30,6 +30,14 @@ pub type Shelf {
 
 pub fn Shelf.new() -> Shelf { Shelf {} }
 
+pub spec fn Shelf.parcel_count(self) -> Int { @slots.size - @vacant.size }
+
+// Whether it's `before` with that many more parcels, and has no more slots than those needed.
+pub spec fn Shelf.has_grown(self, before: Shelf, parcels: Int) -> Bool {
+  @parcel_count() == before.parcel_count() + parcels
+    and @slots.size == max(before.slots.size, @parcel_count())
+}
+
 // How many times the segment's contents have been added to the totals.
 pub spec fn Shelf.times_counted(self, segment: Segment) -> Int {
   @counted.count(parcel => parcel.segment == segment)
@@ -48,6 +56,7 @@ pub fn Shelf.put(
     and parcel.segment == result
     and parcel.contents == contents
   claim every slot, held in old @slots { held is none or @slots.get(slot) == some(held) }
+  claim @has_grown(old self, 1)
 
   slot = @vacant.pop() else @slots.size
   segment = Segment { order, end, ticket: Ticket { worker, slot } }
@@ -64,6 +73,8 @@ pub fn Shelf.file(edit self, edit receipts: Receipts) {
   }
 
   claim receipts.spliced.is_empty() and receipts.discarded.is_empty()
+  claim @parcel_count() == (old self).parcel_count() - (old receipts).size()
+  claim @slots.size == old @slots.size
 
   for segment in receipts.spliced { @count_in(segment) }
   for segment in receipts.discarded { @remove(segment) }
@@ -76,6 +87,8 @@ fn Shelf.count_in(edit self, segment: Segment) {
     and parcel.segment == segment
     and @counted == old @counted + [parcel]
 
+  claim @parcel_count() == (old self).parcel_count() - 1 and @slots.size == old @slots.size
+
   parcel = @remove(segment)
   @totals.add(parcel.contents)
   @counted = proof_only(@counted + [parcel])
@@ -85,6 +98,7 @@ fn Shelf.remove(edit self, segment: Segment) -> ignorable Parcel {
   claim result.segment == segment
   claim (old @slots).get(segment.ticket.slot) == some(some(result))
   claim @slots == (old @slots).with_item_at(segment.ticket.slot, none)
+  claim @parcel_count() == (old self).parcel_count() - 1
 
   parcel = @slots[segment.ticket.slot].take() else panic("a ticket is used only once")
   if parcel.segment != segment { panic("a ticket is for just one segment") }

@@ -44,6 +44,8 @@ pub fn Walker.work_on(edit self, hop_table: HopTable, method: Method, edit tray:
       == (old @shelf).times_counted(segment) + (old tray.receipts.spliced).count_of(segment)
   }
 
+  claim @shelf.has_grown(old @shelf, (old tray).shelf_change())
+
   @shelf.file(edit tray.receipts)
   @answer(hop_table, method, edit tray)
   tray.orders.clear()
@@ -52,6 +54,7 @@ pub fn Walker.work_on(edit self, hop_table: HopTable, method: Method, edit tray:
 
 fn Walker.answer(edit self, hop_table: HopTable, method: Method, edit tray: Tray) {
   claim tray.has_answered(old tray, 0, tray.load())
+  claim @shelf.has_grown(old @shelf, tray.finished.size - old tray.finished.size)
 
   match method {
     :in_packs(sketch) if tray.load() > 1 => for first in 0..tray.load() by lane_count {
@@ -75,6 +78,7 @@ fn Walker.answer(edit self, hop_table: HopTable, method: Method, edit tray: Tray
 
 fn finish(i: Size, end: Site, take contents: Contents, edit shelf: Shelf, edit tray: Tray) {
   claim tray.has_answered(old tray, i, i + 1)
+  claim shelf.has_grown(old shelf, tray.finished.size - old tray.finished.size)
 
   if i >= tray.orders.size { return tray.sight(i, end) }
   tray.finished.push(shelf.put(tray.worker, tray.orders[i], end, contents))
@@ -103,6 +107,7 @@ pub fn Walker.simulate(
 fn Walker.fill_pack(edit self, hop_table: HopTable, sketch: Sketch, first: Size, edit tray: Tray) {
   require first < tray.load()
   claim tray.has_answered(old tray, first, min(first + lane_count, tray.load()))
+  claim @shelf.has_grown(old @shelf, tray.finished.size - old tray.finished.size)
 
   if @pack is none {
     @pack = Box.of(Pack.new())
@@ -140,6 +145,7 @@ const smallest_swarm = 3
 fn Walker.fill_swarm(edit self, hop_table: HopTable, first: Size, edit tray: Tray) {
   require first < tray.load()
   claim tray.has_answered(old tray, first, min(first + swarm_size, tray.load()))
+  claim @shelf.has_grown(old @shelf, tray.finished.size - old tray.finished.size)
 
   if @ledgers.is_empty() { @ledgers.push(Ledger.new()) }
   count = min(tray.load() - first, swarm_size)
