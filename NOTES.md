@@ -14,7 +14,8 @@ SPEC.md is a brief, so these were decided here.
 4. The current site can always get a worker, even with the stockpile full, so a run never stalls.
 5. The stockpile never outgrows its bound.
 6. The number of workers, their timing, the stockpile's size and the method of walking never change the history.
-7. The report adds up: every hop is one visit, and every simulated segment is either spliced or unused.
+7. The report adds up: every hop is one visit, the visits come to `--segments` times `--hops`, and every simulated segment is either spliced or unused.
+8. Memory has a bound that doesn't depend on the history's length.
 
 ## Other rules
 - The history is summed up as it grows. Its hops aren't kept or printed, and it's measured in hops, not in time.
@@ -25,6 +26,7 @@ SPEC.md is a brief, so these were decided here.
 - Whatever `--method` says, a batch that's too small for a pack or a swarm goes hop by hop, and so does a segment that escapes from its swarm. `--method relays` is refused below 128 hops.
 - A lone worker never orders ahead, so it wastes nothing.
 - A stockpiled segment is discarded only when the stockpile is full, the history isn't known to need it, and 32 batches of orders have gone by without the scheduler expecting its site.
+- The scheduler remembers at most one more end for each site than `--stockpile`. A scout beyond that is wasted.
 - Chances are rounded to one in 2^32, so a cold enough ion never leaves its cage.
 - The limits on `--segments` (2^50), `--hops` (below 2^32) and their product (below 2^63) are what the random streams and the counters can hold.
-- A bad option exits with 2, and a report that can't be written with 1.
+- A bad option exits with 2, and a report that can't be written with 1. If the visits don't add up, which takes a bug, there's no report and it exits with 101.

@@ -36,7 +36,7 @@ That run of a billion hops took 0.20 s with one worker, and 0.07 s with four. Th
 | 50,000 segments of 100,000 hops | 0.34 s | 0.71 s | 0.91 s |
 | 1,000,000 segments of 1,000 hops | 0.12 s | 0.23 s | 0.29 s |
 
-Each takes 4 to 11 MB, and a longer history takes no more. In a very hot crystal, each stockpiled segment can take about 6 KB.
+Each takes 4 to 11 MB. Memory grows while the ion is reaching new sites, and then levels off: at about 12 MB for 30 million short segments, with the usual stockpile. In a very hot crystal, each stockpiled segment can take about 6 KB.
 
 Every hop is still drawn from its segment's own random stream, but most are worked out many at a time. src/plan.stet picks the method, after timing the candidates for under a millisecond.
 - A **pack** walks 16 segments side by side, and suits a hot ion (src/pack.stet).

@@ -22,7 +22,7 @@ pub type Dispatcher {
 }
   claim @history.end == @splicer.current
   claim @history.segment_count == @splicer.spliced.size <= @goal
-  claim @fullest <= @splicer.capacity
+  claim @fullest <= @splicer.capacity == @scheduler.capacity
   claim @splicer.stockpiled() + @scouting <= @splicer.capacity
 
   // Every segment that was ordered is accounted for.
@@ -41,7 +41,7 @@ pub fn Dispatcher.new(start: Site, goal: Size, capacity: Size, crew: Crew) -> Di
     crew,
     history: History.new(start),
     splicer: Splicer.new(start, capacity),
-    scheduler: Scheduler.new(start, goal, crew),
+    scheduler: Scheduler.new(start, goal, capacity, crew),
     receipts: List.filled(crew.workers, Receipts {}),
     shares: List.filled(crew.workers, 0),
   }

@@ -38,6 +38,10 @@ fn Crew.most_used(self) -> Int {
   if @has_foreman() { 12 * @lanes() } else { @lanes().ceil_div(4) }
 }
 
+// How many of the route's segments may be waiting to be ordered. That's several times what a run
+// needs. If one is forgotten, it's still ordered when the history gets there.
+fn Crew.most_sure(self) -> Int { 4 * site_count + 16 * @lanes() }
+
 // Shares are counted in millionths.
 const whole = 1_000_000
 
@@ -88,6 +92,9 @@ type Forecast { serial: Int, age: Size = 0, site: Site, steps_left: Size }
 
 pub type Scheduler {
   crew: Crew,
+  pub readonly capacity: Size,  // the stockpile's
+  most_sure: Int,
+  most_used: Int,
   notes: List<SiteNotes> = List.filled(site_count, SiteNotes {}),
   orders: Int = 0,
   route_end: Site,
@@ -101,22 +108,42 @@ pub type Scheduler {
   roaming: Int = 0,       // the share of recent segments that left their cages
   rng: random.Rng = random.new(0),
 } where notes.size == site_count
+  // All that it remembers has a bound, which doesn't depend on the history's length.
+  claim every notes in @notes { notes.ahead.size <= @capacity + 1 }
+  claim @sure.size <= max(@most_sure, 1) and @used.size <= max(@most_used, 1)
+  claim @stocked.size == @notes.count(notes => notes.is_stocked)
+  claim every site, notes in @notes { @stocked.items().count_of(site) == Int(notes.is_stocked) }
+  claim every method {
+    @capacity == old @capacity and @most_sure == old @most_sure and @most_used == old @most_used
+  }
 
-pub fn Scheduler.new(start: Site, goal: Size, crew: Crew) -> Scheduler {
+pub fn Scheduler.new(start: Site, goal: Size, capacity: Size, crew: Crew) -> Scheduler {
   forecast = Forecast { serial: 1, site: start, steps_left: goal }
-  Scheduler { crew, route_end: start, unrouted: goal, forecast }
+  Scheduler {
+    crew,
+    capacity,
+    most_sure: crew.most_sure(),
+    most_used: crew.most_used(),
+    route_end: start,
+    unrouted: goal,
+    forecast,
+  }
 }
 
 pub fn Scheduler.note_order(edit self, order: Order) {
   @orders += 1
   edit notes = @notes[order.site]
   notes.last_wanted = @orders
-  if order.number == notes.fresh() { notes.ahead.push_back(unknown) }
+
+  // There's room for the ends of a whole stockpile, so only a scout's can be left out.
+  if order.number == notes.fresh() and notes.ahead.size <= @capacity {
+    notes.ahead.push_back(unknown)
+  }
 }
 
 pub fn Scheduler.learn(edit self, order: Order, end: Site) {
   edit notes = @notes[order.site]
-  if order.number < notes.routed { return }
+  if not (notes.routed <= order.number < notes.fresh()) { return }
   notes.ahead[order.number - notes.routed] = u16(end)
   notes.ends.add(end)
   @moves.add(order.site ^ end)
@@ -130,6 +157,7 @@ pub fn Scheduler.extend_route(edit self, splicer: Splicer) {
     edit notes = @notes[site]
     @route_end = Site.of(notes.ahead.first() else unknown) else break
     if notes.routed >= splicer.next_number(site) {
+      if @sure.size >= @most_sure { @sure.pop_front() }
       @sure.push_back(Order { site, number: notes.routed })
     }
 
@@ -139,7 +167,7 @@ pub fn Scheduler.extend_route(edit self, splicer: Splicer) {
     @unrouted -= 1
     @hunches = 0
     @forecast.age += 1
-    if @used.size >= @crew.most_used() { @used.pop_front() }
+    if @used.size >= @most_used { @used.pop_front() }
     @used.push_back(site)
   }
 

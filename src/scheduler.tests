@@ -6,7 +6,7 @@ type Pair { splicer: Splicer, scheduler: Scheduler }
 fn Pair.new(goal: Size) -> Pair {
   Pair {
     splicer: Splicer.new(start: 1, capacity: 99),
-    scheduler: Scheduler.new(start: 1, goal, Crew { workers: 4, batch_size: 1 }),
+    scheduler: Scheduler.new(start: 1, goal, capacity: 99, Crew { workers: 4, batch_size: 1 }),
   }
 }
 
@@ -98,4 +98,28 @@ test "a site gives up its spare segments once it has been missed for long enough
   }
 
   expect pair.scheduler.find_stale(pair.splicer) is none
+}
+
+test "a site's ends are remembered only as deep as the stockpile" {
+  var pair = Pair.new(goal: 999)
+  for _ in 0..150 { pair.scout(7, end: 7) }
+  expect pair.scheduler.notes[7].ahead.size == 100
+
+  // The route uses those up, and then the first that was left out is scouted again.
+  pair.stock(1, end: 7)
+  pair.scheduler.extend_route(pair.splicer)
+  pair.scheduler.sure.clear()
+  expect pair.advice() == :scout(Order { site: 7, number: 100 })
+}
+
+test "a route that's far ahead of the orders forgets its oldest steps" {
+  var pair = Pair.new(goal: 99_999)
+  steps = pair.scheduler.most_sure + 5
+  for _ in 0..steps {
+    pair.scout(1, end: 1)
+    pair.scheduler.extend_route(pair.splicer)
+  }
+
+  expect pair.scheduler.sure.size == steps - 5 and pair.scheduler.sure[0].number == 5
+  expect pair.advice() == :keep(1)
 }

@@ -1,0 +1,28 @@
+#!/bin/sh
+# Measures the built program, $PROGRAM. Its memory grows at first, as the ion reaches new sites, and
+# then has to level off.
+set -eu
+
+if ! command time -f %M -o peak true 2> /dev/null; then
+  echo "it needs GNU time" > "$SKIP_FILE"
+  exit 0
+fi
+
+export STET_CORES=4
+
+# Prints the peak, in KB.
+peak() {
+  command time -f %M -o peak "$PROGRAM" "$@" > report
+  cat peak
+}
+
+# A leak of one byte for each segment would add 5 MB.
+while read -r options; do
+  short=$(peak $options --segments 1000000)
+  long=$(peak $options --segments 6000000)
+  [ "$long" -le $((short + 3000)) ] || { echo "$short KB grew to $long KB: $options"; exit 1; }
+done <<END
+--temperature 1000 --hops 30 --method packs
+--temperature 600 --hops 200 --method swarms
+--temperature 900 --hops 1 --method single --workers 1
+END
