@@ -2,6 +2,7 @@
 import ./cages { Place }
 import ./lattice { Direction, Site, site_count }
 import ./material { Kelvin, Material, certain }
+import ./paths { is_hop }
 
 // Each place has a row of eight equally likely columns, and each column is split between two hops.
 pub const columns = 8
@@ -17,6 +18,10 @@ pub const no_exit = 7
 pub fn arriving(place: Place) -> Hop { u16(place * columns + no_exit) }
 
 pub fn leaving(site: Site, direction: Direction) -> Hop {
+  claim every from in 0..site_count {
+    if cages.is_at(from, site) { is_hop(from, result) }
+  }
+
   place = cages.place_of(lattice.neighbor(site, direction))
   is_exit = not (0 <= lattice.coordinates(site)[direction.axis] + direction.step < lattice.side)
   if is_exit { u16(place * columns + Int(direction)) } else { arriving(place) }
@@ -29,10 +34,19 @@ pub fn exit_of(hop: Hop) -> Int { Int(hop) % columns }
 pub data Column { threshold: u32, below: Hop, above: Hop }
 
 pub type HopTable { pub readonly cells: List<Column> } where cells.size == hop_limit
+  // Whatever is drawn, the ion goes to a neighbor.
+  claim every i, cell in @cells { cell.starts_at(i / columns) }
+
+pub spec fn Column.starts_at(self, place: Int) -> Bool {
+  is_hop(place, @below) and is_hop(place, @above)
+}
 
 pub fn HopTable.new(crystal: Material, temperature: Kelvin) -> HopTable {
   var cells = List<Column>()
   for place in 0..site_count {
+    invariant cells.size == place * columns
+    invariant every i, cell in cells { cell.starts_at(i / columns) }
+
     site = cages.site_at(place)
     cells.append(row(site, crystal.chances(site, temperature)))
   }
@@ -43,6 +57,13 @@ pub fn HopTable.new(crystal: Material, temperature: Kelvin) -> HopTable {
 // Deals the chances into columns, with no rounding. Each column takes what it can of the rarest
 // direction that's left, and is topped up from the commonest.
 fn row(site: Site, take chances: List<Int>) -> List<Column> {
+  claim result.size == columns
+  claim every from in 0..site_count {
+    if cages.is_at(from, site) {
+      every cell in result { cell.starts_at(from) }
+    }
+  }
+
   var cells = List<Column>()
   for _ in 0..columns {
     rarest = chances.find_min_by(chance => (chance == 0, chance)) else panic("a site has bonds")
@@ -74,6 +95,8 @@ pub fn HopTable.mean_stay(self) -> F64 {
 
 // Returns the hop that follows `last`, for a uniformly random `draw`.
 pub inline fn HopTable.next(self, last: Hop, draw: u32) -> Hop {
+  claim is_hop(destination(last), result)
+
   @cells[destination(last) * columns + Int(draw % columns)].choose(draw)
 }
 
