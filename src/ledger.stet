@@ -1,8 +1,10 @@
 // Counts a segment's visits while it's being simulated, and then packs them small.
+import masks
 import random
 import ./cages { Cage, Place, cage_count, spots_per_cage }
 import ./hops { Hop, HopTable }
-import ./lattice { Direction, site_count }
+import ./lattice { site_count }
+import ./paths
 
 // One byte of the visits to each spot in a cage. A busy cage has a tally for each byte that its
 // counts need, so `counts` are in units of 256 to the power of `rank`.
@@ -38,14 +40,69 @@ pub spec fn Contents.visits(self, place: Place) -> Int {
 
 pub spec fn Contents.hop_count(self) -> Int { @tallies.sum(tally => tally.total()) }
 
-// Between segments, all of it is zero.
-pub type Ledger {
-  visits: [u32; site_count] = [0; site_count],  // by place
-  entered: [u8; cage_count] = [0; cage_count],  // 1 for each cage that has visits
-  exits: [u32; 8] = [0; 8],                     // by `hops.exit_of`
+spec data Path { hops: List<Hop> }
+
+// Whether these are the visits and laps of an unbroken path of `length` hops from `start` to `end`.
+pub spec fn Contents.lead(self, start: Int, end: Int, length: Int) -> Bool {
+  opaque
+  any path: Path {
+    path.hops.size == length and paths.leads(start, path.hops, end) and @sum_up(path.hops)
+  }
 }
 
-pub fn Ledger.new() -> Ledger { Ledger {} }
+spec fn Contents.sum_up(self, path: [Hop]) -> Bool {
+  (every place in 0..site_count { @visits(place) == paths.visits(path, place) })
+    and every axis in 0..3 { @laps[axis] == paths.laps(path, axis) }
+}
+
+proof fn lead_by(contents: Contents, start: Int, path: Path, end: Int) {
+  require paths.leads(start, path.hops, end), contents.sum_up(path.hops)
+  claim contents.lead(start, end, path.hops.size)
+}
+
+// Between segments, all of it is zero.
+pub type Ledger {
+  pub readonly visits: [u32; site_count] = [0; site_count],  // by place
+  entered: [u8; cage_count] = [0; cage_count],               // 1 for each cage that has visits
+  exits: [u32; 8] = [0; 8],                                  // by `hops.exit_of`
+  pub readonly path: ProofOnly<List<Hop>> = proof_only([]),
+}
+
+pub fn Ledger.new() -> Ledger {
+  claim result.is_blank()
+
+  Ledger {}
+}
+
+pub spec fn Ledger.laps(self, axis: Int) -> Int {
+  if 0 <= axis < 3 { Int(@exits[2 * axis]) - @exits[2 * axis + 1] } else { 0 }
+}
+
+// Whether `close` would find every visit.
+pub spec fn Ledger.is_marked(self) -> Bool {
+  every place, count in @visits { count == 0 or @entered[place / spots_per_cage] != 0 }
+}
+
+// Whether its counts are those of its path.
+pub spec fn Ledger.is_true(self) -> Bool {
+  @is_marked()
+    and @visits.sum() == @path.size
+    and (every place, count in @visits { count == paths.visits(@path, place) })
+    and every axis in 0..3 { @laps(axis) == paths.laps(@path, axis) }
+}
+
+pub spec fn Ledger.is_blank(self) -> Bool { @is_true() and @path.size == 0 }
+
+pub spec fn Ledger.leads(self, start: Int, end: Int) -> Bool {
+  @is_true() and paths.leads(start, @path, end)
+}
+
+// Whether it's `before` and then `length` more hops, which go from `start` to `end`.
+pub spec fn Ledger.goes_on(self, before: Ledger, start: Int, end: Int, length: Int) -> Bool {
+  @path.size == before.path.size + length and every origin: Place {
+    if before.leads(origin, start) { @leads(origin, end) }
+  }
+}
 
 // Makes `length` hops, one at a time, and returns where they end.
 pub fn Ledger.walk(
@@ -55,8 +112,12 @@ pub fn Ledger.walk(
   edit rng: random.Rng,
   length: Size,
 ) -> Place {
+  claim @goes_on(old self, start, result, length)
+
   var last = hops.arriving(start)
-  for _ in 0..length {
+  for done in 0..length {
+    invariant @goes_on(old self, start, hops.destination(last), done)
+
     last = hop_table.next(last, u32(rng.next() >> 32))
     @record(last)
   }
@@ -65,7 +126,11 @@ pub fn Ledger.walk(
 }
 
 pub inline fn Ledger.record(edit self, hop: Hop) {
+  claim @path == old @path + [hop]
+  claim if (old self).is_true() { @is_true() }
+
   place = hops.destination(hop)
+  @path = proof_only(@path + [hop])
   @visits[place] += 1
   @entered[cages.cage_of(place)] = 1
   if hops.exit_of(hop) != hops.no_exit { @record_exit(hop) }
@@ -91,38 +156,120 @@ pub fn Ledger.forget_exits(edit self) { @exits = [0; 8] }
 
 // Returns all that has been recorded, and forgets it.
 pub simd fn Ledger.close(edit self) -> Contents {
+  claim if (old self).is_true() { @is_blank() and result.hop_count() == old @path.size }
+  claim every start: Place, end: Place {
+    if (old self).leads(start, end) { result.lead(start, end, old @path.size) }
+  }
+
+  spec path = Path { hops: @path }
+  contents = Contents { tallies: @take_tallies(), laps: @take_laps() }
+  @path = proof_only([])
+  prove every start: Place, end: Place {
+    if (old self).leads(start, end) { contents.lead(start, end, path.hops.size) }
+  } by {
+    lead_by(contents, start, path, end)
+  }
+
+  contents
+}
+
+inline fn Ledger.take_tallies(edit self) -> List<Tally> {
+  claim if (old self).is_marked() {
+    result.sum(tally => tally.total()) == (old @visits).sum()
+      and every place, count in old @visits {
+        result.sum(tally => tally.visits(place)) == count and @visits[place] == 0
+      }
+  }
+
   // The tallies are counted first, since a stockpile of lists with room to spare adds up.
-  var entered = [u16(0); cage_count], entered_count = 0, tally_count = 0
+  var entered = [u16(0); cage_count], entered_count: Size = 0, tally_count = 0
   for first in 0..cage_count by 64 {
-    var bits: u64 = 0
-    for k in 0..64 {
-      bits |= if @entered[first + k] != 0 { u64(1) << k } else { 0 }
+    invariant entered_count <= cage_count
+    invariant every cage in first..cage_count { @entered[cage] == old @entered[cage] }
+    invariant every cage in 0..first {
+      old @entered[cage] == 0 or is_listed(entered, entered_count, cage)
     }
 
-    for k in 0..64 { @entered[first + k] = 0 }
+    var bits = @take_marks(first)
     while bits != 0 {
-      cage = first + bits.trailing_zeros()
-      entered[entered_count] = u16(cage)
+      invariant entered_count <= cage_count
+      invariant every cage in 0..first + 64 {
+        old @entered[cage] == 0
+          or is_listed(entered, entered_count, cage)
+          or has_bit(bits, cage - first)
+      }
+
+      cage = first + masks.first_set_bit(bits)
+      list_cage(edit entered, entered_count, cage)
       entered_count += 1
       tally_count += ranks_for(@visits_to(cage))
-      bits &= bits - 1
+      bits = masks.clear_first_set_bit(bits)
     }
   }
 
   var tallies = List<Tally>()
   tallies.reserve(tally_count)
-  for cage in entered[..entered_count] { @close_cage(cage, edit tallies) }
+  for done, cage in entered[..entered_count] {
+    invariant tallies.sum(tally => tally.total()) + @visits.sum() == (old @visits).sum()
+    invariant every place, count in old @visits {
+      tallies.sum(tally => tally.visits(place)) + @visits[place] == count
+        and (@visits[place] == 0
+          or (count != 0 and not is_listed(entered, done, place / spots_per_cage)))
+    }
 
-  var laps = [0; 3]
-  for direction in Direction.all {
-    laps[direction.axis] += direction.step * @exits[Int(direction)]
+    @close_cage(cage, edit tallies)
+  }
+
+  tallies
+}
+
+spec fn is_listed(cages_found: [u16; cage_count], count: Int, cage: Int) -> Bool {
+  any i in 0..min(count, cage_count) { cages_found[i] == cage }
+}
+
+inline fn list_cage(edit found: [u16; cage_count], count: Size, cage: Cage) {
+  claim count < cage_count and is_listed(found, count + 1, cage)
+  claim every other: Cage {
+    if is_listed(old found, count, other) { is_listed(found, count + 1, other) }
+  }
+
+  found[count] = u16(cage)
+}
+
+// Returns a bit for each of 64 cages that has been entered, and forgets that they have.
+inline fn Ledger.take_marks(edit self, first: Size) -> u64 {
+  require first + 64 <= cage_count
+  claim every k in 0..64 { has_bit(result, k) == (old @entered[first + k] != 0) }
+  claim every cage in first + 64..cage_count { @entered[cage] == old @entered[cage] }
+
+  bits = masks.bitmask_x64(k => @entered[first + k] != 0)
+  for k in 0..64 { @entered[first + k] = 0 }
+  bits
+}
+
+inline fn Ledger.take_laps(edit self) -> [i32; 3] {
+  claim every axis in 0..3 { result[axis] == (old self).laps(axis) and @laps(axis) == 0 }
+
+  var laps = [i32(0); 3]
+  for axis in 0..3 {
+    laps[axis] = i32(Int(@exits[2 * axis]) - @exits[2 * axis + 1])
   }
 
   @forget_exits()
-  Contents { tallies, laps: [i32(laps[0]), i32(laps[1]), i32(laps[2])] }
+  laps
 }
 
 inline fn Ledger.close_cage(edit self, cage: Cage, edit tallies: List<Tally>) {
+  claim every place, count in old @visits {
+    moved = if place / spots_per_cage == cage { Int(count) } else { 0 }
+    @visits[place] == count - moved
+      and tallies.sum(tally => tally.visits(place))
+        == (old tallies).sum(tally => tally.visits(place)) + moved
+  }
+
+  claim tallies.sum(tally => tally.total()) + @visits.sum()
+    == (old tallies).sum(tally => tally.total()) + (old @visits).sum()
+
   visits = @visits_to(cage)
   for k in 0..spots_per_cage { @visits[cage * spots_per_cage + k] = 0 }
   for rank in 0..ranks_for(visits) {
@@ -140,6 +287,8 @@ inline fn Ledger.visits_to(self, cage: Cage) -> [u32; spots_per_cage] {
 
 // How many bytes the largest count needs.
 inline fn ranks_for(visits: [u32; spots_per_cage]) -> Int {
+  claim 0 <= result <= 4 and every count in visits { count < 1 << (8 * result) }
+
   var any: u32 = 0
   for k in 0..spots_per_cage { any |= visits[k] }
   any.bit_width().ceil_div(8)
