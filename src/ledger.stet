@@ -136,8 +136,43 @@ pub inline fn Ledger.record(edit self, hop: Hop) {
   if hops.exit_of(hop) != hops.no_exit { @record_exit(hop) }
 }
 
+// Records a path that stays in one cage.
+pub inline fn Ledger.record_path(
+  edit self,
+  cage: Cage,
+  visits: [u32; spots_per_cage],
+  path: ProofOnly<List<Hop>>,
+) {
+  claim every start: Place, end: Place {
+    if start / spots_per_cage == cage and paths.stays_with(start, path, end, visits) {
+      @goes_on(old self, start, end, path.size)
+    }
+  }
+
+  @record_stay(cage, visits)
+  @path = proof_only(@path + path)
+  prove every start: Place, end: Place, origin: Place {
+    if start / spots_per_cage == cage
+        and paths.stays_with(start, path, end, visits)
+        and (old self).leads(origin, start) {
+      @leads(origin, end)
+    }
+  } by {
+    paths.stay_is_all_in_its_cage(start, path, end, visits)
+    paths.joins(origin, old @path, start, path, end)
+  }
+}
+
 // These three record a segment in bulk.
 pub inline fn Ledger.record_stay(edit self, cage: Cage, visits: [u32; spots_per_cage]) {
+  claim every place, count in old @visits {
+    @visits[place]
+      == count + if place / spots_per_cage == cage { visits[place % spots_per_cage] } else { 0 }
+  }
+
+  claim @visits.sum() == (old @visits).sum() + visits.sum()
+  claim if (old self).is_marked() { @is_marked() }
+
   var sums = @visits_to(cage)
   for k in 0..spots_per_cage { sums[k] += visits[k] }
   for k in 0..spots_per_cage { @visits[cage * spots_per_cage + k] = sums[k] }

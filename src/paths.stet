@@ -1,7 +1,7 @@
 // Says what a path through the crystal is, for the claims. The program never keeps one.
 import ./cages { Place, coordinate }
-import ./hops { Hop, columns }
-import ./lattice { side }
+import ./hops { Hop, columns, no_exit }
+import ./lattice { side, site_count }
 
 // Where the hop lands.
 pub spec fn landing(hop: Hop) -> Int { Int(hop) / columns }
@@ -40,4 +40,60 @@ pub spec fn laps(path: [Hop], axis: Int) -> Int { path.sum(hop => lap(hop, axis)
 pub proof fn joins(start: Int, first: [Hop], middle: Int, second: [Hop], end: Int) {
   require leads(start, first, middle), leads(middle, second, end)
   claim leads(start, first + second, end)
+}
+
+// A path that never leaves its cage.
+pub spec fn stays(start: Int, path: [Hop], end: Int) -> Bool {
+  leads(start, path, end) and every hop in path {
+    landing(hop) / 8 == start / 8 and Int(hop) % columns == no_exit
+  }
+}
+
+// The same, with its visits to each spot of that cage.
+pub spec fn stays_with(start: Int, path: [Hop], end: Int, counts: [u32; 8]) -> Bool {
+  stays(start, path, end)
+    and every spot, count in counts { count == visits(path, start / 8 * 8 + spot) }
+}
+
+pub proof fn stay_is_all_in_its_cage(start: Place, path: [Hop], end: Int, counts: [u32; 8]) {
+  require stays_with(start, path, end, counts)
+  claim end / 8 == start / 8 and counts.sum() == path.size
+  claim every place: Place { place / 8 == start / 8 or visits(path, place) == 0 }
+  claim every axis in 0..3 { laps(path, axis) == 0 }
+
+  cage_has_all(start / 8 * 8, path)
+}
+
+proof fn cage_has_all(first: Int, path: [Hop]) {
+  require every hop in path { first <= landing(hop) < first + 8 }
+  claim path.size
+    == visits(path, first)
+      + visits(path, first + 1)
+      + visits(path, first + 2)
+      + visits(path, first + 3)
+      + visits(path, first + 4)
+      + visits(path, first + 5)
+      + visits(path, first + 6)
+      + visits(path, first + 7)
+}
+
+// Whether a hop could join the two, going only by the parities of x and y, which can't both change.
+pub spec fn is_near(from: Int, to: Int) -> Bool {
+  from / 2 % 2 == to / 2 % 2 or from / 4 % 2 == to / 4 % 2
+}
+
+pub proof fn hops_are_near(from: Place, hop: Hop) {
+  require is_hop(from, hop)
+  claim is_near(from, landing(hop))
+}
+
+pub spec fn hop_to(place: Int) -> Hop { u16(place.floor_mod(site_count) * columns + no_exit) }
+
+pub proof fn near_spots_are_neighbors(from: Place, to: Place) {
+  require from / 8 == to / 8, from % 2 != to % 2, is_near(from, to)
+  claim is_hop(from, hop_to(to))
+
+  prove landing(hop_to(to)) == to and every axis in 0..3 { lap(hop_to(to), axis) == 0 }
+  prove from / 64 == to / 64 and from / 512 == to / 512
+  prove is_hop(from, hop_to(to)) by { cases from % 8, to % 8 }
 }
