@@ -133,7 +133,7 @@ pub inline fn Ledger.record(edit self, hop: Hop) {
   @path = proof_only(@path + [hop])
   @visits[place] += 1
   @entered[cages.cage_of(place)] = 1
-  if hops.exit_of(hop) != hops.no_exit { @record_exit(hop) }
+  if hops.exit_of(hop) != hops.no_exit { @exits[hops.exit_of(hop)] += 1 }
 }
 
 // Records a path that stays in one cage.
@@ -158,13 +158,13 @@ pub inline fn Ledger.record_path(
       @leads(origin, end)
     }
   } by {
-    paths.stay_is_all_in_its_cage(start, path, end, visits)
+    paths.stay_is_all_in_its_cage(start, path, end)
+    prove visits.sum() == path.size
     paths.joins(origin, old @path, start, path, end)
   }
 }
 
-// These three record a segment in bulk.
-pub inline fn Ledger.record_stay(edit self, cage: Cage, visits: [u32; spots_per_cage]) {
+inline fn Ledger.record_stay(edit self, cage: Cage, visits: [u32; spots_per_cage]) {
   claim every place, count in old @visits {
     @visits[place]
       == count + if place / spots_per_cage == cage { visits[place % spots_per_cage] } else { 0 }
@@ -179,15 +179,76 @@ pub inline fn Ledger.record_stay(edit self, cage: Cage, visits: [u32; spots_per_
   @entered[cage] = 1
 }
 
-pub inline fn Ledger.record_exit(edit self, hop: Hop) { @exits[hops.exit_of(hop)] += 1 }
+// A pack counts the places that hops left, and not where they landed. These are whether the ledger
+// has done that for a path from `origin` to `end`, and whether it has counted `end` as well.
+pub spec fn Ledger.has_left(self, origin: Int, end: Int, has_end: Bool) -> Bool {
+  opaque
+  @is_marked()
+    and paths.leads(origin, @path, end)
+    and @visits.sum() == @path.size + Int(has_end)
+    and (every place, count in @visits {
+      count == paths.visits(@path, place) + Int(place == origin) - Int(place == end and not has_end)
+    })
+    and every axis in 0..3 { @laps(axis) == paths.laps(@path, axis) }
+}
+
+// Like `record_path`, for `visits` that include the path's start.
+pub inline fn Ledger.record_trail(
+  edit self,
+  start: Place,
+  visits: [u32; spots_per_cage],
+  path: ProofOnly<List<Hop>>,
+) {
+  claim @path.size == old @path.size + path.size
+  claim every origin: Place, end: Place {
+    if (old self).has_left(origin, start, false) and paths.stays_from(start, path, end, visits) {
+      @has_left(origin, end, true)
+    }
+  }
+
+  @record_stay(cages.cage_of(start), visits)
+  @path = proof_only(@path + path)
+  prove every origin: Place, end: Place {
+    if (old self).has_left(origin, start, false) and paths.stays_from(start, path, end, visits) {
+      @has_left(origin, end, true)
+    }
+  } by {
+    paths.stay_is_all_in_its_cage(start, path, end)
+    paths.joins(origin, old @path, start, path, end)
+  }
+}
+
+// Records all of a hop but its visit.
+pub inline fn Ledger.record_exit(edit self, hop: Hop) {
+  claim @path == old @path + [hop] and @visits == old @visits
+  claim every origin: Place, from: Place {
+    if (old self).has_left(origin, from, true) and paths.is_hop(from, hop) {
+      @has_left(origin, hops.destination(hop), false)
+    }
+  }
+
+  @exits[hops.exit_of(hop)] += 1
+  @path = proof_only(@path + [hop])
+}
 
 pub fn Ledger.move_visit(edit self, from: Place, to: Place) {
+  claim if (old self).has_left(from, to, false) { @leads(from, to) }
+
   @visits[from] -= 1
   @visits[to] += 1
   @entered[cages.cage_of(to)] = 1
 }
 
-pub fn Ledger.forget_exits(edit self) { @exits = [0; 8] }
+pub fn Ledger.forget_exits(edit self) {
+  claim if @has_no_visits() { @is_blank() }
+
+  @exits = [0; 8]
+  @path = proof_only([])
+}
+
+pub spec fn Ledger.has_no_visits(self) -> Bool {
+  every count in @visits { count == 0 }
+}
 
 // Returns all that has been recorded, and forgets it.
 pub simd fn Ledger.close(edit self) -> Contents {
@@ -198,7 +259,6 @@ pub simd fn Ledger.close(edit self) -> Contents {
 
   spec path = Path { hops: @path }
   contents = Contents { tallies: @take_tallies(), laps: @take_laps() }
-  @path = proof_only([])
   prove every start: Place, end: Place {
     if (old self).leads(start, end) { contents.lead(start, end, path.hops.size) }
   } by {
@@ -284,6 +344,8 @@ inline fn Ledger.take_marks(edit self, first: Size) -> u64 {
 
 inline fn Ledger.take_laps(edit self) -> [i32; 3] {
   claim every axis in 0..3 { result[axis] == (old self).laps(axis) and @laps(axis) == 0 }
+
+  claim @path.size == 0
 
   var laps = [i32(0); 3]
   for axis in 0..3 {

@@ -13,7 +13,7 @@ fn check_pack(heat: Heat, seed: Int, length: Int, walking: Lanes, counted: Lanes
   for lane, start in starts { pack.start(lane, start, random.stream(seed, lane)) }
   pack.walk(hop_tables[heat], sketches[heat], length, walking, counted, edit ledgers)
 
-  each_lane(walking, lane => {
+  for lane in each_lane(walking) {
     var plain = Ledger.new(), rng = random.stream(seed, lane), last = hops.arriving(starts[lane])
     for _ in 0..length {
       last = hop_tables[heat].next(last, u32(rng.next() >> 32))
@@ -22,7 +22,7 @@ fn check_pack(heat: Heat, seed: Int, length: Int, walking: Lanes, counted: Lanes
 
     expect pack.places[lane] == hops.destination(last)
     if (counted >> lane) & 1 == 1 { expect ledgers[lane].close() == plain.close() }
-  })
+  }
 }
 
 test "each lane walks as its ion does alone" (

@@ -55,13 +55,30 @@ pub spec fn stays_with(start: Int, path: [Hop], end: Int, counts: [u32; 8]) -> B
     and every spot, count in counts { count == visits(path, start / 8 * 8 + spot) }
 }
 
-pub proof fn stay_is_all_in_its_cage(start: Place, path: [Hop], end: Int, counts: [u32; 8]) {
-  require stays_with(start, path, end, counts)
-  claim end / 8 == start / 8 and counts.sum() == path.size
+// The same, but its start counts too.
+pub spec fn stays_from(start: Int, path: [Hop], end: Int, counts: [u32; 8]) -> Bool {
+  stays(start, path, end) and every spot, count in counts {
+    count == visits(path, start / 8 * 8 + spot) + Int(spot == start % 8)
+  }
+}
+
+pub proof fn stay_is_all_in_its_cage(start: Place, path: [Hop], end: Int) {
+  require stays(start, path, end)
+
+  spec first = start / 8 * 8
   claim every place: Place { place / 8 == start / 8 or visits(path, place) == 0 }
   claim every axis in 0..3 { laps(path, axis) == 0 }
-
-  cage_has_all(start / 8 * 8, path)
+  claim path.size
+      == visits(path, first)
+        + visits(path, first + 1)
+        + visits(path, first + 2)
+        + visits(path, first + 3)
+        + visits(path, first + 4)
+        + visits(path, first + 5)
+        + visits(path, first + 6)
+        + visits(path, first + 7) by {
+    cage_has_all(first, path)
+  }
 }
 
 proof fn cage_has_all(first: Int, path: [Hop]) {
@@ -85,6 +102,11 @@ pub spec fn is_near(from: Int, to: Int) -> Bool {
 pub proof fn hops_are_near(from: Place, hop: Hop) {
   require is_hop(from, hop)
   claim is_near(from, landing(hop))
+}
+
+pub proof fn hops_flip_parity(from: Place, hop: Hop) {
+  require is_hop(from, hop)
+  claim landing(hop) % 2 != from % 2
 }
 
 pub spec fn hop_to(place: Int) -> Hop { u16(place.floor_mod(site_count) * columns + no_exit) }

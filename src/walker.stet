@@ -194,7 +194,7 @@ fn Walker.sum_up(edit self, hop_table: HopTable, walked: Swarm, member: Size) ->
   @walks[Int(Way.swarms)] += 1
   edit ledger = @ledgers[0]
   var end = walked.place(member), rng = walked.stream(member)
-  ledger.record_stay(cages.cage_of(end), walked.visits_of(member))
+  ledger.record_path(cages.cage_of(end), walked.visits_of(member), proof_only(walked.path(member)))
   end = ledger.walk(hop_table, end, edit rng, @length % 2)
   (cages.site_at(end), ledger.close())
 }
