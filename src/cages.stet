@@ -33,7 +33,7 @@ pub fn place_of(site: Site) -> Place {
 }
 
 pub fn site_at(place: Place) -> Site {
-  claim is_at(place, result)
+  claim is_at(place, result) and place_of(result) == place
 
   cage = cage_of(place)
   x = cage / (cages_per_side * cages_per_side) * 2 + place / 4 % 2

@@ -109,6 +109,8 @@ pub fn Circuit.finish(edit self, hop_table: HopTable, method: Method) {
     @walker.shelf.times_counted(segment) == Int(is_used)
   }
 
+  claim @walker.shelf.totals.all_visits() == @walker.length * @walker.shelf.counted.size
+
   _ = @dispatcher.trade(edit @tray)
   @walker.work_on(hop_table, method, edit @tray)
 }

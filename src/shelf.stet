@@ -1,11 +1,21 @@
 // Holds the contents of the segments that one worker has simulated, until it hears what became of
 // them. Moving memory between cores is slow, so the splicer only handles tickets.
+import ./cages { place_of }
 import ./history { Totals }
 import ./lattice { Site }
 import ./ledger { Contents }
 import ./segments { Order, Receipts, Segment, Ticket }
 
 pub data Parcel { segment: Segment, contents: Contents }
+
+// Whether the contents are those of `length` hops, which lead from the order's site to `end`.
+pub spec fn is_whole(order: Order, end: Site, contents: Contents, length: Int) -> Bool {
+  contents.lead(place_of(order.site), place_of(end), length) and contents.hop_count() == length
+}
+
+pub spec fn Parcel.is_whole(self, length: Int) -> Bool {
+  is_whole(@segment.order, @segment.end, @contents, length)
+}
 
 pub type Shelf {
   pub readonly totals: Totals = Totals.new(),  // of the segments that have been spliced
@@ -38,6 +48,13 @@ pub spec fn Shelf.has_grown(self, before: Shelf, parcels: Int) -> Bool {
     and @slots.size == max(before.slots.size, @parcel_count())
 }
 
+// Whether that's true of every segment that it holds, or has counted.
+pub spec fn Shelf.has_whole_parcels(self, length: Int) -> Bool {
+  (every held in @slots {
+    if held is some(parcel) { parcel.is_whole(length) }
+  }) and every parcel in @counted { parcel.is_whole(length) }
+}
+
 // How many times the segment's contents have been added to the totals.
 pub spec fn Shelf.times_counted(self, segment: Segment) -> Int {
   @counted.count(parcel => parcel.segment == segment)
@@ -57,6 +74,11 @@ pub fn Shelf.put(
     and parcel.contents == contents
   claim every slot, held in old @slots { held is none or @slots.get(slot) == some(held) }
   claim @has_grown(old self, 1)
+  claim every length: Int {
+    if (old self).has_whole_parcels(length) and is_whole(order, end, contents, length) {
+      @has_whole_parcels(length)
+    }
+  }
 
   slot = @vacant.pop() else @slots.size
   segment = Segment { order, end, ticket: Ticket { worker, slot } }
@@ -75,6 +97,9 @@ pub fn Shelf.file(edit self, edit receipts: Receipts) {
   claim receipts.spliced.is_empty() and receipts.discarded.is_empty()
   claim @parcel_count() == (old self).parcel_count() - (old receipts).size()
   claim @slots.size == old @slots.size
+  claim every length: Int {
+    if (old self).has_whole_parcels(length) { @has_whole_parcels(length) }
+  }
 
   for segment in receipts.spliced { @count_in(segment) }
   for segment in receipts.discarded { @remove(segment) }
@@ -88,6 +113,9 @@ fn Shelf.count_in(edit self, segment: Segment) {
     and @counted == old @counted + [parcel]
 
   claim @parcel_count() == (old self).parcel_count() - 1 and @slots.size == old @slots.size
+  claim every length: Int {
+    if (old self).has_whole_parcels(length) { @has_whole_parcels(length) }
+  }
 
   parcel = @remove(segment)
   @totals.add(parcel.contents)

@@ -8,10 +8,10 @@ import ./ledger { Contents, Ledger }
 import ./pack { Pack }
 import ./plan { Method, Way }
 import ./segments { Order, Segment, SegmentHops, Tray, max_segments }
-import ./shelf { Shelf }
+import ./shelf { Shelf, is_whole }
 import ./sketch { Sketch }
 import ./streams { lane_count }
-import ./swarm { Swarm, swarm_size }
+import ./swarm { Member, Swarm, swarm_size }
 
 // How many segments were walked in each Way. A tray that doesn't suit its method goes hop by hop.
 pub type Walks = [Size; 4]
@@ -25,6 +25,12 @@ pub type Walker {
   ledgers: List<Ledger> = [],
   pack: Box<Pack>? = none,
 }
+  // By any method, a segment has `length` hops, and they lead from its order's site to its end.
+  claim @shelf.has_whole_parcels(@length)
+  claim every method { @length == old @length }
+
+  // Nothing is carried over from one segment to the next.
+  claim every ledger in @ledgers { ledger.is_blank() }
 
 pub fn Walker.new(seed: Int, length: SegmentHops) -> Walker { Walker { seed, length } }
 
@@ -80,6 +86,11 @@ fn finish(i: Size, end: Site, take contents: Contents, edit shelf: Shelf, edit t
   claim tray.has_answered(old tray, i, i + 1)
   claim shelf.has_grown(old shelf, tray.finished.size - old tray.finished.size)
 
+  claim every length: Int {
+    is_fit = i >= tray.orders.size or is_whole(tray.orders[i], end, contents, length)
+    if (old shelf).has_whole_parcels(length) and is_fit { shelf.has_whole_parcels(length) }
+  }
+
   if i >= tray.orders.size { return tray.sight(i, end) }
   tray.finished.push(shelf.put(tray.worker, tray.orders[i], end, contents))
 }
@@ -91,9 +102,13 @@ pub fn Walker.simulate(
   order: Order,
   method: Method = :hop_by_hop,
 ) -> (Site, Contents) {
+  require if method is :by_relay(relay) { relay.length == @length }
+  claim is_whole(order, result.0, result.1, @length)
+
   if @ledgers.is_empty() { @ledgers.push(Ledger.new()) }
   start = cages.place_of(order.site)
   var rng = stream_of(@seed, order)
+  prove @ledgers[0].leads(start, start)
   end = match method {
     :hop_by_hop | :in_packs(_) | :in_swarms => @ledgers[0].walk(hop_table, start, edit rng, @length)
     :by_relay(relay) => relay.walk(hop_table, start, edit rng, edit @ledgers[0])
@@ -118,15 +133,30 @@ fn Walker.fill_pack(edit self, hop_table: HopTable, sketch: Sketch, first: Size,
   count = min(tray.load() - first, lane_count)
   kept = (tray.orders.size - first).clamp(0, count)
   for lane in 0..count {
+    invariant every k in 0..lane {
+      pack.places[k] == cages.place_of(tray.order_at(first + k).site)
+    }
+
     order = tray.order_at(first + lane)
     pack.start(lane, cages.place_of(order.site), stream_of(@seed, order))
   }
 
-  pack.walk(hop_table, sketch, @length, u16((1 << count) - 1), u16((1 << kept) - 1), edit @ledgers)
+  pack.walk(hop_table, sketch, @length, first_lanes(count), first_lanes(kept), edit @ledgers)
   places = pack.places
   @walks[Int(Way.packs)] += count
   for lane in 0..count {
     invariant tray.has_answered(old tray, first, first + lane)
+    invariant @shelf.has_whole_parcels(@length) and @ledgers.size == lane_count
+    invariant every k, ledger in @ledgers {
+      if k < lane or k >= count {
+        ledger.is_blank()
+      } else if k < kept {
+        ledger.leads(cages.place_of((old tray).orders[first + k].site), places[k])
+          and ledger.path.size == @length
+      } else {
+        ledger.has_no_visits()
+      }
+    }
 
     end = cages.site_at(places[lane])
     if lane < kept {
@@ -136,6 +166,13 @@ fn Walker.fill_pack(edit self, hop_table: HopTable, sketch: Sketch, first: Size,
       tray.sight(first + lane, end)
     }
   }
+}
+
+fn first_lanes(count: Int) -> u16 {
+  require 0 <= count <= lane_count
+  claim every lane in 0..lane_count { has_bit(result, lane) == (lane < count) }
+
+  u16((1 << count) - 1)
 }
 
 // Fewer segments than this are quicker hop by hop.
@@ -151,6 +188,8 @@ fn Walker.fill_swarm(edit self, hop_table: HopTable, first: Size, edit tray: Tra
   count = min(tray.load() - first, swarm_size)
   var starts = [0; swarm_size], generators = [streams.unset; 2], swarms = List<Swarm>()
   for member in 0..count {
+    invariant every k in 0..member { starts[k] == cages.place_of(tray.order_at(first + k).site) }
+
     order = tray.order_at(first + member)
     starts[member] = cages.place_of(order.site)
     streams.set(edit generators[member / lane_count], member % lane_count, stream_of(@seed, order))
@@ -158,6 +197,7 @@ fn Walker.fill_swarm(edit self, hop_table: HopTable, first: Size, edit tray: Tra
 
   for member, start in starts[..count] {
     invariant tray.has_answered(old tray, first, first + member)
+    invariant every walked in swarms { has_walked(walked, starts[..count], @length / 2) }
 
     if not swarms.any(other => swarm.suits(other.home, start))
         and starts[member..count].count(place => swarm.suits(start, place)) >= smallest_swarm {
@@ -165,11 +205,21 @@ fn Walker.fill_swarm(edit self, hop_table: HopTable, first: Size, edit tray: Tra
     }
 
     (end, contents) = match swarms.first_where(other => swarm.suits(other.home, start)) {
-      some(found) if not found.has_escaped(member) => @sum_up(hop_table, found, member)
+      some(found) if not found.has_escaped(member) =>
+        @sum_up(hop_table, found, member, proof_only(start))
       else => @simulate(hop_table, tray.order_at(first + member))
     }
 
     finish(first + member, end, contents, edit @shelf, edit tray)
+  }
+}
+
+// Whether each member that suits the swarm has made that many pairs of hops from its start.
+spec fn has_walked(walked: Swarm, starts: [Int], pairs: Int) -> Bool {
+  starts.size <= swarm_size and every member, start in starts {
+    if 0 <= start < site_count and swarm.suits(walked.home, start) {
+      walked.leads(member, start) and walked.path(member).size == 2 * pairs
+    }
   }
 }
 
@@ -180,8 +230,18 @@ fn walked_swarm(
   generators: [streams.Streams; 2],
   pairs: Size,
 ) -> Swarm {
+  require starts.size <= swarm_size
+  claim has_walked(result, starts, pairs)
+
   var walking = Swarm.new(hop_table, home, generators)
   for member, start in starts {
+    invariant walking.home == home and walking.has_no_visits()
+    invariant every k in 0..member {
+      if 0 <= starts[k] < site_count and swarm.suits(home, starts[k]) {
+        walking.place(k) == starts[k]
+      }
+    }
+
     if swarm.suits(home, start) { walking.move(member, start) }
   }
 
@@ -190,10 +250,20 @@ fn walked_swarm(
 }
 
 // A swarm hops in pairs, so a segment of odd length has one hop left.
-fn Walker.sum_up(edit self, hop_table: HopTable, walked: Swarm, member: Size) -> (Site, Contents) {
+fn Walker.sum_up(
+  edit self,
+  hop_table: HopTable,
+  walked: Swarm,
+  member: Member,
+  start: ProofOnly<Place>,
+) -> (Site, Contents) {
+  proved require walked.leads(member, start) and walked.path(member).size == @length / 2 * 2
+  claim result.1.lead(start, cages.place_of(result.0), @length) and result.1.hop_count() == @length
+
   @walks[Int(Way.swarms)] += 1
   edit ledger = @ledgers[0]
   var end = walked.place(member), rng = walked.stream(member)
+  prove ledger.leads(start, start)
   ledger.record_path(cages.cage_of(end), walked.visits_of(member), proof_only(walked.path(member)))
   end = ledger.walk(hop_table, end, edit rng, @length % 2)
   (cages.site_at(end), ledger.close())
