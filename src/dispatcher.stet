@@ -30,12 +30,16 @@ pub type Dispatcher {
 
   claim @shares.size == @receipts.size and @shares.sum() == @splicer.held
 
+  claim every pub method except [add_totals] { @history.totals == old @history.totals }
+
   // A receipt waits for the worker that has its segment.
   claim every worker, receipts in @receipts {
     every segment in receipts.spliced { segment.ticket.worker == worker }
   }
 
 pub fn Dispatcher.new(start: Site, goal: Size, capacity: Size, crew: Crew) -> Dispatcher {
+  claim result.history.totals == Totals.new()
+
   Dispatcher {
     goal,
     crew,
@@ -103,7 +107,11 @@ pub fn Dispatcher.work(self) -> Work {
   }
 }
 
-pub fn Dispatcher.add_totals(edit self, totals: Totals) { @history.add_totals(totals) }
+pub fn Dispatcher.add_totals(edit self, totals: Totals) {
+  claim @history.totals.is_sum_of(old @history.totals, totals)
+
+  @history.add_totals(totals)
+}
 
 // Takes a worker's finished segments, and gives it its receipts and its next orders.
 // One that `is_busy` only gets the segment that the history needs.

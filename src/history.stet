@@ -24,6 +24,11 @@ pub fn Totals.hop_count(self) -> Int {
 
 pub spec fn Totals.all_visits(self) -> Int { @by_place.sum() }
 
+pub spec fn Totals.is_sum_of(self, first: Totals, second: Totals) -> Bool {
+  (every place, count in @by_place { count == first.by_place[place] + second.by_place[place] })
+    and every axis, laps in @laps { laps == first.laps[axis] + second.laps[axis] }
+}
+
 pub simd fn Totals.add(edit self, contents: Contents) {
   claim @all_visits() == old @all_visits() + contents.hop_count()
   claim every place in 0..site_count {
@@ -77,11 +82,7 @@ pub fn History.append(edit self, segment: Segment) {
 
 pub fn History.add_totals(edit self, totals: Totals) {
   claim @totals.all_visits() == old @totals.all_visits() + totals.all_visits()
-  claim every place, count in totals.by_place {
-    @totals.by_place[place] == old @totals.by_place[place] + count
-  }
-
-  claim every axis, laps in totals.laps { @totals.laps[axis] == old @totals.laps[axis] + laps }
+  claim @totals.is_sum_of(old @totals, totals)
 
   for place, count in totals.by_place { @totals.by_place[place] += count }
   for axis in 0..3 { @totals.laps[axis] += totals.laps[axis] }

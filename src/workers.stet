@@ -41,6 +41,8 @@ fn SharedDispatcher.trade_in_line(
 }
 
 fn SharedDispatcher.hand_in(edit self, totals: Totals, walks: Walks) {
+  claim @dispatcher.history.totals.is_sum_of(old @dispatcher.history.totals, totals)
+
   @dispatcher.add_totals(totals)
   for way, count in walks { @walks[way] += count }
 }
