@@ -30,7 +30,9 @@ pub type Circuit {
 
   // The shelf never outgrows the stockpile, and won't when the orders on their way arrive.
   claim @walker.shelf.slots.size <= @dispatcher.splicer.capacity + 1
-  claim every trays in 0..=3 { @parcels_after(trays) <= @dispatcher.splicer.capacity + 1 }
+  claim @parcels_after(1) <= @dispatcher.splicer.capacity + 1
+  claim @parcels_after(2) <= @dispatcher.splicer.capacity + 1
+  claim @parcels_after(3) <= @dispatcher.splicer.capacity + 1
   claim @parcels_after(3) == @dispatcher.uncleared(@worker)
 
 // How many parcels the shelf will have once the worker has dealt with that many trays.

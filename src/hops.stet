@@ -45,7 +45,6 @@ pub fn HopTable.new(crystal: Material, temperature: Kelvin) -> HopTable {
   var cells = List<Column>()
   for place in 0..site_count {
     invariant cells.size == place * columns
-    invariant every i, cell in cells { cell.starts_at(i / columns) }
 
     site = cages.site_at(place)
     cells.append(row(site, crystal.chances(site, temperature)))

@@ -179,8 +179,8 @@ inline fn Ledger.record_stay(edit self, cage: Cage, visits: [u32; spots_per_cage
   @entered[cage] = 1
 }
 
-// A pack counts the places that hops left, and not where they landed. These are whether the ledger
-// has done that for a path from `origin` to `end`, and whether it has counted `end` as well.
+// A pack counts the places that hops left, and not where they landed. This says that the ledger has
+// done so for a path from `origin` to `end`, and has counted `end` as well if it `has_end`.
 pub spec fn Ledger.has_left(self, origin: Int, end: Int, has_end: Bool) -> Bool {
   opaque
   @is_marked()
@@ -279,7 +279,6 @@ inline fn Ledger.take_tallies(edit self) -> List<Tally> {
   // The tallies are counted first, since a stockpile of lists with room to spare adds up.
   var entered = [u16(0); cage_count], entered_count: Size = 0, tally_count = 0
   for first in 0..cage_count by 64 {
-    invariant entered_count <= cage_count
     invariant every cage in first..cage_count { @entered[cage] == old @entered[cage] }
     invariant every cage in 0..first {
       old @entered[cage] == 0 or is_listed(entered, entered_count, cage)
@@ -287,7 +286,6 @@ inline fn Ledger.take_tallies(edit self) -> List<Tally> {
 
     var bits = @take_marks(first)
     while bits != 0 {
-      invariant entered_count <= cage_count
       invariant every cage in 0..first + 64 {
         old @entered[cage] == 0
           or is_listed(entered, entered_count, cage)
@@ -305,7 +303,6 @@ inline fn Ledger.take_tallies(edit self) -> List<Tally> {
   var tallies = List<Tally>()
   tallies.reserve(tally_count)
   for done, cage in entered[..entered_count] {
-    invariant tallies.sum(tally => tally.total()) + @visits.sum() == (old @visits).sum()
     invariant every place, count in old @visits {
       tallies.sum(tally => tally.visits(place)) + @visits[place] == count
         and (@visits[place] == 0
@@ -344,7 +341,6 @@ inline fn Ledger.take_marks(edit self, first: Size) -> u64 {
 
 inline fn Ledger.take_laps(edit self) -> [i32; 3] {
   claim every axis in 0..3 { result[axis] == (old self).laps(axis) and @laps(axis) == 0 }
-
   claim @path.size == 0
 
   var laps = [i32(0); 3]

@@ -75,7 +75,6 @@ pub fn Pack.walk(
 
   starts = @places
   for done in 0..length by window {
-    invariant leaves_alone(ledgers, old ledgers, walking, counted)
     invariant every lane in 0..lane_count {
       if has_bit(counted, lane) and (old ledgers)[lane].is_blank() {
         ledgers[lane].has_left(starts[lane], @places[lane], false)
@@ -138,8 +137,6 @@ simd fn Pack.deal(edit self, strips: Int) {
   }
 
   for at in 0..strips {
-    invariant every lane: Lane { has_keys(@planes, lane, @places[lane], at * strip) }
-
     // Each word has two hops' keys, and then their heights.
     var by_hop = [[u32(0); lane_count]; strip / 2], by_lane = [[u32(0); strip / 2]; lane_count]
     for pair in 0..strip / 2 {
@@ -169,13 +166,7 @@ simd fn Pack.deal(edit self, strips: Int) {
       for k in 0..strip / 2 { by_lane[lane][k] = by_hop[k][lane] }
     }
 
-    for lane in 0..lane_count {
-      invariant every k: Lane {
-        has_keys(@planes, k, @places[k], (at + Int(k < lane)) * strip)
-      }
-
-      store_strip(by_lane[lane], lane, at, edit @planes)
-    }
+    for lane in 0..lane_count { store_strip(by_lane[lane], lane, at, edit @planes) }
   }
 }
 
@@ -196,9 +187,6 @@ inline fn store_strip(words: [u32; strip / 2], lane: Lane, at: Size, edit planes
   keys = lane * 2 * plane_size + at * strip
   for k in 0..strip { planes[keys + k] = bytes[k / 2 * 4 + k % 2] }
   for k in 0..strip { planes[keys + plane_size + k] = bytes[k / 2 * 4 + 2 + k % 2] }
-  prove every k in 0..strip, place: Place {
-    if are_two_keys(words[k / 2], place) { is_key(planes[keys + k], place + at * strip + k) }
-  }
 }
 
 inline fn Pack.draws_at(self, position: Int) -> Row {
@@ -337,7 +325,6 @@ inline fn Pack.count_trail(self, lane: Lane, edit ledger: Ledger) {
 
   (place, trail) = (@places[lane], rows.load(@trails[lane], 0))
   taken = @unsure[lane] ^ (@unsure[lane] -% 1)
-  prove trail == @trails[lane]
   proof taken_is_a_path(trail, place, @unsure[lane], taken)
   ledger.record_trail(
     place,
@@ -381,9 +368,7 @@ inline fn Pack.hop_on(
     ledgers[lane].record_exit(hop)
     @places[lane] = u32(hops.destination(hop))
     @positions[lane] = u32(position + 1)
-    spec went = still_going
     still_going ^= u16(Int(position + 1 == limit) << lane)
-    proof one_lane_stops(went, lane, position + 1 == limit, still_going)
   }
 
   still_going

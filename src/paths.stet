@@ -69,21 +69,6 @@ pub proof fn stay_is_all_in_its_cage(start: Place, path: [Hop], end: Int) {
   claim every place: Place { place / 8 == start / 8 or visits(path, place) == 0 }
   claim every axis in 0..3 { laps(path, axis) == 0 }
   claim path.size
-      == visits(path, first)
-        + visits(path, first + 1)
-        + visits(path, first + 2)
-        + visits(path, first + 3)
-        + visits(path, first + 4)
-        + visits(path, first + 5)
-        + visits(path, first + 6)
-        + visits(path, first + 7) by {
-    cage_has_all(first, path)
-  }
-}
-
-proof fn cage_has_all(first: Int, path: [Hop]) {
-  require every hop in path { first <= landing(hop) < first + 8 }
-  claim path.size
     == visits(path, first)
       + visits(path, first + 1)
       + visits(path, first + 2)

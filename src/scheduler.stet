@@ -111,6 +111,8 @@ pub type Scheduler {
   // All that it remembers has a bound, which doesn't depend on the history's length.
   claim every notes in @notes { notes.ahead.size <= @capacity + 1 }
   claim @sure.size <= max(@most_sure, 1) and @used.size <= max(@most_used, 1)
+
+  // No site is listed twice.
   claim @stocked.size == @notes.count(notes => notes.is_stocked)
   claim every site, notes in @notes { @stocked.items().count_of(site) == Int(notes.is_stocked) }
   claim every method {

@@ -33,7 +33,6 @@ pub type Sketch { bytes: List<u8> } where bytes.size == cage_count * cage_size
 pub fn Sketch.new(hop_table: HopTable) -> Sketch {
   var bytes = List.filled(cage_count * cage_size, u8(0))
   for i, cell in hop_table.cells {
-    invariant bytes.size == cage_count * cage_size
     invariant every at, next in bytes { is_fit(at, next, i) }
 
     place = i / columns

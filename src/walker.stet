@@ -64,18 +64,12 @@ fn Walker.answer(edit self, hop_table: HopTable, method: Method, edit tray: Tray
 
   match method {
     :in_packs(sketch) if tray.load() > 1 => for first in 0..tray.load() by lane_count {
-      invariant tray.has_answered(old tray, 0, min(first, tray.load()))
-
       @fill_pack(hop_table, sketch, first, edit tray)
     }
     :in_swarms => for first in 0..tray.load() by swarm_size {
-      invariant tray.has_answered(old tray, 0, min(first, tray.load()))
-
       @fill_swarm(hop_table, first, edit tray)
     }
     else => for i in 0..tray.load() {
-      invariant tray.has_answered(old tray, 0, i)
-
       (end, contents) = @simulate(hop_table, tray.order_at(i), method)
       finish(i, end, contents, edit @shelf, edit tray)
     }
@@ -188,8 +182,6 @@ fn Walker.fill_swarm(edit self, hop_table: HopTable, first: Size, edit tray: Tra
   count = min(tray.load() - first, swarm_size)
   var starts = [0; swarm_size], generators = [streams.unset; 2], swarms = List<Swarm>()
   for member in 0..count {
-    invariant every k in 0..member { starts[k] == cages.place_of(tray.order_at(first + k).site) }
-
     order = tray.order_at(first + member)
     starts[member] = cages.place_of(order.site)
     streams.set(edit generators[member / lane_count], member % lane_count, stream_of(@seed, order))

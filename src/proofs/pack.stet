@@ -9,13 +9,6 @@ spec fn EachLane.is_within(self, lanes: Lanes) -> Bool {
   every lane in 0..lane_count { has_bit(lanes, lane) or not has_bit(@rest, lane) }
 }
 
-proof fn one_lane_stops(before: Lanes, lane: Lane, stops: Bool, after: Lanes) {
-  require after == before ^ u16(Int(stops) << lane)
-  claim every k in 0..lane_count {
-    has_bit(after, k) == (has_bit(before, k) != (stops and k == lane))
-  }
-}
-
 // A lane that isn't counted gets no visits, and one that isn't walking gets nothing.
 pub spec fn leaves_alone(
   ledgers: [Ledger],
@@ -109,7 +102,6 @@ proof fn taken_is_a_path(trail: Row, place: Place, unsure: u64, taken: u64) {
       == paths.visits(path, place / 8 * 8 + spot) + Int(spot == place % 8)
   }
 
-  prove every k in 0..64 { has_bit(taken, k) == (k <= sure) }
   sketch.trail_is_a_path(trail, place, taken, sure)
 }
 
@@ -131,7 +123,6 @@ proof fn hop_follows_trail(hop_table: HopTable, trail: Row, place: Place, sure: 
   claim 0 <= from < lattice.site_count and paths.is_hop(from, hop)
   claim paths.landing(hop) % 2 == (place + sure + 1) % 2
 
-  prove (place / 8 * 64 + trail[sure]) / 8 == from
   paths.hops_flip_parity(from, hop)
 }
 

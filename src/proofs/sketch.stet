@@ -118,7 +118,6 @@ proof fn starts_are_in_their_groups(
 
   if group > 0 {
     starts_are_in_their_groups(forks, count, next_group, first, group - 1)
-    prove is_fork(forks, 3, after_groups(next_group, first, group - 1), false)
   }
 }
 

@@ -31,7 +31,8 @@ spec fn packs(word: u32, path: [Hop], first: Int, total: Int) -> Bool {
   word == a + b * 0x100 + c * 0x1_0000 + d * 0x100_0000 and a + b + c + d == total
 }
 
-// Whether one member's path goes from `first` to `state`, with a word of counts for each parity.
+// Whether one member's path goes from `first` to `state`, with a word of counts for its odd hops
+// and one for the rest.
 spec fn is_leg(home: Place, first: u32, path: [Hop], state: u32, odd: u32, even: u32) -> Bool {
   opaque
   paths.stays(place_for(home, home, first), path, place_for(home, home + path.size, state))
@@ -59,8 +60,9 @@ proof fn leg_goes_on(
   claim is_leg(home, first, path + [paths.hop_to(to)], state, next_odd, next_even)
 
   state_facts(last, state)
+
+  // This is why a swarm can't jump: its states only ever move to a neighboring spot.
   paths.near_spots_are_neighbors(from, to)
-  prove paths.landing(paths.hop_to(to)) == to
   paths.joins(place_for(home, home, first), path, from, [paths.hop_to(to)], to)
   packs_one_more(
     home,
@@ -95,7 +97,6 @@ proof fn packs_one_more(
   claim packs(next, path + [hop], place_for(home, parity, 0), total + Int(is_counted))
 
   prove paths.landing(hop) == place_for(home, landed, state)
-  cases is_counted, Int(state) / 8 % 4
 }
 
 proof fn state_facts(last: u32, state: u32) {
@@ -255,7 +256,6 @@ proof fn legs_end(
       counts[1][wing][k],
     )
     prove before.place(member) == place_for(before.home, before.home, before.states[wing][k])
-    prove after.place(member) == place_for(before.home, before.home, after.states[wing][k])
     paths.joins(start, before.path(member), before.place(member), legs[member], after.place(member))
   }
 }
