@@ -8,8 +8,8 @@ SPEC.md is a brief, so these were decided here.
 - **Which distance?** Both the length of the path, and the straight line from its start to its end.
 
 ## Rules that must always hold
-1. The history has no jumps: each spliced segment starts where the previous one ended.
-2. No segment is used twice.
+1. The history has no jumps: each spliced segment starts where the previous one ended, and its hops lead to its own end.
+2. No segment is used twice: the report counts each spliced segment once, and no other.
 3. Segments from one site are used in the order they were requested, whichever finished first.
 4. The current site can always get a worker, even with the stockpile full, so a run never stalls.
 5. The stockpile never outgrows its bound.

@@ -36,7 +36,7 @@ That run of a billion hops took 0.20 s with one worker, and 0.07 s with four. Th
 | 50,000 segments of 100,000 hops | 0.34 s | 0.71 s | 0.91 s |
 | 1,000,000 segments of 1,000 hops | 0.12 s | 0.23 s | 0.29 s |
 
-Each takes 4 to 11 MB. Memory grows while the ion is reaching new sites, and then levels off: at about 12 MB for 30 million short segments, with the usual stockpile. In a very hot crystal, each stockpiled segment can take about 6 KB.
+Each takes 4 to 11 MB. Memory grows while the ion is reaching new sites, and then levels off: at about 13 MB for 30 million short segments, with the usual stockpile. In a very hot crystal, each stockpiled segment can take about 6 KB.
 
 Every hop is still drawn from its segment's own random stream, but most are worked out many at a time. src/plan.stet picks the method, after timing the candidates for under a millisecond.
 - A **pack** walks 16 segments side by side, and suits a hot ion (src/pack.stet).
@@ -49,20 +49,42 @@ Every hop is still drawn from its segment's own random stream, but most are work
 To keep so many segments going at once, the scheduler also orders *scouts*, just to learn where they end. They're reported as discarded, so a run with short segments may simulate twice as many as it splices. Short segments also get a *foreman*, one worker that deals with the splicer for all the others (src/workers.stet).
 
 ## What's proved
-These hold in whatever order segments come back (src/splicer.stet, src/dispatcher.stet and src/history.stet).
+The proofs are about calls that return. They don't rule out a panic, or a run that never ends.
+
+**Splicing,** in whatever order segments come back (src/splicer.stet and src/dispatcher.stet).
 - Each spliced segment starts where the previous one ended.
 - One site's segments are used in the order they were requested, with none skipped and none used twice.
 - The stockpile, counting scouts and segments that are still being simulated, never exceeds its bound. The one segment that the history is waiting for is extra.
-- Whenever a worker's results are handed in and the history isn't complete, the segment that it needs next is first among that worker's new orders, unless it's already out. A full stockpile doesn't stop that.
 - Every segment that was ordered is spliced, discarded, still held or out as a scout.
-- Adding a segment to a worker's totals, or those to the history's, raises the sum of all visits by just the hops that were recorded. That each spliced segment is added once, and no other, is only tested.
+
+**Simulating,** hop by hop or in packs, swarms or relays (src/walker.stet and src/paths.stet).
+- A worker turns each order into one segment that carries that order, and each scout into one sighting.
+- A segment's visits and laps are those of a path of exactly `--hops` hops between neighboring sites, from its order's site to its end. That this is the path that its random stream picks is only tested, and so is a scout's end.
+
+**Adding up** (src/circuit.stet and src/shelf.stet).
+- A worker's totals end up with each of its spliced segments once, and no other, at every site and along every axis. That holds in whatever order it, the foreman and the other workers take their steps.
+- Each worker hands in its totals once, after it has filed its last receipts, and the history's totals are the sum of what's handed in.
+- The circuit calls the real dispatcher, mailbox and walker, but it stands in for the threads in src/workers.stet. That they take only its steps, and that a helper's mail is empty by its last trade, is only tested.
+
+**Getting a worker** (src/dispatcher.stet, src/mail.stet and src/workers.stet).
+- Whenever a worker's results are handed in and the history isn't complete, the segment that it needs next is first among that worker's new orders, unless it's already out. A full stockpile doesn't stop that.
+- The foreman posts those orders to that worker's mailbox, and rings if the worker is waiting. A mailbox passes on all orders, receipts and results, and never tells a worker to wait or stop while it has orders. That a bell wakes its thread, and that the foreman keeps making its rounds, is only tested.
+
+**Memory** (src/circuit.stet and src/scheduler.stet). These count entries, and not bytes or the spare room in lists.
+- A worker's shelf never has more slots than `--stockpile` plus one. This proof is the circuit's, and stops where that does.
+- The scheduler remembers at most that many ends for each site, and its other lists have limits that are fixed at the start.
+
+## What's checked as it runs
+Only a bug could fail one of these, and that would end the run with no report.
+- The history has `--segments` segments, and its visits come to that times `--hops`. It's proved that no history is reported without this check.
+- Each segment that's delivered to the stockpile was ordered, and hasn't come before.
+- Each receipt names the very segment that's in its slot of the shelf.
 
 ## What's only tested
-- The history is the same for any workers and any stockpile. It's compared with a plain version that has no splicer, under generated orders of finishing and simulated races. On real threads, it's compared with a single worker's.
-- Packs, swarms and relays give what going hop by hop gives. They're compared with the plain version, and test/histories.sh checks whole histories against those of the program before it was tuned.
-- The threads and the foreman's mail deliver all that they're given, and idle workers wake up and stop.
+- The history is the same for any workers, stockpile and method. It's compared with a plain version that has no splicer, under generated orders of finishing, and under simulated races with each method. On real threads, it's compared with a single worker's.
+- Packs, swarms and relays give what going hop by hop gives. test/histories.sh also checks whole histories against those of the program before it was tuned. The scripts and the tests of main name each method, and check that it really ran.
+- Idle workers wake up and stop.
+- Memory levels off. test/memory.sh compares the peaks for one and six million segments.
 - The scheduler keeps workers useful.
-- The physics: each hop's chance, what a segment records, and that visits follow Boltzmann's law.
+- The physics: each hop's chance, and that visits follow Boltzmann's law.
 - The distances, the options and the printed report.
-
-Every delivery to the stockpile is checked as it's made, so a segment that wasn't ordered, or that came twice, would end the run. A scout's end isn't checked, since it's only used for advice.
