@@ -34,11 +34,20 @@ pub type Walker {
 
 pub fn Walker.new(seed: Int, length: SegmentHops) -> Walker { Walker { seed, length } }
 
-// Stream 0 makes the material.
-fn stream_of(seed: Int, order: Order) -> random.Rng {
+fn stream_of(seed: Int, order: Order) -> random.Rng { random.stream(seed, stream_number(order)) }
+
+fn stream_number(order: Order) -> Int {
   require order.number < max_segments
 
-  random.stream(seed, 1 + order.number * site_count + order.site)
+  1 + order.number * site_count + order.site
+}
+
+// No two orders share a stream, or the history would repeat a segment under another number. Stream
+// 0 makes the material, and the generator has 2^62 others before they come round.
+claim every a: Order, b: Order {
+  if a != b and a.number < max_segments and b.number < max_segments {
+    stream_number(a) != stream_number(b) and 0 < stream_number(a) <= 1 << 62
+  }
 }
 
 // Files the tray's receipts, and turns its orders and scouts into segments and sightings.
