@@ -125,6 +125,9 @@ pub fn Dispatcher.trade(edit self, edit tray: Tray, is_busy: Bool = false) -> As
   claim (result is :simulate) == (tray.load() > 0)
   claim @ordered == old @ordered + tray.load()
 
+  // The report's "most stockpiled" is the most that any trade has left there, scouts included.
+  claim @is_done() or @fullest == max(old @fullest, @splicer.stockpiled() + @scouting)
+
   // The segment that the history needs is always with a worker: this one, unless another has it.
   claim @is_done() or @splicer.awaits(@splicer.next_needed())
   claim @is_done()
