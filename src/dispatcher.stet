@@ -20,7 +20,7 @@ pub type Dispatcher {
   receipts: List<Receipts>,  // for each worker to collect
   shares: List<Size>,        // how many of the splicer's orders went to each worker
 }
-  claim @history.end == @splicer.current
+  claim @history.start == @splicer.start and @history.end == @splicer.current
   claim @history.segment_count == @splicer.spliced.size <= @goal
   claim @fullest <= @splicer.capacity == @scheduler.capacity
   claim @splicer.stockpiled() + @scouting <= @splicer.capacity
@@ -29,6 +29,10 @@ pub type Dispatcher {
   claim @ordered == @history.segment_count + @splicer.held + @scouting + @discarded
 
   claim @shares.size == @receipts.size and @shares.sum() == @splicer.held
+
+  claim every method {
+    @splicer.start == old @splicer.start and @splicer.capacity == old @splicer.capacity
+  }
 
   claim every pub method except [add_totals] { @history.totals == old @history.totals }
 
@@ -39,6 +43,7 @@ pub type Dispatcher {
 
 pub fn Dispatcher.new(start: Site, goal: Size, capacity: Size, crew: Crew) -> Dispatcher {
   claim result.history.totals == Totals.new()
+  claim result.splicer.start == start and result.splicer.capacity == capacity
 
   Dispatcher {
     goal,

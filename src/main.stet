@@ -43,6 +43,14 @@ fn main() -> u8 {
     }
   }
 
+  // The bound that the splicer keeps to is --stockpile, and its history begins at --start.
+  claim before workers.run(given, _, _, _) {
+    any cli.read<Options>(_, _, _, _, _) returned asked {
+      given.splicer.capacity == asked.stockpile
+        and lattice.site_named(asked.start) == given.splicer.start
+    }
+  }
+
   options = cli.read<Options>("splice") catch e { return cli.report(e) }
   start = lattice.site_named(options.start)
     else return cli.report(cli.invalid("splice", "--start must be three letters from a to p"))
