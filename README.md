@@ -64,8 +64,8 @@ The proofs are about calls that return. They don't rule out a panic, or a run th
 
 **Adding up** (src/circuit.stet and src/shelf.stet).
 - A worker's totals end up with each of its spliced segments once, and no other, at every site and along every axis. That holds in whatever order it, the foreman and the other workers take their steps.
-- Each worker hands in its totals once, after it has filed its last receipts, and the history's totals are the sum of what's handed in.
-- The circuit calls the real dispatcher, mailbox and walker, but it stands in for the threads in src/workers.stet. That they take only its steps, and that a helper's mail is empty by its last trade, is only tested.
+- Each worker hands in its totals once, after it has been told to stop and has filed the receipts of one more trade. The history's totals are the sum of what's handed in.
+- The circuit calls the real dispatcher, mailbox and walker, but it stands in for the threads in src/workers.stet. That they take only its steps, and that the history is complete and a worker's mail is empty by its last trade, is only tested.
 
 **Getting a worker** (src/dispatcher.stet, src/mail.stet and src/workers.stet).
 - Whenever a worker's results are handed in and the history isn't complete, the segment that it needs next is first among that worker's new orders, unless it's already out. A full stockpile doesn't stop that.

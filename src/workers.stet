@@ -95,6 +95,9 @@ fn work(take post: Post, take walker: Walker, hop_table: HopTable, method: Metho
       and totals == done.shelf.totals
   }
 
+  // It doesn't leave while it's only waiting, when more receipts may be on their way.
+  claim before Desk.hand_in { last Post.wait_for_assignment returned :stop }
+
   while post.wait_for_assignment() is :simulate {
     walker.work_on(hop_table, method, edit post.tray)
   }
@@ -108,6 +111,8 @@ fn work(take post: Post, take walker: Walker, hop_table: HopTable, method: Metho
 }
 
 fn Post.wait_for_assignment(edit self) -> Assignment {
+  claim result is not :wait
+
   first = @ask(wants_bell: false)
   if first is not :wait { return first }
   bell = @bells[@tray.worker]
