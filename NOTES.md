@@ -1,6 +1,11 @@
 # Notes
 
 ## Open questions
+These are for the owner to decide.
+- **Should a very cold run be exact, or refused?** Chances are rounded to one in 2^32, and below about 200 K that seals cages, with no warning. With seed 1, it seals 3 of the 512 at 190 K, and 371 at 170 K. So `--temperature 170 --segments 1000 --hops 1000000000` reports 8 sites visited, where the barriers would give some 20 escapes. Finer draws would cure it, but would change the pinned histories and the packs, swarms and relays.
+- **Should the ion's luck have a seed of its own?** `--seed` chooses both it and the material, so there's no way to get independent histories of one material. Changing `--start` doesn't: the runs use the same segments, and `--start aaa`, `abb` and `bab` even report the same busiest sites, with the same counts. Each history is a fair sample by itself.
+- **Should a run use one worker when more would only slow it down?** It uses all that it may, so that it shows what that crew wastes. But `--segments 10000000 --hops 10 --stockpile 8` takes 12 s with four, and 1.2 s with one.
+
 SPEC.md is a brief, so these were decided here.
 - **What happens to a stockpile that's full of segments for sites the ion has left?** Keeping them would leave all but one worker idle. So a site's last requested segment may be discarded. It counts as unused work, and if it's ever needed, the very same segment is simulated again.
 - **May the scheduler remember where a discarded segment ended?** Yes: that's how it learns, and it takes two bytes. It also orders *scouts*, which are discarded as they arrive, just to learn their ends. So a segment may be simulated twice, and the first time counts as unused work.
@@ -27,6 +32,5 @@ SPEC.md is a brief, so these were decided here.
 - A lone worker never orders ahead, so it wastes nothing.
 - A stockpiled segment is discarded only when the stockpile is full, the history isn't known to need it, and 32 batches of orders have gone by without the scheduler expecting its site.
 - The scheduler remembers at most one more end for each site than `--stockpile`. A scout beyond that is wasted.
-- Chances are rounded to one in 2^32, so a cold enough ion never leaves its cage.
 - The limits on `--segments` (2^50), `--hops` (below 2^32) and their product (below 2^63) are what the random streams and the counters can hold.
 - A bad option exits with 2, and a report that can't be written with 1. If the visits don't add up, which takes a bug, there's no report and it exits with 101.

@@ -28,6 +28,10 @@ The first run prints this. The last part depends on the threads' timing, and the
 
 The material is a repeating cube of 16 × 16 × 16 sites, 0.3 nm apart, named by their coordinates from `aaa` to `ppp`. They form cages of eight, in which a cool ion rattles for millions of hops before it escapes. That's what makes its needs predictable. A hotter ion wastes more work, and a larger `--stockpile` wins some back.
 
+Two things can mislead a study.
+- **Below about 200 K, the ion escapes too seldom,** and by 150 K it never does. Chances are rounded to one in 2^32.
+- **Runs with the same `--seed` aren't independent,** even from different starts, because they use the same segments. Another seed gives other luck, but also another material.
+
 ## Speed
 That run of a billion hops took 0.20 s with one worker, and 0.07 s with four. These are the times on four otherwise idle cores with AVX-512. With only AVX2, the six runs take about 13 s in all.
 
@@ -36,7 +40,9 @@ That run of a billion hops took 0.20 s with one worker, and 0.07 s with four. Th
 | 50,000 segments of 100,000 hops | 0.34 s | 0.71 s | 0.91 s |
 | 1,000,000 segments of 1,000 hops | 0.12 s | 0.23 s | 0.29 s |
 
-Each takes 4 to 11 MB. Memory grows while the ion is reaching new sites, and then levels off: at about 13 MB for 30 million short segments, with the usual stockpile. In a very hot crystal, each stockpiled segment can take about 6 KB.
+Each takes 4 to 11 MB. Memory grows while the ion is reaching new sites, and then levels off: at about 13 MB for 30 million short segments, with the usual stockpile. With a large one it keeps creeping up long after that: from 16 MB at 30 million segments to 42 MB at 300 million, with `--stockpile 20000`. In a very hot crystal, each stockpiled segment can take about 6 KB, or twice that if it has millions of hops.
+
+With segments of a few hundred hops or less and a `--stockpile` under about 16 for each worker, the threads mostly wait for each other. Then `--workers 1` can be ten times as fast.
 
 Every hop is still drawn from its segment's own random stream, but most are worked out many at a time. src/plan.stet picks the method, after timing the candidates for under a millisecond.
 - A **pack** walks 16 segments side by side, and suits a hot ion (src/pack.stet).
@@ -52,9 +58,9 @@ To keep so many segments going at once, the scheduler also orders *scouts*, just
 The proofs are about calls that return. They don't rule out a panic, or a run that never ends.
 
 **Splicing,** in whatever order segments come back (src/splicer.stet and src/dispatcher.stet).
-- Each spliced segment starts where the previous one ended.
+- The first segment starts at `--start`, and each later one where the previous one ended.
 - One site's segments are used in the order they were requested, with none skipped and none used twice.
-- The stockpile, counting scouts and segments that are still being simulated, never exceeds its bound. The one segment that the history is waiting for is extra.
+- The stockpile, counting scouts and segments that are still being simulated, never exceeds `--stockpile`. The one segment that the history is waiting for is extra.
 - Every segment that was ordered is spliced, discarded, still held or out as a scout.
 
 **Simulating,** hop by hop or in packs, swarms or relays (src/walker.stet and src/paths.stet).
@@ -85,7 +91,7 @@ Only a bug could fail one of these, and that would end the run with no report.
 - The history is the same for any workers, stockpile and method. It's compared with a plain version that has no splicer, under generated orders of finishing, and under simulated races with each method. On real threads, it's compared with a single worker's.
 - Packs, swarms and relays give what going hop by hop gives. test/histories.sh also checks whole histories against those of the program before it was tuned. The scripts and the tests of main name each method, and check that it really ran.
 - Idle workers wake up and stop.
-- Memory levels off. test/memory.sh compares the peaks for one and six million segments.
+- Memory levels off, with the usual stockpile. test/memory.sh compares the peaks for one and six million segments.
 - The scheduler keeps workers useful.
 - The physics: each hop's chance, and that visits follow Boltzmann's law.
 - The distances, the options and the printed report.
