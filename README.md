@@ -65,7 +65,7 @@ The proofs are about calls that return. They don't rule out a panic, or a run th
 
 **Simulating,** hop by hop or in packs, swarms or relays (src/walker.stet and src/paths.stet).
 - A worker turns each order into one segment that carries that order, and each scout into one sighting.
-- Different orders get differently numbered random streams, so no segment is another one over again.
+- No two orders get the same number for their random stream.
 - A segment's visits and laps are those of a path of exactly `--hops` hops between neighboring sites, from its order's site to its end. That this is the path that its random stream picks is only tested, and so is a scout's end.
 
 **Adding up** (src/circuit.stet and src/shelf.stet).
