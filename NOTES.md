@@ -3,10 +3,9 @@
 ## Open questions
 These are for the owner to decide.
 - **Should a very cold run be exact, or refused?** Chances are rounded to one in 2^32, and below about 200 K that seals cages, with no warning. With seed 1, it seals 3 of the 512 at 190 K, and 371 at 170 K. So `--temperature 170 --segments 1000 --hops 1000000000` reports 8 sites visited, where the barriers would give some 20 escapes. Finer draws would cure it, but would change the pinned histories and the packs, swarms and relays.
-- **Should the ion's luck have a seed of its own?** `--seed` chooses both it and the material, so there's no way to get independent histories of one material. Changing `--start` doesn't: the runs use the same segments, and `--start aaa`, `abb` and `bab` even report the same busiest sites, with the same counts. Each history is a fair sample by itself.
-- **Should a run use one worker when more would only slow it down?** It uses all that it may, so that it shows what that crew wastes. But `--segments 10000000 --hops 10 --stockpile 8` takes 12 s with four, and 1.2 s with one.
 
-SPEC.md is a brief, so these were decided here.
+## Decisions
+SPEC.md is a brief, so these were decided here, and the owner has confirmed them.
 - **What happens to a stockpile that's full of segments for sites the ion has left?** Keeping them would leave all but one worker idle. So a site's last requested segment may be discarded. It counts as unused work, and if it's ever needed, the very same segment is simulated again.
 - **May the scheduler remember where a discarded segment ended?** Yes: that's how it learns, and it takes two bytes. It also orders *scouts*, which are discarded as they arrive, just to learn their ends. So a segment may be simulated twice, and the first time counts as unused work.
 - **Does the bound count segments that are still being simulated?** Yes, scouts too. The one that the history is waiting for doesn't count, because it's spliced as it arrives.
@@ -18,16 +17,18 @@ SPEC.md is a brief, so these were decided here.
 3. Segments from one site are used in the order they were requested, whichever finished first.
 4. The current site can always get a worker, even with the stockpile full, so a run never stalls.
 5. The stockpile never outgrows its bound.
-6. The number of workers, their timing, the stockpile's size and the method of walking never change the history.
+6. The same seed and luck give the same history. The number of workers, their timing, the stockpile's size and the method of walking never change it.
 7. The report adds up: every hop is one visit, the visits come to `--segments` times `--hops`, and every simulated segment is either spliced or unused.
 8. Memory has a bound that doesn't depend on the history's length.
+9. `--luck` never changes the material.
 
 ## Other rules
 - The history is summed up as it grows. Its hops aren't kept or printed, and it's measured in hops, not in time.
+- `--luck N` takes what `--seed` takes, and gives the ion the draws that `--seed N` gives it without `--luck`. The report doesn't show it.
 - A visit is a hop that lands on a site, so starting at a site doesn't count as one.
 - The distance from start to end doesn't wrap around: a lap of the cube is 4.8 nm.
 - Busiest sites that tie are listed by name.
-- `--workers` is a ceiling, and never gives more workers than cores. The report says how many there were.
+- `--workers` is a ceiling, and never gives more workers than cores. A run never falls back to one worker by itself, even if that would be quicker. The report says how many there were.
 - Whatever `--method` says, a batch that's too small for a pack or a swarm goes hop by hop, and so does a segment that escapes from its swarm. `--method relays` is refused below 128 hops.
 - A lone worker never orders ahead, so it wastes nothing.
 - A stockpiled segment is discarded only when the stockpile is full, the history isn't known to need it, and 32 batches of orders have gone by without the scheduler expecting its site.
