@@ -92,3 +92,14 @@ test "options that make no sense are refused" with scenarios {
       == CommandResult { exit_code: 2, stderr: "splice: {message} (see --help)\n" }
   })
 }
+
+test "a run below 230 K is refused, and gives no report" with scenarios {
+  arguments = each(
+    "--temperature 229 --segments 1 --hops 1",
+    "--temperature 170 --segments 1000 --hops 1000000000",
+  )
+  message = "splice: --temperature must be at least 230 (see --help)\n"
+  with_tool(() => {
+    expect run_command(arguments) == CommandResult { exit_code: 2, stderr: message }
+  })
+}
