@@ -51,6 +51,25 @@ fn main() -> u8 {
     }
   }
 
+  // No history is reported for a run below 230 K.
+  claim before report.of_history {
+    any cli.read<Options>(_, _, _, _, _) returned asked { asked.temperature >= 230 }
+  }
+
+  // The ion hops through the material of --seed, at --temperature.
+  claim before workers.run(_, _, given, _) {
+    any cli.read<Options>(_, _, _, _, _) returned asked {
+      any Material.new(seed) returned made {
+        any HopTable.new(crystal, temperature) returned built {
+          seed == asked.seed
+            and identical(crystal, made)
+            and temperature == asked.temperature
+            and given == built
+        }
+      }
+    }
+  }
+
   options = cli.read<Options>("splice") catch e { return cli.report(e) }
   start = lattice.site_named(options.start)
     else return cli.report(cli.invalid("splice", "--start must be three letters from a to p"))

@@ -1,5 +1,7 @@
 // These tests run the real main on a simulated machine.
 import server/scenarios { CommandResult, run_command }
+import ./cages
+import ./lattice { Direction }
 import ./plain
 
 fn with_tool(scene: fn()) {
@@ -102,4 +104,48 @@ test "a run below 230 K is refused, and gives no report" with scenarios {
   with_tool(() => {
     expect run_command(arguments) == CommandResult { exit_code: 2, stderr: message }
   })
+}
+
+// For each cage, the hop table's chance of escape, as a multiple of what the barriers give. In
+// equilibrium, the ion is at each of a cage's sites in proportion to the sum of that site's rates.
+fn escape_ratios(seed: Int, temperature: Kelvin) -> List<F64> {
+  crystal = Material.new(seed)
+  hop_table = HopTable.new(crystal, temperature)
+  thermal_ev = 8.617333262e-5 * F64(temperature)
+  List.filled_by(cages.cage_count, cage => {
+    var by_table = 0.0, by_barriers = 0.0
+    for place in cage * cages.spots_per_cage..(cage + 1) * cages.spots_per_cage {
+      site = cages.site_at(place)
+      var all_rates = 0.0
+      for direction in Direction.all {
+        rate = (-crystal.barrier(site, direction) / thermal_ev).exp()
+        all_rates += rate
+        if not cages.share_a_cage(site, lattice.neighbor(site, direction)) { by_barriers += rate }
+      }
+
+      by_table += all_rates * escape_chance(hop_table, place)
+    }
+
+    by_table / by_barriers
+  })
+}
+
+fn escape_chance(hop_table: HopTable, place: cages.Place) -> F64 {
+  var draws = 0
+  for cell in hop_table.cells[place * hops.columns..(place + 1) * hops.columns] {
+    if escapes(place, cell.below) { draws += cell.threshold }
+    if escapes(place, cell.above) { draws += hops.column_width - cell.threshold }
+  }
+
+  F64(draws) / F64(material.certain)
+}
+
+fn escapes(from: cages.Place, hop: hops.Hop) -> Bool {
+  cages.cage_of(hops.destination(hop)) != cages.cage_of(from)
+}
+
+test "with any options that are accepted, the ion leaves each cage about as often as it should" (
+  options: Options,
+) {
+  for ratio in escape_ratios(options.seed, options.temperature) { expect 0.5 < ratio < 2.0 }
 }
