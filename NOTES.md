@@ -1,8 +1,7 @@
 # Notes
 
 ## Open questions
-These are for the owner to decide.
-- **Should a very cold run be exact, or refused?** Chances are rounded to one in 2^32, and below about 200 K that seals cages, with no warning. With seed 1, it seals 3 of the 512 at 190 K, and 371 at 170 K. So `--temperature 170 --segments 1000 --hops 1000000000` reports 8 sites visited, where the barriers would give some 20 escapes. Finer draws would cure it, but would change the pinned histories and the packs, swarms and relays.
+None.
 
 ## Decisions
 SPEC.md is a brief, so these were decided here, and the owner has confirmed them.
@@ -21,6 +20,7 @@ SPEC.md is a brief, so these were decided here, and the owner has confirmed them
 7. The report adds up: every hop is one visit, the visits come to `--segments` times `--hops`, and every simulated segment is either spliced or unused.
 8. Memory has a bound that doesn't depend on the history's length.
 9. `--luck` never changes the material.
+10. No run below 230 K gives a report.
 
 ## Other rules
 - The history is summed up as it grows. Its hops aren't kept or printed, and it's measured in hops, not in time.

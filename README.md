@@ -29,7 +29,7 @@ The first run prints this. The last part depends on the threads' timing, and the
 The material is a repeating cube of 16 × 16 × 16 sites, 0.3 nm apart, named by their coordinates from `aaa` to `ppp`. They form cages of eight, in which a cool ion rattles for millions of hops before it escapes. That's what makes its needs predictable. A hotter ion wastes more work, and a larger `--stockpile` wins some back.
 
 Two things can mislead a study.
-- **Below about 200 K, the ion escapes too seldom,** and by 150 K it never does. Chances are rounded to one in 2^32.
+- **In the cold, a cage's chance of escape is off,** since chances are rounded to one in 2^32. So a `--temperature` below 230 is refused.
 - **Runs with the same `--seed` aren't independent,** even from different starts, because they use the same segments. Another seed gives other luck, but also another material.
 
 ## Speed

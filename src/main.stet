@@ -7,7 +7,7 @@ import io
 import ./dispatcher { Dispatcher }
 import ./hops { HopTable }
 import ./lattice
-import ./material { Kelvin, Material }
+import ./material { Material, WarmKelvin }
 import ./plan { Job, Plan, Way }
 import ./relay
 import ./report
@@ -23,7 +23,7 @@ data Options {
   segments: SegmentCount = 10_000,  // how many segments to splice
   hops: SegmentHops = 100_000,      // how many hops each segment has
   start: Text = "aaa",              // the first site, from aaa to ppp
-  temperature: Kelvin = 300,        // in kelvins
+  temperature: WarmKelvin = 300,    // in kelvins
   seed: Int = 1,                    // chooses the material and the ion's luck
   workers: WorkerCount?,            // the most threads to use, if fewer than one for each core
   stockpile: Size = 1024,           // the most segments that may be ordered ahead of need

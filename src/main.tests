@@ -2,6 +2,7 @@
 import server/scenarios { CommandResult, run_command }
 import ./cages
 import ./lattice { Direction }
+import ./material { Kelvin }
 import ./plain
 
 fn with_tool(scene: fn()) {
@@ -86,7 +87,7 @@ test "options that make no sense are refused" with scenarios {
     ("--workers 0", "--workers must be 1 to 256"),
     ("--stockpile -1", "--stockpile must be at least 0, and not too large"),
     ("--method relays --hops 127", "--method relays needs --hops of at least 128"),
-    ("--temperature 0", "--temperature must be at least 1"),
+    ("--temperature 0", "--temperature must be at least 230"),
     ("--segments 4294967296 --hops 2147483648", "--segments times --hops must be less than 2^63"),
   )
   with_tool(() => {

@@ -27,8 +27,8 @@ done <<END
 3407082052 - --temperature 600 --segments 1000000 --hops 1000
 136205069 - --temperature 1000 --segments 50000 --hops 100000
 579058863 - --temperature 1000 --segments 1000000 --hops 1000
-955052994 packs,swarms,relays --temperature 1 --segments 300 --hops 100001 --start hip
-1289018948 packs,swarms,relays --temperature 120 --segments 300 --hops 250000 --seed 9
+2319300493 packs,swarms,relays --temperature 230 --segments 300 --hops 100001 --start hip
+4071355122 packs,swarms,relays --temperature 230 --segments 300 --hops 250000 --seed 9
 2590590231 relays --temperature 350 --segments 40 --hops 3000001 --seed -7
 4217241298 packs,swarms,relays --temperature 450 --segments 3000 --hops 33333 --start ppp
 2204383547 packs,swarms,relays --temperature 800 --segments 20000 --hops 257 --stockpile 100

@@ -2,9 +2,10 @@
 # Runs the built program, $PROGRAM, at the ends of its ranges.
 set -eu
 
-# The longest segment, in the cold, where nearly all of its hops are along one bond.
-"$PROGRAM" --segments 1 --hops 4294967295 --temperature 1 > report
+# The longest segment, as cold as it may be, in a cage so deep that it has all of the hops.
+"$PROGRAM" --segments 1 --hops 4294967295 --temperature 230 --seed 38889 --start oak > report
 grep -q 'hops  *4,294,967,295$' report
+grep -q 'sites visited  *8 of 4,096$' report
 
 # Many segments, and a stockpile that's as good as unbounded.
 "$PROGRAM" --segments 1000000 --hops 1 --stockpile 72057594037927936 --workers 256 > report
