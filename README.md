@@ -29,7 +29,7 @@ The first run prints this. The last part depends on the threads' timing, and the
 The material is a repeating cube of 16 × 16 × 16 sites, 0.3 nm apart, named by their coordinates from `aaa` to `ppp`. They form cages of eight, in which a cool ion rattles for millions of hops before it escapes. That's what makes its needs predictable. A hotter ion wastes more work, and a larger `--stockpile` wins some back.
 
 Two things can mislead a study.
-- **In the cold, a cage's chance of escape is off,** since chances are rounded to one in 2^32. So a `--temperature` below 230 is refused.
+- **In the cold, a cage's chance of escape is off,** since chances are rounded to one in 2^32. So a `--temperature` below 230 is refused. At 230 K, the worst of the 512 cages is off by 4.3% with seed 1, and that's typical. Among the seeds from 1 to 300 the worst is off by 10%, and among those up to 100,000 it's 39% too low (seed 38889). None of those has a cage that the ion can't leave, though a far rarer seed could. For the first 300 seeds, the worst is 2.2% at 250 K, and under 0.1% at 300 K.
 - **Runs with the same `--seed` aren't independent,** even from different starts, because they use the same segments. Another seed gives other luck, but also another material.
 
 ## Speed
@@ -56,6 +56,10 @@ To keep so many segments going at once, the scheduler also orders *scouts*, just
 
 ## What's proved
 The proofs are about calls that return. They don't rule out a panic, or a run that never ends.
+
+**The run that was asked for** (src/main.stet).
+- No history is reported for a `--temperature` below 230.
+- The workers are given the hop table for `--temperature` and the material of `--seed`.
 
 **Splicing,** in whatever order segments come back (src/splicer.stet and src/dispatcher.stet).
 - The first segment starts at `--start`, and each later one where the previous one ended.
@@ -93,5 +97,5 @@ Only a bug could fail one of these, and that would end the run with no report.
 - Idle workers wake up and stop.
 - Memory levels off, with the usual stockpile. test/memory.sh compares the peaks for one and six million segments.
 - The scheduler keeps workers useful.
-- The physics: each hop's chance, and that visits follow Boltzmann's law.
+- The physics: each hop's chance, each cage's chance of escape, and that visits follow Boltzmann's law.
 - The distances, the options and the printed report.

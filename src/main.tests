@@ -150,3 +150,9 @@ test "with any options that are accepted, the ion leaves each cage about as ofte
 ) {
   for ratio in escape_ratios(options.seed, options.temperature) { expect 0.5 < ratio < 2.0 }
 }
+
+test "at 230 K, the worst cage is as far off as README.md says" {
+  (seed, percent) = each((1, "4.3"), (38_889, "39.1"))
+  worst = escape_ratios(seed, 230).map(ratio => (ratio - 1.0).abs()).max_by(error => error)
+  expect worst.map(error => (100.0 * error).to_fixed(1)) == percent
+}
