@@ -4,6 +4,7 @@ Makes one very long history of an ion hopping through a made-up material, on all
     stet build -o tmp/splice
     tmp/splice --top 3
     tmp/splice --temperature 400 --start hip --segments 2000 --stockpile 64
+    tmp/splice --seed 7 --luck 2
     tmp/splice --help
 
 The first run prints this. The last part depends on the threads' timing, and the rest never does.
@@ -30,7 +31,7 @@ The material is a repeating cube of 16 × 16 × 16 sites, 0.3 nm apart, named by
 
 Two things can mislead a study.
 - **In the cold, a cage's chance of escape is off,** since chances are rounded to one in 2^32. So a `--temperature` below 230 is refused. At 230 K, the worst of the 512 cages is off by 4.3% with seed 1, and that's typical. Among the seeds from 1 to 300 the worst is off by 10%, and among those up to 100,000 it's 39% too low (seed 38889). None of those has a cage that the ion can't leave, though a far rarer seed could. For the first 300 seeds, the worst is 2.2% at 250 K, and under 0.1% at 300 K.
-- **Runs with the same `--seed` aren't independent,** even from different starts, because they use the same segments. Another seed gives other luck, but also another material.
+- **For independent histories of one material, vary `--luck`, and not `--start`.** `--seed` chooses the material, and `--luck` the ion's random draws. Without `--luck`, the luck is the value of `--seed`. Runs with the same seed and luck use the same segments, even from different starts.
 
 ## Speed
 That run of a billion hops took 0.20 s with one worker, and 0.07 s with four. These are the times on four otherwise idle cores with AVX-512. With only AVX2, the six runs take about 13 s in all.
@@ -59,7 +60,8 @@ The proofs are about calls that return. They don't rule out a panic, or a run th
 
 **The run that was asked for** (src/main.stet).
 - No history is reported for a `--temperature` below 230.
-- The workers are given the hop table for `--temperature` and the material of `--seed`.
+- The workers are given the hop table for `--temperature` and the material of `--seed`, whatever `--luck` is.
+- Their luck is `--luck`, or `--seed` without it. That each segment's draws come from that luck is only tested.
 
 **Splicing,** in whatever order segments come back (src/splicer.stet and src/dispatcher.stet).
 - The first segment starts at `--start`, and each later one where the previous one ended.
@@ -92,7 +94,7 @@ Only a bug could fail one of these, and that would end the run with no report.
 - Each receipt names the very segment that's in its slot of the shelf.
 
 ## What's only tested
-- The history is the same for any workers, stockpile and method. It's compared with a plain version that has no splicer, under generated orders of finishing, and under simulated races with each method. On real threads, it's compared with a single worker's.
+- For one seed and luck, the history is the same for any workers, stockpile and method. It's compared with a plain version that has no splicer, under generated orders of finishing, and under simulated races with each method. On real threads, it's compared with a single worker's.
 - Packs, swarms and relays give what going hop by hop gives. test/histories.sh also checks whole histories against those of the program before it was tuned. The scripts and the tests of main name each method, and check that it really ran.
 - Idle workers wake up and stop.
 - Memory levels off, with the usual stockpile. test/memory.sh compares the peaks for one and six million segments.

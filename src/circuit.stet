@@ -55,7 +55,7 @@ pub fn Circuit.new(
   goal: Size,
   capacity: Size,
   crew: Crew,
-  seed: Int,
+  luck: Int,
   length: SegmentHops,
 ) -> Circuit {
   Circuit {
@@ -64,7 +64,7 @@ pub fn Circuit.new(
     spare: Tray { worker },
     mailbox: Mailbox.new(),
     tray: Tray { worker },
-    walker: Walker.new(seed, length),
+    walker: Walker.new(luck, length),
   }
 }
 

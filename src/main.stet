@@ -24,7 +24,8 @@ data Options {
   hops: SegmentHops = 100_000,      // how many hops each segment has
   start: Text = "aaa",              // the first site, from aaa to ppp
   temperature: WarmKelvin = 300,    // in kelvins
-  seed: Int = 1,                    // chooses the material and the ion's luck
+  seed: Int = 1,                    // chooses the material
+  luck: Int?,                       // chooses the ion's random draws (--seed's value by default)
   workers: WorkerCount?,            // the most threads to use, if fewer than one for each core
   stockpile: Size = 1024,           // the most segments that may be ordered ahead of need
   top: Size = 8,                    // how many of the busiest sites to list
@@ -70,6 +71,13 @@ fn main() -> u8 {
     }
   }
 
+  // Its draws come from --luck, or from --seed if there's none.
+  claim before workers.run(_, given, _, _) {
+    any cli.read<Options>(_, _, _, _, _) returned asked {
+      given.luck == if asked.luck is some(luck) { luck } else { asked.seed }
+    }
+  }
+
   options = cli.read<Options>("splice") catch e { return cli.report(e) }
   start = lattice.site_named(options.start)
     else return cli.report(cli.invalid("splice", "--start must be three letters from a to p"))
@@ -91,7 +99,7 @@ fn main() -> u8 {
   way = options.method else timed_way(job, hop_table)
   Plan { method, crew } = Plan.new(way, job, hop_table)
   dispatcher = Dispatcher.new(start, options.segments, options.stockpile, crew)
-  walker = Walker.new(options.seed, options.hops)
+  walker = Walker.new(options.luck else options.seed, options.hops)
   (history, work, walks) = workers.run(dispatcher, walker, hop_table, method)
   var text = report.of_history(history, options.top) + report.of_work(work)
   if options.verbose { text += report.of_walks(walks) }

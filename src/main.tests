@@ -78,6 +78,45 @@ test "so does each method that a trial chooses" with scenarios {
   check_way(way, temperature, segments, hops, "--workers 2")
 }
 
+type FewWorkers = Int where 1 <= it <= 4
+
+test "--seed chooses the material and --luck the draws, with any workers, stockpile and method" (
+  seed: Int,
+  luck: Int?,
+  workers: FewWorkers,
+  stockpile: u8,
+  way: Way,
+) with scenarios {
+  hop_table = HopTable.new(Material.new(seed), 700)
+  expected = plain.history_from(0, 60, Walker.new(luck else seed, 129), hop_table)
+  job = "--segments 60 --hops 129 --temperature 700 --top 4096 --seed {seed}"
+  chosen_luck = if luck is some(number) { "--luck {number}" } else { "" }
+  crew = "--workers {workers} --stockpile {stockpile} --method {way.name}"
+  with_tool(() => {
+    outcome = run_command("{job} {crew} {chosen_luck}")
+    expect outcome.exit_code == 0 and outcome.stderr == ""
+    expect outcome.stdout.cut_text("Work").0 == report.of_history(expected, 4096)
+  })
+}
+
+test "--luck takes and refuses what --seed does" with scenarios {
+  (value, exit_code) = each(
+    ("9223372036854775807", 0),
+    ("-9223372036854775808", 0),
+    ("9223372036854775808", 2),
+    ("-9223372036854775809", 2),
+    ("1.5", 2),
+    ("lucky", 2),
+  )
+  with_tool(() => {
+    as_seed = run_command("--segments 1 --hops 1 --seed {value}")
+    as_luck = run_command("--segments 1 --hops 1 --luck {value}")
+    expect as_seed.exit_code == exit_code and as_luck.exit_code == exit_code
+    expect as_luck.stdout.is_empty() == (exit_code == 2)
+    expect as_luck.stderr == as_seed.stderr.replace("--seed", "--luck")
+  })
+}
+
 test "options that make no sense are refused" with scenarios {
   (arguments, message) = each(
     ("--start abq", "--start must be three letters from a to p"),

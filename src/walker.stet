@@ -1,5 +1,5 @@
-// Simulates segments. Each depends only on the seed and its order, and not on who simulates it,
-// when or by what method.
+// Simulates segments. In one material, each depends only on the luck and its order, and not on who
+// simulates it, when or by what method.
 import random
 import ./cages { Place }
 import ./hops { HopTable }
@@ -18,7 +18,7 @@ pub type Walks = [Size; 4]
 
 // Each worker has one. Its scratch space is made when it's first needed.
 pub type Walker {
-  seed: Int,
+  pub readonly luck: Int,
   pub readonly length: SegmentHops,
   pub readonly shelf: Shelf = Shelf.new(),
   pub readonly walks: Walks = [0; 4],
@@ -32,9 +32,9 @@ pub type Walker {
   // Nothing is carried over from one segment to the next.
   claim every ledger in @ledgers { ledger.is_blank() }
 
-pub fn Walker.new(seed: Int, length: SegmentHops) -> Walker { Walker { seed, length } }
+pub fn Walker.new(luck: Int, length: SegmentHops) -> Walker { Walker { luck, length } }
 
-fn stream_of(seed: Int, order: Order) -> random.Rng { random.stream(seed, stream_number(order)) }
+fn stream_of(luck: Int, order: Order) -> random.Rng { random.stream(luck, stream_number(order)) }
 
 fn stream_number(order: Order) -> Int {
   require order.number < max_segments
@@ -110,7 +110,7 @@ pub fn Walker.simulate(
 
   if @ledgers.is_empty() { @ledgers.push(Ledger.new()) }
   start = cages.place_of(order.site)
-  var rng = stream_of(@seed, order)
+  var rng = stream_of(@luck, order)
   prove @ledgers[0].leads(start, start)
   end = match method {
     :hop_by_hop | :in_packs(_) | :in_swarms => @ledgers[0].walk(hop_table, start, edit rng, @length)
@@ -141,7 +141,7 @@ fn Walker.fill_pack(edit self, hop_table: HopTable, sketch: Sketch, first: Size,
     }
 
     order = tray.order_at(first + lane)
-    pack.start(lane, cages.place_of(order.site), stream_of(@seed, order))
+    pack.start(lane, cages.place_of(order.site), stream_of(@luck, order))
   }
 
   pack.walk(hop_table, sketch, @length, first_lanes(count), first_lanes(kept), edit @ledgers)
@@ -193,7 +193,7 @@ fn Walker.fill_swarm(edit self, hop_table: HopTable, first: Size, edit tray: Tra
   for member in 0..count {
     order = tray.order_at(first + member)
     starts[member] = cages.place_of(order.site)
-    streams.set(edit generators[member / lane_count], member % lane_count, stream_of(@seed, order))
+    streams.set(edit generators[member / lane_count], member % lane_count, stream_of(@luck, order))
   }
 
   for member, start in starts[..count] {
