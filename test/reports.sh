@@ -1,0 +1,121 @@
+#!/bin/sh
+# Runs the built program, $PROGRAM, on the owner's examples. One worker has to print the very report
+# that's given, and four have to report the same history.
+set -eu
+
+export STET_CORES=4
+
+check() {
+  cat > expected
+  "$PROGRAM" "$@" --top 3 --workers 1 > report
+  diff expected report
+
+  sed '/^Work/,$d' expected > history
+  "$PROGRAM" "$@" --top 3 --workers 4 > report
+  sed '/^Work/,$d' report | diff history -
+}
+
+# The coldest run that's allowed.
+check --temperature 230 --segments 500 --hops 1000000 <<END
+History from aaa to ppa
+  segments                     500
+  hops                 500,000,000
+Distance
+  along the path     150,000,000.0 nm
+  start to end                 0.4 nm
+Visits
+  sites visited                 24 of 4,096
+  pbb                   84,877,798 (17.0%)
+  obb                   74,563,515 (14.9%)
+  pab                   61,908,946 (12.4%)
+Work, in segments, by 1 worker
+  simulated                    500
+  unused                         0 (0.0%)
+    discarded                    0
+    left over                    0
+  most stockpiled                0 of 1,024
+END
+
+# Another history of the usual material.
+check --luck 2 --segments 1000 <<END
+History from aaa to dmb
+  segments                   1,000
+  hops                 100,000,000
+Distance
+  along the path      30,000,000.0 nm
+  start to end                 1.5 nm
+Visits
+  sites visited                248 of 4,096
+  cma                    2,686,018 (2.7%)
+  dma                    2,609,029 (2.6%)
+  dmb                    2,568,534 (2.6%)
+Work, in segments, by 1 worker
+  simulated                  1,000
+  unused                         0 (0.0%)
+    discarded                    0
+    left over                    0
+  most stockpiled                0 of 1,024
+END
+
+# Without --luck, the luck is the seed.
+check --seed 7 --temperature 450 --segments 300 --hops 2001 --start hip <<END
+History from hip to omi
+  segments                     300
+  hops                     600,300
+Distance
+  along the path         180,090.0 nm
+  start to end                 3.6 nm
+Visits
+  sites visited                152 of 4,096
+  gll                       17,487 (2.9%)
+  hkk                       15,482 (2.6%)
+  hlk                       15,338 (2.6%)
+Work, in segments, by 1 worker
+  simulated                    300
+  unused                         0 (0.0%)
+    discarded                    0
+    left over                    0
+  most stockpiled                0 of 1,024
+END
+
+# A luck of 0 is a luck like any other.
+check --seed 7 --luck 0 --temperature 450 --segments 300 --hops 2001 --start hip --method relays <<END
+History from hip to bal
+  segments                     300
+  hops                     600,300
+Distance
+  along the path         180,090.0 nm
+  start to end                 5.3 nm
+Visits
+  sites visited                248 of 4,096
+  naj                        9,996 (1.7%)
+  mai                        9,842 (1.6%)
+  nai                        9,669 (1.6%)
+Work, in segments, by 1 worker
+  simulated                    300
+  unused                         0 (0.0%)
+    discarded                    0
+    left over                    0
+  most stockpiled                0 of 1,024
+END
+
+# Many short segments, at the usual temperature.
+check --segments 250000 --hops 1000 <<END
+History from aaa to fne
+  segments                 250,000
+  hops                 250,000,000
+Distance
+  along the path      75,000,000.0 nm
+  start to end                 3.6 nm
+Visits
+  sites visited                648 of 4,096
+  pbb                    3,168,493 (1.3%)
+  obb                    2,857,027 (1.1%)
+  pab                    2,480,878 (1.0%)
+Work, in segments, by 1 worker
+  simulated                250,000
+  unused                         0 (0.0%)
+    discarded                    0
+    left over                    0
+  most stockpiled                0 of 1,024
+END
