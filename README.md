@@ -97,7 +97,7 @@ Only a bug could fail one of these, and that would end the run with no report.
 - For one seed and luck, the history is the same for any workers, stockpile and method. It's compared with a plain version that has no splicer, under generated orders of finishing, and under simulated races with each method. On real threads, it's compared with a single worker's.
 - Packs, swarms and relays give what going hop by hop gives. test/histories.sh also checks whole histories against those of the program before it was tuned. The scripts and the tests of main name each method, and check that it really ran.
 - Idle workers wake up and stop.
-- Memory levels off, with the usual stockpile. test/memory.sh compares the peaks for one and six million segments.
+- Memory levels off, with the usual stockpile. test/memory.sh compares the peaks for one and six million segments in a hot crystal, and for 30,000 and a million at 300 K. A test of the splicer checks that a queue that's emptied by discards gives its memory back.
 - The scheduler keeps workers useful.
 - The physics: each hop's chance, each cage's chance of escape, and that visits follow Boltzmann's law.
 - The distances, the options and the printed report.

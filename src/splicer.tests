@@ -1,3 +1,5 @@
+import sim
+
 fn segment_for(order: Order, end: Site) -> Segment { Segment { order, end } }
 
 fn Splicer.granted(edit self, site: Site) -> Order { @request(site) else panic("it was refused") }
@@ -81,4 +83,24 @@ test "only a delivered last segment is discarded, and its number is asked for ag
   splicer.deliver(segment_for(last, end: 0))
   splicer.discard(1)
   expect splicer.request(1) == last
+}
+
+// The ion may leave a whole stockpile behind in every cage, so the room that each took would add
+// up.
+test "a queue that's emptied by discards keeps none of its memory" {
+  var splicer = Splicer.new(start: 0, capacity: 1000)
+  count = each(1, 1000)
+  first = bytes_to_order(edit splicer, site: 1, count)
+  for number in 0..count {
+    splicer.deliver(segment_for(Order { site: 1, number }, end: 1))
+  }
+
+  for _ in 0..count { splicer.discard(1) }
+
+  // So it has to grow all over again.
+  expect first > 0 and bytes_to_order(edit splicer, site: 1, count) == first
+}
+
+fn bytes_to_order(edit splicer: Splicer, site: Site, count: Int) -> Int {
+  sim.bytes_allocated(() => for _ in 0..count { _ = splicer.granted(site) })
 }

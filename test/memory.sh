@@ -26,3 +26,12 @@ done <<END
 --temperature 600 --hops 200 --method swarms
 --temperature 900 --hops 1 --method single --workers 1
 END
+
+# At the usual temperature, several workers fill the stockpile in each cage that the ion lingers in,
+# and most of that is discarded when it leaves. The longer run reaches some 250 cages, which adds 1
+# to 2.5 MB. If each kept the room that its segments took, they'd add 9 MB or more.
+options='--temperature 300 --hops 1000 --method swarms'
+short=$(peak $options --segments 30000)
+long=$(peak $options --segments 1000000)
+grep -q 'by 4 workers' report
+[ "$long" -le $((short + 5000)) ] || { echo "$short KB grew to $long KB: $options"; exit 1; }
