@@ -7,6 +7,7 @@ import ./lattice { Direction, Site, site_count }
 
 pub const hop_nanometers = 0.3
 const boltzmann_ev_per_kelvin = 8.617333262e-5
+const attempts_per_second = 1e13
 
 // A hop is chosen by a draw of 32 random bits, so chances are counted out of this many.
 pub const certain = 1 << 32
@@ -59,4 +60,11 @@ pub fn Material.chances(self, site: Site, temperature: Kelvin) -> List<Int> {
 
   shares[easiest] += certain - shares.sum()
   shares
+}
+
+// How long the ion stays at the site on average, which is 1 over the sum of its rates.
+pub fn Material.stay_seconds(self, site: Site, temperature: WarmKelvin) -> F64 {
+  thermal_ev = boltzmann_ev_per_kelvin * F64(temperature)
+  successes = Direction.all.sum(direction => (-@barrier(site, direction) / thermal_ev).exp())
+  1.0 / (attempts_per_second * successes)
 }

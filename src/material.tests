@@ -31,3 +31,7 @@ test "the seed chooses the material" {
   expect Material.new(1) == sample
   expect Material.new(2) != sample
 }
+
+test "in the heat, each of a site's six bonds is crossed 10^13 times a second" {
+  expect (sample.stay_seconds(0, Int.max_value()) * 6e13 - 1.0).abs() < 1e-12
+}

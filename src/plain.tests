@@ -4,6 +4,7 @@ import ./history { History, Totals }
 import ./hops { HopTable }
 import ./lattice { Direction, Site }
 import ./ledger { Contents, Ledger }
+import ./material { Material }
 import ./segments { Order, Segment }
 import ./walker { Walker }
 
@@ -44,4 +45,14 @@ pub fn walk_along(start: Site, path: [Direction]) -> (Site, Contents) {
   }
 
   (site, ledger.close())
+}
+
+// How long a hop from the site takes, straight from the barriers.
+pub fn seconds_at(crystal: Material, temperature: Int, site: Site) -> F64 {
+  kt = 8.617333262e-5 * F64(temperature)
+  1.0 / Direction.all.sum(direction => 1e13 * (-crystal.barrier(site, direction) / kt).exp())
+}
+
+pub fn is_close(found: F64, expected: F64, share: F64) -> Bool {
+  (found - expected).abs() <= share * expected.abs()
 }
