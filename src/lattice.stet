@@ -5,6 +5,9 @@ pub const site_count = side * side * side
 
 pub type Site = Int where 0 <= it < site_count
 
+// How far one position is from another, in hops along each axis. It doesn't wrap at the faces.
+pub type Displacement = [Int; 3]
+
 pub table Direction | axis: Int | step: Int {
   east              | 0         | 1
   west              | 0         | -1

@@ -5,7 +5,8 @@
 import random
 import ./lattice { Direction, Site, site_count }
 
-pub const hop_nanometers = 0.3
+pub const hop_angstroms = 3
+pub const hop_nanometers = F64(hop_angstroms) / 10.0
 const boltzmann_ev_per_kelvin = 8.617333262e-5
 const attempts_per_second = 1e13
 

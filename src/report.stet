@@ -1,4 +1,6 @@
 // Words what a run found.
+import printf
+import ./diffusion { Diffusion }
 import ./dispatcher { Work }
 import ./history { History }
 import ./lattice { site_count }
@@ -29,6 +31,31 @@ pub fn of_history(history: History, top: Size) -> Text {
   text
 }
 
+// `seconds` is the whole history's time.
+pub fn of_diffusion(diffusion: Diffusion, seconds: F64) -> Text {
+  var text = "Diffusion\n" + row("time", figure(seconds), "s")
+  if diffusion.estimate(seconds) is some(found) {
+    text += row("coefficient", figure(found.coefficient), "cm2/s")
+    text += row("error", figure(found.error), "cm2/s")
+    unit = if found.window == 1 { "segment" } else { "segments" }
+    text += row("window", found.window.with_commas(), unit)
+  } else {
+    text += row("coefficient", "unknown", "(needs more segments)")
+  }
+
+  if not diffusion.listed.is_empty() {
+    text += "Mean squared displacement, by segments in a window\n"
+  }
+
+  for windows in diffusion.listed {
+    time = figure(diffusion.window_seconds(windows, seconds))
+    note = "nm2 in {time} s ({windows.count.with_commas()} windows)"
+    text += row(windows.length.with_commas(), figure(windows.mean()), note)
+  }
+
+  text
+}
+
 // Unlike the history, these counts depend on the threads' timing.
 pub fn of_work(work: Work) -> Text {
   unused = work.discarded + work.left_over
@@ -54,5 +81,8 @@ fn row(label: Str, value: Str, note: Str = "") -> Text {
 }
 
 fn nanometers(hop_count: F64) -> Text { (hop_count * hop_nanometers).to_fixed(1).with_commas() }
+
+// A measured figure has four significant digits.
+fn figure(value: F64) -> Text { printf.format_double(value, 'e', 3) }
 
 fn percent(part: Int, whole: Int) -> Text { "({(100.0 * F64(part) / F64(whole)).to_fixed(1)}%)" }

@@ -26,6 +26,47 @@ test "the report of a history" {
     """
 }
 
+// The ion goes east by the same number of hops in each segment.
+fn drifting(segments: Size, hops: Int) -> Diffusion {
+  var diffusion = Diffusion.new(segments)
+  for done in 1..=segments { diffusion.add([done * hops, 0, 0]) }
+  diffusion
+}
+
+test "the report of the diffusion" {
+  expect of_diffusion(drifting(segments: 41, hops: 3), seconds: 41e-9) == """
+    Diffusion
+      time                   4.100e-08 s
+      coefficient            2.700e-06 cm2/s
+      error                  0.000e+00 cm2/s
+      window                         2 segments
+    Mean squared displacement, by segments in a window
+      1                      8.100e-01 nm2 in 1.000e-09 s (41 windows)
+      2                      3.240e+00 nm2 in 2.000e-09 s (20 windows)
+
+    """
+}
+
+test "an ion that gets nowhere has no coefficient" {
+  expect of_diffusion(drifting(segments: 20, hops: 0), seconds: 20.0) == """
+    Diffusion
+      time                   2.000e+01 s
+      coefficient              unknown (needs more segments)
+    Mean squared displacement, by segments in a window
+      1                      0.000e+00 nm2 in 1.000e+00 s (20 windows)
+
+    """
+}
+
+test "a history with too few windows lists none, however far it goes" {
+  expect of_diffusion(drifting(segments: 19, hops: 1000), seconds: 1.0) == """
+    Diffusion
+      time                   1.000e+00 s
+      coefficient              unknown (needs more segments)
+
+    """
+}
+
 test "the report of the work" {
   crew = Crew { workers: 2, batch_size: 2 }
   var dispatcher = Dispatcher.new(start: 0, goal: 2, capacity: 5, crew), tray = Tray {}
