@@ -1,4 +1,5 @@
 // Decides all that happens when a worker comes back: what's spliced, and what the worker does next.
+import ./gauge { Gauge, Point }
 import ./history { History, Totals }
 import ./lattice { Site }
 import ./scheduler { Crew, Scheduler }
@@ -12,6 +13,7 @@ pub type Dispatcher {
   pub readonly crew: Crew,
   pub readonly history: History,
   pub readonly splicer: Splicer,
+  pub readonly gauge: Gauge?,  // if the run is measured
   pub readonly ordered: Size = 0,
   pub readonly scouting: Size = 0,  // how many scouts are with workers
   pub readonly discarded: Size = 0,
@@ -41,7 +43,14 @@ pub type Dispatcher {
     every segment in receipts.spliced { segment.ticket.worker == worker }
   }
 
-pub fn Dispatcher.new(start: Site, goal: Size, capacity: Size, crew: Crew) -> Dispatcher {
+pub fn Dispatcher.new(
+  start: Site,
+  goal: Size,
+  capacity: Size,
+  crew: Crew,
+  take gauge: Gauge? = none,
+) -> Dispatcher {
+  require if gauge is some(fresh) { fresh.now == Point { site: start } }
   claim result.history.totals == Totals.new()
   claim result.splicer.start == start and result.splicer.capacity == capacity
 
@@ -50,6 +59,7 @@ pub fn Dispatcher.new(start: Site, goal: Size, capacity: Size, crew: Crew) -> Di
     crew,
     history: History.new(start),
     splicer: Splicer.new(start, capacity),
+    gauge,
     scheduler: Scheduler.new(start, goal, capacity, crew),
     receipts: List.filled(crew.workers, Receipts {}),
     shares: List.filled(crew.workers, 0),
@@ -169,6 +179,12 @@ fn Dispatcher.receive(edit self, edit tray: Tray) {
   @scouting -= tray.sightings.size
   @discarded += tray.sightings.size
   tray.sightings.clear()
+
+  if edit @gauge is some(gauge) {
+    for reading in tray.readings { gauge.keep(reading) }
+  }
+
+  tray.readings.clear()
 }
 
 fn Dispatcher.splice_all(edit self) {
@@ -185,6 +201,7 @@ fn Dispatcher.splice_all(edit self) {
   while not @is_done() {
     segment = @splicer.splice() else return
     @history.append(segment)
+    if edit @gauge is some(gauge) { gauge.advance(segment) }
     @receipts[segment.ticket.worker].spliced.push(segment)
     @shares[segment.ticket.worker] -= 1
   }

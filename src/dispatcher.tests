@@ -2,6 +2,7 @@ import random
 import ./hops { HopTable }
 import ./material { Material }
 import ./plain
+import ./stays { Stays }
 import ./walker { Walker }
 
 // At this temperature, the ion leaves its cage about once in 1,000 hops.
@@ -18,8 +19,9 @@ type Team {
 }
 
 fn Team.new(goal: Size, capacity: Size, crew: Crew, walker: Walker) -> Team {
+  gauge = walker.stays.map(_ => Gauge.new(0, goal))
   Team {
-    dispatcher: Dispatcher.new(0, goal, capacity, crew),
+    dispatcher: Dispatcher.new(0, goal, capacity, crew, gauge),
     walkers: List.filled(crew.workers, walker),
     idle: List.filled_by(crew.workers, worker => Tray { worker: u8(worker) }),
   }
@@ -88,6 +90,31 @@ test "the history is the plain version's, whoever finishes first" (
   }
 
   expect team.history() == plain.history_from(0, 80, walker, hop_table)
+}
+
+const timed_stays = Stays.new(Material.new(1), 650)
+
+test "the gauge keeps up with the plain version's hops, whoever finishes first" (
+  seed: Int,
+  workers: Few,
+  capacity: SmallCapacity,
+  batch_size: Few,
+  foreman_batch_size: Few?,
+  luck: Int,
+) {
+  walker = Walker.new(seed, 150, timed_stays)
+  stops = plain.stops_from(0, count: 80, length: 150, seed: 1, luck: seed, temperature: 650)
+  var team = Team.new(goal: 80, capacity, Crew { workers, batch_size, foreman_batch_size }, walker)
+  var rng = random.new(luck)
+  team.wake()
+  while not team.running.is_empty() {
+    team.finish(rng.below(team.running.size))
+    gauge = team.dispatcher.gauge else panic("the run is measured")
+    expect gauge.now.segments == team.dispatcher.history.segment_count
+    expect stops[gauge.now.segments].is_at(gauge.now)
+  }
+
+  expect team.history() == plain.history_from(0, 80, Walker.new(seed, 150), hop_table)
 }
 
 test "while the segment that's needed is late, the others fill the stockpile and then wait" {

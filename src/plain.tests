@@ -1,5 +1,7 @@
 // The plain version, which other tests compare with. It has no splicer, scheduler or stockpile, and
 // simulates each segment hop by hop, when the history needs it.
+import random
+import ./gauge { Point }
 import ./history { History, Totals }
 import ./hops { HopTable }
 import ./lattice { Direction, Site }
@@ -7,6 +9,8 @@ import ./ledger { Contents, Ledger }
 import ./material { Material }
 import ./segments { Order, Segment }
 import ./walker { Walker }
+import ./cages
+import ./stays
 
 pub fn history_from(start: Site, count: Int, take walker: Walker, hop_table: HopTable) -> History {
   var history = History.new(start), totals = Totals.new(), uses = Map<Int, Int>()
@@ -51,6 +55,48 @@ pub fn walk_along(start: Site, path: [Direction]) -> (Site, Contents) {
 pub fn seconds_at(crystal: Material, temperature: Int, site: Site) -> F64 {
   kt = 8.617333262e-5 * F64(temperature)
   1.0 / Direction.all.sum(direction => 1e13 * (-crystal.barrier(site, direction) / kt).exp())
+}
+
+// Where the ion is at the start and after each segment, with its clock in seconds.
+pub data Stop { seconds: F64, site: Site, moved: lattice.Displacement }
+
+// This times and follows every hop by itself, and uses no tallies, laps or ticks.
+pub fn stops_from(
+  start: Site,
+  count: Int,
+  length: Int,
+  seed: Int,
+  luck: Int,
+  temperature: Int,
+) -> List<Stop> {
+  crystal = Material.new(seed)
+  hop_table = HopTable.new(crystal, temperature)
+  var now = Stop { seconds: 0.0, site: start, moved: [0; 3] }, uses = Map<Int, Int>()
+  var stops: List<Stop> = [now]
+  for _ in 0..count {
+    var rng = random.stream(luck, 1 + (uses.get(now.site) else 0) * 4096 + now.site)
+    uses.increment(now.site)
+    for _ in 0..length {
+      hop = hop_table.next(hops.arriving(cages.place_of(now.site)), u32(rng.next() >> 32))
+      next = cages.site_at(hops.destination(hop))
+      direction = Direction.all.first_where(
+        direction => lattice.neighbor(now.site, direction) == next
+      ) else panic("the path jumps")
+      now.seconds += seconds_at(crystal, temperature, now.site)
+      now.moved[direction.axis] += direction.step
+      now.site = next
+    }
+
+    stops.push(now)
+  }
+
+  stops
+}
+
+pub fn Stop.is_at(self, point: Point) -> Bool {
+  point.site == @site
+    and point.moved == @moved
+    and is_close(stays.seconds(point.clock), @seconds, 1e-10)
 }
 
 pub fn is_close(found: F64, expected: F64, share: F64) -> Bool {

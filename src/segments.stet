@@ -1,5 +1,6 @@
 // A segment is a short piece of the ion's wandering.
 import ./lattice { Site }
+import ./stays { Ticks }
 
 // The generator has 2^62 distinct streams, and each of the 2^12 sites needs one for each segment.
 pub const max_segments = 1 << 50
@@ -21,6 +22,10 @@ pub data Receipts { spliced: List<Segment> = [], discarded: List<Segment> = [] }
 // All that's kept of a segment that was only scouted.
 pub data Sighting { order: Order, end: Site }
 
+// What a measured run also needs to know of a segment. It travels apart, because a larger Segment
+// would slow down the runs that measure nothing.
+pub data Reading { segment: Segment, laps: [i32; 3], ticks: Ticks }
+
 // What a worker carries to the dispatcher and back. Its lists are used over and over.
 pub data Tray {
   worker: u8 = 0,
@@ -28,6 +33,7 @@ pub data Tray {
   scouts: List<Order> = [],        // to simulate, for their ends alone
   finished: List<Segment> = [],    // to deliver
   sightings: List<Sighting> = [],  // to deliver
+  readings: List<Reading> = [],    // to deliver, one for each of `finished` if the run is measured
   receipts: Receipts = Receipts {},
 }
 
@@ -42,11 +48,12 @@ pub fn Tray.sight(edit self, i: Size, end: Site) {
   @sightings.push(Sighting { order: @order_at(i), end })
 }
 
-pub fn Tray.has_results(self) -> Bool { @finished.size + @sightings.size > 0 }
+pub fn Tray.has_results(self) -> Bool { @finished.size + @sightings.size + @readings.size > 0 }
 
 pub fn Tray.take_results(edit self, edit from: Tray) {
   move(edit from.finished, edit @finished)
   move(edit from.sightings, edit @sightings)
+  move(edit from.readings, edit @readings)
 }
 
 // Receipts go with them.
@@ -84,9 +91,11 @@ pub spec fn Tray.has_same_orders(self, other: Tray) -> Bool { @has_orders_of(oth
 
 pub spec fn Tray.has_no_orders(self) -> Bool { @has_same_orders(Tray {}) }
 
-// The same, for segments and sightings.
+// The same, for segments, sightings and readings.
 pub spec fn Tray.has_results_of(self, first: Tray, second: Tray) -> Bool {
-  @finished == first.finished + second.finished and @sightings == first.sightings + second.sightings
+  @finished == first.finished + second.finished
+    and @sightings == first.sightings + second.sightings
+    and @readings == first.readings + second.readings
 }
 
 pub spec fn Tray.has_same_results(self, other: Tray) -> Bool { @has_results_of(other, Tray {}) }

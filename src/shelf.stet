@@ -4,7 +4,8 @@ import ./cages { place_of }
 import ./history { Totals }
 import ./lattice { Site }
 import ./ledger { Contents }
-import ./segments { Order, Receipts, Segment, Ticket }
+import ./segments { Order, Reading, Receipts, Segment, Ticket }
+import ./stays { Stays }
 
 pub data Parcel { segment: Segment, contents: Contents }
 
@@ -85,6 +86,11 @@ pub fn Shelf.put(
   if slot == @slots.size { @slots.push(none) }
   @slots[slot] = Parcel { segment, contents }
   segment
+}
+
+pub fn Shelf.reading_of(self, ticket: Ticket, stays: Stays) -> Reading {
+  Parcel { segment, contents } = @slots[ticket.slot] else panic("its segment is still here")
+  Reading { segment, laps: contents.laps, ticks: stays.time_of(segment, contents) }
 }
 
 // Clears away the receipts' segments, and adds up those that were spliced.

@@ -10,6 +10,7 @@ import ./plan { Method, Way }
 import ./segments { Order, Segment, SegmentHops, Tray, max_segments }
 import ./shelf { Shelf, is_whole }
 import ./sketch { Sketch }
+import ./stays { Stays }
 import ./streams { lane_count }
 import ./swarm { Member, Swarm, swarm_size }
 
@@ -20,6 +21,7 @@ pub type Walks = [Size; 4]
 pub type Walker {
   pub readonly luck: Int,
   pub readonly length: SegmentHops,
+  pub readonly stays: Stays?,  // if the run is measured
   pub readonly shelf: Shelf = Shelf.new(),
   pub readonly walks: Walks = [0; 4],
   ledgers: List<Ledger> = [],
@@ -32,7 +34,9 @@ pub type Walker {
   // Nothing is carried over from one segment to the next.
   claim every ledger in @ledgers { ledger.is_blank() }
 
-pub fn Walker.new(luck: Int, length: SegmentHops) -> Walker { Walker { luck, length } }
+pub fn Walker.new(luck: Int, length: SegmentHops, take stays: Stays? = none) -> Walker {
+  Walker { luck, length, stays }
+}
 
 fn stream_of(luck: Int, order: Order) -> random.Rng { random.stream(luck, stream_number(order)) }
 
@@ -62,9 +66,15 @@ pub fn Walker.work_on(edit self, hop_table: HopTable, method: Method, edit tray:
   claim @shelf.has_grown(old @shelf, (old tray).shelf_change())
 
   @shelf.file(edit tray.receipts)
+  first = tray.finished.size
   @answer(hop_table, method, edit tray)
   tray.orders.clear()
   tray.scouts.clear()
+  if @stays is some(stays) {
+    for segment in tray.finished[first..] {
+      tray.readings.push(@shelf.reading_of(segment.ticket, stays))
+    }
+  }
 }
 
 fn Walker.answer(edit self, hop_table: HopTable, method: Method, edit tray: Tray) {

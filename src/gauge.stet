@@ -1,0 +1,48 @@
+// Follows the history's clock and position, one spliced segment at a time.
+import ./diffusion { Diffusion }
+import ./lattice { Displacement, Site, side }
+import ./segments { Reading, Segment }
+import ./stays { Ticks }
+
+// Where the history is after that many segments, and how far that is from its start.
+pub data Point { segments: Size = 0, clock: Ticks = 0, site: Site, moved: Displacement = [0; 3] }
+
+pub type Gauge {
+  pub readonly now: Point,
+  pub readonly diffusion: Diffusion,
+  // By ticket, so it has no more slots than the workers' shelves. A discarded segment's reading
+  // stays until its slot is used again.
+  readings: List<List<Reading?>> = [],
+}
+
+pub fn Gauge.new(start: Site, goal: Size) -> Gauge {
+  Gauge { now: Point { site: start }, diffusion: Diffusion.new(goal) }
+}
+
+// Keeps a reading until its segment is spliced, which it may never be.
+pub fn Gauge.keep(edit self, reading: Reading) {
+  ticket = reading.segment.ticket
+  @readings.grow_to(Int(ticket.worker) + 1, [])
+  edit slots = @readings[ticket.worker]
+  slots.grow_to(ticket.slot + 1, none)
+  slots[ticket.slot] = reading
+}
+
+// Counts the history's next segment.
+pub fn Gauge.advance(edit self, segment: Segment) {
+  require segment.order.site == @now.site
+
+  reading = @readings[segment.ticket.worker][segment.ticket.slot].take()
+    else panic("a segment comes with its reading")
+  if reading.segment != segment { panic("a ticket is for just one segment") }
+
+  (from, to) = (lattice.coordinates(@now.site), lattice.coordinates(segment.end))
+  for axis in 0..3 {
+    @now.moved[axis] += Int(reading.laps[axis]) * side + to[axis] - from[axis]
+  }
+
+  @now.segments += 1
+  @now.clock += reading.ticks
+  @now.site = segment.end
+  @diffusion.add(@now.moved)
+}

@@ -1,0 +1,40 @@
+import sim
+import tasks
+import ./segments { Order, Ticket }
+
+// The reading of a segment that stays at site 0, and goes some laps east.
+fn reading(number: Size, worker: u8, slot: Size, laps: i32, ticks: Ticks) -> Reading {
+  segment = Segment { order: Order { site: 0, number }, end: 0, ticket: Ticket { worker, slot } }
+  Reading { segment, laps: [laps, 0, 0], ticks }
+}
+
+test "a reading only counts once its segment is spliced" {
+  var gauge = Gauge.new(start: 0, goal: 2)
+  first = reading(0, worker: 2, slot: 3, laps: -1, ticks: 5)
+  discarded = reading(7, worker: 0, slot: 3, laps: 100, ticks: 100)
+  second = reading(1, worker: 0, slot: 3, laps: 3, ticks: 6)
+  left_over = reading(2, worker: 0, slot: 0, laps: 100, ticks: 100)
+  for arrival in [discarded, second, left_over, first] { gauge.keep(arrival) }
+  expect gauge.now == Point { site: 0 }
+
+  gauge.advance(first.segment)
+  expect gauge.now == Point { segments: 1, clock: 5, site: 0, moved: [-16, 0, 0] }
+  gauge.advance(second.segment)
+  expect gauge.now == Point { segments: 2, clock: 11, site: 0, moved: [32, 0, 0] }
+}
+
+test "a segment that's counted again ends the run, even if its slot has been filled again" {
+  var gauge = Gauge.new(start: 0, goal: 2)
+  first = reading(0, worker: 0, slot: 0, laps: 0, ticks: 1)
+  gauge.keep(first)
+  gauge.advance(first.segment)
+  if each(false, true) {
+    gauge.keep(reading(1, worker: 0, slot: 0, laps: 0, ticks: 1))
+  }
+
+  sim.allow_panics(1)
+  expect tasks.isolated(() => {
+    var again = copy gauge
+    again.advance(first.segment)
+  }) fails tasks.StopReport { .. }
+}
