@@ -5,6 +5,7 @@ import cli
 import cores
 import io
 import ./dispatcher { Dispatcher }
+import ./gauge { Gauge }
 import ./hops { HopTable }
 import ./lattice
 import ./material { Material, WarmKelvin }
@@ -12,6 +13,7 @@ import ./plan { Job, Plan, Way }
 import ./relay
 import ./report
 import ./segments { SegmentHops, max_segments }
+import ./stays { Stays }
 import ./trial { Gains }
 import ./walker { Walker }
 import ./workers { WorkerCount }
@@ -31,6 +33,7 @@ data Options {
   top: Size = 8,                    // how many of the busiest sites to list
   method: Way?,                     // how to walk the segments, if not the quickest way
   verbose: Bool,                    // also report how the segments were walked
+  diffusion: Bool,                  // also report how fast the ion diffuses
 } where segments <= Int.max_value() / hops, "--segments times --hops must be less than 2^63"
 
 Options is cli.Cli { start as "--start SITE", method as "--method" }
@@ -61,9 +64,9 @@ fn main() -> u8 {
   claim before workers.run(_, _, given, _) {
     any cli.read<Options>(_, _, _, _, _) returned asked {
       any Material.new(seed) returned made {
-        any HopTable.new(crystal, temperature) returned built {
+        any HopTable.new(used, temperature) returned built {
           seed == asked.seed
-            and identical(crystal, made)
+            and identical(used, made)
             and temperature == asked.temperature
             and given == built
         }
@@ -95,13 +98,22 @@ fn main() -> u8 {
     workers: cores.count(),
   }
 
-  hop_table = HopTable.new(Material.new(options.seed), options.temperature)
+  crystal = Material.new(options.seed)
+  hop_table = HopTable.new(crystal, options.temperature)
   way = options.method else timed_way(job, hop_table)
   Plan { method, crew } = Plan.new(way, job, hop_table)
-  dispatcher = Dispatcher.new(start, options.segments, options.stockpile, crew)
-  walker = Walker.new(options.luck else options.seed, options.hops)
-  (history, work, walks) = workers.run(dispatcher, walker, hop_table, method)
-  var text = report.of_history(history, options.top) + report.of_work(work)
+  gauge = if options.diffusion { Gauge.new(start, options.segments) } else { none }
+  dispatcher = Dispatcher.new(start, options.segments, options.stockpile, crew, gauge)
+  timing = if options.diffusion { Stays.new(crystal, options.temperature) } else { none }
+  walker = Walker.new(options.luck else options.seed, options.hops, timing)
+  (history, work, walks, measured) = workers.run(dispatcher, walker, hop_table, method)
+
+  var text = report.of_history(history, options.top)
+  if options.diffusion and measured is some(found) {
+    text += report.of_diffusion(found.diffusion, stays.seconds(found.now.clock))
+  }
+
+  text += report.of_work(work)
   if options.verbose { text += report.of_walks(walks) }
   io.write_stdout(text) catch e { return io.report(1, "splice: the report was lost: {e}") }
 

@@ -1,6 +1,7 @@
 // These tests run the real main on a simulated machine.
 import server/scenarios { CommandResult, run_command }
 import ./cages
+import ./diffusion { Diffusion }
 import ./lattice { Direction }
 import ./material { Kelvin }
 import ./plain
@@ -96,6 +97,30 @@ test "--seed chooses the material and --luck the draws, with any workers, stockp
     outcome = run_command("{job} {crew} {chosen_luck}")
     expect outcome.exit_code == 0 and outcome.stderr == ""
     expect outcome.stdout.cut_text("Work").0 == report.of_history(expected, 4096)
+  })
+}
+
+test "--diffusion adds the plain version's measures, with any workers, stockpile and method" (
+  seed: Int,
+  luck: Int,
+  start: lattice.Site,
+  workers: FewWorkers,
+  stockpile: u8,
+  way: Way,
+) with scenarios {
+  history =
+    plain.history_from(start, 90, Walker.new(luck, 129), HopTable.new(Material.new(seed), 2000))
+  stops = plain.stops_from(start, count: 90, length: 129, seed, luck, temperature: 2000)
+  var diffusion = Diffusion.new(90)
+  for stop in stops[1..] { diffusion.add(stop.moved) }
+  expected = report.of_history(history, 8) + report.of_diffusion(diffusion, stops[90].seconds)
+
+  job = "--segments 90 --hops 129 --temperature 2000 --start {lattice.name(start)}"
+  crew = "--workers {workers} --stockpile {stockpile} --method {way.name}"
+  with_tool(() => {
+    outcome = run_command("{job} --seed {seed} --luck {luck} {crew} --diffusion")
+    expect outcome.exit_code == 0 and outcome.stderr == ""
+    expect outcome.stdout.cut_text("Work").0 == expected
   })
 }
 

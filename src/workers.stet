@@ -7,6 +7,7 @@
 import cores
 import tasks { Notify }
 import ./dispatcher { Assignment, Dispatcher, Work }
+import ./gauge { Gauge }
 import ./history { History, Totals }
 import ./hops { HopTable }
 import ./mail { Mail, Mailbox }
@@ -47,8 +48,8 @@ fn SharedDispatcher.hand_in(edit self, totals: Totals, walks: Walks) {
   for way, count in walks { @walks[way] += count }
 }
 
-fn SharedDispatcher.outcome(self) -> (History, Work, Walks) {
-  (@dispatcher.history, @dispatcher.work(), @walks)
+fn SharedDispatcher.outcome(self) -> (History, Work, Walks, Gauge?) {
+  (@dispatcher.history, @dispatcher.work(), @walks, @dispatcher.gauge)
 }
 
 // Returns once the history is complete, and all orders have been delivered.
@@ -57,7 +58,7 @@ pub fn run(
   walker: Walker,
   hop_table: HopTable,
   method: Method,
-) -> (History, Work, Walks) {
+) -> (History, Work, Walks, Gauge?) {
   claim result.0.segment_count == dispatcher.goal
   claim result.0.totals.all_visits() == dispatcher.goal * walker.length
 
@@ -71,12 +72,16 @@ pub fn run(
     })
 
     // No proof follows the threads themselves, so this checks that they've handed everything in.
-    (history, work_done, walks) = Desk.outcome()
+    (history, work_done, walks, gauge) = Desk.outcome()
     if history.segment_count != goal or history.totals.hop_count() != goal * walker.length {
       panic("the visits don't add up to the hops that were asked for")
     }
 
-    (history, work_done, walks)
+    if gauge is some(measured) and measured.now.moved != history.displacement() {
+      panic("the gauge has lost track of the ion")
+    }
+
+    (history, work_done, walks, gauge)
   }
 }
 

@@ -6,6 +6,7 @@ import ./plan { Way }
 import ./relay { Relay }
 import ./scheduler { Crew }
 import ./sketch { Sketch }
+import ./stays { Stays }
 
 const hop_table = HopTable.new(Material.new(1), 650)
 
@@ -15,7 +16,8 @@ test "workers that act at once splice the plain version's history" {
   walker = Walker.new(3, 100)
   expected = plain.history_from(0, 24, walker, hop_table)
   simulate(only: [], () => {
-    (history, work, _) = run(Dispatcher.new(0, 24, capacity, crew), walker, hop_table, :hop_by_hop)
+    (history, work, _, _) =
+      run(Dispatcher.new(0, 24, capacity, crew), walker, hop_table, :hop_by_hop)
     expect history == expected
 
     // Whatever is reported as simulated has been delivered.
@@ -28,22 +30,40 @@ const table_sketch = Sketch.new(hop_table)
 // The ion escapes from about one in eight of these segments.
 const length = 129
 
-test "so do workers that race with packs, swarms or relays" {
-  way = each(Way.packs, :swarms, :relays)
-  method: Method = match way {
+fn method_for(way: Way) -> Method {
+  match way {
     :single => :hop_by_hop
     :packs => :in_packs(table_sketch)
     :swarms => :in_swarms
     :relays => :by_relay(Relay.new(length, longest_race: 1000))
   }
+}
 
+test "so do workers that race with packs, swarms or relays" {
+  way = each(Way.packs, :swarms, :relays)
+  method = method_for(way)
   crew = Crew { workers: 3, batch_size: 8, foreman_batch_size: each(none, 6) }
   walker = Walker.new(3, length)
   expected = plain.history_from(0, 40, walker, hop_table)
   simulate(only: [], () => {
-    (history, work, walks) = run(Dispatcher.new(0, 40, 32, crew), walker, hop_table, method)
+    (history, work, walks, _) = run(Dispatcher.new(0, 40, 32, crew), walker, hop_table, method)
     expect history == expected and work.running == 0
     expect walks[Int(way)] > 0 and walks.sum() == work.simulated
+  })
+}
+
+const timed_stays = Stays.new(Material.new(1), 650)
+
+test "workers that race measure the plain version's history, and nothing else" {
+  method = method_for(each(Way.all))
+  crew = Crew { workers: 3, batch_size: 8, foreman_batch_size: each(none, 6) }
+  expected = plain.history_from(0, 40, Walker.new(3, length), hop_table)
+  stops = plain.stops_from(0, count: 40, length, seed: 1, luck: 3, temperature: 650)
+  simulate(only: [], () => {
+    dispatcher = Dispatcher.new(0, 40, 32, crew, Gauge.new(0, 40))
+    (history, _, _, gauge) = run(dispatcher, Walker.new(3, length, timed_stays), hop_table, method)
+    expect history == expected
+    expect gauge is some(measured) and stops[40].is_at(measured.now)
   })
 }
 
