@@ -7,16 +7,24 @@ import ./stays { Ticks }
 // Where the history is after that many segments, and how far that is from its start.
 pub data Point { segments: Size = 0, clock: Ticks = 0, site: Site, moved: Displacement = [0; 3] }
 
+// How many segments there are from one row of the trace to the next.
+pub type Interval = Int where it >= 1
+
 pub type Gauge {
+  pub readonly goal: Size,
+  pub readonly interval: Interval?,  // if the run is traced
   pub readonly now: Point,
   pub readonly diffusion: Diffusion,
+  pub readonly rows: List<Point>,  // that the trace hasn't had yet
   // By ticket, so it has no more slots than the workers' shelves. A discarded segment's reading
   // stays until its slot is used again.
   readings: List<List<Reading?>> = [],
 }
 
-pub fn Gauge.new(start: Site, goal: Size) -> Gauge {
-  Gauge { now: Point { site: start }, diffusion: Diffusion.new(goal) }
+pub fn Gauge.new(start: Site, goal: Size, interval: Interval? = none) -> Gauge {
+  now = Point { site: start }
+  rows: List<Point> = if interval is none { [] } else { [now] }
+  Gauge { goal, interval, now, diffusion: Diffusion.new(goal), rows }
 }
 
 // Keeps a reading until its segment is spliced, which it may never be.
@@ -45,4 +53,9 @@ pub fn Gauge.advance(edit self, segment: Segment) {
   @now.clock += reading.ticks
   @now.site = segment.end
   @diffusion.add(@now.moved)
+  if @interval is some(interval) and (@now.segments % interval == 0 or @now.segments == @goal) {
+    @rows.push(@now)
+  }
 }
+
+pub fn Gauge.forget_rows(edit self) { @rows.clear() }

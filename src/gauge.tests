@@ -38,3 +38,23 @@ test "a segment that's counted again ends the run, even if its slot has been fil
     again.advance(first.segment)
   }) fails tasks.StopReport { .. }
 }
+
+test "there's a row for the start, for every Nth segment, and for the last, once" {
+  (interval, expected): (Interval?, List<Int>) = each(
+    (none, []),
+    (1, [0, 1, 2, 3, 4, 5, 6]),
+    (3, [0, 3, 6]),
+    (4, [0, 4, 6]),
+    (6, [0, 6]),
+    (Int.max_value(), [0, 6]),
+  )
+  var gauge = Gauge.new(start: 0, goal: 6, interval)
+  for number in 0..6 {
+    next = reading(number, worker: 0, slot: 0, laps: 1, ticks: 10)
+    gauge.keep(next)
+    gauge.advance(next.segment)
+  }
+
+  expect gauge.rows
+    == expected.map(n => Point { segments: n, clock: 10 * n, site: 0, moved: [16 * n, 0, 0] })
+}

@@ -1,0 +1,48 @@
+import system { FakeDisk }
+
+with Fs, Disk, FileInfo, FileControl = FakeDisk.new()
+
+fn written() -> Text { io.read_text("path.csv") }
+
+fn row_count() -> Int { written().lines().size - 1 }
+
+test "a trace replaces what was in its file" {
+  io.save("path.csv", "an older and longer file\n".repeat(100))
+  var trace = Trace.create("path.csv", hops: 1000)
+  expect written() == "segment,time_s,site,x_nm,y_nm,z_nm\n"
+
+  far = Point { segments: 1 << 50, clock: 9_999_999_996, site: 4095, moved: [-1, 0, 33_333] }
+  trace.add([Point { site: 18 }], segments: 0)
+  trace.add([far], segments: 1)
+  trace.close()
+  expect written() == """
+    segment,time_s,site,x_nm,y_nm,z_nm
+    0,0.00000000e+00,abc,0.0,0.0,0.0
+    1125899906842624,1.00000000e-15,ppp,-0.3,0.0,9999.9
+
+    """
+}
+
+test "a row waits for 1,024 segments or ten million hops at most, even if no other comes" {
+  (hops, wait) = each((1, 1024), (100_000, 100), (10_000_000, 1), (4_294_967_295, 0))
+  var trace = Trace.create("path.csv", hops)
+  trace.add([Point { site: 0 }], segments: 0)
+  expect row_count() == 1
+
+  trace.add([Point { site: 1 }], segments: max(wait - 1, 0))
+  expect row_count() == if wait == 0 { 2 } else { 1 }
+  trace.add([], segments: wait)
+  expect row_count() == 2
+}
+
+test "a full disk is noticed, even by the last rows" {
+  var trace = Trace.create("path.csv", hops: 1)
+  trace.add([Point { site: 0 }], segments: 0)
+  Fs.free_bytes = 0
+  trace.add([Point { segments: 1, site: 1 }], segments: 1)
+  if each(false, true) {
+    expect trace.add([], segments: 1024) fails io.Error { reason: :full, .. }
+  } else {
+    expect trace.close() fails io.Error { reason: :full, .. }
+  }
+}
