@@ -128,6 +128,11 @@ pub fn Dispatcher.add_totals(edit self, totals: Totals) {
   @history.add_totals(totals)
 }
 
+// Call this once the trace has been given the gauge's rows.
+pub fn Dispatcher.forget_rows(edit self) {
+  if edit @gauge is some(gauge) { gauge.forget_rows() }
+}
+
 // Takes a worker's finished segments, and gives it its receipts and its next orders.
 // One that `is_busy` only gets the segment that the history needs.
 //

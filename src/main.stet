@@ -5,7 +5,7 @@ import cli
 import cores
 import io
 import ./dispatcher { Dispatcher }
-import ./gauge { Gauge }
+import ./gauge { Gauge, Interval }
 import ./hops { HopTable }
 import ./lattice
 import ./material { Material, WarmKelvin }
@@ -14,6 +14,7 @@ import ./relay
 import ./report
 import ./segments { SegmentHops, max_segments }
 import ./stays { Stays }
+import ./trace { Trace }
 import ./trial { Gains }
 import ./walker { Walker }
 import ./workers { WorkerCount }
@@ -34,9 +35,13 @@ data Options {
   method: Way?,                     // how to walk the segments, if not the quickest way
   verbose: Bool,                    // also report how the segments were walked
   diffusion: Bool,                  // also report how fast the ion diffuses
+  trace: cli.File?,                 // write the ion's path to this file, as CSV
+  interval: Interval?,              // give the trace a row for every Nth segment (1 by default)
 } where segments <= Int.max_value() / hops, "--segments times --hops must be less than 2^63"
 
-Options is cli.Cli { start as "--start SITE", method as "--method" }
+Options is cli.Cli {
+  start as "--start SITE", method as "--method", trace as "--trace FILE", interval as "--every N"
+}
 
 fn main() -> u8 {
   // No history is reported unless its visits come to --segments times --hops.
@@ -48,7 +53,7 @@ fn main() -> u8 {
   }
 
   // The bound that the splicer keeps to is --stockpile, and its history begins at --start.
-  claim before workers.run(given, _, _, _) {
+  claim before workers.run(given, _, _, _, _) {
     any cli.read<Options>(_, _, _, _, _) returned asked {
       given.splicer.capacity == asked.stockpile
         and lattice.site_named(asked.start) == given.splicer.start
@@ -61,7 +66,7 @@ fn main() -> u8 {
   }
 
   // The ion hops through the material of --seed, at --temperature.
-  claim before workers.run(_, _, given, _) {
+  claim before workers.run(_, _, given, _, _) {
     any cli.read<Options>(_, _, _, _, _) returned asked {
       any Material.new(seed) returned made {
         any HopTable.new(used, temperature) returned built {
@@ -75,7 +80,7 @@ fn main() -> u8 {
   }
 
   // Its draws come from --luck, or from --seed if there's none.
-  claim before workers.run(_, given, _, _) {
+  claim before workers.run(_, given, _, _, _) {
     any cli.read<Options>(_, _, _, _, _) returned asked {
       given.luck == if asked.luck is some(luck) { luck } else { asked.seed }
     }
@@ -87,6 +92,14 @@ fn main() -> u8 {
 
   if options.method == :relays and options.hops < relay.shortest {
     return cli.report(cli.invalid("splice", "--method relays needs --hops of at least 128"))
+  }
+
+  if options.interval is not none and options.trace is none {
+    return cli.report(cli.invalid("splice", "--every needs --trace"))
+  }
+
+  trace_file = options.trace.map(file => Trace.create(file.path(), options.hops)) catch e {
+    return io.report(1, "splice: the trace can't be written: {e}")
   }
 
   // More threads than cores would only queue for the dispatcher's lock.
@@ -102,11 +115,13 @@ fn main() -> u8 {
   hop_table = HopTable.new(crystal, options.temperature)
   way = options.method else timed_way(job, hop_table)
   Plan { method, crew } = Plan.new(way, job, hop_table)
-  gauge = if options.diffusion { Gauge.new(start, options.segments) } else { none }
+  is_measured = options.diffusion or options.trace is not none
+  interval = if options.trace is none { none } else { some(options.interval else 1) }
+  gauge = if is_measured { Gauge.new(start, options.segments, interval) } else { none }
   dispatcher = Dispatcher.new(start, options.segments, options.stockpile, crew, gauge)
-  timing = if options.diffusion { Stays.new(crystal, options.temperature) } else { none }
+  timing = if is_measured { Stays.new(crystal, options.temperature) } else { none }
   walker = Walker.new(options.luck else options.seed, options.hops, timing)
-  (history, work, walks, measured) = workers.run(dispatcher, walker, hop_table, method)
+  (history, work, walks, measured) = workers.run(dispatcher, walker, hop_table, method, trace_file)
 
   var text = report.of_history(history, options.top)
   if options.diffusion and measured is some(found) {

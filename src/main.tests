@@ -124,6 +124,91 @@ test "--diffusion adds the plain version's measures, with any workers, stockpile
   })
 }
 
+test "the owner's example of a trace, which replaces what's there and adds nothing to the report"
+    with scenarios {
+  job = "--temperature 1000 --segments 5 --hops 1000 --workers 1"
+  with_tool(() => {
+    scenarios.write_file("path.csv", "an older and longer file\n".repeat(100))
+    expect run_command("{job} --every 2 --trace path.csv") == run_command(job)
+    expect scenarios.read_file("path.csv") == """
+      segment,time_s,site,x_nm,y_nm,z_nm
+      0,0.00000000e+00,aaa,0.0,0.0,0.0
+      2,2.93968907e-10,mnh,-1.2,-0.9,-2.7
+      4,5.90795436e-10,lhi,-1.5,2.1,-2.4
+      5,7.33953237e-10,cln,0.6,3.3,-0.9
+
+      """
+  })
+}
+
+fn check_row(row: Str, segments: Int, stop: plain.Stop) {
+  [count, clock, site, x, y, z] = row.split(',').list() else panic("a row has six cells")
+  expect count == "{segments}" and site == lattice.name(stop.site)
+  expect clock.to_float() is some(seconds) and plain.is_close(seconds, stop.seconds, 1e-8)
+  for axis, cell in [x, y, z] { expect cell == (0.3 * F64(stop.moved[axis])).to_fixed(1) }
+}
+
+type SmallInterval = Int where 1 <= it <= 70
+
+test "the trace is the plain version's, and the same with any workers, stockpile and method" (
+  seed: Int,
+  start: lattice.Site,
+  interval: SmallInterval?,
+  workers: FewWorkers,
+  stockpile: u8,
+  way: Way,
+) with scenarios {
+  stops = plain.stops_from(start, count: 60, length: 129, seed, luck: seed, temperature: 900)
+  expected = List.filled_by(61, n => n).filter(n => n % (interval else 1) == 0 or n == 60)
+  spacing = if interval is some(number) { "--every {number}" } else { "" }
+  job = "--segments 60 --hops 129 --temperature 900 --seed {seed} --start {lattice.name(start)}"
+  crew = "--workers {workers} --stockpile {stockpile} --method {way.name}"
+  with_tool(() => {
+    expect run_command("{job} {spacing} --trace alone.csv --workers 1").exit_code == 0
+    expect run_command("{job} {spacing} --trace crew.csv --diffusion {crew}").exit_code == 0
+    written = scenarios.read_file("crew.csv") else panic("there's no trace")
+    expect scenarios.read_file("alone.csv") == written
+    rows = written.lines()
+    expect rows.size == 1 + expected.size
+    for i, segments in expected { check_row(rows[1 + i], segments, stops[segments]) }
+  })
+}
+
+test "a trace that can't be created ends the run before it starts" with scenarios {
+  message = "splice: the trace can't be written: \"missing/path.csv\": no such file or folder\n"
+  with_tool(() => {
+    expect run_command("--segments 1000000000000 --trace missing/path.csv")
+      == CommandResult { exit_code: 1, stderr: message }
+  })
+}
+
+// With 50 segments, it's the very last write that fails.
+test "a disk that fills up ends the run, with one message and no report" with scenarios {
+  (segments, crew) = each(
+    (50, "--workers 1"),
+    (1 << 40, "--workers 1"),
+    (1 << 40, "--workers 4"),
+    (1 << 40, "--stockpile 4"),
+  )
+  with_tool(() => {
+    scenarios.main_host().edit_disk(disk => { disk.free_bytes = 1000 })
+    outcome = run_command("--segments {segments} --hops 1 --method single {crew} --trace path.csv")
+    expect outcome.exit_code == 1 and outcome.stdout == ""
+    expect outcome.stderr.starts_with("splice: the trace was lost: \"path.csv\": ")
+    expect outcome.stderr.lines().size == 1
+  })
+}
+
+test "a run with a bad option leaves the trace's file alone" with scenarios {
+  bad = each("--every 0", "--start abq", "--method relays --hops 127", "--temperature 229", "--odd")
+  with_tool(() => {
+    scenarios.write_file("old.csv", "precious")
+    expect run_command("--trace old.csv {bad}").exit_code == 2
+    expect run_command("--trace new.csv {bad}").exit_code == 2
+    expect scenarios.read_file("old.csv") == "precious" and scenarios.read_file("new.csv") is none
+  })
+}
+
 test "--luck takes and refuses what --seed does" with scenarios {
   (value, exit_code) = each(
     ("9223372036854775807", 0),
@@ -151,6 +236,9 @@ test "options that make no sense are refused" with scenarios {
     ("--workers 0", "--workers must be 1 to 256"),
     ("--stockpile -1", "--stockpile must be at least 0, and not too large"),
     ("--method relays --hops 127", "--method relays needs --hops of at least 128"),
+    ("--diffusion --every 10", "--every needs --trace"),
+    ("--every 1", "--every needs --trace"),
+    ("--trace path.csv --every 0", "--every must be at least 1"),
     ("--temperature 0", "--temperature must be at least 230"),
     ("--segments 4294967296 --hops 2147483648", "--segments times --hops must be less than 2^63"),
   )

@@ -5,6 +5,7 @@
 // than simulating does. So then worker 0, the foreman, trades for all, and the rest get theirs by
 // mail.
 import cores
+import io
 import tasks { Notify }
 import ./dispatcher { Assignment, Dispatcher, Work }
 import ./gauge { Gauge }
@@ -13,32 +14,56 @@ import ./hops { HopTable }
 import ./mail { Mail, Mailbox }
 import ./plan { Method }
 import ./segments { Tray }
+import ./trace { Trace }
 import ./walker { Walker, Walks }
 
 // The runtime starts at most this many threads.
 pub type WorkerCount = Int where 1 <= it <= 256
 
-locked port Desk = SharedDispatcher { trade, trade_in_line, hand_in, outcome }
+locked port Desk = SharedDispatcher { trade, trade_in_line, hand_in, outcome, close_trace }
 
 // Each worker has a bell of its own, and `idle` has those of the workers that are waiting.
-type SharedDispatcher { dispatcher: Dispatcher, idle: List<Notify> = [], walks: Walks = [0; 4] }
+type SharedDispatcher {
+  dispatcher: Dispatcher,
+  trace: Trace?,
+  idle: List<Notify> = [],
+  walks: Walks = [0; 4],
+}
 
-fn SharedDispatcher.trade(edit self, edit tray: Tray, is_busy: Bool) -> Assignment {
-  @dispatcher.trade(edit tray, is_busy)
+fn SharedDispatcher.trade(edit self, edit tray: Tray, is_busy: Bool) -> Assignment fails io.Error {
+  assignment = @dispatcher.trade(edit tray, is_busy)
+  @trace_rows()
+  assignment
 }
 
 // Also returns the bell to ring. A worker that gets an assignment wakes one more, and so on until
 // one is told to wait. Waking them all at once would have them fight over the lock.
-fn SharedDispatcher.trade_in_line(
-  edit self,
-  bell: Notify,
-  edit tray: Tray,
-) -> (Assignment, Notify?) {
+fn SharedDispatcher.trade_in_line(edit self, bell: Notify, edit tray: Tray) -> (Assignment, Notify?)
+    fails io.Error {
   assignment = @dispatcher.trade(edit tray)
+  @trace_rows()
   @idle.retain(other => other != bell)
   if assignment is not :wait { return (assignment, @idle.pop()) }
   @idle.push(bell)
   (assignment, none)
+}
+
+// This holds the lock as it writes. That keeps the rows in order, and makes the workers wait for a
+// slow file, so that rows can't pile up.
+fn SharedDispatcher.trace_rows(edit self) {
+  gauge = @dispatcher.gauge else return
+  if edit @trace is some(trace) {
+    trace.add(gauge.rows, gauge.now.segments) catch e {
+      @trace = none  // Only one worker reports it.
+      fail e
+    }
+  }
+
+  @dispatcher.forget_rows()
+}
+
+fn SharedDispatcher.close_trace(edit self) fails io.Error {
+  if @trace.take() is some(trace) { trace.close() }
 }
 
 fn SharedDispatcher.hand_in(edit self, totals: Totals, walks: Walks) {
@@ -52,12 +77,14 @@ fn SharedDispatcher.outcome(self) -> (History, Work, Walks, Gauge?) {
   (@dispatcher.history, @dispatcher.work(), @walks, @dispatcher.gauge)
 }
 
-// Returns once the history is complete, and all orders have been delivered.
+// Returns once the history is complete, and all orders have been delivered. If the trace can't be
+// written, it ends the program.
 pub fn run(
   take dispatcher: Dispatcher,
   walker: Walker,
   hop_table: HopTable,
   method: Method,
+  take trace: Trace? = none,
 ) -> (History, Work, Walks, Gauge?) {
   claim result.0.segment_count == dispatcher.goal
   claim result.0.totals.all_visits() == dispatcher.goal * walker.length
@@ -65,7 +92,7 @@ pub fn run(
   goal = dispatcher.goal
   has_foreman = dispatcher.crew.has_foreman()
   bells = List.filled_by(dispatcher.crew.workers, _ => Notify.new())
-  with Desk = SharedDispatcher { dispatcher }, Mail = bells.map(_ => Mailbox.new()) {
+  with Desk = SharedDispatcher { dispatcher, trace }, Mail = bells.map(_ => Mailbox.new()) {
     cores.each(bells.size, worker => {
       role: Role = if not has_foreman { :trader } else if worker == 0 { :foreman } else { :helper }
       work(Post { role, bells, tray: Tray { worker: u8(worker) } }, walker, hop_table, method)
@@ -81,8 +108,14 @@ pub fn run(
       panic("the gauge has lost track of the ion")
     }
 
+    Desk.close_trace() catch e { quit_over(e) }
     (history, work_done, walks, gauge)
   }
+}
+
+// Failing would mean waiting for the other workers, whose segments can take a minute.
+fn quit_over(failure: io.Error) -> never {
+  tasks.quit(io.report(1, "splice: the trace was lost: {failure}"))
 }
 
 type Role = trader | foreman | helper
@@ -110,7 +143,7 @@ fn work(take post: Post, take walker: Walker, hop_table: HopTable, method: Metho
   if post.role is :foreman { post.close_mail() }
 
   // This delivers the last results, and collects the last receipts.
-  _ = Desk.trade(edit post.tray, is_busy: false)
+  _ = Desk.trade(edit post.tray, is_busy: false) catch e { quit_over(e) }
   walker.work_on(hop_table, method, edit post.tray)
   Desk.hand_in(walker.shelf.totals, walker.walks)
 }
@@ -136,7 +169,10 @@ fn Post.ask(edit self, wants_bell: Bool) -> Assignment {
 
   match @role {
     :trader => {
-      (assignment, to_wake) = Desk.trade_in_line(@bells[@tray.worker], edit @tray)
+      (assignment, to_wake) = Desk.trade_in_line(@bells[@tray.worker], edit @tray) catch e {
+        quit_over(e)
+      }
+
       if to_wake is some(other) { other.wake_all() }
       assignment
     }
@@ -162,7 +198,7 @@ fn Post.make_rounds(edit self, wants_bell: Bool) -> Assignment {
       }
     }
 
-    assignment = Desk.trade(edit @tray, is_busy)
+    assignment = Desk.trade(edit @tray, is_busy) catch e { quit_over(e) }
     if not (is_busy and assignment is :wait) { return assignment }
   }
 }
@@ -180,7 +216,7 @@ fn Post.trade_for(edit self, helper: u8, wants_bell: Bool) -> Bool {
 
   @spare.worker = helper
   if not Mail.collect(helper, edit @spare, wants_bell) { return false }
-  _ = Desk.trade(edit @spare, is_busy: false)
+  _ = Desk.trade(edit @spare, is_busy: false) catch e { quit_over(e) }
   Mail.post(helper, edit @spare)
 }
 

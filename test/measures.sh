@@ -124,3 +124,57 @@ Work, in segments, by 1 worker
     left over                    0
   most stockpiled                0 of 1,024
 END
+
+# Both at once, in another material.
+check --seed 7 --luck 4 --temperature 600 --start hip --segments 2699 --hops 2001 --top 2 \
+  --diffusion --method relays --trace path.csv --every 100 <<END
+History from hip to dff
+  segments                   2,699
+  hops                   5,400,699
+Distance
+  along the path       1,620,209.7 nm
+  start to end                30.4 nm
+Visits
+  sites visited              4,064 of 4,096
+  clp                        6,128 (0.1%)
+  ncg                        5,881 (0.1%)
+Diffusion
+  time                   2.092e-06 s
+  coefficient            9.830e-07 cm2/s
+  error                  5.730e-08 cm2/s
+  window                        16 segments
+Mean squared displacement, by segments in a window
+  1                      5.568e-01 nm2 in 7.750e-10 s (2,699 windows)
+  2                      9.910e-01 nm2 in 1.550e-09 s (1,349 windows)
+  4                      1.815e+00 nm2 in 3.100e-09 s (674 windows)
+  8                      3.713e+00 nm2 in 6.200e-09 s (337 windows)
+  16                     7.314e+00 nm2 in 1.240e-08 s (168 windows)
+  32                     1.543e+01 nm2 in 2.480e-08 s (84 windows)
+  64                     3.468e+01 nm2 in 4.960e-08 s (42 windows)
+  128                    6.596e+01 nm2 in 9.920e-08 s (21 windows)
+Work, in segments, by 1 worker
+  simulated                  2,699
+  unused                         0 (0.0%)
+    discarded                    0
+    left over                    0
+  most stockpiled                0 of 1,024
+END
+
+# A trace adds nothing to the report.
+check --temperature 1000 --segments 5 --hops 1000 --top 1 --every 2 --trace path.csv <<END
+History from aaa to cln
+  segments                       5
+  hops                       5,000
+Distance
+  along the path           1,500.0 nm
+  start to end                 3.5 nm
+Visits
+  sites visited                404 of 4,096
+  bab                           77 (1.5%)
+Work, in segments, by 1 worker
+  simulated                      5
+  unused                         0 (0.0%)
+    discarded                    0
+    left over                    0
+  most stockpiled                0 of 1,024
+END
