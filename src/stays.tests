@@ -30,3 +30,23 @@ test "a count that needs several bytes is timed in full, however hot or cold" {
   expected = F64(round_trips) * [0, 1].sum(site => plain.seconds_at(crystal, temperature, site))
   expect plain.is_close(Stays.new(crystal, temperature).seconds_along(0, path), expected, 1e-10)
 }
+
+// These are the visits of the longest segment in test/largest.sh, which goes from oak to pbl.
+test "the longest segment's time is the one that its script expects" {
+  crystal = Material.new(38_889)
+  departures = [
+    ("pbl", 958_149_915 - 1),
+    ("obl", 922_049_374),
+    ("pal", 637_571_770),
+    ("obk", 563_090_657),
+    ("pbk", 440_238_510),
+    ("pak", 426_774_003),
+    ("oal", 199_469_073),
+    ("oak", 147_623_993 + 1),
+  ]
+  expected = departures.sum(((name, count)) => {
+    F64(count) * plain.seconds_at(crystal, 230, lattice.site_named(name) else panic("it's a site"))
+  })
+
+  expect plain.is_close(5.58522719e-02, expected, 1e-9)
+}

@@ -16,3 +16,9 @@ grep -q 'segments  *1,000,000$' report
 grep -q 'sites visited  *4,096 of 4,096$' report
 visits=$(tr -d , < report | awk '$1 ~ /^[a-p][a-p][a-p]$/ { sum += $2 } END { printf "%d", sum }')
 [ "$visits" = 50000000 ]
+
+# The longest segment again, measured. Its time has more ticks than an Int holds.
+"$PROGRAM" --segments 1 --hops 4294967295 --temperature 230 --seed 38889 --start oak \
+  --diffusion --trace path.csv --every 9223372036854775807 > report
+grep -q 'time  *5.585e-02 s$' report
+[ "$(sed 1,2d path.csv)" = 1,5.58522719e-02,pbl,0.3,0.3,0.3 ]

@@ -35,3 +35,16 @@ short=$(peak $options --segments 30000)
 long=$(peak $options --segments 1000000)
 grep -q 'by 4 workers' report
 [ "$long" -le $((short + 5000)) ] || { echo "$short KB grew to $long KB: $options"; exit 1; }
+
+# A trace whose reader lets it wait for a second. The longer run's rows would take 100 MB.
+mkfifo pipe
+peak_while_traced() {
+  { sleep 1; wc -l > lines; } < pipe &
+  peak --temperature 1000 --hops 30 --method packs --diffusion --trace pipe --segments "$1"
+  wait
+  [ "$(cat lines)" -eq $(($1 + 2)) ]
+}
+
+short=$(peak_while_traced 500000)
+long=$(peak_while_traced 3000000)
+[ "$long" -le $((short + 3000)) ] || { echo "$short KB grew to $long KB with a trace"; exit 1; }

@@ -1,0 +1,66 @@
+#!/bin/sh
+# Runs the built program, $PROGRAM, with --trace and --diffusion, on real threads, files and pipes.
+set -eu
+
+# This allows more threads than the machine has cores, so that they're interrupted at odd moments.
+export STET_CORES=256
+
+# However the work is shared, the history is the unmeasured one, and it measures the same.
+compare() {
+  job="--segments 5000 --top 4096 $2"
+  "$PROGRAM" $job --workers 1 --method single | sed '/^Work/,$d' > unmeasured
+  "$PROGRAM" $job --workers 1 --method single --diffusion --trace expected.csv > report
+  sed '/^Work/,$d' report > expected
+  sed '/^Diffusion/,$d' report | diff unmeasured -
+  [ "$(wc -l < expected.csv)" -eq 5002 ]
+
+  # The last row has the report's end, distance and time.
+  tail -n 1 expected.csv | LC_ALL=C awk -F , '{
+    printf "^History from aaa to %s$\n", $3
+    printf "^  start to end  *%.1f nm$\n", sqrt($4 * $4 + $5 * $5 + $6 * $6)
+    printf "^  time  *%.3e s$\n", $2
+  }' > patterns
+  [ "$(grep -c -f patterns report)" -eq 3 ] || { echo "the last row is off: $job"; exit 1; }
+
+  for workers in $3; do
+    for stockpile in 0 16 100000; do
+      "$PROGRAM" $job --workers $workers --stockpile $stockpile --method $1 \
+        --diffusion --trace path.csv > report
+      sed '/^Work/,$d' report | diff expected -
+      cmp expected.csv path.csv
+    done
+  done
+}
+
+compare relays '--temperature 400 --hops 20000' '2 12 256'
+compare single '--temperature 2000 --hops 101' '2 12'
+compare packs '--temperature 700 --hops 10001' '2 12'
+compare packs '--temperature 900 --hops 301' '2 12'
+compare swarms '--temperature 330 --hops 999' '2 4'
+
+export STET_CORES=4
+
+# Each of these runs would take hours or more if it went on.
+expect_failure() {
+  file=$1
+  shift
+  status=0
+  "$PROGRAM" --trace "$file" "$@" > report 2> errors || status=$?
+  [ "$status" -eq 1 ] && [ ! -s report ] && [ "$(grep -c -F "\"$file\"" errors)" -eq 1 ] \
+    || { echo "exit $status: $file $*"; cat errors; exit 1; }
+}
+
+expect_failure missing/path.csv --segments 1000000000000
+expect_failure . --segments 1000000000000
+
+# A pipe whose reader leaves after the first row, with a foreman, with traders and with few rows.
+mkfifo pipe
+while read -r options; do
+  head -n 2 pipe > /dev/null &
+  expect_failure pipe --segments 1000000000000 $options
+  wait
+done <<END
+--hops 100 --method packs
+--hops 100000 --method relays
+--hops 1000 --every 100000 --workers 1
+END
