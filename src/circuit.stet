@@ -4,12 +4,14 @@
 // workers.stet makes, each of which holds a lock or belongs to one thread. They may come in any
 // order here, so its claims hold however the threads are timed, with or without a foreman.
 import ./dispatcher { Dispatcher }
+import ./gauge { Gauge }
 import ./hops { HopTable }
 import ./lattice { Site }
 import ./mail { Mailbox }
 import ./plan { Method }
 import ./scheduler { Crew }
 import ./segments { Segment, SegmentHops, Tray }
+import ./stays { Stays }
 import ./walker { Walker }
 
 pub type Circuit {
@@ -57,14 +59,16 @@ pub fn Circuit.new(
   crew: Crew,
   luck: Int,
   length: SegmentHops,
+  take gauge: Gauge? = none,
+  take stays: Stays? = none,
 ) -> Circuit {
   Circuit {
     worker,
-    dispatcher: Dispatcher.new(start, goal, capacity, crew),
+    dispatcher: Dispatcher.new(start, goal, capacity, crew, gauge),
     spare: Tray { worker },
     mailbox: Mailbox.new(),
     tray: Tray { worker },
-    walker: Walker.new(luck, length),
+    walker: Walker.new(luck, length, stays),
   }
 }
 
@@ -79,6 +83,8 @@ pub fn Circuit.collect(edit self, wants_bell: Bool) {
 }
 
 pub fn Circuit.trade_by_foreman(edit self) { _ = @dispatcher.trade(edit @spare) }
+
+pub fn Circuit.forget_rows(edit self) { @dispatcher.forget_rows() }
 
 pub fn Circuit.post(edit self) { _ = @mailbox.post(@worker, edit @spare) }
 

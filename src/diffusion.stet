@@ -52,6 +52,8 @@ pub type Diffusion { pub readonly segments: Size = 0, pub readonly listed: List<
 
 // `goal` is how many segments the history will have.
 pub fn Diffusion.new(goal: Size) -> Diffusion {
+  claim result.segments == 0
+
   var listed = List<Windows>(), length = 1
   while goal / length >= fewest_windows {
     listed.push(Windows { length })
@@ -63,6 +65,8 @@ pub fn Diffusion.new(goal: Size) -> Diffusion {
 
 // Counts the history's next segment, which ends that far from the history's start.
 pub fn Diffusion.add(edit self, end: Displacement) {
+  claim @segments == old @segments + 1
+
   @segments += 1
   for edit windows in @listed {
     // A window can only end where one of half its length does.

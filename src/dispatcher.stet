@@ -38,6 +38,16 @@ pub type Dispatcher {
 
   claim every pub method except [add_totals] { @history.totals == old @history.totals }
 
+  // The gauge counts each spliced segment once, in order, and no other.
+  claim if @gauge is some(gauge) {
+    gauge.has_counted(@splicer.spliced)
+      and gauge.start == @history.start
+      and gauge.now.site == @history.end
+      and gauge.goal == @goal
+  }
+
+  claim every method { (@gauge is none) == (old @gauge is none) }
+
   // A receipt waits for the worker that has its segment.
   claim every worker, receipts in @receipts {
     every segment in receipts.spliced { segment.ticket.worker == worker }
@@ -50,7 +60,10 @@ pub fn Dispatcher.new(
   crew: Crew,
   take gauge: Gauge? = none,
 ) -> Dispatcher {
-  require if gauge is some(fresh) { fresh.now == Point { site: start } }
+  require if gauge is some(fresh) {
+    fresh.start == start and fresh.goal == goal and fresh.now == Point { site: start }
+  }
+
   claim result.history.totals == Totals.new()
   claim result.splicer.start == start and result.splicer.capacity == capacity
 

@@ -11,6 +11,7 @@ pub data Point { segments: Size = 0, clock: Ticks = 0, site: Site, moved: Displa
 pub type Interval = Int where it >= 1
 
 pub type Gauge {
+  pub readonly start: Site,
   pub readonly goal: Size,
   pub readonly interval: Interval?,  // if the run is traced
   pub readonly now: Point,
@@ -19,12 +20,27 @@ pub type Gauge {
   // By ticket, so it has no more slots than the workers' shelves. A discarded segment's reading
   // stays until its slot is used again.
   readings: List<List<Reading?>> = [],
+  pub readonly counted: ProofOnly<List<Reading>> = proof_only([]),
+}
+  // It has added up the readings that were counted, and nothing else.
+  claim @now.segments == @counted.size and @diffusion.segments == @counted.size
+  claim @now.clock == @counted.sum(reading => reading.ticks)
+  claim every axis, moved in @now.moved {
+    moved
+      == side * @counted.sum(reading => Int(reading.laps[axis]))
+        + lattice.coordinates(@now.site)[axis]
+        - lattice.coordinates(@start)[axis]
+  }
+
+// Whether it has counted just these segments, in this order.
+pub spec fn Gauge.has_counted(self, segments: [Segment]) -> Bool {
+  @counted.size == segments.size and every i, reading in @counted { reading.segment == segments[i] }
 }
 
 pub fn Gauge.new(start: Site, goal: Size, interval: Interval? = none) -> Gauge {
   now = Point { site: start }
   rows: List<Point> = if interval is none { [] } else { [now] }
-  Gauge { goal, interval, now, diffusion: Diffusion.new(goal), rows }
+  Gauge { start, goal, interval, now, diffusion: Diffusion.new(goal), rows }
 }
 
 // Keeps a reading until its segment is spliced, which it may never be.
@@ -39,6 +55,16 @@ pub fn Gauge.keep(edit self, reading: Reading) {
 // Counts the history's next segment.
 pub fn Gauge.advance(edit self, segment: Segment) {
   require segment.order.site == @now.site
+  claim @counted.size == old @counted.size + 1 and @counted[..old @counted.size] == old @counted
+  claim @counted[old @counted.size].segment == segment and @now.site == segment.end
+  claim @start == old @start and @goal == old @goal and @interval == old @interval
+
+  // The trace gets one row for every Nth segment and for the last, and none for any other.
+  claim if @interval is some(n) and (@counted.size % n == 0 or @counted.size == @goal) {
+    @rows == old @rows + [@now]
+  } else {
+    @rows == old @rows
+  }
 
   reading = @readings[segment.ticket.worker][segment.ticket.slot].take()
     else panic("a segment comes with its reading")
@@ -52,6 +78,7 @@ pub fn Gauge.advance(edit self, segment: Segment) {
   @now.segments += 1
   @now.clock += reading.ticks
   @now.site = segment.end
+  @counted = proof_only(@counted + [reading])
   @diffusion.add(@now.moved)
   if @interval is some(interval) and (@now.segments % interval == 0 or @now.segments == @goal) {
     @rows.push(@now)

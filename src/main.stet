@@ -86,6 +86,23 @@ fn main() -> u8 {
     }
   }
 
+  // A run with a bad option leaves the trace's file alone, and nothing else touches a file.
+  claim if cli.report called { Trace.create never called }
+  claim never uses files except [Trace.create, Trace.add, Trace.close]
+
+  // A traced run simulates nothing until it has its file.
+  claim before timed_way {
+    any cli.read<Options>(_, _, _, _, _) returned asked {
+      asked.trace is none or Trace.create returned _
+    }
+  }
+
+  claim before workers.run {
+    any cli.read<Options>(_, _, _, _, _) returned asked {
+      asked.trace is none or Trace.create returned _
+    }
+  }
+
   options = cli.read<Options>("splice") catch e { return cli.report(e) }
   start = lattice.site_named(options.start)
     else return cli.report(cli.invalid("splice", "--start must be three letters from a to p"))

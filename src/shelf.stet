@@ -88,9 +88,9 @@ pub fn Shelf.put(
   segment
 }
 
-pub fn Shelf.reading_of(self, ticket: Ticket, stays: Stays) -> Reading {
-  Parcel { segment, contents } = @slots[ticket.slot] else panic("its segment is still here")
-  Reading { segment, laps: contents.laps, ticks: stays.time_of(segment, contents) }
+pub fn Shelf.reading_of(self, segment: Segment, stays: Stays) -> Reading {
+  parcel = @slots[segment.ticket.slot] else panic("its segment is still here")
+  Reading { segment, laps: parcel.contents.laps, ticks: stays.time_of(segment, parcel.contents) }
 }
 
 // Clears away the receipts' segments, and adds up those that were spliced.

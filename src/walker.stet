@@ -65,15 +65,20 @@ pub fn Walker.work_on(edit self, hop_table: HopTable, method: Method, edit tray:
 
   claim @shelf.has_grown(old @shelf, (old tray).shelf_change())
 
+  // In a measured run, each new segment comes with one reading.
+  claim tray.readings.size
+    == old tray.readings.size + if @stays is none { 0 } else { old tray.orders.size }
+  claim every i in old tray.readings.size..tray.readings.size {
+    tray.readings[i].segment == tray.finished[old tray.finished.size + i - old tray.readings.size]
+  }
+
   @shelf.file(edit tray.receipts)
   first = tray.finished.size
   @answer(hop_table, method, edit tray)
   tray.orders.clear()
   tray.scouts.clear()
   if @stays is some(stays) {
-    for segment in tray.finished[first..] {
-      tray.readings.push(@shelf.reading_of(segment.ticket, stays))
-    }
+    for segment in tray.finished[first..] { tray.readings.push(@shelf.reading_of(segment, stays)) }
   }
 }
 
