@@ -30,7 +30,7 @@ SPEC.md is a brief, so these were decided here, and the owner has confirmed them
 - A mean that's exactly half the square root of its count of windows is enough for a coefficient. A window's length is written with commas, like any other count in the report.
 - `--every` has no upper limit. Beyond `--segments`, the trace has just the start and the last segment. Without `--trace`, even `--every 1` is a bad option.
 - The trace's file is emptied once all the options have been accepted, and is then written in place, as by a shell's `>`. So it may be a pipe, and a run that fails or is stopped leaves the rows that it had written.
-- A row is written within 1,024 segments or ten million hops of being spliced, whichever is less. While the file is slow to take it, the whole run waits. A write that fails ends the run at once, even in the middle of other workers' segments.
+- Rows are written in batches, after about 1,024 segments or ten million hops, whichever comes first. While the file is slow to take it, the whole run waits. A write that fails ends the run at once, even in the middle of other workers' segments.
 - `--luck N` takes what `--seed` takes, and gives the ion the draws that `--seed N` gives it without `--luck`. The report doesn't show it.
 - A visit is a hop that lands on a site, so starting at a site doesn't count as one.
 - The distance from start to end doesn't wrap around: a lap of the cube is 4.8 nm.

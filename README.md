@@ -5,6 +5,7 @@ Makes one very long history of an ion hopping through a made-up material, on all
     tmp/splice --top 3
     tmp/splice --temperature 400 --start hip --segments 2000 --stockpile 64
     tmp/splice --seed 7 --luck 2
+    tmp/splice --diffusion --trace path.csv --every 10
     tmp/splice --help
 
 The first run prints this. The last part depends on the threads' timing, and the rest never does.
@@ -32,6 +33,46 @@ The material is a repeating cube of 16 × 16 × 16 sites, 0.3 nm apart, named by
 Two things can mislead a study.
 - **In the cold, a cage's chance of escape is off,** since chances are rounded to one in 2^32. So a `--temperature` below 230 is refused. At 230 K, the worst of the 512 cages is off by 4.3% with seed 1, and that's typical. Among the seeds from 1 to 300 the worst is off by 10%, and among those up to 100,000 it's 39% too low (seed 38889). None of those has a cage that the ion can't leave, though a far rarer seed could. For the first 300 seeds, the worst is 2.2% at 250 K, and under 0.1% at 300 K.
 - **For independent histories of one material, vary `--luck`, and not `--start`.** `--seed` chooses the material, and `--luck` the ion's random draws. Without `--luck`, the luck is the value of `--seed`. Runs with the same seed and luck use the same segments, even from different starts.
+
+## Measuring
+Each hop takes the mean stay at the site that it leaves, which is 1 over the sum of that site's six rates. A rate is 10^13 × exp(−barrier / kT) per second. Nothing is drawn for the clock, so measuring never changes the history. For one seed and luck, what's measured is the same, byte for byte, with any workers, stockpile and method.
+
+### How fast the ion diffuses
+`--diffusion` adds two parts to the report, between Visits and Work. For the run above, they are:
+
+    Diffusion
+      time                   4.142e-03 s
+      coefficient            7.058e-11 cm2/s
+      error                  9.742e-12 cm2/s
+      window                       256 segments
+    Mean squared displacement, by segments in a window
+      1                      1.519e-01 nm2 in 4.142e-07 s (10,000 windows)
+      2                      1.775e-01 nm2 in 8.285e-07 s (5,000 windows)
+      …
+      256                    4.491e+00 nm2 in 1.060e-04 s (39 windows)
+
+The history is cut into windows of 1 segment, then of 2, 4, 8 and so on. Each length that has at least 20 finished windows is listed, with the mean of their squared distances from start to end, unwrapped, and with its share of the history's time.
+
+Short windows mostly measure rattling in a cage, which reads eight times too high at 300 K. So the coefficient comes from the shortest listed length whose mean, in nm², is at least half the square root of its count of windows. It's that mean over 6 times a window's time, and the error is the mean's standard error, scaled alike. If no length qualifies, the coefficient is unknown, and the run needs more segments.
+
+**A run that's barely long enough for a coefficient tends to read high,** since it only gets one if the ion happened to go far. The error doesn't allow for that. With the usual options, a million segments give 7.5e-11. With 5,000 segments, 29 of the first 200 lucks gave a coefficient, and those averaged 10.5e-11. With 100,000, all of the first 30 did, and averaged 7.8e-11. So if the window is the longest that's listed, as it is above, run ten times as long.
+
+### Where it went
+`--trace FILE` writes a row for the start, for the end of every Nth segment, and for the last. N is `--every`, and 1 by default. A row has the segments so far, the clock, the site, and how far the ion is from its start along each axis, unwrapped. `--temperature 1000 --segments 5 --hops 1000 --every 2 --trace path.csv` writes:
+
+    segment,time_s,site,x_nm,y_nm,z_nm
+    0,0.00000000e+00,aaa,0.0,0.0,0.0
+    2,2.93968907e-10,mnh,-1.2,-0.9,-2.7
+    4,5.90795436e-10,lhi,-1.5,2.1,-2.4
+    5,7.33953237e-10,cln,0.6,3.3,-0.9
+
+What was in FILE is replaced as the run starts, unless an option is bad. FILE may be a pipe. If it's slow, the run waits for it. If it can't be created or written, the run ends at once, with exit code 1 and no report, and the rows that were written stay.
+
+### What they cost
+With segments of 100,000 hops, neither costs enough to measure. With shorter ones, on four cores:
+- Either option adds about 10% at 1,000 hops, and 30 to 60% at 30.
+- Each row of a trace takes about 40 bytes and 0.2 µs, during which no other segment is spliced. A million segments of 1,000 hops at 300 K took 0.18 s unmeasured, and 0.42 s with a row for each, against 3 s on one worker. Below about 100 hops, such a trace leaves little to gain from more workers, so raise `--every`.
+- Memory still levels off. Each stockpiled segment takes about 100 bytes more.
 
 ## Speed
 That run of a billion hops took 0.20 s with one worker, and 0.07 s with four. These are the times on four otherwise idle cores with AVX-512. With only AVX2, the six runs take about 13 s in all.
@@ -79,6 +120,11 @@ The proofs are about calls that return. They don't rule out a panic, or a run th
 - Each worker hands in its totals once, after it has been told to stop and has filed the receipts of one more trade. The history's totals are the sum of what's handed in.
 - The circuit calls the real dispatcher, mailbox and walker, but it stands in for the threads in src/workers.stet. That they take only its steps, and that the history is complete and a worker's mail is empty by its last trade, is only tested.
 
+**Measuring** (src/gauge.stet, src/dispatcher.stet, src/walker.stet and src/main.stet). A worker sends a *reading* of each segment's time and laps to a *gauge*, which follows the history.
+- The gauge counts a reading of each spliced segment once, in order, and of no other. Its site is the history's end, and its clock and position are the sums of those readings. That a reading has its segment's true time and laps is only tested.
+- The gauge makes one row after every Nth segment and the last, and none after any other. That N is `--every`, and that the rows reach FILE, is only tested.
+- A run that refuses an option doesn't create the trace, and only the trace's code touches any file. A traced run simulates nothing until its file has been created.
+
 **Getting a worker** (src/dispatcher.stet, src/mail.stet and src/workers.stet).
 - Whenever a worker's results are handed in and the history isn't complete, the segment that it needs next is first among that worker's new orders, unless it's already out. A full stockpile doesn't stop that.
 - The foreman posts those orders to that worker's mailbox, and rings if the worker is waiting. A mailbox passes on all orders, receipts and results, and never tells a worker to wait or stop while it has orders. That a bell wakes its thread, and that the foreman keeps making its rounds, is only tested.
@@ -92,12 +138,15 @@ Only a bug could fail one of these, and that would end the run with no report.
 - The history has `--segments` segments, and its visits come to that times `--hops`. It's proved that no history is reported without this check.
 - Each segment that's delivered to the stockpile was ordered, and hasn't come before.
 - Each receipt names the very segment that's in its slot of the shelf.
+- In a measured run, each spliced segment has come with a reading of its own, and the gauge ends up as far from the start as the report says.
 
 ## What's only tested
 - For one seed and luck, the history is the same for any workers, stockpile and method. It's compared with a plain version that has no splicer, under generated orders of finishing, and under simulated races with each method. On real threads, it's compared with a single worker's.
 - Packs, swarms and relays give what going hop by hop gives. test/histories.sh also checks whole histories against those of the program before it was tuned. The scripts and the tests of main name each method, and check that it really ran.
+- Measuring doesn't change the history, and gives the same bytes with any workers, stockpile and method. The clock and the trace are compared with a plain version that times every hop, and the windows, coefficient and error with one that keeps every window. test/traces.sh checks that the last row agrees with the report.
+- A trace that fails ends the run, with a full disk or a closed pipe.
 - Idle workers wake up and stop.
-- Memory levels off, with the usual stockpile. test/memory.sh compares the peaks for one and six million segments in a hot crystal, and for 30,000 and a million at 300 K. A test of the splicer checks that a queue that's emptied by discards gives its memory back.
+- Memory levels off, with the usual stockpile. test/memory.sh compares the peaks for one and six million segments in a hot crystal, and for 30,000 and a million at 300 K, and for half a million and three million with a trace that's kept waiting. A test of the splicer checks that a queue that's emptied by discards gives its memory back.
 - The scheduler keeps workers useful.
 - The physics: each hop's chance, each cage's chance of escape, and that visits follow Boltzmann's law.
 - The distances, the options and the printed report.
