@@ -1,4 +1,3 @@
-import arrays
 import random
 import ./plain
 
@@ -12,7 +11,9 @@ fn measured(path: [Displacement]) -> Diffusion {
 fn random_path(segments: Int, reach: Int, luck: Int) -> List<Displacement> {
   var rng = random.new(luck), path: List<Displacement> = [[0; 3]]
   for done in 0..segments {
-    path.push(arrays.map(path[done], at => at + rng.below(2 * reach + 1) - reach))
+    var next = path[done]
+    for axis in 0..3 { next[axis] += rng.below(2 * reach + 1) - reach }
+    path.push(next)
   }
 
   path

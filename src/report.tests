@@ -47,6 +47,14 @@ test "the report of the diffusion" {
     """
 }
 
+test "a long window's length has commas" {
+  var diffusion = Diffusion.new(20_480)
+  for done in 1..=20_480 { diffusion.add([done / 150, 0, 0]) }
+  text = of_diffusion(diffusion, seconds: 20.0)
+  expect text.contains("  window                     1,024 segments\n")
+  expect text.contains("\n  1,024                  ")
+}
+
 test "an ion that gets nowhere has no coefficient" {
   expect of_diffusion(drifting(segments: 20, hops: 0), seconds: 20.0) == """
     Diffusion

@@ -1,6 +1,6 @@
 #!/bin/sh
-# Runs the built program, $PROGRAM, on the owner's examples of measuring. One worker has to print the
-# very report that's given, and four have to report the same but for their work.
+# Runs the built program, $PROGRAM, on the owner's examples of measuring. One worker has to print
+# the very report that's given, and four have to report the same but for their work.
 set -eu
 
 export STET_CORES=4
