@@ -66,7 +66,7 @@ Short windows mostly measure rattling in a cage, which reads eight times too hig
     4,5.90795436e-10,lhi,-1.5,2.1,-2.4
     5,7.33953237e-10,cln,0.6,3.3,-0.9
 
-What was in FILE is replaced as the run starts, unless an option is bad. FILE may be a pipe. If it's slow, the run waits for it. If it can't be created or written, the run ends at once, with exit code 1 and no report, and the rows that were written stay.
+What was in FILE is replaced as the run starts, unless an option is bad. FILE may be a pipe, but not a file that the report is redirected to, since the report would overwrite the first rows. If it's slow, the run waits for it. If it can't be created or written, the run ends at once, with exit code 1 and no report, and the rows that were written stay.
 
 ### What they cost
 With segments of 100,000 hops, neither costs enough to measure. With shorter ones, on four cores:
