@@ -17,18 +17,21 @@ SPEC.md is a brief, so these were decided here, and the owner has confirmed them
 4. The current site can always get a worker, even with the stockpile full, so a run never stalls.
 5. The stockpile never outgrows its bound.
 6. The same seed and luck give the same history. The number of workers, their timing, the stockpile's size and the method of walking never change it.
-7. The report adds up: every hop is one visit, the visits come to `--segments` times `--hops`, and every simulated segment is either spliced or unused.
+7. The report adds up: every hop is one visit, the visits come to the history's segments times `--hops`, and every simulated segment is either spliced or unused.
 8. Memory has a bound that doesn't depend on the history's length, even when the trace's file is slow to take its rows.
 9. `--luck` never changes the material.
 10. No run below 230 K gives a report.
 11. Measuring never changes the history, and measures nothing else: each spliced segment counts once, in order, and no other does. The trace's last row agrees with the report's end, distance and time.
 12. For one seed and luck, the parts that `--diffusion` adds and the trace are the same, byte for byte, with any workers, stockpile and method.
+13. Without `--until`, the history has `--segments` segments. With it, unless the limit on segments comes first, the history lasts at least the time that was asked for, and wouldn't without its last segment.
 
 ## Other rules
-- The history is summed up as it grows. Its hops aren't kept or printed, and it's only timed with `--diffusion` or `--trace`.
+- The history is summed up as it grows. Its hops aren't kept or printed, and it's only timed with `--until`, `--diffusion` or `--trace`.
 - A hop takes the mean stay at the site that it leaves, so the start's stay counts and the end's doesn't.
+- SECONDS has no upper or lower limit, even where a float would: `1e-999` gives one segment, and `1e999` is never reached. It may be written as `+1`, `.5` or `5.`.
+- With `--until` and `--diffusion`, the report gives the time twice: under `hops`, and under Diffusion.
 - A mean that's exactly half the square root of its count of windows is enough for a coefficient. A window's length is written with commas, like any other count in the report.
-- `--every` has no upper limit. Beyond `--segments`, the trace has just the start and the last segment. Without `--trace`, even `--every 1` is a bad option.
+- `--every` has no upper limit. Beyond the history's length, the trace has just the start and the last segment. Without `--trace`, even `--every 1` is a bad option.
 - The trace's file is emptied once all the options have been accepted, and is then written in place, as by a shell's `>`. So it may be a pipe, and a run that fails or is stopped leaves the rows that it had written.
 - Rows are written in batches, after about 1,024 segments or ten million hops, whichever comes first. While the file is slow to take it, the whole run waits. A write that fails ends the run at once, even in the middle of other workers' segments.
 - `--luck N` takes what `--seed` takes, and gives the ion the draws that `--seed N` gives it without `--luck`. The report doesn't show it.
@@ -40,5 +43,5 @@ SPEC.md is a brief, so these were decided here, and the owner has confirmed them
 - A lone worker never orders ahead, so it wastes nothing.
 - A stockpiled segment is discarded only when the stockpile is full, the history isn't known to need it, and 32 batches of orders have gone by without the scheduler expecting its site.
 - The scheduler remembers at most one more end for each site than `--stockpile`. A scout beyond that is wasted.
-- The limits on `--segments` (2^50), `--hops` (below 2^32) and their product (below 2^63) are what the random streams and the counters can hold.
+- The limits on `--segments` (2^50), `--hops` (below 2^32) and their product (below 2^63) are what the random streams and the counters can hold. A run with `--until` that reaches them ends there, and reports as usual.
 - A bad option exits with 2, and a report or a trace that can't be written with 1. If the visits don't add up, which takes a bug, there's no report and it exits with 101.
