@@ -47,20 +47,20 @@ fn Windows.outruns_rattling(self) -> Bool {
   mean.pow(2).compare(least_squared) >= 0
 }
 
-// `listed` has each length that will have enough windows, shortest first.
-pub type Diffusion { pub readonly segments: Size = 0, pub readonly listed: List<Windows> }
+// `by_length` has each length that could get enough windows, shortest first.
+pub type Diffusion { pub readonly segments: Size = 0, by_length: List<Windows> }
 
-// `goal` is how many segments the history will have.
+// `goal` is the most segments that the history may have.
 pub fn Diffusion.new(goal: Size) -> Diffusion {
   claim result.segments == 0
 
-  var listed = List<Windows>(), length = 1
+  var by_length = List<Windows>(), length = 1
   while goal / length >= fewest_windows {
-    listed.push(Windows { length })
+    by_length.push(Windows { length })
     length *= 2
   }
 
-  Diffusion { listed }
+  Diffusion { by_length }
 }
 
 // Counts the history's next segment, which ends that far from the history's start.
@@ -68,11 +68,16 @@ pub fn Diffusion.add(edit self, end: Displacement) {
   claim @segments == old @segments + 1
 
   @segments += 1
-  for edit windows in @listed {
+  for edit windows in @by_length {
     // A window can only end where one of half its length does.
     if @segments < (windows.count + 1) * windows.length { break }
     windows.finish_one(end)
   }
+}
+
+// The lengths that have enough windows, shortest first.
+pub fn Diffusion.listed(self) -> List<Windows> {
+  @by_length.filter(windows => windows.count >= fewest_windows)
 }
 
 // `seconds` is the whole history's time.
@@ -85,7 +90,8 @@ pub data Estimate { coefficient: F64, error: F64, window: Size }
 
 // Returns none if all the listed windows are too short.
 pub fn Diffusion.estimate(self, seconds: F64) -> Estimate? {
-  windows = try @listed.first_where(windows => windows.outruns_rattling())
+  listed = @listed()
+  windows = try listed.first_where(windows => windows.outruns_rattling())
   scale = cm2_per_nm2 / (6.0 * @window_seconds(windows, seconds))
   Estimate {
     coefficient: windows.mean() * scale,

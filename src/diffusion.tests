@@ -40,8 +40,8 @@ test "the means and the estimate are those of a plain list of windows" (
   path = random_path(segments, reach, luck)
   diffusion = measured(path)
   lengths = [1, 2, 4, 8, 16, 32, 64, 128].filter(length => plain_squares(path, length).size >= 20)
-  expect diffusion.listed.map(windows => windows.length) == lengths
-  for windows in diffusion.listed {
+  expect diffusion.listed().map(windows => windows.length) == lengths
+  for windows in diffusion.listed() {
     squares = plain_squares(path, windows.length)
     expect windows.count == squares.size and plain.is_close(windows.mean(), mean_of(squares), 1e-12)
   }
@@ -63,6 +63,18 @@ test "the means and the estimate are those of a plain list of windows" (
   expect plain.is_close(found.error, deviation / count.sqrt() * scale, 1e-12)
 }
 
+test "a history that ends before its goal measures the same as one with that goal" (
+  segments: FewSegments,
+  reach: Reach,
+  luck: Int,
+) {
+  path = random_path(segments, reach, luck)
+  var cut_short = Diffusion.new(1 << 50)
+  for end in path[1..] { cut_short.add(end) }
+  expect cut_short.listed() == measured(path).listed()
+  expect cut_short.estimate(seconds: 7.0) == measured(path).estimate(seconds: 7.0)
+}
+
 // With 36 k² windows, the mean has to be 3 k nm², so the total has to be 1,200 k³ hops².
 test "a mean that's just half the root of the count is enough, and the next one down isn't" {
   k = each(1, 2, 7, 1000, 5_000_000)
@@ -72,10 +84,10 @@ test "a mean that's just half the root of the count is enough, and the next one 
 }
 
 test "the longest history has room for windows that go as far as its hops can" {
-  expect Diffusion.new(1 << 50).listed.size == 46
+  expect Diffusion.new(1 << 50).by_length.size == 46
   step = Int.max_value() / 20
   diffusion = measured(List.filled_by(21, done => [0, -done * step, 0]))
-  expect plain.is_close(diffusion.listed[0].mean(), (0.3 * F64(step)).powi(2), 1e-12)
+  expect plain.is_close(diffusion.listed()[0].mean(), (0.3 * F64(step)).powi(2), 1e-12)
   expect diffusion.estimate(seconds: 1.0)?.error == 0.0
 }
 

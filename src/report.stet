@@ -43,11 +43,12 @@ pub fn of_diffusion(diffusion: Diffusion, seconds: F64) -> Text {
     text += row("coefficient", "unknown", "(needs more segments)")
   }
 
-  if not diffusion.listed.is_empty() {
+  listed = diffusion.listed()
+  if not listed.is_empty() {
     text += "Mean squared displacement, by segments in a window\n"
   }
 
-  for windows in diffusion.listed {
+  for windows in listed {
     time = figure(diffusion.window_seconds(windows, seconds))
     note = "nm2 in {time} s ({windows.count.with_commas()} windows)"
     text += row(windows.length.with_commas(), figure(windows.mean()), note)
