@@ -9,7 +9,7 @@ import ./segments { Segment }
 // A stay lasts from 10^11 of them in the hottest crystal to 10^15 in the coldest.
 pub type Ticks = i128
 
-const ticks_per_second = 1e25
+pub const ticks_per_second = 1e25
 
 pub fn seconds(ticks: Ticks) -> F64 { F64(ticks) / ticks_per_second }
 

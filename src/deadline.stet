@@ -1,0 +1,26 @@
+// The time on the history's clock that --until waits for.
+import big { Integer }
+import ./stays { Ticks, ticks_per_second }
+
+// The clock starts short of any deadline, so a history always has a segment.
+pub type Deadline = Ticks where it >= 1
+
+// No history lasts this long, since 2^63 of the longest stays come to 2^115 ticks.
+const never_reached = i128.max_value()
+
+// Reads a decimal number of seconds. Returns none if it isn't one, or isn't above 0.
+pub fn parse(text: Str) -> Deadline? {
+  seconds = text.parse_float() catch e {
+    match e {
+      :malformed => return none
+      :too_large => F64.infinity()
+    }
+  }
+
+  // This goes by the digits, since 1e-999 is above 0 and its float isn't.
+  lower = text.lower_ascii()
+  if text.starts_with("-") or not lower.cut('e').0.bytes.any(c => c is '1'..='9') { return none }
+
+  ticks = Integer.from_float((seconds * ticks_per_second).ceil()) else return never_reached
+  max(ticks.to_i128() else never_reached, 1)
+}

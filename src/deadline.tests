@@ -1,0 +1,58 @@
+import ./plain
+import ./stays
+
+test "a time is a decimal number, with or without an exponent" {
+  (text, seconds) = each(
+    ("0.001", 0.001),
+    ("2e-6", 2e-6),
+    ("1.5E-6", 1.5e-6),
+    ("007", 7.0),
+    ("+1", 1.0),
+    (".5", 0.5),
+    ("5.", 5.0),
+    ("1e+3", 1000.0),
+    ("1e13", 1e13),
+    ("0." + "0".repeat(400) + "1e400", 0.1),
+  )
+  expect parse(text) is some(ticks) and plain.is_close(stays.seconds(ticks), seconds, 1e-15)
+}
+
+test "anything else is refused" {
+  text = each(
+    "0",
+    "0.000",
+    "+0",
+    "0e5",
+    "0E5",
+    "0e999",
+    "-0",
+    "-1",
+    "-1e-999",
+    "-1e999",
+    "inf",
+    "+inf",
+    "infinity",
+    "nan",
+    "1ms",
+    "1s",
+    "",
+    " 1",
+    "1 ",
+    ".",
+    "e5",
+    "1e",
+    "1e1.5",
+    "1,000",
+    "1_000",
+    "0x10",
+  )
+  expect parse(text) is none
+}
+
+test "a time that's shorter than a tick is still above 0" {
+  expect parse(each("1e-30", "5e-324", "1e-999", "1e-99999999999999999999")) == 1
+}
+
+test "a time that's too long to count is never reached" {
+  expect parse(each("2e13", "1e300", "1e999", "1e99999999999999999999")) == never_reached
+}
