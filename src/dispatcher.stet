@@ -9,7 +9,7 @@ import ./splicer { Splicer }
 pub type Assignment = simulate | wait | stop
 
 pub type Dispatcher {
-  pub readonly goal: Size,  // how many segments to splice
+  pub readonly goal: Size,  // how many segments to splice, unless the gauge runs out of time
   pub readonly crew: Crew,
   pub readonly history: History,
   pub readonly splicer: Splicer,
@@ -79,7 +79,9 @@ pub fn Dispatcher.new(
   }
 }
 
-pub fn Dispatcher.is_done(self) -> Bool { @history.segment_count == @goal }
+pub fn Dispatcher.is_done(self) -> Bool {
+  @history.segment_count == @goal or (@gauge is some(gauge) and gauge.is_out_of_time())
+}
 
 // How many times the segment has been spliced, less its receipts that haven't been collected.
 pub spec fn Dispatcher.times_receipted(self, segment: Segment) -> Int {

@@ -1,4 +1,5 @@
 import random
+import ./deadline { Deadline }
 import ./hops { HopTable }
 import ./material { Material }
 import ./plain
@@ -18,8 +19,14 @@ type Team {
   running: List<Tray> = [],
 }
 
-fn Team.new(goal: Size, capacity: Size, crew: Crew, walker: Walker) -> Team {
-  gauge = walker.stays.map(_ => Gauge.new(0, goal))
+fn Team.new(
+  goal: Size,
+  capacity: Size,
+  crew: Crew,
+  walker: Walker,
+  deadline: Deadline? = none,
+) -> Team {
+  gauge = walker.stays.map(_ => Gauge.new(0, goal, deadline: deadline))
   Team {
     dispatcher: Dispatcher.new(0, goal, capacity, crew, gauge),
     walkers: List.filled(crew.workers, walker),
@@ -115,6 +122,31 @@ test "the gauge keeps up with the plain version's hops, whoever finishes first" 
   }
 
   expect team.history() == plain.history_from(0, 80, Walker.new(seed, 150), hop_table)
+}
+
+type SmallCount = Int where 1 <= it <= 80
+
+test "the deadline or the goal ends the history, whichever comes first and whoever finishes first" (
+  seed: Int,
+  goal: SmallCount,
+  timely: SmallCount,
+  workers: Few,
+  capacity: SmallCapacity,
+  batch_size: Few,
+  foreman_batch_size: Few?,
+  luck: Int,
+) {
+  stops = plain.stops_from(0, timely, length: 150, seed: 1, luck: seed, temperature: 650)
+  crew = Crew { workers, batch_size, foreman_batch_size }
+  walker = Walker.new(seed, 150, timed_stays)
+  var team = Team.new(goal, capacity, crew, walker, plain.deadline_during(stops, timely))
+  var rng = random.new(luck)
+  team.wake()
+  while not team.running.is_empty() { team.finish(rng.below(team.running.size)) }
+
+  count = min(goal, timely)
+  expect team.history() == plain.history_from(0, count, Walker.new(seed, 150), hop_table)
+  expect team.dispatcher.gauge is some(gauge) and stops[count].is_at(gauge.now)
 }
 
 test "while the segment that's needed is late, the others fill the stockpile and then wait" {

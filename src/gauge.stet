@@ -1,4 +1,5 @@
 // Follows the history's clock and position, one spliced segment at a time.
+import ./deadline { Deadline }
 import ./diffusion { Diffusion }
 import ./lattice { Displacement, Site, side }
 import ./segments { Reading, Segment }
@@ -13,6 +14,7 @@ pub type Interval = Int where it >= 1
 pub type Gauge {
   pub readonly start: Site,
   pub readonly goal: Size,
+  pub readonly deadline: Deadline?,  // which may end the history before its goal
   pub readonly interval: Interval?,  // if the run is traced
   pub readonly now: Point,
   pub readonly diffusion: Diffusion,
@@ -37,11 +39,18 @@ pub spec fn Gauge.has_counted(self, segments: [Segment]) -> Bool {
   @counted.size == segments.size and every i, reading in @counted { reading.segment == segments[i] }
 }
 
-pub fn Gauge.new(start: Site, goal: Size, interval: Interval? = none) -> Gauge {
+pub fn Gauge.new(
+  start: Site,
+  goal: Size,
+  interval: Interval? = none,
+  deadline: Deadline? = none,
+) -> Gauge {
   now = Point { site: start }
   rows: List<Point> = if interval is none { [] } else { [now] }
-  Gauge { start, goal, interval, now, diffusion: Diffusion.new(goal), rows }
+  Gauge { start, goal, deadline, interval, now, diffusion: Diffusion.new(goal), rows }
 }
+
+pub fn Gauge.is_out_of_time(self) -> Bool { @deadline is some(deadline) and @now.clock >= deadline }
 
 // Keeps a reading until its segment is spliced, which it may never be.
 pub fn Gauge.keep(edit self, reading: Reading) {
@@ -54,13 +63,15 @@ pub fn Gauge.keep(edit self, reading: Reading) {
 
 // Counts the history's next segment.
 pub fn Gauge.advance(edit self, segment: Segment) {
-  require segment.order.site == @now.site
+  require segment.order.site == @now.site and not @is_out_of_time()
   claim @counted.size == old @counted.size + 1 and @counted[..old @counted.size] == old @counted
   claim @counted[old @counted.size].segment == segment and @now.site == segment.end
   claim @start == old @start and @goal == old @goal and @interval == old @interval
+  claim @deadline == old @deadline
 
   // The trace gets one row for every Nth segment and for the last, and none for any other.
-  claim if @interval is some(n) and (@counted.size % n == 0 or @counted.size == @goal) {
+  claim if @interval is some(n)
+      and (@counted.size % n == 0 or @counted.size == @goal or @is_out_of_time()) {
     @rows == old @rows + [@now]
   } else {
     @rows == old @rows
@@ -80,7 +91,8 @@ pub fn Gauge.advance(edit self, segment: Segment) {
   @now.site = segment.end
   @counted = proof_only(@counted + [reading])
   @diffusion.add(@now.moved)
-  if @interval is some(interval) and (@now.segments % interval == 0 or @now.segments == @goal) {
+  interval = @interval else return
+  if @now.segments % interval == 0 or @now.segments == @goal or @is_out_of_time() {
     @rows.push(@now)
   }
 }

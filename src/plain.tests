@@ -1,6 +1,7 @@
 // The plain version, which other tests compare with. It has no splicer, scheduler or stockpile, and
 // simulates each segment hop by hop, when the history needs it.
 import random
+import ./deadline { Deadline }
 import ./gauge { Point }
 import ./history { History, Totals }
 import ./hops { HopTable }
@@ -91,6 +92,15 @@ pub fn stops_from(
   }
 
   stops
+}
+
+// A time that's halfway through the history's `count`th segment.
+pub fn seconds_during(stops: [Stop], count: Int) -> F64 {
+  (stops[count - 1].seconds + stops[count].seconds) / 2.0
+}
+
+pub fn deadline_during(stops: [Stop], count: Int) -> Deadline {
+  deadline.parse("{seconds_during(stops, count)}") else panic("it's a time")
 }
 
 pub fn Stop.is_at(self, point: Point) -> Bool {

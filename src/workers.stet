@@ -7,6 +7,7 @@
 import cores
 import io
 import tasks { Notify }
+import ./deadline { Deadline }
 import ./dispatcher { Assignment, Dispatcher, Work }
 import ./gauge { Gauge }
 import ./history { History, Totals }
@@ -86,10 +87,11 @@ pub fn run(
   method: Method,
   take trace: Trace? = none,
 ) -> (History, Work, Walks, Gauge?) {
-  claim result.0.segment_count == dispatcher.goal
-  claim result.0.totals.all_visits() == dispatcher.goal * walker.length
+  claim has_ended(result.0, result.3, dispatcher.goal, dispatcher.gauge?.deadline)
+  claim result.0.totals.all_visits() == result.0.segment_count * walker.length
 
   goal = dispatcher.goal
+  deadline = dispatcher.gauge?.deadline
   has_foreman = dispatcher.crew.has_foreman()
   bells = List.filled_by(dispatcher.crew.workers, _ => Notify.new())
   with Desk = SharedDispatcher { dispatcher, trace }, Mail = bells.map(_ => Mailbox.new()) {
@@ -100,7 +102,11 @@ pub fn run(
 
     // No proof follows the threads themselves, so this checks that they've handed everything in.
     (history, work_done, walks, gauge) = Desk.outcome()
-    if history.segment_count != goal or history.totals.hop_count() != goal * walker.length {
+    if not has_ended(history, gauge, goal, deadline) {
+      panic("the history isn't as long as was asked for")
+    }
+
+    if history.totals.hop_count() != history.segment_count * walker.length {
       panic("the visits don't add up to the hops that were asked for")
     }
 
@@ -111,6 +117,15 @@ pub fn run(
     Desk.close_trace() catch e { quit_over(e) }
     (history, work_done, walks, gauge)
   }
+}
+
+// Whether the history has come to its goal, or to its deadline before that.
+fn has_ended(history: History, gauge: Gauge?, goal: Size, deadline: Deadline?) -> Bool {
+  if deadline is none { return history.segment_count == goal }
+  measured = gauge else return false
+  measured.deadline == deadline
+    and measured.now.segments == history.segment_count <= goal
+    and (history.segment_count == goal or measured.is_out_of_time())
 }
 
 // Failing would mean waiting for the other workers, whose segments can take a minute.

@@ -67,6 +67,21 @@ test "workers that race measure the plain version's history, and nothing else" {
   })
 }
 
+test "workers that race stop at the deadline, and deliver what they had begun" {
+  method = method_for(each(Way.all))
+  crew = Crew { workers: 3, batch_size: 8, foreman_batch_size: each(none, 6) }
+  expected = plain.history_from(0, 40, Walker.new(3, length), hop_table)
+  stops = plain.stops_from(0, count: 40, length, seed: 1, luck: 3, temperature: 650)
+  gauge = Gauge.new(0, 1 << 50, deadline: plain.deadline_during(stops, 40))
+  simulate(only: [], () => {
+    dispatcher = Dispatcher.new(0, 1 << 50, 32, crew, gauge)
+    walker = Walker.new(3, length, timed_stays)
+    (history, work, _, measured) = run(dispatcher, walker, hop_table, method)
+    expect history == expected and measured is some(found) and stops[40].is_at(found.now)
+    expect work.running == 0 and work.simulated == 40 + work.discarded + work.left_over
+  })
+}
+
 test "a lost receipt ends the run, and doesn't shorten the report" {
   var dispatcher = Dispatcher.new(0, 5, 0, Crew { workers: 1, batch_size: 1 }), tray = Tray {}
   var walker = Walker.new(3, 100)
