@@ -4,6 +4,7 @@
 import cli
 import cores
 import io
+import ./deadline
 import ./dispatcher { Dispatcher }
 import ./gauge { Gauge, Interval }
 import ./hops { HopTable }
@@ -23,32 +24,47 @@ type SegmentCount = Int where 1 <= it <= max_segments
 
 // Splices one long history of an ion hopping through a made-up material.
 data Options {
-  segments: SegmentCount = 10_000,  // how many segments to splice
-  hops: SegmentHops = 100_000,      // how many hops each segment has
-  start: Text = "aaa",              // the first site, from aaa to ppp
-  temperature: WarmKelvin = 300,    // in kelvins
-  seed: Int = 1,                    // chooses the material
-  luck: Int?,                       // chooses the ion's random draws (--seed's value by default)
-  workers: WorkerCount?,            // the most threads to use, if fewer than one for each core
-  stockpile: Size = 1024,           // the most segments that may be ordered ahead of need
-  top: Size = 8,                    // how many of the busiest sites to list
-  method: Way?,                     // how to walk the segments, if not the quickest way
-  verbose: Bool,                    // also report how the segments were walked
-  diffusion: Bool,                  // also report how fast the ion diffuses
-  trace: cli.File?,                 // write the ion's path to this file, as CSV
-  interval: Interval?,              // give the trace a row for every Nth segment (1 by default)
-} where segments <= Int.max_value() / hops, "--segments times --hops must be less than 2^63"
+  // how many segments to splice (10000 by default, unless there's --until)
+  segments: SegmentCount?,
+  // stop once the history's clock reads this, as in 2e-6, or at --segments if that's first
+  until: Text?,
+  hops: SegmentHops = 100_000,    // how many hops each segment has
+  start: Text = "aaa",            // the first site, from aaa to ppp
+  temperature: WarmKelvin = 300,  // in kelvins
+  seed: Int = 1,                  // chooses the material
+  luck: Int?,                     // chooses the ion's random draws (--seed's value by default)
+  workers: WorkerCount?,          // the most threads to use, if fewer than one for each core
+  stockpile: Size = 1024,         // the most segments that may be ordered ahead of need
+  top: Size = 8,                  // how many of the busiest sites to list
+  method: Way?,                   // how to walk the segments, if not the quickest way
+  verbose: Bool,                  // also report how the segments were walked
+  diffusion: Bool,                // also report how fast the ion diffuses
+  trace: cli.File?,               // write the ion's path to this file, as CSV
+  interval: Interval?,            // give the trace a row for every Nth segment (1 by default)
+}
+  where (segments else 1) <= Int.max_value() / hops,
+    "--segments times --hops must be less than 2^63"
 
 Options is cli.Cli {
-  start as "--start SITE", method as "--method", trace as "--trace FILE", interval as "--every N"
+  until as "--until SECONDS",
+  start as "--start SITE",
+  method as "--method",
+  trace as "--trace FILE",
+  interval as "--every N"
+}
+
+// The most segments that the history may have.
+fn Options.goal(self) -> SegmentCount {
+  @segments else if @until is none { 10_000 } else { min(max_segments, Int.max_value() / @hops) }
 }
 
 fn main() -> u8 {
-  // No history is reported unless its visits come to --segments times --hops.
-  claim before report.of_history(history, _) {
+  // No history is reported unless its visits come to its segments times --hops. Without --until, it
+  // has --segments of them.
+  claim before report.of_history(history, _, _) {
     any cli.read<Options>(_, _, _, _, _) returned asked {
-      history.segment_count == asked.segments
-        and history.totals.all_visits() == asked.segments * asked.hops
+      (asked.until is not none or history.segment_count == (asked.segments else 10_000))
+        and history.totals.all_visits() == history.segment_count * asked.hops
     }
   }
 
@@ -107,6 +123,11 @@ fn main() -> u8 {
   start = lattice.site_named(options.start)
     else return cli.report(cli.invalid("splice", "--start must be three letters from a to p"))
 
+  until = if options.until is some(text) { deadline.parse(text) } else { none }
+  if options.until is not none and until is none {
+    return cli.report(cli.invalid("splice", "--until must be a number of seconds above 0"))
+  }
+
   if options.method == :relays and options.hops < relay.shortest {
     return cli.report(cli.invalid("splice", "--method relays needs --hops of at least 128"))
   }
@@ -121,8 +142,9 @@ fn main() -> u8 {
 
   // More threads than cores would only queue for the dispatcher's lock.
   if options.workers is some(most) { cores.at_most(most) }
+  goal = options.goal()
   job = Job {
-    segments: options.segments,
+    segments: goal,
     hops: options.hops,
     stockpile: options.stockpile,
     workers: cores.count(),
@@ -132,15 +154,16 @@ fn main() -> u8 {
   hop_table = HopTable.new(crystal, options.temperature)
   way = options.method else timed_way(job, hop_table)
   Plan { method, crew } = Plan.new(way, job, hop_table)
-  is_measured = options.diffusion or options.trace is not none
+  is_measured = options.diffusion or options.trace is not none or until is not none
   interval = if options.trace is none { none } else { some(options.interval else 1) }
-  gauge = if is_measured { Gauge.new(start, options.segments, interval) } else { none }
-  dispatcher = Dispatcher.new(start, options.segments, options.stockpile, crew, gauge)
+  gauge = if is_measured { Gauge.new(start, goal, interval, until) } else { none }
+  dispatcher = Dispatcher.new(start, goal, options.stockpile, crew, gauge)
   timing = if is_measured { Stays.new(crystal, options.temperature) } else { none }
   walker = Walker.new(options.luck else options.seed, options.hops, timing)
   (history, work, walks, measured) = workers.run(dispatcher, walker, hop_table, method, trace_file)
 
-  var text = report.of_history(history, options.top)
+  clock = if until is none { none } else { measured?.now.clock }
+  var text = report.of_history(history, options.top, clock)
   if options.diffusion and measured is some(found) {
     text += report.of_diffusion(found.diffusion, stays.seconds(found.now.clock))
   }

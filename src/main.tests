@@ -1,4 +1,5 @@
 // These tests run the real main on a simulated machine.
+import printf
 import server/scenarios { CommandResult, run_command }
 import ./cages
 import ./diffusion { Diffusion }
@@ -174,6 +175,53 @@ test "the trace is the plain version's, and the same with any workers, stockpile
   })
 }
 
+type SmallCount = Int where 1 <= it <= 90
+
+test "--until gives the report and trace of as many --segments as it takes, and the time" (
+  luck: Int,
+  timely: SmallCount,
+  limit: SmallCount?,
+  interval: SmallInterval,
+  workers: FewWorkers,
+  stockpile: u8,
+  way: Way,
+) with scenarios {
+  stops = plain.stops_from(0, timely, length: 129, seed: 1, luck, temperature: 2000)
+  count = min(timely, limit else timely)
+  until = "--until {plain.seconds_during(stops, timely)}"
+  segments = if limit is some(number) { "--segments {number}" } else { "" }
+  job = "--hops 129 --temperature 2000 --luck {luck} --diffusion --every {interval}"
+  crew = "--workers {workers} --stockpile {stockpile} --method {way.name}"
+  time = "  time                   {printf.format_double(stops[count].seconds, 'e', 3)} s\n"
+  with_tool(() => {
+    counted = run_command("{job} --trace counted.csv --segments {count} --workers 1")
+    timed = run_command("{job} --trace timed.csv {until} {segments} {crew}")
+    expect timed.exit_code == 0 and timed.stderr == ""
+    expect timed.stdout.cut_text("Work").0
+      == counted.stdout.cut_text("Work").0.replace("Distance\n", "{time}Distance\n")
+    expect scenarios.read_file("timed.csv") == scenarios.read_file("counted.csv")
+  })
+}
+
+test "--until alone is only limited by the most --segments that would be accepted" {
+  (hops, most) =
+    each((1, 1 << 50), (8191, 1 << 50), (8192, (1 << 50) - 1), ((1 << 32) - 1, 1 << 31))
+  options = Options {
+    segments: none,
+    until: "1",
+    hops,
+    luck: none,
+    workers: none,
+    method: none,
+    verbose: false,
+    diffusion: false,
+    trace: none,
+    interval: none,
+  }
+
+  expect options.goal() == most
+}
+
 test "a trace that can't be created ends the run before it starts" with scenarios {
   message = "splice: the trace can't be written: \"missing/path.csv\": no such file or folder\n"
   with_tool(() => {
@@ -200,7 +248,14 @@ test "a disk that fills up ends the run, with one message and no report" with sc
 }
 
 test "a run with a bad option leaves the trace's file alone" with scenarios {
-  bad = each("--every 0", "--start abq", "--method relays --hops 127", "--temperature 229", "--odd")
+  bad = each(
+    "--every 0",
+    "--start abq",
+    "--method relays --hops 127",
+    "--temperature 229",
+    "--odd",
+    "--until 0",
+  )
   with_tool(() => {
     scenarios.write_file("old.csv", "precious")
     expect run_command("--trace old.csv {bad}").exit_code == 2
@@ -239,6 +294,15 @@ test "options that make no sense are refused" with scenarios {
     ("--diffusion --every 10", "--every needs --trace"),
     ("--every 1", "--every needs --trace"),
     ("--trace path.csv --every 0", "--every must be at least 1"),
+    ("--until 0", "--until must be a number of seconds above 0"),
+    ("--until -1", "--until must be a number of seconds above 0"),
+    ("--until nan", "--until must be a number of seconds above 0"),
+    ("--until 1ms", "--until must be a number of seconds above 0"),
+    ("--until inf --segments 5", "--until must be a number of seconds above 0"),
+    (
+      "--until 1 --segments 4294967296 --hops 2147483648",
+      "--segments times --hops must be less than 2^63",
+    ),
     ("--temperature 0", "--temperature must be at least 230"),
     ("--segments 4294967296 --hops 2147483648", "--segments times --hops must be less than 2^63"),
   )

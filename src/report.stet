@@ -6,10 +6,11 @@ import ./history { History }
 import ./lattice { site_count }
 import ./material { hop_nanometers }
 import ./plan { Way }
+import ./stays { Ticks }
 import ./walker { Walks }
 
-// Lists at most `top` of the busiest sites.
-pub fn of_history(history: History, top: Size) -> Text {
+// Lists at most `top` of the busiest sites, and gives the history's time if there's a `clock`.
+pub fn of_history(history: History, top: Size, clock: Ticks? = none) -> Text {
   busiest = history.totals.busiest_sites()
   hop_count = history.totals.hop_count()
   [x, y, z] = history.displacement()
@@ -18,6 +19,7 @@ pub fn of_history(history: History, top: Size) -> Text {
   var text = "History from {lattice.name(history.start)} to {lattice.name(history.end)}\n"
   text += row("segments", history.segment_count.with_commas())
   text += row("hops", hop_count.with_commas())
+  if clock is some(ticks) { text += row("time", figure(stays.seconds(ticks)), "s") }
   text += "Distance\n"
   text += row("along the path", nanometers(F64(hop_count)), "nm")
   text += row("start to end", nanometers(straight_hops), "nm")

@@ -1,0 +1,157 @@
+#!/bin/sh
+# Runs the built program, $PROGRAM, with --until. On the owner's examples, one worker has to print the
+# very report that's given, and four have to report the same but for their work.
+set -eu
+
+export STET_CORES=4
+
+check() {
+  cat > expected
+  "$PROGRAM" "$@" --workers 1 > report
+  diff expected report
+
+  sed '/^Work/,$d' expected > history
+  "$PROGRAM" "$@" --workers 4 > report
+  sed '/^Work/,$d' report | diff history -
+}
+
+# A millisecond of the usual run.
+check --until 0.001 --top 3 <<END
+History from aaa to oka
+  segments                   2,546
+  hops                 254,600,000
+  time                   1.000e-03 s
+Distance
+  along the path      76,380,000.0 nm
+  start to end                 3.1 nm
+Visits
+  sites visited                624 of 4,096
+  hag                    3,358,435 (1.3%)
+  hbg                    3,303,971 (1.3%)
+  hah                    2,976,655 (1.2%)
+Work, in segments, by 1 worker
+  simulated                  2,546
+  unused                         0 (0.0%)
+    discarded                    0
+    left over                    0
+  most stockpiled                0 of 1,024
+END
+
+# The usual 10,000 segments are no limit.
+check --until 2e-6 --temperature 1000 --hops 1000 --top 2 <<END
+History from aaa to ben
+  segments                  13,675
+  hops                  13,675,000
+  time                   2.000e-06 s
+Distance
+  along the path       4,102,500.0 nm
+  start to end               334.1 nm
+Visits
+  sites visited              4,096 of 4,096
+  kmi                        5,308 (0.0%)
+  dnj                        5,069 (0.0%)
+Work, in segments, by 1 worker
+  simulated                 13,675
+  unused                         0 (0.0%)
+    discarded                    0
+    left over                    0
+  most stockpiled                0 of 1,024
+END
+
+# The time comes before --segments.
+check --until 1.5E-6 --segments 5000 --hops 2001 --temperature 450 --seed 7 --luck 0 \
+  --start hip --top 3 --method relays <<END
+History from hip to clb
+  segments                     874
+  hops                   1,748,874
+  time                   1.501e-06 s
+Distance
+  along the path         524,662.2 nm
+  start to end                 5.7 nm
+Visits
+  sites visited                560 of 4,096
+  imh                       12,986 (0.7%)
+  omj                       12,903 (0.7%)
+  img                       11,743 (0.7%)
+Work, in segments, by 1 worker
+  simulated                    874
+  unused                         0 (0.0%)
+    discarded                    0
+    left over                    0
+  most stockpiled                0 of 1,024
+END
+
+# --segments comes first.
+check --until 1e300 --segments 50 --top 1 <<END
+History from aaa to lpa
+  segments                      50
+  hops                   5,000,000
+  time                   2.141e-05 s
+Distance
+  along the path       1,500,000.0 nm
+  start to end                 1.5 nm
+Visits
+  sites visited                 40 of 4,096
+  lbb                      486,893 (9.7%)
+Work, in segments, by 1 worker
+  simulated                     50
+  unused                         0 (0.0%)
+    discarded                    0
+    left over                    0
+  most stockpiled                0 of 1,024
+END
+
+# There's always one segment.
+check --until 1e-30 --hops 10 --top 2 <<END
+History from aaa to bba
+  segments                       1
+  hops                          10
+  time                   5.341e-11 s
+Distance
+  along the path               3.0 nm
+  start to end                 0.4 nm
+Visits
+  sites visited                  6 of 4,096
+  aaa                            2 (20.0%)
+  aab                            2 (20.0%)
+Work, in segments, by 1 worker
+  simulated                      1
+  unused                         0 (0.0%)
+    discarded                    0
+    left over                    0
+  most stockpiled                0 of 1,024
+END
+
+# This allows more threads than the machine has cores, so that they're interrupted at odd moments.
+export STET_CORES=256
+
+# However the work is shared, the trace's last row is the first to reach the time, and the run is
+# the one that so many --segments give.
+compare() {
+  seconds=$1
+  job="$2 --top 4096 --diffusion --trace path.csv"
+  "$PROGRAM" $job --until "$seconds" --workers 1 > report
+  sed '/^Work/,$d' report > expected
+  mv path.csv expected.csv
+  tail -n 2 expected.csv | LC_ALL=C awk -F , -v seconds="$seconds" '
+    ($2 >= seconds + 0) != (NR == 2) { print "it ended at the wrong segment: " $0; exit 1 }'
+
+  "$PROGRAM" $job --segments "$(tail -n 1 expected.csv | cut -d , -f 1)" --workers 4 > report
+  sed '4d' expected > untimed
+  sed '/^Work/,$d' report | diff untimed -
+  cmp expected.csv path.csv
+
+  for workers in 2 12; do
+    for stockpile in 0 16 100000; do
+      "$PROGRAM" $job --until "$seconds" --workers $workers --stockpile $stockpile > report
+      sed '/^Work/,$d' report | diff expected -
+      cmp expected.csv path.csv
+    done
+  done
+}
+
+compare 1e-4 '--temperature 400 --hops 20000 --method relays'
+compare 3e-8 '--temperature 2000 --hops 101 --method single'
+compare 1e-5 '--temperature 700 --hops 10001 --method packs'
+compare 3e-7 '--temperature 900 --hops 301 --method packs'
+compare 1e-5 '--temperature 330 --hops 999 --method swarms'
