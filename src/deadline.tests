@@ -1,3 +1,4 @@
+import ./material { Material }
 import ./plain
 import ./stays
 
@@ -55,4 +56,20 @@ test "a time that's shorter than a tick is still above 0" {
 
 test "a time that's too long to count is never reached" {
   expect parse(each("2e13", "1e300", "1e999", "1e99999999999999999999")) == never_reached
+}
+
+test "the segments that are left are counted whole, up to a limit" {
+  (clock, left) = each((0, 8), (69, 4), (70, 3), (99, 1), (100, 0), (500, 0))
+  expect Deadline { time: 100, pace: 10 }.segments_left(clock, most: 8) == left
+  expect Deadline { time: never_reached, pace: 1 }.segments_left(clock, most: 1 << 50) == 1 << 50
+}
+
+// A hot ion sees the whole crystal. A cold one only sees its cage, where a hop takes from 0.6 to
+// 2.4 times the usual stay.
+test "a history is about as long as its deadline guesses" {
+  (temperature, fewest, most) = each((230, 120, 480), (1000, 196, 204))
+  stops = plain.stops_from(0, count: 200, length: 500, seed: 1, luck: 1, temperature)
+  time = parse("{stops[200].seconds}") else panic("it's a time")
+  deadline = Deadline.new(time, Stays.new(Material.new(1), temperature), hops: 500)
+  expect fewest <= deadline.segments_left(clock: 0, most: 1 << 50) <= most
 }

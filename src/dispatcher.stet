@@ -176,6 +176,10 @@ pub fn Dispatcher.trade(edit self, edit tray: Tray, is_busy: Bool = false) -> As
   @receive(edit tray)
   @scheduler.extend_route(@splicer)
   @splice_all()
+  if @gauge is some(gauge) and gauge.deadline is not none {
+    @scheduler.revise_goal(gauge.likely_length(), @splicer)
+  }
+
   @hand_orders(edit tray, is_busy)
 
   // This comes last, so that what was discarded leaves the shelf before its replacement arrives.

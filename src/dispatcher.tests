@@ -130,6 +130,7 @@ test "the deadline or the goal ends the history, whichever comes first and whoev
   seed: Int,
   goal: SmallCount,
   timely: SmallCount,
+  guess: SmallCount,
   workers: Few,
   capacity: SmallCapacity,
   batch_size: Few,
@@ -139,7 +140,7 @@ test "the deadline or the goal ends the history, whichever comes first and whoev
   stops = plain.stops_from(0, timely, length: 150, seed: 1, luck: seed, temperature: 650)
   crew = Crew { workers, batch_size, foreman_batch_size }
   walker = Walker.new(seed, 150, timed_stays)
-  var team = Team.new(goal, capacity, crew, walker, plain.deadline_during(stops, timely))
+  var team = Team.new(goal, capacity, crew, walker, plain.deadline_during(stops, timely, guess))
   var rng = random.new(luck)
   team.wake()
   while not team.running.is_empty() { team.finish(rng.below(team.running.size)) }
@@ -161,6 +162,29 @@ test "nothing is ordered beyond the goal" {
   var team = Team.new(goal: 3, capacity: 10, one_at_a_time(8), Walker.new(1, 20))
   team.wake()
   expect team.running.size == 3
+}
+
+test "nor beyond a deadline that's as far off as it seems" {
+  stops = plain.stops_from(0, count: 3, length: 20, seed: 1, luck: 1, temperature: 650)
+  deadline = plain.deadline_during(stops, 3, guess: 3)
+  var team = Team.new(1 << 50, 10, one_at_a_time(8), Walker.new(1, 20, timed_stays), deadline)
+  team.wake()
+  expect team.running.size == 3
+}
+
+// One worker would need 1,000 rounds.
+test "workers stay useful when a deadline is further off or nearer than it seemed" {
+  stops = plain.stops_from(0, count: 1000, length: 10, seed: 1, luck: 1, temperature: 650)
+  deadline = plain.deadline_during(stops, 1000, guess: each(250, 4000))
+  var team = Team.new(1 << 50, 64, one_at_a_time(8), Walker.new(1, 10, timed_stays), deadline)
+  var rounds = 0
+  team.wake()
+  while not team.dispatcher.is_done() {
+    for _ in 0..team.running.size { team.finish(0) }
+    rounds += 1
+  }
+
+  expect rounds < 250 and team.dispatcher.history.segment_count == 1000
 }
 
 // Segments take equal times here, so one worker would need 4,000 rounds.

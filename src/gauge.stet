@@ -50,7 +50,15 @@ pub fn Gauge.new(
   Gauge { start, goal, deadline, interval, now, diffusion: Diffusion.new(goal), rows }
 }
 
-pub fn Gauge.is_out_of_time(self) -> Bool { @deadline is some(deadline) and @now.clock >= deadline }
+pub fn Gauge.is_out_of_time(self) -> Bool {
+  @deadline is some(deadline) and @now.clock >= deadline.time
+}
+
+// About how many segments the history will have.
+pub fn Gauge.likely_length(self) -> Size {
+  deadline = @deadline else return @goal
+  @now.segments + deadline.segments_left(@now.clock, most: @goal - @now.segments)
+}
 
 // Keeps a reading until its segment is spliced, which it may never be.
 pub fn Gauge.keep(edit self, reading: Reading) {

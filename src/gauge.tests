@@ -60,9 +60,9 @@ test "there's a row for the start, for every Nth segment, and for the last, once
 }
 
 test "time is up once the clock reads the deadline, and that segment gets a row, once" {
-  (deadline, expected): (Int, List<Int>) =
+  (time, expected): (Int, List<Int>) =
     each((1, [0, 1]), (29, [0, 2, 3]), (30, [0, 2, 3]), (31, [0, 2, 4]))
-  var gauge = Gauge.new(start: 0, goal: 6, interval: 2, deadline)
+  var gauge = Gauge.new(start: 0, goal: 6, interval: 2, Deadline { time, pace: 10 })
   while not gauge.is_out_of_time() {
     next = reading(gauge.now.segments, worker: 0, slot: 0, laps: 0, ticks: 10)
     gauge.keep(next)

@@ -4,7 +4,7 @@
 import cli
 import cores
 import io
-import ./deadline
+import ./deadline { Deadline }
 import ./dispatcher { Dispatcher }
 import ./gauge { Gauge, Interval }
 import ./hops { HopTable }
@@ -140,25 +140,28 @@ fn main() -> u8 {
     return io.report(1, "splice: the trace can't be written: {e}")
   }
 
+  crystal = Material.new(options.seed)
+  hop_table = HopTable.new(crystal, options.temperature)
+  is_measured = options.diffusion or options.trace is not none or until is not none
+  timing = if is_measured { Stays.new(crystal, options.temperature) } else { none }
+  goal = options.goal()
+  interval = if options.trace is none { none } else { some(options.interval else 1) }
+  gauge = timing.map(known => {
+    Gauge.new(start, goal, interval, until.map(time => Deadline.new(time, known, options.hops)))
+  })
+
   // More threads than cores would only queue for the dispatcher's lock.
   if options.workers is some(most) { cores.at_most(most) }
-  goal = options.goal()
   job = Job {
-    segments: goal,
+    segments: gauge?.likely_length() else goal,
     hops: options.hops,
     stockpile: options.stockpile,
     workers: cores.count(),
   }
 
-  crystal = Material.new(options.seed)
-  hop_table = HopTable.new(crystal, options.temperature)
   way = options.method else timed_way(job, hop_table)
   Plan { method, crew } = Plan.new(way, job, hop_table)
-  is_measured = options.diffusion or options.trace is not none or until is not none
-  interval = if options.trace is none { none } else { some(options.interval else 1) }
-  gauge = if is_measured { Gauge.new(start, goal, interval, until) } else { none }
   dispatcher = Dispatcher.new(start, goal, options.stockpile, crew, gauge)
-  timing = if is_measured { Stays.new(crystal, options.temperature) } else { none }
   walker = Walker.new(options.luck else options.seed, options.hops, timing)
   (history, work, walks, measured) = workers.run(dispatcher, walker, hop_table, method, trace_file)
 

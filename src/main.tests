@@ -203,6 +203,15 @@ test "--until gives the report and trace of as many --segments as it takes, and 
   })
 }
 
+// In packs, each of those segments would have 15 others beside it, and take several times as long.
+test "a time that takes only a few segments is planned as they would be" with scenarios {
+  with_tool(() => {
+    outcome = run_command("--until 1e-8 --temperature 1000 --hops 20000 --verbose")
+    expect outcome.stdout.contains("  segments                       4\n")
+    expect walked(outcome.stdout, :packs) == 0 and walked(outcome.stdout, :single) < 40
+  })
+}
+
 test "--until alone is only limited by the most --segments that would be accepted" {
   (hops, most) =
     each((1, 1 << 50), (8191, 1 << 50), (8192, (1 << 50) - 1), ((1 << 32) - 1, 1 << 31))

@@ -99,8 +99,10 @@ pub fn seconds_during(stops: [Stop], count: Int) -> F64 {
   (stops[count - 1].seconds + stops[count].seconds) / 2.0
 }
 
-pub fn deadline_during(stops: [Stop], count: Int) -> Deadline {
-  deadline.parse("{seconds_during(stops, count)}") else panic("it's a time")
+// At its pace, it would take about `guess` segments.
+pub fn deadline_during(stops: [Stop], count: Int, guess: Int) -> Deadline {
+  time = deadline.parse("{seconds_during(stops, count)}") else panic("it's a time")
+  Deadline { time, pace: time / guess + 1 }
 }
 
 pub fn Stop.is_at(self, point: Point) -> Bool {

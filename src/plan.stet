@@ -20,7 +20,7 @@ pub table Way | label: Str {
 
 pub data Plan { method: Method, crew: Crew }
 
-// What a plan depends on, besides the material.
+// What a plan depends on, besides the material. With a deadline, `segments` is a guess.
 pub data Job { segments: Int, hops: Int, stockpile: Size, workers: Int }
 
 // A shorter history is over before a trial could pay for itself.

@@ -88,7 +88,7 @@ fn Ring.pick(self, edit rng: random.Rng) -> Site? {
 }
 
 // An imagined history, which goes on from the route's end.
-type Forecast { serial: Int, age: Size = 0, site: Site, steps_left: Size }
+type Forecast { serial: Int, age: Size = 0, site: Site, steps_left: Int }
 
 pub type Scheduler {
   crew: Crew,
@@ -98,11 +98,12 @@ pub type Scheduler {
   notes: List<SiteNotes> = List.filled(site_count, SiteNotes {}),
   orders: Int = 0,
   route_end: Site,
-  unrouted: Size,                  // how many segments the history needs after the route
-  sure: Deque<Order> = Deque(),    // on the route, and not in the stockpile when it got there
-  used: Deque<Site> = Deque(),     // where the route has lately used up a segment
+  goal: Size,  // how many segments the history is expected to have
+  unrouted: Int,  // how many of those come after the route, which may have gone past them
+  sure: Deque<Order> = Deque(),  // on the route, and not in the stockpile when it got there
+  used: Deque<Site> = Deque(),  // where the route has lately used up a segment
   stocked: Deque<Site> = Deque(),  // has every site with a segment that's off the route
-  hunches: Int = 0,                // how many orders have been guesses since the route last grew
+  hunches: Int = 0,  // how many orders have been guesses since the route last grew
   forecast: Forecast,
   moves: Ring = Ring {},  // the bits that differed between a start and its end
   roaming: Int = 0,       // the share of recent segments that left their cages
@@ -127,6 +128,7 @@ pub fn Scheduler.new(start: Site, goal: Size, capacity: Size, crew: Crew) -> Sch
     most_sure: crew.most_sure(),
     most_used: crew.most_used(),
     route_end: start,
+    goal,
     unrouted: goal,
     forecast,
   }
@@ -180,6 +182,16 @@ pub fn Scheduler.extend_route(edit self, splicer: Splicer) {
   }
 }
 
+// A deadline makes the history's length a guess, which gets better as it goes. The history may have
+// passed the last one, and then the route has to catch up before anything more is ordered.
+pub fn Scheduler.revise_goal(edit self, goal: Size, splicer: Splicer) {
+  has_stopped = @unrouted <= 0
+  @unrouted += goal - @goal
+  @forecast.steps_left += goal - @goal
+  @goal = goal
+  if has_stopped { @extend_route(splicer) }
+}
+
 // `room` is how many more orders the stockpile has room for.
 pub fn Scheduler.advise(edit self, splicer: Splicer, room: Int) -> Advice? {
   // Finding the route's next step comes first, unless the history is far behind.
@@ -195,7 +207,7 @@ pub fn Scheduler.advise(edit self, splicer: Splicer, room: Int) -> Advice? {
   if @roaming < @crew.most_roaming() { return @keep_ahead(try @foresee(splicer, only_kept: true)) }
 
   // One that roams could be anywhere, so each site needs a few ends to be known.
-  if @unrouted == 0 or @hunches >= most_hunches * @crew.lanes() { return none }
+  if @unrouted <= 0 or @hunches >= most_hunches * @crew.lanes() { return none }
   @hunches += 1
   site = @used.pop_front() else try @foresee(splicer, only_kept: false)
 

@@ -15,7 +15,7 @@ pub fn seconds(ticks: Ticks) -> F64 { F64(ticks) / ticks_per_second }
 
 // A tally's worth of these fits in an Int.
 const longest_stay = 1 << 52
-type Stay = Int where 1 <= it <= longest_stay
+pub type Stay = Int where 1 <= it <= longest_stay
 
 pub type Stays { by_place: List<Stay> } where by_place.size == site_count
 
@@ -27,6 +27,13 @@ pub fn Stays.new(crystal: Material, temperature: WarmKelvin) -> Stays {
   }
 
   Stays { by_place }
+}
+
+// What a hop takes on average, in the long run. The ion visits each site in proportion to the sum
+// of that site's rates, so this is the harmonic mean.
+pub fn Stays.usual(self) -> Stay {
+  mean = F64(site_count) / @by_place.sum(stay => 1.0 / F64(stay))
+  mean.round().to_int(1, longest_stay) else panic("a mean lies among its stays")
 }
 
 // The contents count where the hops landed. They left the same sites, but for the first and last.

@@ -72,7 +72,7 @@ test "workers that race stop at the deadline, and deliver what they had begun" {
   crew = Crew { workers: 3, batch_size: 8, foreman_batch_size: each(none, 6) }
   expected = plain.history_from(0, 40, Walker.new(3, length), hop_table)
   stops = plain.stops_from(0, count: 40, length, seed: 1, luck: 3, temperature: 650)
-  gauge = Gauge.new(0, 1 << 50, deadline: plain.deadline_during(stops, 40))
+  gauge = Gauge.new(0, 1 << 50, deadline: plain.deadline_during(stops, 40, guess: each(10, 1000)))
   simulate(only: [], () => {
     dispatcher = Dispatcher.new(0, 1 << 50, 32, crew, gauge)
     walker = Walker.new(3, length, timed_stays)
