@@ -80,6 +80,15 @@ pub fn Dispatcher.new(
 }
 
 pub fn Dispatcher.is_done(self) -> Bool {
+  // Only a deadline that the spliced segments' time has reached can end the history early.
+  claim if @gauge is some(gauge) and gauge.deadline is some(deadline) {
+    result
+      == (@splicer.spliced.size == @goal
+        or gauge.clock_after(@splicer.spliced.size) >= deadline.time)
+  } else {
+    result == (@splicer.spliced.size == @goal)
+  }
+
   @history.segment_count == @goal or (@gauge is some(gauge) and gauge.is_out_of_time())
 }
 
@@ -193,6 +202,7 @@ fn Dispatcher.receive(edit self, edit tray: Tray) {
   }
 
   claim @has_booked(tray, old self, old tray) and not tray.has_results()
+  claim @is_done() == (old self).is_done()
 
   while tray.finished.pop() is some(segment) {
     @scheduler.learn(segment.order, segment.end)
@@ -223,6 +233,8 @@ fn Dispatcher.splice_all(edit self) {
   }
 
   while not @is_done() {
+    invariant @ordered == @history.segment_count + @splicer.held + @scouting + @discarded
+
     segment = @splicer.splice() else return
     @history.append(segment)
     if edit @gauge is some(gauge) { gauge.advance(segment) }

@@ -34,6 +34,15 @@ pub type Gauge {
         - lattice.coordinates(@start)[axis]
   }
 
+  // No segment is counted once the clock has reached the deadline.
+  claim if @deadline is some(deadline) {
+    every count in 0..@counted.size { @clock_after(count) < deadline.time }
+  }
+
+pub spec fn Gauge.clock_after(self, count: Int) -> Int {
+  @counted[..count].sum(reading => reading.ticks)
+}
+
 // Whether it has counted just these segments, in this order.
 pub spec fn Gauge.has_counted(self, segments: [Segment]) -> Bool {
   @counted.size == segments.size and every i, reading in @counted { reading.segment == segments[i] }
@@ -71,7 +80,8 @@ pub fn Gauge.keep(edit self, reading: Reading) {
 
 // Counts the history's next segment.
 pub fn Gauge.advance(edit self, segment: Segment) {
-  require segment.order.site == @now.site and not @is_out_of_time()
+  require segment.order.site == @now.site
+  proved require not @is_out_of_time()
   claim @counted.size == old @counted.size + 1 and @counted[..old @counted.size] == old @counted
   claim @counted[old @counted.size].segment == segment and @now.site == segment.end
   claim @start == old @start and @goal == old @goal and @interval == old @interval

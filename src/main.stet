@@ -55,6 +55,13 @@ Options is cli.Cli {
 
 // The most segments that the history may have.
 fn Options.goal(self) -> SegmentCount {
+  claim if @segments is some(count) { result == count }
+
+  // --until alone allows as many as --segments would.
+  claim if @segments is none and @until is not none {
+    result * @hops < 1 << 63 and (result == 1 << 50 or (result + 1) * @hops >= 1 << 63)
+  }
+
   @segments else if @until is none { 10_000 } else { min(max_segments, Int.max_value() / @hops) }
 }
 
@@ -65,6 +72,29 @@ fn main() -> u8 {
     any cli.read<Options>(_, _, _, _, _) returned asked {
       (asked.until is not none or history.segment_count == (asked.segments else 10_000))
         and history.totals.all_visits() == history.segment_count * asked.hops
+    }
+  }
+
+  // With --until, the history lasts at least that long unless it has as many segments as it may,
+  // and wouldn't without its last. The report is given its time.
+  claim before report.of_history(history, _, clock) {
+    any cli.read<Options>(_, _, _, _, _) returned asked {
+      if asked.until is some(text) {
+        any deadline.parse(parsed) returned some(time) {
+          any workers.run returned (_, _, _, some(gauge)) {
+            count = history.segment_count
+            parsed == text
+              and count == gauge.counted.size
+              and 1 <= count <= asked.goal()
+              and (gauge.clock_after(count) >= time or count == asked.goal())
+              and gauge.clock_after(count - 1) < time
+              and clock is some(ticks)
+              and ticks == gauge.clock_after(count)
+          }
+        }
+      } else {
+        clock is none
+      }
     }
   }
 
