@@ -59,8 +59,6 @@ proof fn leg_goes_on(
   spec to = place_for(home, home + path.size + 1, state)
   claim is_leg(home, first, path + [paths.hop_to(to)], state, next_odd, next_even)
 
-  state_facts(last, state)
-
   // This is why a swarm can't jump: its states only ever move to a neighboring spot.
   paths.near_spots_are_neighbors(from, to)
   paths.joins(place_for(home, home, first), path, from, [paths.hop_to(to)], to)
@@ -97,12 +95,6 @@ proof fn packs_one_more(
   claim packs(next, path + [hop], place_for(home, parity, 0), total + Int(is_counted))
 
   prove paths.landing(hop) == place_for(home, landed, state)
-}
-
-proof fn state_facts(last: u32, state: u32) {
-  require may_follow(last, state)
-  claim last / 8 % 2 == state / 8 % 2 or last / 16 % 2 == state / 16 % 2
-  claim one_visit(state) == [1, 0x100, 0x1_0000, 0x100_0000][Int(state) / 8 % 4]
 }
 
 spec fn are_legs(
@@ -256,6 +248,8 @@ proof fn legs_end(
       counts[1][wing][k],
     )
     prove before.place(member) == place_for(before.home, before.home, before.states[wing][k])
+
+    // The new leg starts where the member's path so far ended, so the two make one path.
     paths.joins(start, before.path(member), before.place(member), legs[member], after.place(member))
   }
 }
