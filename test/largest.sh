@@ -22,3 +22,12 @@ visits=$(tr -d , < report | awk '$1 ~ /^[a-p][a-p][a-p]$/ { sum += $2 } END { pr
   --diffusion --trace path.csv --every 9223372036854775807 > report
 grep -q 'time  *5.585e-02 s$' report
 [ "$(sed 1,2d path.csv)" = 1,5.58522719e-02,pbl,0.3,0.3,0.3 ]
+
+# A time that's too short for a float still gets that segment whole, and no other is simulated.
+"$PROGRAM" --until 1e-999 --hops 4294967295 --temperature 230 --seed 38889 --start oak > report
+grep -q 'time  *5.585e-02 s$' report
+grep -q 'simulated  *1$' report
+
+# A time that's too long for one is never reached.
+"$PROGRAM" --until 1e999 --segments 20000 --hops 1 --stockpile 72057594037927936 > report
+grep -q 'segments  *20,000$' report
