@@ -5,6 +5,7 @@ Makes one very long history of an ion hopping through a made-up material, on all
     tmp/splice --top 3
     tmp/splice --temperature 400 --start hip --segments 2000 --stockpile 64
     tmp/splice --seed 7 --luck 2
+    tmp/splice --until 0.001 --temperature 600
     tmp/splice --diffusion --trace path.csv --every 10
     tmp/splice --help
 
@@ -36,6 +37,20 @@ Two things can mislead a study.
 
 ## Measuring
 Each hop takes the mean stay at the site that it leaves, which is 1 over the sum of that site's six rates. A rate is 10^13 × exp(−barrier / kT) per second. Nothing is drawn for the clock, so measuring never changes the history. For one seed and luck, what's measured is the same, byte for byte, with any workers, stockpile and method.
+
+### Running until a given time
+`--until SECONDS` ends the history with the first segment at whose end the clock reads SECONDS or more. That segment is kept whole, so there's always at least one, and the history may last up to a segment longer than was asked. The report gains the history's time. With `--until 0.001`, it begins:
+
+    History from aaa to oka
+      segments                   2,546
+      hops                 254,600,000
+      time                   1.000e-03 s
+
+SECONDS is a decimal number above 0, such as `0.001`, `2e-6` or `1.5E-6`, with no unit. The clock is right to one part in ten million, and a segment that ends closer than that to SECONDS may count either way.
+
+With `--segments` too, whichever comes first ends the history, and the time shows which did. Without it, the usual 10,000 doesn't apply, and the only limit is the most that `--segments` would accept with that `--hops`. So mind the scale: a millisecond is 635 of the usual segments at 230 K, and 68,373 at 1,000 K.
+
+The history, the parts that `--diffusion` adds and the trace are those that `--segments` gives for the same count.
 
 ### How fast the ion diffuses
 `--diffusion` adds two parts to the report, between Visits and Work. For the run above, they are:
@@ -69,8 +84,10 @@ Short windows mostly measure rattling in a cage, which reads eight times too hig
 What was in FILE is replaced as the run starts, unless an option is bad. FILE may be a pipe, but not a file that the report is redirected to, since the report would overwrite the first rows. If it's slow, the run waits for it. If it can't be created or written, the run ends at once, with exit code 1 and no report, and the rows that were written stay.
 
 ### What they cost
-With segments of 100,000 hops, neither costs enough to measure. With shorter ones, on four cores:
-- Either option adds about 10% at 1,000 hops, and 30 to 60% at 30.
+A run with `--until` takes about as long as the same history with `--diffusion`, or up to 10% longer if its segments have only a few hops. It plans its work by a guess at how many segments the time needs, which it revises as it goes.
+
+With segments of 100,000 hops, none of the three costs enough to measure. With shorter ones, on four cores:
+- Measuring adds about 10% at 1,000 hops, and 30 to 60% at 30.
 - Each row of a trace takes about 40 bytes and 0.2 µs, during which no other segment is spliced. A million segments of 1,000 hops at 300 K took 0.18 s unmeasured, and 0.42 s with a row for each, against 3 s on one worker. Below about 100 hops, such a trace leaves little to gain from more workers, so raise `--every`.
 - Memory still levels off. Each stockpiled segment takes about 100 bytes more.
 
@@ -122,6 +139,7 @@ The proofs are about calls that return. They don't rule out a panic, or a run th
 
 **Measuring** (src/gauge.stet, src/dispatcher.stet, src/walker.stet and src/main.stet). A worker sends a *reading* of each segment's time and laps to a *gauge*, which follows the history.
 - The gauge counts a reading of each spliced segment once, in order, and of no other. Its site is the history's end, and its clock and position are the sums of those readings. That a reading has its segment's true time and laps is only tested.
+- With `--until`, a reported history has at least one segment, and its clock was short of the time before its last. The clock has reached the time, unless the history has as many segments as `--segments` gives, or would accept if it's left out, and it never has more. That's the clock that the report is given. Turning SECONDS into a time on that clock is only tested.
 - The gauge makes one row after every Nth segment and the last, and none after any other. That N is `--every`, and that the rows reach FILE, is only tested.
 - A run that refuses an option doesn't create the trace, and only the trace's code touches any file. A traced run simulates nothing until its file has been created.
 
@@ -135,7 +153,7 @@ The proofs are about calls that return. They don't rule out a panic, or a run th
 
 ## What's checked as it runs
 Only a bug could fail one of these, and that would end the run with no report.
-- The history has `--segments` segments, and its visits come to that times `--hops`. It's proved that no history is reported without this check.
+- The threads have finished the history: it has `--segments` segments, or has come to the end that `--until` sets. Its visits come to its segments times `--hops`. It's proved that no history is reported without these checks.
 - Each segment that's delivered to the stockpile was ordered, and hasn't come before.
 - Each receipt names the very segment that's in its slot of the shelf.
 - In a measured run, each spliced segment has come with a reading of its own, and the gauge ends up as far from the start as the report says.
@@ -144,6 +162,7 @@ Only a bug could fail one of these, and that would end the run with no report.
 - For one seed and luck, the history is the same for any workers, stockpile and method. It's compared with a plain version that has no splicer, under generated orders of finishing, and under simulated races with each method. On real threads, it's compared with a single worker's.
 - Packs, swarms and relays give what going hop by hop gives. test/histories.sh also checks whole histories against those of the program before it was tuned. The scripts and the tests of main name each method, and check that it really ran.
 - Measuring doesn't change the history, and gives the same bytes with any workers, stockpile and method. The clock and the trace are compared with a plain version that times every hop, and the windows, coefficient and error with one that keeps every window. test/traces.sh checks that the last row agrees with the report.
+- `--until` ends the history where the plain version's clock reaches the time, with any workers, stockpile and method, and however wrong its guess at the length. The report and the trace are compared with those for as many `--segments`, on real threads too (test/until.sh).
 - A trace that fails ends the run, with a full disk or a closed pipe.
 - Idle workers wake up and stop.
 - Memory levels off, with the usual stockpile. test/memory.sh compares the peaks for one and six million segments in a hot crystal, and for 30,000 and a million at 300 K, and for half a million and three million with a trace that's kept waiting. A test of the splicer checks that a queue that's emptied by discards gives its memory back.
