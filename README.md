@@ -48,7 +48,7 @@ Each hop takes the mean stay at the site that it leaves, which is 1 over the sum
 
 SECONDS is a decimal number above 0, such as `0.001`, `2e-6` or `1.5E-6`, with no unit. The clock is right to one part in ten million, and a segment that ends closer than that to SECONDS may count either way.
 
-With `--segments` too, whichever comes first ends the history, and the time shows which did. Without it, the usual 10,000 doesn't apply, and the only limit is the most that `--segments` would accept with that `--hops`. So mind the scale: a millisecond is 635 of the usual segments at 230 K, and 68,373 at 1,000 K.
+With `--segments` too, whichever comes first ends the history, and the time is given either way. Without it, the usual 10,000 doesn't apply, and the only limit is the most that `--segments` would accept with that `--hops`. So mind the scale: a millisecond is 635 of the usual segments at 230 K, and 68,373 at 1,000 K.
 
 The history, the parts that `--diffusion` adds and the trace are those that `--segments` gives for the same count.
 
