@@ -114,49 +114,52 @@ Every hop is still drawn from its segment's own random stream, but most are work
 To keep so many segments going at once, the scheduler also orders *scouts*, just to learn where they end. They're reported as discarded, so a run with short segments may simulate twice as many as it splices. Short segments also get a *foreman*, one worker that deals with the splicer for all the others (src/workers.stet).
 
 ## What's proved
-The proofs are about calls that return. They don't rule out a panic, or a run that never ends.
+Two gaps apply to all of these rules.
+- The proofs don't rule out a panic, or a run that never ends.
+- They cover the steps that workers take, in any order, but not the threads themselves (src/workers.stet). It's only tested that the threads take just those steps, wake when they're called, and leave no work behind when they stop.
 
 **The run that was asked for** (src/main.stet).
 - No history is reported for a `--temperature` below 230.
-- The workers are given the hop table for `--temperature` and the material of `--seed`, whatever `--luck` is.
+- The workers are given the hop chances for `--temperature` and the material of `--seed`, whatever `--luck` is.
 - Their luck is `--luck`, or `--seed` without it. That each segment's draws come from that luck is only tested.
 
 **Splicing,** in whatever order segments come back (src/splicer.stet and src/dispatcher.stet).
 - The first segment starts at `--start`, and each later one where the previous one ended.
 - One site's segments are used in the order they were requested, with none skipped and none used twice.
-- The stockpile, counting scouts and segments that are still being simulated, never exceeds `--stockpile`. The one segment that the history is waiting for is extra.
-- Every segment that was ordered is spliced, discarded, still held or out as a scout.
+- The stockpile never exceeds `--stockpile`, counting segments that are still being simulated, but not the one that the history is waiting for. Scouts count too, but that none is left out of the count is only tested.
+- The counts of segments that are spliced, discarded, still held or out as scouts add up to the number that were requested.
 
 **Simulating,** hop by hop or in packs, swarms or relays (src/walker.stet and src/paths.stet).
-- A worker turns each order into one segment that carries that order, and each scout into one sighting.
-- No two orders get the same number for their random stream.
-- A segment's visits and laps are those of a path of exactly `--hops` hops between neighboring sites, from its order's site to its end. That this is the path that its random stream picks is only tested, and so is a scout's end.
+- A worker answers each request once, with a segment, or for a scout with just an end.
+- Segments from different sites, or with different places in one site's order, never get the same number for their random stream.
+- A segment's visits and displacement are those of a path of exactly `--hops` hops between neighboring sites, from its start to its end. That this is the path that its random stream picks is only tested, and so is a scout's end.
 
-**Adding up** (src/circuit.stet and src/shelf.stet).
-- A worker's totals end up with each of its spliced segments once, and no other, at every site and along every axis. That holds in whatever order it, the foreman and the other workers take their steps.
-- Each worker hands in its totals once, after it has been told to stop and has filed the receipts of one more trade. The history's totals are the sum of what's handed in.
-- The circuit calls the real dispatcher, mailbox and walker, but it stands in for the threads in src/workers.stet. That they take only its steps, and that the history is complete and a worker's mail is empty by its last trade, is only tested.
+**Adding up** (src/circuit.stet, src/shelf.stet and src/workers.stet).
+- A worker's totals of visits and displacement count each of its spliced segments once, and no other.
+- Each worker hands in its totals once, after it has been told to stop and has checked once more which of its segments were spliced. The history's totals are the sum of what's handed in.
 
-**Measuring** (src/gauge.stet, src/dispatcher.stet, src/walker.stet and src/main.stet). A worker sends a *reading* of each segment's time and laps to a *gauge*, which follows the history.
-- The gauge counts a reading of each spliced segment once, in order, and of no other. Its site is the history's end, and its clock and position are the sums of those readings. That a reading has its segment's true time and laps is only tested.
-- With `--until`, a reported history has at least one segment, and its clock was short of the time before its last. The clock has reached the time, unless the history has as many segments as `--segments` gives, or would accept if it's left out, and it never has more. That's the clock that the report is given. Turning SECONDS into a time on that clock is only tested.
-- The gauge makes one row after every Nth segment and the last, and none after any other. That N is `--every`, and that the rows reach FILE, is only tested.
+**Measuring** (src/gauge.stet, src/dispatcher.stet, src/walker.stet and src/main.stet).
+- The clock and the ion's position add up the time and displacement that a worker gives for each spliced segment, once and in order, and for no other. That the worker gives the true ones is only tested.
+- With `--until`, a reported history has at least one segment, and the clock was short of the time before its last. Turning SECONDS into a time on that clock is only tested.
+- Workers are told to stop only when the clock has reached that time, or the history has come to its limit. The limit is `--segments`, or with `--until` alone, the most that `--segments` would accept. That the history really got there is checked on every run.
+- With `--until`, the report is given the clock at the history's end.
+- A row is made for the trace after every Nth segment and the last, and after no other. That N is `--every`, and that the rows reach FILE, is only tested.
 - A run that refuses an option doesn't create the trace, and only the trace's code touches any file. A traced run simulates nothing until its file has been created.
 
 **Getting a worker** (src/dispatcher.stet, src/mail.stet and src/workers.stet).
-- Whenever a worker's results are handed in and the history isn't complete, the segment that it needs next is first among that worker's new orders, unless it's already out. A full stockpile doesn't stop that.
-- The foreman posts those orders to that worker's mailbox, and rings if the worker is waiting. A mailbox passes on all orders, receipts and results, and never tells a worker to wait or stop while it has orders. That a bell wakes its thread, and that the foreman keeps making its rounds, is only tested.
+- The current site can always get a worker, even with the stockpile full. When a worker's results come in, the segment that the history needs next is the first of its new requests, unless that one is already with a worker.
+- If there's a foreman, it leaves those requests in that worker's mailbox, and calls the worker if it's waiting. A mailbox loses nothing, and never tells a worker to wait or stop while it has requests. That the foreman keeps coming round is only tested.
 
-**Memory** (src/circuit.stet and src/scheduler.stet). These count entries, and not bytes or the spare room in lists.
-- A worker's shelf never has more slots than `--stockpile` plus one. This proof is the circuit's, and stops where that does.
-- The scheduler remembers at most that many ends for each site, and its other lists have limits that are fixed at the start.
+**Memory** (src/circuit.stet and src/scheduler.stet). These rules count entries, and not bytes. They leave out the rest of the program's memory, such as what measuring and the trace hold, so that memory as a whole levels off is only tested.
+- A worker never keeps the visits of more segments than `--stockpile` plus one.
+- The scheduler remembers the ends of at most that many upcoming segments for each site. Its other lists have limits that are fixed at the start.
 
 ## What's checked as it runs
 Only a bug could fail one of these, and that would end the run with no report.
 - The threads have finished the history: it has `--segments` segments, or has come to the end that `--until` sets. Its visits come to its segments times `--hops`. It's proved that no history is reported without these checks.
-- Each segment that's delivered to the stockpile was ordered, and hasn't come before.
-- Each receipt names the very segment that's in its slot of the shelf.
-- In a measured run, each spliced segment has come with a reading of its own, and the gauge ends up as far from the start as the report says.
+- Each segment that's delivered to the stockpile was requested, and hasn't come before.
+- When a worker is told that a segment was spliced or discarded, it still has that very segment.
+- In a measured run, each spliced segment has come with its own time and displacement, and the measured position ends up as far from the start as the report says.
 
 ## What's only tested
 - For one seed and luck, the history is the same for any workers, stockpile and method. It's compared with a plain version that has no splicer, under generated orders of finishing, and under simulated races with each method. On real threads, it's compared with a single worker's.
