@@ -23,3 +23,24 @@ README.md names each of these, but the program gives no warning. The worst is fi
 - A write that fails can leave half a row at the trace's end, such as `236,1.3`. The run does exit with 1.
 - README.md says that with the usual options, a million segments give 7.5e-11. That very run gives 7.663e-11, with an error of 0.2e-11. The lucks from 1 to 6 average 7.55e-11.
 - The proof of the stockpile's bound trusts the dispatcher's own count of scouts. In a scratch copy that never counted a scout as out, all 303 claims were still proved. The committed code counts them rightly, and a test checks that.
+
+## 2027-01-09, at 49932ab (where the last review didn't look)
+**No bug was found.** The six gaps above are still the owner's to decide.
+
+### What was tried
+- **The coefficient, against the exact one,** which was solved for from the barriers, with no random walk. It's 7.543e-11 cm2/s with the usual options. In ten settings from 260 K to 10^9 K, the mean over 16 to 400 lucks was from 2% low to 5% high. The reported error was within 10% of the real spread. At 230 K, twelve runs of 20 billion hops were too short for a coefficient, and said so.
+- **Whether lucks are independent.** The first 9,000 streams of 320 neighboring lucks share no word of their starting states.
+- **Every `--hops` from 1 to 1,100,** and 33 longer ones at round numbers and the methods' thresholds, with each method, extreme seeds and starts on the cube's faces. All 3,272 runs gave the trace, visits and diffusion of going hop by hop. So did 44 runs under valgrind, which hides AVX-512.
+- **Very long runs.** 4.3 billion segments, which is past 2^32, added up and gave a coefficient within its error of the exact one. 1.5 billion on four workers levelled off at 12 MB. 64 of the longest segments finished by relay. The same run with packs forced passed my limit of nine minutes, so those two weren't compared.
+- **Speed.** In 72 settings from 230 K to 10,000 K, four workers with the usual stockpile never took twice as long as one. Stockpiles of 100,000 and 10^12 slowed nothing.
+- **A crowded machine:** twelve runs at once, runs that were stopped and continued every few milliseconds, one or two cores, and tight limits on memory, stack and open files. Each gave the same history, or stopped with a message.
+- **About 90 odd options and file names,** and the trace through a terminal, a non-blocking pipe, and hard, dangling and looping links. Also a trace that was renamed, deleted or emptied during the run.
+
+### More gaps, for the owner to decide
+Both follow from writing the trace in place, as NOTES.md says, and in both the exit code is 0.
+1. **`--trace /dev/stdout >> log` erases what was in the log.** A log of 5,000 lines kept none of them, though `--trace /dev/stderr 2>> log` kept them all. README.md warns against tracing to the report's file, but only because rows get overwritten. Refusing that, as gap 1 above asks, should cover this too.
+2. **Two runs that trace to one file at once leave a mix of both histories.** With `--segments 2000000 --hops 100 --temperature 600 --trace f` and the lucks 1 and 2, the file had 3,872,464 lines, of which only 124 had the wrong number of fields. A sweep that forgets to vary the name would do this. Should the second run be refused?
+
+### Also noticed
+- Runs that share the cores can be slower than with `--workers 1` each, even with the usual stockpile. Twelve of `--segments 1000000 --hops 30 --temperature 1000 --diffusion` took 5.3 s, against 1.4 s. README.md only gives that advice for a small stockpile.
+- `--help > /dev/full` exits with 101, which NOTES.md gives only for a bug. A report that can't be written exits with 1, as it should.
