@@ -81,7 +81,10 @@ Short windows mostly measure rattling in a cage, which reads eight times too hig
     4,5.90795436e-10,lhi,-1.5,2.1,-2.4
     5,7.33953237e-10,cln,0.6,3.3,-0.9
 
-What was in FILE is replaced as the run starts, unless an option is bad. FILE may be a pipe, but not a file that the report is redirected to, since the report would overwrite the first rows. If it's slow, the run waits for it. If it can't be created or written, the run ends at once, with exit code 1 and no report, and the rows that were written stay.
+What was in FILE is replaced as the run starts, unless an option is bad. FILE may be a pipe, a terminal or /dev/null. If it's slow, the run waits for it. If it can't be created or written, the run ends at once, with exit code 1 and no report, and the rows that were written stay.
+
+An ordinary file has more rules.
+- **It can't be the report's file,** by any name or link, as in `--trace /dev/stdout >> log`. That's a bad option, so the run exits with 2 and leaves the file alone.
 
 ### What they cost
 A run with `--until` takes about as long as the same history with `--diffusion`, or up to 10% longer if its segments have only a few hops. It plans its work by a guess at how many segments the time needs, which it revises as it goes.
@@ -145,6 +148,7 @@ Two gaps apply to all of these rules.
 - With `--until`, the report is given the clock at the history's end.
 - A row is made for the trace after every Nth segment and the last, and after no other. That N is `--every`, and that the rows reach FILE, is only tested.
 - A run that refuses an option doesn't create the trace, and only the trace's code touches any file. A traced run simulates nothing until its file has been created.
+- FILE is only opened once it has been found not to be the report's file. Telling that from its name is only tested.
 
 **Getting a worker** (src/dispatcher.stet, src/mail.stet and src/workers.stet).
 - The current site can always get a worker, even with the stockpile full. When a worker's results come in, the segment that the history needs next is the first of its new requests, unless that one is already with a worker.

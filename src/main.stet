@@ -134,7 +134,10 @@ fn main() -> u8 {
 
   // A run with a bad option leaves the trace's file alone, and nothing else touches a file.
   claim if cli.report called { Trace.create never called }
-  claim never uses files except [Trace.create, Trace.add, Trace.close]
+  claim never uses files except [trace.is_report_file, Trace.create, Trace.add, Trace.close]
+
+  // The trace only gets a file that has been found not to be the report's.
+  claim before Trace.create(path, _) { trace.is_report_file(path) returned false }
 
   // A traced run simulates nothing until it has its file.
   claim before timed_way {
@@ -166,7 +169,15 @@ fn main() -> u8 {
     return cli.report(cli.invalid("splice", "--every needs --trace"))
   }
 
-  trace_file = options.trace.map(file => Trace.create(file.path(), options.hops)) catch e {
+  trace_file = {
+    path = options.trace?.path()
+    if path is some(named) and trace.is_report_file(named) {
+      clash = cli.invalid("splice", "--trace must not be the file that the report goes to")
+      return cli.report(clash)
+    }
+
+    path.map(named => Trace.create(named, options.hops))
+  } catch e {
     return io.report(1, "splice: the trace can't be written: {e}")
   }
 

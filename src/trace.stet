@@ -22,6 +22,13 @@ pub type Trace {
   unwritten: Text = "",
 }
 
+// Whether `path` leads to an ordinary file that standard output has been redirected to.
+pub fn is_report_file(path: Path) -> Bool {
+  claim never uses files except [files.read]
+
+  io.stat(path)?.kind == :file and io.is_same_file(path, "/dev/stdout")
+}
+
 // Replaces what's in the file with the header.
 pub fn Trace.create(path: Path, hops: SegmentHops) -> Trace {
   file = file_changes.create(path, durable: false)
