@@ -1,4 +1,5 @@
 // These tests run the real main on a simulated machine.
+import file_details
 import printf
 import server/scenarios { CommandResult, run_command }
 import ./cages
@@ -253,6 +254,29 @@ test "a disk that fills up ends the run, with one message and no report" with sc
     expect outcome.exit_code == 1 and outcome.stdout == ""
     expect outcome.stderr.starts_with("splice: the trace was lost: \"path.csv\": ")
     expect outcome.stderr.lines().size == 1
+  })
+}
+
+// The first run is paused before each of its file operations in turn, and the second runs then.
+test "two runs that trace to one file leave one whole history, whatever their timing"
+    with scenarios {
+  (name, is_new) =
+    each(("path.csv", true), ("soft.csv", true), ("path.csv", false), ("hard.csv", false))
+  job = "--hops 1 --method single --workers 1"
+  with_tool(() => {
+    scenarios.main_host().run_function(() => {
+      file_details.make_symlink("path.csv", at: "soft.csv")
+      if not is_new {
+        io.save("path.csv", "an older and longer file\n".repeat(100))
+        file_details.make_hard_link("path.csv", at: "hard.csv")
+      }
+    })
+
+    scenarios.check_concurrent(
+      "{job} --segments 5 --luck 1 --trace path.csv",
+      "{job} --segments 3 --luck 2 --trace {name}",
+      busy: ["in use"],
+    )
   })
 }
 
