@@ -24,7 +24,7 @@ SPEC.md is a brief, so these were decided here, and the owner has confirmed them
 11. Measuring never changes the history, and measures nothing else: each spliced segment counts once, in order, and no other does. The trace's last row agrees with the report's end, distance and time.
 12. For one seed and luck, the parts that `--diffusion` adds and the trace are the same, byte for byte, with any workers, stockpile and method.
 13. Without `--until`, the history has `--segments` segments. With it, unless the limit on segments comes first, the history lasts at least the time that was asked for, and wouldn't without its last segment.
-14. A trace is never overwritten by its own report.
+14. A trace is never overwritten by its own report, or by another run while it's being written.
 15. A run that's refused changes no file.
 
 ## Other rules
@@ -36,6 +36,8 @@ SPEC.md is a brief, so these were decided here, and the owner has confirmed them
 - `--every` has no upper limit. Beyond the history's length, the trace has just the start and the last segment. Without `--trace`, even `--every 1` is a bad option.
 - The trace's file is emptied once all the options have been accepted, and is then written in place, as by a shell's `>`. So it may be a pipe, and a run that fails or is stopped leaves the rows that it had written.
 - `--trace /dev/stderr >> log 2>&1` is refused, like any other name for the report's file. The message then goes to that file, as all messages do.
+- A run holds its trace's file by the lock that `flock` takes. So a file that another program has locked is in use too, as in `flock f splice --trace f`. If locking fails for any reason but a file system's lack of locks, the run exits with 1 and the file isn't emptied.
+- /dev/fd/2 and links to /dev/stderr count as pipes, as it does. The file behind it doesn't, so `--trace log 2>> log` replaces the log.
 - Rows are written in batches, after about 1,024 segments or ten million hops, whichever comes first. While the file is slow to take it, the whole run waits. A write that fails ends the run at once, even in the middle of other workers' segments.
 - `--luck N` takes what `--seed` takes, and gives the ion the draws that `--seed N` gives it without `--luck`. The report doesn't show it.
 - A visit is a hop that lands on a site, so starting at a site doesn't count as one.

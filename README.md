@@ -85,6 +85,9 @@ What was in FILE is replaced as the run starts, unless an option is bad. FILE ma
 
 An ordinary file has more rules.
 - **It can't be the report's file,** by any name or link, as in `--trace /dev/stdout >> log`. That's a bad option, so the run exits with 2 and leaves the file alone.
+- **Only one run traces to it at a time.** Another that's given it, by any name or link, ends at once with exit code 1 and a message that it's in use. Once the first has ended, even by being killed, the next replaces the file. This takes a lock on the file itself, so **on a file system that has no locks, or doesn't share them between machines, both runs go on,** and spoil the trace.
+
+For that second rule, /dev/stderr counts as a pipe, wherever it leads. So `--trace /dev/stderr 2>> log` adds to the log, and doesn't keep other runs from it.
 
 ### What they cost
 A run with `--until` takes about as long as the same history with `--diffusion`, or up to 10% longer if its segments have only a few hops. It plans its work by a guess at how many segments the time needs, which it revises as it goes.
@@ -149,6 +152,7 @@ Two gaps apply to all of these rules.
 - A row is made for the trace after every Nth segment and the last, and after no other. That N is `--every`, and that the rows reach FILE, is only tested.
 - A run that refuses an option doesn't create the trace, and only the trace's code touches any file. A traced run simulates nothing until its file has been created.
 - FILE is only opened once it has been found not to be the report's file. Telling that from its name is only tested.
+- An ordinary FILE isn't emptied or written until the run has locked it, or found that its file system has no locks. Telling which files are ordinary is only tested, and so is that the lock lasts until the trace ends.
 
 **Getting a worker** (src/dispatcher.stet, src/mail.stet and src/workers.stet).
 - The current site can always get a worker, even with the stockpile full. When a worker's results come in, the segment that the history needs next is the first of its new requests, unless that one is already with a worker.
@@ -170,6 +174,7 @@ Only a bug could fail one of these, and that would end the run with no report.
 - Packs, swarms and relays give what going hop by hop gives. test/histories.sh also checks whole histories against those of the program before it was tuned. The scripts and the tests of main name each method, and check that it really ran.
 - Measuring doesn't change the history, and gives the same bytes with any workers, stockpile and method. The clock and the trace are compared with a plain version that times every hop, and the windows, coefficient and error with one that keeps every window. test/traces.sh checks that the last row agrees with the report.
 - `--until` ends the history where the plain version's clock reaches the time, with any workers, stockpile and method, and however wrong its guess at the length. The report and the trace are compared with those for as many `--segments`, on real threads too (test/until.sh).
+- Of runs that trace to one file, only one gets it. That's tried with a second run at each of the first's file operations, and with real races and kills (test/sharing.sh).
 - A trace that fails ends the run, with a full disk or a closed pipe.
 - Idle workers wake up and stop.
 - Memory levels off, with the usual stockpile. test/memory.sh compares the peaks for one and six million segments in a hot crystal, and for 30,000 and a million at 300 K, and for half a million and three million with a trace that's kept waiting. A test of the splicer checks that a queue that's emptied by discards gives its memory back.

@@ -2,6 +2,7 @@
 import file_changes
 import io
 import printf
+import system
 import ./gauge { Point }
 import ./material { hop_nanometers }
 import ./segments { SegmentHops }
@@ -22,6 +23,12 @@ pub type Trace {
   unwritten: Text = "",
 }
 
+pub type InUse { name: Text }
+
+InUse is Shown {
+  fn text(self) -> LogLine { "{@name} is in use by another run" }
+}
+
 // Whether `path` leads to an ordinary file that standard output has been redirected to.
 pub fn is_report_file(path: Path) -> Bool {
   claim never uses files except [files.read]
@@ -29,11 +36,54 @@ pub fn is_report_file(path: Path) -> Bool {
   io.stat(path)?.kind == :file and io.is_same_file(path, "/dev/stdout")
 }
 
-// Replaces what's in the file with the header.
+// Replaces what's in the file with the header. An ordinary file is kept from other runs until the
+// trace is closed or dropped.
 pub fn Trace.create(path: Path, hops: SegmentHops) -> Trace {
-  file = file_changes.create(path, durable: false)
+  claim never uses files except [is_ordinary, take_over, file_changes.create, io.File.add]
+  claim before file_changes.create(created, _) { is_ordinary(created) returned false }
+  claim before io.File.add { file_changes.create returned _ or take_over returned _ }
+
+  file = if is_ordinary(path) { take_over(path) } else { file_changes.create(path, durable: false) }
   file.add(header)
   Trace { file, patience: min(most_segments_unwritten, most_hops_unwritten / hops) }
+}
+
+// A missing file will be an ordinary one. /dev/stderr never is, even if it's been redirected to
+// one, and only opening it as a stream tells it from that file's own name.
+fn is_ordinary(path: Path) -> Bool {
+  found = io.stat(path) else return true
+  found.kind is :file and Disk.open(:path(path), :to_stream, :default) is not :ok(_)
+}
+
+// Opens an ordinary file, and empties it once no other run can have it.
+fn take_over(path: Path) -> io.File {
+  claim never uses files except [io.open_to_write, reserve, io.File.size, io.File.resize]
+  claim before io.File.resize(emptied, _) { reserve(emptied) returned _ }
+  claim if succeeds { reserve(result) returned _ }
+
+  file = io.open_to_write(path, durable: false)
+  reserve(file)
+
+  // Cutting even an empty file would make ext4 write it out as it's closed.
+  if file.size() > 0 { file.resize(0) }
+  file
+}
+
+// The system frees the lock when the file is closed, however the run ends.
+fn reserve(file: io.File) {
+  claim never uses files except [io.File.lock]
+  claim if succeeds {
+    io.File.lock(file, shared: false) returned _
+      or io.File.lock failed io.Error { reason: :unsupported | :invalid, .. }
+  }
+
+  file.lock(wait: 0s) catch e {
+    match e.reason {
+      :busy => fail InUse { name: file.name }
+      :unsupported | :invalid => {}  // This file system has no locks.
+      else => fail e
+    }
+  }
 }
 
 // `segments` is how many the history has now. This blocks for as long as the file does.

@@ -23,6 +23,32 @@ test "a trace replaces what was in its file" {
     """
 }
 
+test "a file that's in use is refused and left alone, until its trace is closed" {
+  var first = Trace.create("path.csv", hops: 1)
+  first.add([Point { site: 0 }], segments: 0)
+  before = written()
+  expect Trace.create("path.csv", hops: 1) fails InUse { .. }
+  expect written() == before and row_count() == 1
+
+  first.close()
+  _ = Trace.create("path.csv", hops: 1)
+  expect row_count() == 0
+}
+
+test "a file system that has no locks still gets its trace" {
+  io.save("path.csv", "an older and longer file\n".repeat(100))
+  FileControl.flock.answer_next(:failed(each(:unsupported, :invalid)))
+  _ = Trace.create("path.csv", hops: 1)
+  expect written() == header
+}
+
+test "a lock that fails in another way leaves the file alone" {
+  io.save("path.csv", "precious")
+  FileControl.flock.answer_next(:failed(:other))
+  expect Trace.create("path.csv", hops: 1) fails io.Error { reason: :other, .. }
+  expect written() == "precious"
+}
+
 test "a row waits for 1,024 segments or ten million hops at most, even if no other comes" {
   (hops, wait) = each((1, 1024), (100_000, 100), (10_000_000, 1), (4_294_967_295, 0))
   var trace = Trace.create("path.csv", hops)
