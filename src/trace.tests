@@ -61,6 +61,31 @@ test "a row waits for 1,024 segments or ten million hops at most, even if no oth
   expect row_count() == 2
 }
 
+// Traces seven points, in writes of one, three and three rows.
+fn trace_in_batches(path: Path) {
+  points = List.filled_by(7, n => Point { segments: n, site: n, moved: [n * n * n, 0, -n] })
+  var trace = Trace.create(path, hops: 1)
+  trace.add(points[..1], segments: 0)
+  trace.add(points[1..4], segments: 1024)
+  trace.add(points[4..], segments: 1025)
+  trace.close()
+}
+
+test "wherever the disk fills up, the file keeps just the lines that fit whole" {
+  trace_in_batches("whole.csv")
+  whole = io.read_text("whole.csv")
+  room = each(0..whole.size)
+  var expected = ""
+  for line in whole.lines() {
+    if expected.size + line.size + 1 > room { break }
+    expected.add("{line}\n")
+  }
+
+  Fs.free_bytes = room
+  expect trace_in_batches("path.csv") fails io.Error { reason: :full, .. }
+  expect written() == expected
+}
+
 test "a full disk is noticed, even by the last rows" {
   var trace = Trace.create("path.csv", hops: 1)
   trace.add([Point { site: 0 }], segments: 0)

@@ -17,3 +17,14 @@ limited() {
 limited 16 --trace g
 printf '%s\n' "splice: the trace was lost: \"g\": it's too large" 'exit 1' | diff - output
 head -n 237 whole | cmp - g || { echo "it ends with $(tail -n 1 g)"; exit 1; }
+
+# With no room for the header, what was there is still replaced.
+limited 0 --trace g
+printf '%s\n' "splice: the trace can't be written: \"g\": it's too large" 'exit 1' | diff - output
+[ ! -s g ]
+
+# /dev/stderr counts as a pipe, so nothing is cut from its file.
+echo older > log
+(ulimit -f 16 && "$PROGRAM" $job --trace /dev/stderr 2>> log || echo "exit $?") | cat > output
+[ "$(cat output)" = 'exit 1' ]
+echo older | cat - whole | head -c 8192 | cmp - log
