@@ -26,6 +26,7 @@ SPEC.md is a brief, so these were decided here, and the owner has confirmed them
 13. Without `--until`, the history has `--segments` segments. With it, unless the limit on segments comes first, the history lasts at least the time that was asked for, and wouldn't without its last segment.
 14. A trace is never overwritten by its own report, or by another run while it's being written.
 15. A run that's refused changes no file.
+16. After a failed write, an ordinary trace file holds whole lines only, and all that were written whole.
 
 ## Other rules
 - The history is summed up as it grows. Its hops aren't kept or printed, and it's only timed with `--until`, `--diffusion` or `--trace`.

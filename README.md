@@ -86,8 +86,9 @@ What was in FILE is replaced as the run starts, unless an option is bad. FILE ma
 An ordinary file has more rules.
 - **It can't be the report's file,** by any name or link, as in `--trace /dev/stdout >> log`. That's a bad option, so the run exits with 2 and leaves the file alone.
 - **Only one run traces to it at a time.** Another that's given it, by any name or link, ends at once with exit code 1 and a message that it's in use. Once the first has ended, even by being killed, the next replaces the file. This takes a lock on the file itself, so **on a file system that has no locks, or doesn't share them between machines, both runs go on,** and spoil the trace.
+- **After a failed write, it holds whole lines only,** and is empty if even the header didn't fit. Half a row can still be left by a kill, by a disk that won't let the file be cut, or by a network disk that only reports the failure as the file is closed.
 
-For that second rule, /dev/stderr counts as a pipe, wherever it leads. So `--trace /dev/stderr 2>> log` adds to the log, and doesn't keep other runs from it.
+For the last two, /dev/stderr counts as a pipe, wherever it leads. So `--trace /dev/stderr 2>> log` adds to the log, and doesn't keep other runs from it.
 
 ### What they cost
 A run with `--until` takes about as long as the same history with `--diffusion`, or up to 10% longer if its segments have only a few hops. It plans its work by a guess at how many segments the time needs, which it revises as it goes.
@@ -175,7 +176,7 @@ Only a bug could fail one of these, and that would end the run with no report.
 - Measuring doesn't change the history, and gives the same bytes with any workers, stockpile and method. The clock and the trace are compared with a plain version that times every hop, and the windows, coefficient and error with one that keeps every window. test/traces.sh checks that the last row agrees with the report.
 - `--until` ends the history where the plain version's clock reaches the time, with any workers, stockpile and method, and however wrong its guess at the length. The report and the trace are compared with those for as many `--segments`, on real threads too (test/until.sh).
 - Of runs that trace to one file, only one gets it. That's tried with a second run at each of the first's file operations, and with real races and kills (test/sharing.sh).
-- A trace that fails ends the run, with a full disk or a closed pipe.
+- A trace that fails ends the run, with a full disk or a closed pipe. At whichever byte the disk fills up, the file keeps just its whole lines.
 - Idle workers wake up and stop.
 - Memory levels off, with the usual stockpile. test/memory.sh compares the peaks for one and six million segments in a hot crystal, and for 30,000 and a million at 300 K, and for half a million and three million with a trace that's kept waiting. A test of the splicer checks that a queue that's emptied by discards gives its memory back.
 - The scheduler keeps workers useful.

@@ -254,6 +254,9 @@ test "a disk that fills up ends the run, with one message and no report" with sc
     expect outcome.exit_code == 1 and outcome.stdout == ""
     expect outcome.stderr.starts_with("splice: the trace was lost: \"path.csv\": ")
     expect outcome.stderr.lines().size == 1
+    expect scenarios.read_file("path.csv") is some(kept)
+      and kept.size > 950
+      and kept.ends_with("\n")
   })
 }
 

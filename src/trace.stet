@@ -18,9 +18,10 @@ const most_hops_unwritten = 10_000_000
 
 pub type Trace {
   file: io.File,
+  can_be_cut: Bool,
   patience: Size,  // in segments
   due: Size = 0,   // the next write is once the history has this many
-  unwritten: Text = "",
+  unwritten: Text,
 }
 
 pub type InUse { name: Text }
@@ -39,13 +40,16 @@ pub fn is_report_file(path: Path) -> Bool {
 // Replaces what's in the file with the header. An ordinary file is kept from other runs until the
 // trace is closed or dropped.
 pub fn Trace.create(path: Path, hops: SegmentHops) -> Trace {
-  claim never uses files except [is_ordinary, take_over, file_changes.create, io.File.add]
+  claim never uses files except [is_ordinary, take_over, file_changes.create, Trace.write]
   claim before file_changes.create(created, _) { is_ordinary(created) returned false }
-  claim before io.File.add { file_changes.create returned _ or take_over returned _ }
+  claim before Trace.write { file_changes.create returned _ or take_over returned _ }
 
-  file = if is_ordinary(path) { take_over(path) } else { file_changes.create(path, durable: false) }
-  file.add(header)
-  Trace { file, patience: min(most_segments_unwritten, most_hops_unwritten / hops) }
+  can_be_cut = is_ordinary(path)
+  file = if can_be_cut { take_over(path) } else { file_changes.create(path, durable: false) }
+  patience = min(most_segments_unwritten, most_hops_unwritten / hops)
+  var trace = Trace { file, can_be_cut, patience, unwritten: header }
+  trace.write()
+  trace
 }
 
 // A missing file will be an ordinary one. /dev/stderr never is, even if it's been redirected to
@@ -90,14 +94,36 @@ fn reserve(file: io.File) {
 pub fn Trace.add(edit self, points: [Point], segments: Size) {
   for point in points { add_row(edit @unwritten, point) }
   if segments < @due or @unwritten.is_empty() { return }
-  @file.add(@unwritten)
-  @unwritten.clear()
+  @write()
   @due = segments + @patience
 }
 
 pub fn Trace.close(take self) {
-  @file.add(@unwritten)
+  @write()
   @file.close()
+}
+
+// If this fails, an ordinary file keeps only whole lines.
+fn Trace.write(edit self) {
+  start = @file.size()
+  @file.write_at(start, @unwritten) catch e {
+    // If even the cut fails, it's still the write's failure that's reported.
+    if @can_be_cut {
+      @cut_half_line(start) catch _ {}
+    }
+
+    fail e
+  }
+
+  @unwritten.clear()
+}
+
+// `start` is the file's size before the write that failed.
+fn Trace.cut_half_line(self, start: Size) {
+  // This is none only if another program has changed the file's size.
+  arrived = @unwritten.bytes.slice(0, @file.size() - start) else return
+  whole = if arrived.find_last('\n') is some(newline) { newline + 1 } else { 0 }
+  @file.resize(start + whole)
 }
 
 fn add_row(edit text: Text, point: Point) {

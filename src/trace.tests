@@ -86,6 +86,13 @@ test "wherever the disk fills up, the file keeps just the lines that fit whole" 
   expect written() == expected
 }
 
+test "if the half line can't be cut off, the write's failure is still the one that's reported" {
+  Fs.free_bytes = 50
+  Disk.resize.answer_next(:failed(:other))
+  expect trace_in_batches("path.csv") fails io.Error { reason: :full, .. }
+  expect Disk.resize.calls.size == 1
+}
+
 test "a full disk is noticed, even by the last rows" {
   var trace = Trace.create("path.csv", hops: 1)
   trace.add([Point { site: 0 }], segments: 0)
