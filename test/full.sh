@@ -28,3 +28,20 @@ echo older > log
 (ulimit -f 16 && "$PROGRAM" $job --trace /dev/stderr 2>> log || echo "exit $?") | cat > output
 [ "$(cat output)" = 'exit 1' ]
 echo older | cat - whole | head -c 8192 | cmp - log
+
+# Help that can't be written is reported, as a report is.
+expect_lost() {
+  what=$1
+  shift
+  status=0
+  "$PROGRAM" "$@" > /dev/full 2> errors || status=$?
+  [ "$status" -eq 1 ] \
+    && [ "$(cat errors)" = "splice: the $what was lost: \"standard output\": the disk is full" ] \
+    || { echo "exit $status: $*"; cat errors; exit 1; }
+}
+
+if [ -w /dev/full ]; then
+  expect_lost report $job
+  expect_lost help --help
+  expect_lost help -h
+fi
