@@ -50,4 +50,4 @@ SPEC.md is a brief, so these were decided here, and the owner has confirmed them
 - A stockpiled segment is discarded only when the stockpile is full, the history isn't known to need it, and 32 batches of orders have gone by without the scheduler expecting its site.
 - The scheduler remembers at most one more end for each site than `--stockpile`. A scout beyond that is wasted.
 - The limits on `--segments` (2^50), `--hops` (below 2^32) and their product (below 2^63) are what the random streams and the counters can hold. A run with `--until` that reaches them ends there, and reports as usual.
-- A bad option exits with 2, and a report or a trace that can't be written with 1. If the visits don't add up, which takes a bug, there's no report and it exits with 101.
+- A bad option exits with 2, and a report, a trace or help that can't be written with 1. If the visits don't add up, which takes a bug, there's no report and it exits with 101.

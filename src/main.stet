@@ -152,7 +152,10 @@ fn main() -> u8 {
     }
   }
 
-  options = cli.read<Options>("splice") catch e { return cli.report(e) }
+  options = cli.read<Options>("splice", prints_help: false) catch e {
+    return if e.reason is :help { print_help(e.help) } else { cli.report(e) }
+  }
+
   start = lattice.site_named(options.start)
     else return cli.report(cli.invalid("splice", "--start must be three letters from a to p"))
 
@@ -215,6 +218,15 @@ fn main() -> u8 {
   text += report.of_work(work)
   if options.verbose { text += report.of_walks(walks) }
   io.write_stdout(text) catch e { return io.report(1, "splice: the report was lost: {e}") }
+
+  0
+}
+
+// cli.report would print it too, but exits with 101 if it can't.
+fn print_help(lines: [LogLine]) -> u8 {
+  var text = ""
+  for line in lines { text.add("{line}\n") }
+  io.write_stdout(text) catch e { return io.report(1, "splice: the help was lost: {e}") }
 
   0
 }

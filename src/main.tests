@@ -300,6 +300,16 @@ test "a run with a bad option leaves the trace's file alone" with scenarios {
   })
 }
 
+test "--help lists the options, and leaves the trace's file alone" with scenarios {
+  with_tool(() => {
+    outcome = run_command("--trace path.csv {each("--help", "-h")}")
+    expect outcome.exit_code == 0 and outcome.stderr == ""
+    expect outcome.stdout.starts_with("usage: splice [options]\nSplices one long history")
+    expect outcome.stdout.ends_with("(at least 1)\n  -h, --help\n")
+    expect scenarios.read_file("path.csv") is none
+  })
+}
+
 test "--luck takes and refuses what --seed does" with scenarios {
   (value, exit_code) = each(
     ("9223372036854775807", 0),
