@@ -37,7 +37,7 @@ test "the report of the diffusion" {
   expect of_diffusion(drifting(segments: 41, hops: 3), seconds: 41e-9) == """
     Diffusion
       time                   4.100e-08 s
-      coefficient            2.700e-06 cm2/s
+      coefficient            2.700e-06 cm2/s (rough: run longer)
       error                  0.000e+00 cm2/s
       window                         2 segments
     Mean squared displacement, by segments in a window

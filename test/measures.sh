@@ -30,7 +30,7 @@ Visits
   hbg                    3,303,971 (0.3%)
 Diffusion
   time                   4.142e-03 s
-  coefficient            7.058e-11 cm2/s
+  coefficient            7.058e-11 cm2/s (rough: run longer)
   error                  9.742e-12 cm2/s
   window                       256 segments
 Mean squared displacement, by segments in a window
@@ -89,7 +89,7 @@ Visits
   sites visited              1,101 of 4,096
 Diffusion
   time                   2.293e-10 s
-  coefficient            7.849e-04 cm2/s
+  coefficient            7.849e-04 cm2/s (rough: run longer)
   error                  1.278e-04 cm2/s
   window                         1 segment
 Mean squared displacement, by segments in a window
