@@ -47,6 +47,23 @@ test "the report of the diffusion" {
     """
 }
 
+type FewSegments = Int where 1 <= it <= 700
+type Pace = Int where 0 <= it <= 12
+
+// The pace is in hops for each segment, and decides which length the coefficient comes from.
+test "a coefficient is marked just when its length fits into the history fewer than 80 times" (
+  segments: FewSegments,
+  pace: Pace,
+) {
+  diffusion = drifting(segments, pace)
+  is_rough = diffusion.estimate(seconds: 1.0) is some(found) and segments < 80 * found.window
+  marked = of_diffusion(diffusion, seconds: 1.0).lines().filter(line => line.contains("rough"))
+  expect marked.size == if is_rough { 1 } else { 0 }
+  for line in marked {
+    expect line.starts_with("  coefficient ") and line.ends_with(" cm2/s (rough: run longer)")
+  }
+}
+
 test "a long window's length has commas" {
   var diffusion = Diffusion.new(20_480)
   for done in 1..=20_480 { diffusion.add([done / 150, 0, 0]) }
