@@ -57,7 +57,7 @@ The history, the parts that `--diffusion` adds and the trace are those that `--s
 
     Diffusion
       time                   4.142e-03 s
-      coefficient            7.058e-11 cm2/s
+      coefficient            7.058e-11 cm2/s (rough: run longer)
       error                  9.742e-12 cm2/s
       window                       256 segments
     Mean squared displacement, by segments in a window
@@ -70,7 +70,9 @@ The history is cut into windows of 1 segment, then of 2, 4, 8 and so on. Each le
 
 Short windows mostly measure rattling in a cage, which reads eight times too high at 300 K. So the coefficient comes from the shortest listed length whose mean, in nm², is at least half the square root of its count of windows. It's that mean over 6 times a window's time, and the error is the mean's standard error, scaled alike. If no length qualifies, the coefficient is unknown, and the run needs more segments.
 
-**A run that's barely long enough for a coefficient tends to read high,** since it only gets one if the ion happened to go far. The error doesn't allow for that. With the usual options, a million segments give 7.5e-11. With 5,000 segments, 29 of the first 200 lucks gave a coefficient, and those averaged 10.5e-11. With 100,000, all of the first 30 did, and averaged 7.8e-11. So if the window is the longest that's listed, as it is above, run ten times as long.
+**A run that's barely long enough for a coefficient tends to read high,** since it only gets one if the ion happened to go far. The error doesn't allow for that. With the usual options, a million segments give 7.5e-11. With 5,000 segments, 29 of the first 200 lucks gave a coefficient, and those averaged 10.5e-11. With 100,000, all of the first 30 did, and averaged 7.8e-11.
+
+So a coefficient whose length has fewer than 80 finished windows is marked `(rough: run longer)`, as it is above. The mark changes no figure, and the exit code is still 0. **An unmarked coefficient can still be off,** since one run can't show whether it was lucky. With 50,000 segments, none of the first 200 lucks is marked, and they range from 6.4e-11 to 10.2e-11.
 
 ### Where it went
 `--trace FILE` writes a row for the start, for the end of every Nth segment, and for the last. N is `--every`, and 1 by default. A row has the segments so far, the clock, the site, and how far the ion is from its start along each axis, unwrapped. `--temperature 1000 --segments 5 --hops 1000 --every 2 --trace path.csv` writes:
@@ -173,7 +175,7 @@ Only a bug could fail one of these, and that would end the run with no report.
 ## What's only tested
 - For one seed and luck, the history is the same for any workers, stockpile and method. It's compared with a plain version that has no splicer, under generated orders of finishing, and under simulated races with each method. On real threads, it's compared with a single worker's.
 - Packs, swarms and relays give what going hop by hop gives. test/histories.sh also checks whole histories against those of the program before it was tuned. The scripts and the tests of main name each method, and check that it really ran.
-- Measuring doesn't change the history, and gives the same bytes with any workers, stockpile and method. The clock and the trace are compared with a plain version that times every hop, and the windows, coefficient and error with one that keeps every window. test/traces.sh checks that the last row agrees with the report.
+- Measuring doesn't change the history, and gives the same bytes with any workers, stockpile and method. The clock and the trace are compared with a plain version that times every hop, and the windows, coefficient, error and mark with one that keeps every window. test/traces.sh checks that the last row agrees with the report.
 - `--until` ends the history where the plain version's clock reaches the time, with any workers, stockpile and method, and however wrong its guess at the length. The report and the trace are compared with those for as many `--segments`, on real threads too (test/until.sh).
 - Of runs that trace to one file, only one gets it. That's tried with a second run at each of the first's file operations, and with real races and kills (test/sharing.sh).
 - A trace that fails ends the run, with a full disk or a closed pipe. At whichever byte the disk fills up, the file keeps just its whole lines.

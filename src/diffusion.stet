@@ -4,6 +4,7 @@ import ./lattice { Displacement }
 import ./material { hop_angstroms, hop_nanometers }
 
 const fewest_windows = 20
+const fewest_sound_windows = 80  // With fewer, an estimate is rough.
 const cm2_per_nm2 = 1e-14
 
 // Sums up the finished windows of one length. Squared distances are kept in hops².
@@ -86,7 +87,7 @@ pub fn Diffusion.window_seconds(self, windows: Windows, seconds: F64) -> F64 {
 }
 
 // The coefficient and its error are in cm²/s, and the window in segments.
-pub data Estimate { coefficient: F64, error: F64, window: Size }
+pub data Estimate { coefficient: F64, error: F64, window: Size, is_rough: Bool }
 
 // Returns none if all the listed windows are too short.
 pub fn Diffusion.estimate(self, seconds: F64) -> Estimate? {
@@ -97,5 +98,6 @@ pub fn Diffusion.estimate(self, seconds: F64) -> Estimate? {
     coefficient: windows.mean() * scale,
     error: windows.error() * scale,
     window: windows.length,
+    is_rough: windows.count < fewest_sound_windows,
   }
 }

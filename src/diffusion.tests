@@ -56,6 +56,7 @@ test "the means and the estimate are those of a plain list of windows" (
   expect estimate?.window == window
   found = estimate else return
   squares = plain_squares(path, found.window)
+  expect found.is_rough == (squares.size < 80)
   (mean, count) = (mean_of(squares), F64(squares.size))
   deviation = (squares.sum(square => (square - mean).powi(2)) / (count - 1.0)).sqrt()
   scale = 1e-14 / (6.0 * 7.0 * F64(found.window) / F64(segments))

@@ -37,7 +37,8 @@ pub fn of_history(history: History, top: Size, clock: Ticks? = none) -> Text {
 pub fn of_diffusion(diffusion: Diffusion, seconds: F64) -> Text {
   var text = "Diffusion\n" + row("time", figure(seconds), "s")
   if diffusion.estimate(seconds) is some(found) {
-    text += row("coefficient", figure(found.coefficient), "cm2/s")
+    mark = if found.is_rough { " (rough: run longer)" } else { "" }
+    text += row("coefficient", figure(found.coefficient), "cm2/s{mark}")
     text += row("error", figure(found.error), "cm2/s")
     unit = if found.window == 1 { "segment" } else { "segments" }
     text += row("window", found.window.with_commas(), unit)
