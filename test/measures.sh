@@ -178,3 +178,43 @@ Work, in segments, by 1 worker
     left over                    0
   most stockpiled                0 of 1,024
 END
+
+# A trace replaces an older one.
+echo 'an old trace' > path.csv
+check --temperature 1000 --segments 40 --hops 1000 --top 1 --trace path.csv <<END
+History from aaa to jfe
+  segments                      40
+  hops                      40,000
+Distance
+  along the path          12,000.0 nm
+  start to end                13.3 nm
+Visits
+  sites visited              2,044 of 4,096
+  nhi                          109 (0.3%)
+Work, in segments, by 1 worker
+  simulated                     40
+  unused                         0 (0.0%)
+    discarded                    0
+    left over                    0
+  most stockpiled                0 of 1,024
+END
+
+# Or it makes a new file.
+rm path.csv
+check --temperature 1000 --segments 3 --hops 1000 --luck 2 --top 1 --trace path.csv <<END
+History from aaa to mhj
+  segments                       3
+  hops                       3,000
+Distance
+  along the path             900.0 nm
+  start to end                 3.2 nm
+Visits
+  sites visited                177 of 4,096
+  ldm                          108 (3.6%)
+Work, in segments, by 1 worker
+  simulated                      3
+  unused                         0 (0.0%)
+    discarded                    0
+    left over                    0
+  most stockpiled                0 of 1,024
+END
