@@ -35,7 +35,7 @@ SPEC.md is a brief, so these were decided here, and the owner has confirmed them
 - With `--until` and `--diffusion`, the report gives the time twice: under `hops`, and under Diffusion.
 - A mean that's exactly half the square root of its count of windows is enough for a coefficient. A window's length is written with commas, like any other count in the report.
 - `--every` has no upper limit. Beyond the history's length, the trace has just the start and the last segment. Without `--trace`, even `--every 1` is a bad option.
-- The trace's file is emptied once all the options have been accepted, and is then written in place, as by a shell's `>`. So it may be a pipe, and a run that fails or is stopped leaves the rows that it had written.
+- The trace's file is emptied once all the options have been accepted and no other run has it, and is then written in place, as by a shell's `>`. So it may be a pipe, and a run that fails or is stopped leaves the rows that it had written.
 - `--trace /dev/stderr >> log 2>&1` is refused, like any other name for the report's file. The message then goes to that file, as all messages do.
 - A run holds its trace's file by the lock that `flock` takes. So a file that another program has locked is in use too, as in `flock f splice --trace f`. If locking fails for any reason but a file system's lack of locks, the run exits with 1 and the file isn't emptied.
 - /dev/fd/2 and links to /dev/stderr count as pipes, as it does. The file behind it doesn't, so `--trace log 2>> log` replaces the log.

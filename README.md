@@ -83,7 +83,7 @@ So a coefficient whose length has fewer than 80 finished windows is marked `(rou
     4,5.90795436e-10,lhi,-1.5,2.1,-2.4
     5,7.33953237e-10,cln,0.6,3.3,-0.9
 
-What was in FILE is replaced as the run starts, unless an option is bad. FILE may be a pipe, a terminal or /dev/null. If it's slow, the run waits for it. If it can't be created or written, the run ends at once, with exit code 1 and no report, and the rows that were written stay.
+What was in FILE is replaced as the run starts, unless the run is refused. FILE may be a pipe, a terminal or /dev/null. If it's slow, the run waits for it. If it can't be created or written, the run ends at once, with exit code 1 and no report, and the rows that were written stay.
 
 An ordinary file has more rules.
 - **It can't be the report's file,** by any name or link, as in `--trace /dev/stdout >> log`. That's a bad option, so the run exits with 2 and leaves the file alone.
@@ -154,7 +154,7 @@ Two gaps apply to all of these rules.
 - With `--until`, the report is given the clock at the history's end.
 - A row is made for the trace after every Nth segment and the last, and after no other. That N is `--every`, and that the rows reach FILE, is only tested.
 - A run that refuses an option doesn't create the trace, and only the trace's code touches any file. A traced run simulates nothing until its file has been created.
-- FILE is only opened once it has been found not to be the report's file. Telling that from its name is only tested.
+- FILE is only opened once it has been found not to be the report's file. Telling whether it is that file is only tested.
 - An ordinary FILE isn't emptied or written until the run has locked it, or found that its file system has no locks. Telling which files are ordinary is only tested, and so is that the lock lasts until the trace ends.
 
 **Getting a worker** (src/dispatcher.stet, src/mail.stet and src/workers.stet).

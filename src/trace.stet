@@ -55,6 +55,8 @@ pub fn Trace.create(path: Path, hops: SegmentHops) -> Trace {
 // A missing file will be an ordinary one. /dev/stderr never is, even if it's been redirected to
 // one, and only opening it as a stream tells it from that file's own name.
 fn is_ordinary(path: Path) -> Bool {
+  claim never uses files except [io.stat, Disk.open]
+
   found = io.stat(path) else return true
   found.kind is :file and Disk.open(:path(path), :to_stream, :default) is not :ok(_)
 }

@@ -66,7 +66,10 @@ for _ in 1 2 3 4 5; do
   for file in runs/new runs/f; do
     rm -f runs/new
     seq 100000 > runs/f
-    for luck in 1 2 3 4 5 6; do start --luck $luck --trace $file > report.$luck 2> errors.$luck; done
+    for luck in 1 2 3 4 5 6; do
+      start --luck $luck --trace $file > report.$luck 2> errors.$luck
+    done
+
     wait_until '[ "$(cat errors.* | grep -c -x -F "$(in_use $file)")" -eq 5 ]'
     wait_until 'grep -q "^1," $file'
     kill_all
