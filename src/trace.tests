@@ -72,6 +72,7 @@ fn trace_in_batches(path: Path) {
 }
 
 test "wherever the disk fills up, the file keeps just the lines that fit whole" {
+  run_as_written()
   trace_in_batches("whole.csv")
   whole = io.read_text("whole.csv")
   room = each(0..whole.size)
