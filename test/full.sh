@@ -1,6 +1,6 @@
 #!/bin/sh
 # Runs the built program, $PROGRAM, with too little room for what it writes.
-set -eu
+. "$(dirname "$0")/helpers.sh"
 
 job='--segments 1000 --hops 10'
 "$PROGRAM" $job --trace whole > report

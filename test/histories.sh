@@ -3,21 +3,18 @@
 # history has to have the checksum that it had in the first version, which did one hop at a time.
 #
 # Each is run by the method that a timing picks, and then by each one that its line names.
-set -eu
+. "$(dirname "$0")/helpers.sh"
 
-# Packs and swarms need several workers, however few cores there are.
-export STET_CORES=4
-
-check() {
+expect_checksum() {
   "$PROGRAM" $options --top 4096 "$@" > report
-  found=$(sed '/^Work/,$d' report | cksum | cut -d ' ' -f 1)
+  found=$(report_before_work | cksum | cut -d ' ' -f 1)
   [ "$found" = "$expected" ] || { echo "the history has changed: $options $*"; exit 1; }
 }
 
 while read -r expected methods options; do
-  check
+  expect_checksum
   for method in $(echo "$methods" | tr ,- '  '); do
-    check --method "$method" --verbose
+    expect_checksum --method "$method" --verbose
     grep -Eq "^  (in|by) ${method%s}s? +[1-9]" report || { echo "no $method ran: $options"; exit 1; }
   done
 done <<END

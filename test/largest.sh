@@ -1,6 +1,9 @@
 #!/bin/sh
 # Runs the built program, $PROGRAM, at the ends of its ranges.
-set -eu
+. "$(dirname "$0")/helpers.sh"
+
+# These runs get as many workers as the machine really has cores.
+unset STET_CORES
 
 # The longest segment, as cold as it may be, in a cage so deep that it has all of the hops.
 "$PROGRAM" --segments 1 --hops 4294967295 --temperature 230 --seed 38889 --start oak > report

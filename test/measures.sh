@@ -1,22 +1,9 @@
 #!/bin/sh
-# Runs the built program, $PROGRAM, on the owner's examples of measuring. One worker has to print
-# the very report that's given, and four have to report the same but for their work.
-set -eu
-
-export STET_CORES=4
-
-check() {
-  cat > expected
-  "$PROGRAM" "$@" --workers 1 > report
-  diff expected report
-
-  sed '/^Work/,$d' expected > history
-  "$PROGRAM" "$@" --workers 4 > report
-  sed '/^Work/,$d' report | diff history -
-}
+# Runs the built program, $PROGRAM, on the owner's examples of measuring.
+. "$(dirname "$0")/helpers.sh"
 
 # The usual run.
-check --top 3 --diffusion <<END
+expect_report --top 3 --diffusion <<END
 History from aaa to lpo
   segments                  10,000
   hops               1,000,000,000
@@ -52,7 +39,7 @@ Work, in segments, by 1 worker
 END
 
 # The ion only rattles, and the last window of each length but 1 is unfinished.
-check --temperature 230 --segments 159 --top 1 --diffusion <<END
+expect_report --temperature 230 --segments 159 --top 1 --diffusion <<END
 History from aaa to bba
   segments                     159
   hops                  15,900,000
@@ -78,7 +65,7 @@ Work, in segments, by 1 worker
 END
 
 # The mean is exactly half the square root of the count.
-check --temperature 2000 --luck 22 --segments 36 --hops 100 --top 0 --diffusion <<END
+expect_report --temperature 2000 --luck 22 --segments 36 --hops 100 --top 0 --diffusion <<END
 History from aaa to dmn
   segments                      36
   hops                       3,600
@@ -103,7 +90,7 @@ Work, in segments, by 1 worker
 END
 
 # One segment too few for any window.
-check --segments 19 --hops 1 --top 2 --diffusion <<END
+expect_report --segments 19 --hops 1 --top 2 --diffusion <<END
 History from aaa to bbb
   segments                      19
   hops                          19
@@ -126,8 +113,8 @@ Work, in segments, by 1 worker
 END
 
 # Both at once, in another material.
-check --seed 7 --luck 4 --temperature 600 --start hip --segments 2699 --hops 2001 --top 2 \
-  --diffusion --method relays --trace path.csv --every 100 <<END
+expect_report --seed 7 --luck 4 --temperature 600 --start hip --segments 2699 --hops 2001 \
+  --top 2 --diffusion --method relays --trace path.csv --every 100 <<END
 History from hip to dff
   segments                   2,699
   hops                   5,400,699
@@ -161,7 +148,7 @@ Work, in segments, by 1 worker
 END
 
 # A trace adds nothing to the report.
-check --temperature 1000 --segments 5 --hops 1000 --top 1 --every 2 --trace path.csv <<END
+expect_report --temperature 1000 --segments 5 --hops 1000 --top 1 --every 2 --trace path.csv <<END
 History from aaa to cln
   segments                       5
   hops                       5,000
@@ -181,7 +168,7 @@ END
 
 # A trace replaces an older one.
 echo 'an old trace' > path.csv
-check --temperature 1000 --segments 40 --hops 1000 --top 1 --trace path.csv <<END
+expect_report --temperature 1000 --segments 40 --hops 1000 --top 1 --trace path.csv <<END
 History from aaa to jfe
   segments                      40
   hops                      40,000
@@ -201,7 +188,7 @@ END
 
 # Or it makes a new file.
 rm path.csv
-check --temperature 1000 --segments 3 --hops 1000 --luck 2 --top 1 --trace path.csv <<END
+expect_report --temperature 1000 --segments 3 --hops 1000 --luck 2 --top 1 --trace path.csv <<END
 History from aaa to mhj
   segments                       3
   hops                       3,000

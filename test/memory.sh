@@ -1,14 +1,12 @@
 #!/bin/sh
 # Measures the built program, $PROGRAM. Its memory grows at first, as the ion reaches new sites, and
 # then has to level off.
-set -eu
+. "$(dirname "$0")/helpers.sh"
 
 if ! command time -f %M -o peak true 2> /dev/null; then
   echo "it needs GNU time" > "$SKIP_FILE"
   exit 0
 fi
-
-export STET_CORES=4
 
 # Prints the peak, in KB.
 peak() {

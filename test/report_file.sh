@@ -1,6 +1,6 @@
 #!/bin/sh
 # Runs the built program, $PROGRAM, with its trace and its report sent to one place.
-set -eu
+. "$(dirname "$0")/helpers.sh"
 
 refusal='splice: --trace must not be the file that the report goes to (see --help)'
 

@@ -1,22 +1,9 @@
 #!/bin/sh
-# Runs the built program, $PROGRAM, on the owner's examples. One worker has to print the very report
-# that's given, and four have to report the same history.
-set -eu
-
-export STET_CORES=4
-
-check() {
-  cat > expected
-  "$PROGRAM" "$@" --top 3 --workers 1 > report
-  diff expected report
-
-  sed '/^Work/,$d' expected > history
-  "$PROGRAM" "$@" --top 3 --workers 4 > report
-  sed '/^Work/,$d' report | diff history -
-}
+# Runs the built program, $PROGRAM, on the owner's examples of a report.
+. "$(dirname "$0")/helpers.sh"
 
 # The coldest run that's allowed.
-check --temperature 230 --segments 500 --hops 1000000 <<END
+expect_report --temperature 230 --segments 500 --hops 1000000 --top 3 <<END
 History from aaa to ppa
   segments                     500
   hops                 500,000,000
@@ -37,7 +24,7 @@ Work, in segments, by 1 worker
 END
 
 # Another history of the usual material.
-check --luck 2 --segments 1000 <<END
+expect_report --luck 2 --segments 1000 --top 3 <<END
 History from aaa to dmb
   segments                   1,000
   hops                 100,000,000
@@ -58,7 +45,7 @@ Work, in segments, by 1 worker
 END
 
 # Without --luck, the luck is the seed.
-check --seed 7 --temperature 450 --segments 300 --hops 2001 --start hip <<END
+expect_report --seed 7 --temperature 450 --segments 300 --hops 2001 --start hip --top 3 <<END
 History from hip to omi
   segments                     300
   hops                     600,300
@@ -79,7 +66,8 @@ Work, in segments, by 1 worker
 END
 
 # A luck of 0 is a luck like any other.
-check --seed 7 --luck 0 --temperature 450 --segments 300 --hops 2001 --start hip --method relays <<END
+expect_report --seed 7 --luck 0 --temperature 450 --segments 300 --hops 2001 --start hip \
+  --method relays --top 3 <<END
 History from hip to bal
   segments                     300
   hops                     600,300
@@ -100,7 +88,7 @@ Work, in segments, by 1 worker
 END
 
 # Many short segments, at the usual temperature.
-check --segments 250000 --hops 1000 <<END
+expect_report --segments 250000 --hops 1000 --top 3 <<END
 History from aaa to fne
   segments                 250,000
   hops                 250,000,000

@@ -1,15 +1,9 @@
 #!/bin/sh
 # Runs the built program, $PROGRAM, on the owner's examples of marking a rough coefficient.
-set -eu
-
-check() {
-  cat > expected
-  "$PROGRAM" "$@" --diffusion --workers 1 > report
-  diff expected report
-}
+. "$(dirname "$0")/helpers.sh"
 
 # A lucky run, whose coefficient is three errors too high.
-check --segments 5000 --luck 83 --top 1 <<END
+expect_report --segments 5000 --luck 83 --top 1 --diffusion <<END
 History from aaa to mcg
   segments                   5,000
   hops                 500,000,000
@@ -42,7 +36,7 @@ Work, in segments, by 1 worker
 END
 
 # The coefficient is from the second longest length.
-check --segments 6000 --luck 8 --top 1 <<END
+expect_report --segments 6000 --luck 8 --top 1 --diffusion <<END
 History from aaa to afj
   segments                   6,000
   hops                 600,000,000
@@ -76,7 +70,7 @@ Work, in segments, by 1 worker
 END
 
 # One window too few to go unmarked.
-check --temperature 600 --hops 2001 --segments 1279 --luck 2 --top 0 <<END
+expect_report --temperature 600 --hops 2001 --segments 1279 --luck 2 --top 0 --diffusion <<END
 History from aaa to odo
   segments                   1,279
   hops                   2,559,279
@@ -106,7 +100,7 @@ Work, in segments, by 1 worker
 END
 
 # Just enough windows.
-check --temperature 600 --hops 2001 --segments 1280 --luck 2 --top 0 <<END
+expect_report --temperature 600 --hops 2001 --segments 1280 --luck 2 --top 0 --diffusion <<END
 History from aaa to oco
   segments                   1,280
   hops                   2,561,280
@@ -137,7 +131,8 @@ Work, in segments, by 1 worker
 END
 
 # With --until, it's the windows that the history really has.
-check --until 2e-8 --temperature 1000 --hops 1000 --top 1 --trace /dev/null <<END
+expect_report --until 2e-8 --temperature 1000 --hops 1000 --top 1 \
+  --trace /dev/null --diffusion <<END
 History from aaa to eck
   segments                     137
   hops                     137,000

@@ -1,6 +1,6 @@
 #!/bin/sh
 # Runs several copies of the built program, $PROGRAM, that trace to one place at the same time.
-set -eu
+. "$(dirname "$0")/helpers.sh"
 
 job='--hops 10000 --temperature 600 --workers 1'
 

@@ -1,7 +1,7 @@
 #!/bin/sh
 # Runs the built program, $PROGRAM, on real threads. However the work is shared, the history has to
 # be the one that a single worker makes.
-set -eu
+. "$(dirname "$0")/helpers.sh"
 
 # This allows more threads than the machine has cores, so that they're interrupted at odd moments.
 export STET_CORES=256
@@ -15,7 +15,7 @@ compare() {
   material=$3
   crews=$4
   "$PROGRAM" $material --segments 5000 --top 4096 --workers 1 --method single > report
-  sed '/^Work/,$d' report > expected
+  report_before_work > expected
   grep -q 'segments  *5,000$' expected
 
   for workers in $crews; do
@@ -23,7 +23,7 @@ compare() {
       "$PROGRAM" $material --segments 5000 --top 4096 \
         --workers $workers --stockpile $stockpile --method $method --verbose > report
       grep -q "by $workers workers" report
-      sed '/^Work/,$d' report | diff expected -
+      report_before_work | diff expected -
     done
 
     # With that last stockpile, the method has room to do most of the work.

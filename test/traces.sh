@@ -1,6 +1,6 @@
 #!/bin/sh
 # Runs the built program, $PROGRAM, with --trace and --diffusion, on real threads, files and pipes.
-set -eu
+. "$(dirname "$0")/helpers.sh"
 
 # This allows more threads than the machine has cores, so that they're interrupted at odd moments.
 export STET_CORES=256
@@ -8,9 +8,10 @@ export STET_CORES=256
 # However the work is shared, the history is the unmeasured one, and it measures the same.
 compare() {
   job="--segments 5000 --top 4096 $2"
-  "$PROGRAM" $job --workers 1 --method single | sed '/^Work/,$d' > unmeasured
+  "$PROGRAM" $job --workers 1 --method single > report
+  report_before_work > unmeasured
   "$PROGRAM" $job --workers 1 --method single --diffusion --trace expected.csv > report
-  sed '/^Work/,$d' report > expected
+  report_before_work > expected
   sed '/^Diffusion/,$d' report | diff unmeasured -
   [ "$(wc -l < expected.csv)" -eq 5002 ]
 
@@ -26,7 +27,7 @@ compare() {
     for stockpile in 0 16 100000; do
       "$PROGRAM" $job --workers $workers --stockpile $stockpile --method $1 \
         --diffusion --trace path.csv > report
-      sed '/^Work/,$d' report | diff expected -
+      report_before_work | diff expected -
       cmp expected.csv path.csv
     done
   done

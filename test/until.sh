@@ -1,22 +1,9 @@
 #!/bin/sh
-# Runs the built program, $PROGRAM, with --until. On the owner's examples, one worker has to print the
-# very report that's given, and four have to report the same but for their work.
-set -eu
-
-export STET_CORES=4
-
-check() {
-  cat > expected
-  "$PROGRAM" "$@" --workers 1 > report
-  diff expected report
-
-  sed '/^Work/,$d' expected > history
-  "$PROGRAM" "$@" --workers 4 > report
-  sed '/^Work/,$d' report | diff history -
-}
+# Runs the built program, $PROGRAM, with --until.
+. "$(dirname "$0")/helpers.sh"
 
 # A millisecond of the usual run.
-check --until 0.001 --top 3 <<END
+expect_report --until 0.001 --top 3 <<END
 History from aaa to oka
   segments                   2,546
   hops                 254,600,000
@@ -38,7 +25,7 @@ Work, in segments, by 1 worker
 END
 
 # The usual 10,000 segments are no limit.
-check --until 2e-6 --temperature 1000 --hops 1000 --top 2 <<END
+expect_report --until 2e-6 --temperature 1000 --hops 1000 --top 2 <<END
 History from aaa to ben
   segments                  13,675
   hops                  13,675,000
@@ -59,7 +46,7 @@ Work, in segments, by 1 worker
 END
 
 # The time comes before --segments.
-check --until 1.5E-6 --segments 5000 --hops 2001 --temperature 450 --seed 7 --luck 0 \
+expect_report --until 1.5E-6 --segments 5000 --hops 2001 --temperature 450 --seed 7 --luck 0 \
   --start hip --top 3 --method relays <<END
 History from hip to clb
   segments                     874
@@ -82,7 +69,7 @@ Work, in segments, by 1 worker
 END
 
 # --segments comes first.
-check --until 1e300 --segments 50 --top 1 <<END
+expect_report --until 1e300 --segments 50 --top 1 <<END
 History from aaa to lpa
   segments                      50
   hops                   5,000,000
@@ -102,7 +89,7 @@ Work, in segments, by 1 worker
 END
 
 # There's always one segment.
-check --until 1e-30 --hops 10 --top 2 <<END
+expect_report --until 1e-30 --hops 10 --top 2 <<END
 History from aaa to bba
   segments                       1
   hops                          10
@@ -131,20 +118,20 @@ compare() {
   seconds=$1
   job="$2 --top 4096 --diffusion --trace path.csv"
   "$PROGRAM" $job --until "$seconds" --workers 1 > report
-  sed '/^Work/,$d' report > expected
+  report_before_work > expected
   mv path.csv expected.csv
   tail -n 2 expected.csv | LC_ALL=C awk -F , -v seconds="$seconds" '
     ($2 >= seconds + 0) != (NR == 2) { print "it ended at the wrong segment: " $0; exit 1 }'
 
   "$PROGRAM" $job --segments "$(tail -n 1 expected.csv | cut -d , -f 1)" --workers 4 > report
   sed '4d' expected > untimed
-  sed '/^Work/,$d' report | diff untimed -
+  report_before_work | diff untimed -
   cmp expected.csv path.csv
 
   for workers in 2 12; do
     for stockpile in 0 16 100000; do
       "$PROGRAM" $job --until "$seconds" --workers $workers --stockpile $stockpile > report
-      sed '/^Work/,$d' report | diff expected -
+      report_before_work | diff expected -
       cmp expected.csv path.csv
     done
   done

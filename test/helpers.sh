@@ -1,0 +1,21 @@
+# What the scripts share. Each runs the built program, $PROGRAM, in an empty folder of its own.
+# This file has no #! line, so it isn't run as a test.
+set -eu
+
+# Packs, swarms and races need several workers, however few cores the machine has.
+export STET_CORES=4
+
+# Prints the last `report` up to its Work part. From there on, it depends on the threads' timing.
+report_before_work() { sed '/^Work/,$d' report; }
+
+# Usage: expect_report OPTION... < REPORT
+# One worker has to print that very report, and four have to print the same before its Work part.
+expect_report() {
+  cat > expected
+  "$PROGRAM" "$@" --workers 1 > report
+  diff expected report
+
+  report_before_work > expected
+  "$PROGRAM" "$@" --workers 4 > report
+  report_before_work | diff expected -
+}
