@@ -19,3 +19,21 @@ expect_report() {
   "$PROGRAM" "$@" --workers 4 > report
   report_before_work | diff expected -
 }
+
+# Usage: expect_same_by_crews 'WORKERS...' OPTION...
+# With each of those numbers of workers, and any stockpile, the report before its Work part has to
+# be `expected`. A trace has to go to path.csv, and be expected.csv. This leaves the last `report`,
+# which is from the roomiest stockpile.
+expect_same_by_crews() {
+  crews=$1
+  shift
+  for workers in $crews; do
+    for stockpile in 0 1 16 100000; do
+      # This allows more threads than there are cores, so that they're interrupted at odd moments.
+      STET_CORES=256 "$PROGRAM" "$@" --workers "$workers" --stockpile "$stockpile" > report
+      grep -q "by $workers workers" report
+      report_before_work | diff expected -
+      case "$*" in *--trace*) cmp expected.csv path.csv ;; esac
+    done
+  done
+}

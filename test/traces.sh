@@ -2,11 +2,8 @@
 # Runs the built program, $PROGRAM, with --trace and --diffusion, on real threads, files and pipes.
 . "$(dirname "$0")/helpers.sh"
 
-# This allows more threads than the machine has cores, so that they're interrupted at odd moments.
-export STET_CORES=256
-
 # However the work is shared, the history is the unmeasured one, and it measures the same.
-compare() {
+expect_same_measures() {
   job="--segments 5000 --top 4096 $2"
   "$PROGRAM" $job --workers 1 --method single > report
   report_before_work > unmeasured
@@ -23,23 +20,14 @@ compare() {
   }' > patterns
   [ "$(grep -c -f patterns report)" -eq 3 ] || { echo "the last row is off: $job"; exit 1; }
 
-  for workers in $3; do
-    for stockpile in 0 16 100000; do
-      "$PROGRAM" $job --workers $workers --stockpile $stockpile --method $1 \
-        --diffusion --trace path.csv > report
-      report_before_work | diff expected -
-      cmp expected.csv path.csv
-    done
-  done
+  expect_same_by_crews "$3" $job --method "$1" --diffusion --trace path.csv
 }
 
-compare relays '--temperature 400 --hops 20000' '2 12 256'
-compare single '--temperature 2000 --hops 101' '2 12'
-compare packs '--temperature 700 --hops 10001' '2 12'
-compare packs '--temperature 900 --hops 301' '2 12'
-compare swarms '--temperature 330 --hops 999' '2 4'
-
-export STET_CORES=4
+expect_same_measures relays '--temperature 400 --hops 20000' '2 12 256'
+expect_same_measures single '--temperature 2000 --hops 101' '2 12'
+expect_same_measures packs '--temperature 700 --hops 10001' '2 12'
+expect_same_measures packs '--temperature 900 --hops 301' '2 12'
+expect_same_measures swarms '--temperature 330 --hops 999' '2 4'
 
 # Each of these runs would take hours or more if it went on.
 expect_failure() {

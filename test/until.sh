@@ -109,12 +109,9 @@ Work, in segments, by 1 worker
   most stockpiled                0 of 1,024
 END
 
-# This allows more threads than the machine has cores, so that they're interrupted at odd moments.
-export STET_CORES=256
-
 # However the work is shared, the trace's last row is the first to reach the time, and the run is
 # the one that so many --segments give.
-compare() {
+expect_same_ending() {
   seconds=$1
   job="$2 --top 4096 --diffusion --trace path.csv"
   "$PROGRAM" $job --until "$seconds" --workers 1 > report
@@ -128,17 +125,11 @@ compare() {
   report_before_work | diff untimed -
   cmp expected.csv path.csv
 
-  for workers in 2 12; do
-    for stockpile in 0 16 100000; do
-      "$PROGRAM" $job --until "$seconds" --workers $workers --stockpile $stockpile > report
-      report_before_work | diff expected -
-      cmp expected.csv path.csv
-    done
-  done
+  expect_same_by_crews '2 12' $job --until "$seconds"
 }
 
-compare 1e-4 '--temperature 400 --hops 20000 --method relays'
-compare 3e-8 '--temperature 2000 --hops 101 --method single'
-compare 1e-5 '--temperature 700 --hops 10001 --method packs'
-compare 3e-7 '--temperature 900 --hops 301 --method packs'
-compare 1e-5 '--temperature 330 --hops 999 --method swarms'
+expect_same_ending 1e-4 '--temperature 400 --hops 20000 --method relays'
+expect_same_ending 3e-8 '--temperature 2000 --hops 101 --method single'
+expect_same_ending 1e-5 '--temperature 700 --hops 10001 --method packs'
+expect_same_ending 3e-7 '--temperature 900 --hops 301 --method packs'
+expect_same_ending 1e-5 '--temperature 330 --hops 999 --method swarms'
