@@ -37,3 +37,20 @@ expect_same_by_crews() {
     done
   done
 }
+
+# Usage: expect_error CODE MESSAGE OPTION...
+# The run has to exit with CODE, and print just "splice: MESSAGE" on standard error. Its standard
+# output is the caller's. The message comes by a pipe, so that `ulimit -f` can't cut it short.
+expect_error() {
+  wanted=$(printf 'splice: %s\nexit %s' "$2" "$1")
+  shift 2
+  { found=$("$PROGRAM" "$@" 2>&1 >&9 || echo "exit $?"); } 9>&1
+  [ "$found" = "$wanted" ] \
+    || { printf 'splice %s\nwanted: %s\nfound: %s\n' "$*" "$wanted" "$found" >&2; exit 1; }
+}
+
+# Like expect_error, and the run has to print nothing on standard output.
+expect_only_error() {
+  expect_error "$@" > report
+  diff /dev/null report
+}

@@ -2,23 +2,21 @@
 # Runs the built program, $PROGRAM, with its trace and its report sent to one place.
 . "$(dirname "$0")/helpers.sh"
 
-refusal='splice: --trace must not be the file that the report goes to (see --help)'
+refusal='--trace must not be the file that the report goes to (see --help)'
 
-# The command has to be refused, and to leave `log` as it was.
-expect_refusal() {
+# Takes options and redirections, as one string. The run has to be refused, and leave `log` alone.
+expect_log_kept() {
   cp log before
-  status=0
-  eval "\"\$PROGRAM\" $1" 2> errors || status=$?
-  [ "$status" -eq 2 ] && [ "$(cat errors)" = "$refusal" ] && cmp before log \
-    || { echo "exit $status, with $(wc -l < log) lines in the file: $1"; cat errors; exit 1; }
+  eval "expect_error 2 \"\$refusal\" $1"
+  cmp before log || { echo "the file has changed: $1"; exit 1; }
 }
 
 # The owner's examples.
 : > log
-expect_refusal '--segments 1000 --hops 10 --trace log > log'
+expect_log_kept '--segments 1000 --hops 10 --trace log > log'
 seq 5000 > log
-expect_refusal '--segments 10 --hops 10 --trace /dev/stdout >> log'
-expect_refusal '--segments 10 --hops 10 --trace log >> log'
+expect_log_kept '--segments 10 --hops 10 --trace /dev/stdout >> log'
+expect_log_kept '--segments 10 --hops 10 --trace log >> log'
 
 job='--segments 100 --hops 10 --workers 1'
 "$PROGRAM" $job --trace trace > report
@@ -36,7 +34,7 @@ for redirect in '>' '>>' '1<>'; do
   for output in $logs; do
     if [ "$redirect" = '>' ]; then : > log; else seq 5000 > log; fi
     for file in $logs '"$PWD/log"' /dev/stdout stdout /dev/fd/1 /proc/self/fd/1 /dev/fd/3; do
-      expect_refusal "$job --trace $file $redirect $output 3>> log"
+      expect_log_kept "$job --trace $file $redirect $output 3>> log"
     done
 
     : > log
@@ -56,7 +54,7 @@ echo older > log
 status=0
 "$PROGRAM" $job --trace /dev/stderr >> log 2>&1 || status=$?
 [ "$status" -eq 2 ]
-printf 'older\n%s\n' "$refusal" | cmp - log
+printf 'older\nsplice: %s\n' "$refusal" | cmp - log
 
 # What isn't an ordinary file can take both.
 cat trace report > both

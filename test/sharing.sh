@@ -30,14 +30,7 @@ wait_until() {
   exit 1
 }
 
-in_use() { echo "splice: the trace can't be written: \"$1\" is in use by another run"; }
-
-expect_in_use() {
-  status=0
-  "$PROGRAM" $job --segments 10 --luck 2 --trace "$1" > report 2> errors || status=$?
-  [ "$status" -eq 1 ] && [ ! -s report ] && [ "$(cat errors)" = "$(in_use "$1")" ] \
-    || { echo "exit $status for a file that's in use: $1"; cat errors; exit 1; }
-}
+in_use() { echo "the trace can't be written: \"$1\" is in use by another run"; }
 
 # The file has to be the start of that luck's history. A kill may have cut its last row short.
 expect_history() {
@@ -51,8 +44,9 @@ start --luck 1 --trace runs/f
 wait_until '[ -s runs/f ]'
 ln runs/f hard
 ln -s runs/f soft
-for name in runs/f runs/../runs/f "$PWD/runs/f" hard soft; do expect_in_use "$name"; done
-expect_in_use /dev/fd/3 3>> runs/f
+for name in runs/f runs/../runs/f "$PWD/runs/f" hard soft /dev/fd/3; do
+  expect_only_error 1 "$(in_use "$name")" $job --segments 10 --luck 2 --trace "$name" 3>> runs/f
+done
 kill_all
 expect_history runs/f 1
 
@@ -70,7 +64,7 @@ for _ in 1 2 3 4 5; do
       start --luck $luck --trace $file > report.$luck 2> errors.$luck
     done
 
-    wait_until '[ "$(cat errors.* | grep -c -x -F "$(in_use $file)")" -eq 5 ]'
+    wait_until '[ "$(cat errors.* | grep -c -x -F "splice: $(in_use $file)")" -eq 5 ]'
     wait_until 'grep -q "^1," $file'
     kill_all
     [ -z "$(cat report.*)" ]

@@ -30,23 +30,17 @@ expect_same_measures packs '--temperature 900 --hops 301' '2 12'
 expect_same_measures swarms '--temperature 330 --hops 999' '2 4'
 
 # Each of these runs would take hours or more if it went on.
-expect_failure() {
-  file=$1
-  shift
-  status=0
-  "$PROGRAM" --trace "$file" "$@" > report 2> errors || status=$?
-  [ "$status" -eq 1 ] && [ ! -s report ] && [ "$(grep -c -F "\"$file\"" errors)" -eq 1 ] \
-    || { echo "exit $status: $file $*"; cat errors; exit 1; }
-}
-
-expect_failure missing/path.csv --segments 1000000000000
-expect_failure . --segments 1000000000000
+endless='--segments 1000000000000'
+expect_only_error 1 "the trace can't be written: \"missing/path.csv\": no such file or folder" \
+  $endless --trace missing/path.csv
+expect_only_error 1 "the trace can't be written: \".\": the path or the operation is invalid" \
+  $endless --trace .
 
 # A pipe whose reader leaves after the first row, with a foreman, with traders and with few rows.
 mkfifo pipe
 while read -r options; do
   head -n 2 pipe > /dev/null &
-  expect_failure pipe --segments 1000000000000 $options
+  expect_only_error 1 "the trace was lost: \"pipe\": it's closed" $endless --trace pipe $options
   wait
 done <<END
 --hops 100 --method packs
