@@ -177,7 +177,7 @@ Only a bug could fail one of these, and that would end the run with no report.
 - Packs, swarms and relays give what going hop by hop gives. test/histories.sh also checks whole histories against those of the program before it was tuned. The scripts and the tests of main name each method, and check that it really ran.
 - Measuring doesn't change the history, and gives the same bytes with any workers, stockpile and method. The clock and the trace are compared with a plain version that times every hop, and the windows, coefficient, error and mark with one that keeps every window. test/traces.sh checks that the last row agrees with the report.
 - `--until` ends the history where the plain version's clock reaches the time, with any workers, stockpile and method, and however wrong its guess at the length. The report and the trace are compared with those for as many `--segments`, on real threads too (test/until.sh).
-- Of runs that trace to one file, only one gets it. That's tried with a second run at each of the first's file operations, and with real races and kills (test/sharing.sh).
+- Of runs that trace to one file, only one gets it. That's tried with a second run at each of the first's file operations, and with real races and kills (test/trace_sharing.sh).
 - A trace that fails ends the run, with a full disk or a closed pipe. At whichever byte the disk fills up, the file keeps just its whole lines.
 - Idle workers wake up and stop.
 - Memory levels off, with the usual stockpile. test/memory.sh compares the peaks for one and six million segments in a hot crystal, and for 30,000 and a million at 300 K, and for half a million and three million with a trace that's kept waiting. A test of the splicer checks that a queue that's emptied by discards gives its memory back.

@@ -1,5 +1,5 @@
 #!/bin/sh
-# Runs the built program, $PROGRAM, on the owner's examples of a report.
+# Runs the built program, $PROGRAM, on the owner's examples of a report, and with no room for one.
 . "$(dirname "$0")/helpers.sh"
 
 # The coldest run that's allowed.
@@ -107,3 +107,8 @@ Work, in segments, by 1 worker
     left over                    0
   most stockpiled                0 of 1,024
 END
+
+if [ -w /dev/full ]; then
+  expect_error 1 'the report was lost: "standard output": the disk is full' \
+    --segments 1000 --hops 10 > /dev/full
+fi

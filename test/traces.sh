@@ -1,6 +1,65 @@
 #!/bin/sh
-# Runs the built program, $PROGRAM, with --trace and --diffusion, on real threads, files and pipes.
+# Runs the built program, $PROGRAM, with a --trace that succeeds.
 . "$(dirname "$0")/helpers.sh"
+
+# A trace adds nothing to the report.
+expect_report --temperature 1000 --segments 5 --hops 1000 --top 1 --every 2 --trace path.csv <<END
+History from aaa to cln
+  segments                       5
+  hops                       5,000
+Distance
+  along the path           1,500.0 nm
+  start to end                 3.5 nm
+Visits
+  sites visited                404 of 4,096
+  bab                           77 (1.5%)
+Work, in segments, by 1 worker
+  simulated                      5
+  unused                         0 (0.0%)
+    discarded                    0
+    left over                    0
+  most stockpiled                0 of 1,024
+END
+
+# A trace replaces an older one.
+echo 'an old trace' > path.csv
+expect_report --temperature 1000 --segments 40 --hops 1000 --top 1 --trace path.csv <<END
+History from aaa to jfe
+  segments                      40
+  hops                      40,000
+Distance
+  along the path          12,000.0 nm
+  start to end                13.3 nm
+Visits
+  sites visited              2,044 of 4,096
+  nhi                          109 (0.3%)
+Work, in segments, by 1 worker
+  simulated                     40
+  unused                         0 (0.0%)
+    discarded                    0
+    left over                    0
+  most stockpiled                0 of 1,024
+END
+
+# Or it makes a new file.
+rm path.csv
+expect_report --temperature 1000 --segments 3 --hops 1000 --luck 2 --top 1 --trace path.csv <<END
+History from aaa to mhj
+  segments                       3
+  hops                       3,000
+Distance
+  along the path             900.0 nm
+  start to end                 3.2 nm
+Visits
+  sites visited                177 of 4,096
+  ldm                          108 (3.6%)
+Work, in segments, by 1 worker
+  simulated                      3
+  unused                         0 (0.0%)
+    discarded                    0
+    left over                    0
+  most stockpiled                0 of 1,024
+END
 
 # However the work is shared, the history is the unmeasured one, and it measures the same.
 expect_same_measures() {
@@ -28,22 +87,3 @@ expect_same_measures single '--temperature 2000 --hops 101' '2 12'
 expect_same_measures packs '--temperature 700 --hops 10001' '2 12'
 expect_same_measures packs '--temperature 900 --hops 301' '2 12'
 expect_same_measures swarms '--temperature 330 --hops 999' '2 4'
-
-# Each of these runs would take hours or more if it went on.
-endless='--segments 1000000000000'
-expect_only_error 1 "the trace can't be written: \"missing/path.csv\": no such file or folder" \
-  $endless --trace missing/path.csv
-expect_only_error 1 "the trace can't be written: \".\": the path or the operation is invalid" \
-  $endless --trace .
-
-# A pipe whose reader leaves after the first row, with a foreman, with traders and with few rows.
-mkfifo pipe
-while read -r options; do
-  head -n 2 pipe > /dev/null &
-  expect_only_error 1 "the trace was lost: \"pipe\": it's closed" $endless --trace pipe $options
-  wait
-done <<END
---hops 100 --method packs
---hops 100000 --method relays
---hops 1000 --every 100000 --workers 1
-END

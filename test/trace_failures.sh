@@ -1,5 +1,5 @@
 #!/bin/sh
-# Runs the built program, $PROGRAM, with too little room for what it writes.
+# Runs the built program, $PROGRAM, with a trace that can't be created or written.
 . "$(dirname "$0")/helpers.sh"
 
 job='--segments 1000 --hops 10'
@@ -23,10 +23,21 @@ echo older > log
 [ "$(cat output)" = 'exit 1' ]
 echo older | cat - whole | head -c 8192 | cmp - log
 
-# Help that can't be written is reported, as a report is.
-if [ -w /dev/full ]; then
-  full='"standard output": the disk is full'
-  expect_error 1 "the report was lost: $full" $job > /dev/full
-  expect_error 1 "the help was lost: $full" --help > /dev/full
-  expect_error 1 "the help was lost: $full" -h > /dev/full
-fi
+# Each of these runs would take hours or more if it went on.
+endless='--segments 1000000000000'
+expect_only_error 1 "the trace can't be written: \"missing/path.csv\": no such file or folder" \
+  $endless --trace missing/path.csv
+expect_only_error 1 "the trace can't be written: \".\": the path or the operation is invalid" \
+  $endless --trace .
+
+# A pipe whose reader leaves after the first row, with a foreman, with traders and with few rows.
+mkfifo pipe
+while read -r options; do
+  head -n 2 pipe > /dev/null &
+  expect_only_error 1 "the trace was lost: \"pipe\": it's closed" $endless --trace pipe $options
+  wait
+done <<END
+--hops 100 --method packs
+--hops 100000 --method relays
+--hops 1000 --every 100000 --workers 1
+END

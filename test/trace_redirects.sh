@@ -1,5 +1,5 @@
 #!/bin/sh
-# Runs the built program, $PROGRAM, with its trace and its report sent to one place.
+# Runs the built program, $PROGRAM, with its trace and its report redirected to one place.
 . "$(dirname "$0")/helpers.sh"
 
 refusal='--trace must not be the file that the report goes to (see --help)'
