@@ -108,6 +108,84 @@ Work, in segments, by 1 worker
   most stockpiled                0 of 1,024
 END
 
+# The shortest segments that a relay can walk.
+expect_report --method relays --hops 128 --segments 1500 --temperature 500 --top 2 --verbose <<END
+History from aaa to adp
+  segments                   1,500
+  hops                     192,000
+Distance
+  along the path          57,600.0 nm
+  start to end                 0.9 nm
+Visits
+  sites visited                104 of 4,096
+  bcc                        6,305 (3.3%)
+  acc                        6,108 (3.2%)
+Work, in segments, by 1 worker
+  simulated                  1,500
+  unused                         0 (0.0%)
+    discarded                    0
+    left over                    0
+  most stockpiled                0 of 1,024
+Walked, in segments
+  hop by hop                     0
+  in packs                       0
+  in swarms                      0
+  by relay                   1,500
+END
+
+# With no stockpile, a batch is too small for a pack.
+expect_report --method packs --hops 300 --segments 200 --temperature 900 --top 1 \
+  --stockpile 0 --verbose <<END
+History from aaa to jjk
+  segments                     200
+  hops                      60,000
+Distance
+  along the path          18,000.0 nm
+  start to end                 8.0 nm
+Visits
+  sites visited              1,606 of 4,096
+  kkh                          277 (0.5%)
+Work, in segments, by 1 worker
+  simulated                    200
+  unused                         0 (0.0%)
+    discarded                    0
+    left over                    0
+  most stockpiled                0 of 0
+Walked, in segments
+  hop by hop                   200
+  in packs                       0
+  in swarms                      0
+  by relay                       0
+END
+
+# Extreme options, and a --top above the number of sites visited.
+expect_report --seed -7 --luck -9223372036854775808 --start ppp \
+  --temperature 9223372036854775807 --segments 3 --hops 4 --top 5000 <<END
+History from ppp to aab
+  segments                       3
+  hops                          12
+Distance
+  along the path               3.6 nm
+  start to end                 0.7 nm
+Visits
+  sites visited                  9 of 4,096
+  opa                            3 (25.0%)
+  opp                            2 (16.7%)
+  aaa                            1 (8.3%)
+  aab                            1 (8.3%)
+  oaa                            1 (8.3%)
+  opb                            1 (8.3%)
+  opo                            1 (8.3%)
+  paa                            1 (8.3%)
+  ppa                            1 (8.3%)
+Work, in segments, by 1 worker
+  simulated                      3
+  unused                         0 (0.0%)
+    discarded                    0
+    left over                    0
+  most stockpiled                0 of 1,024
+END
+
 if [ -w /dev/full ]; then
   expect_error 1 'the report was lost: "standard output": the disk is full' \
     --segments 1000 --hops 10 > /dev/full

@@ -109,6 +109,43 @@ Work, in segments, by 1 worker
   most stockpiled                0 of 1,024
 END
 
+# Every part of the report at once, and a time with a sign and no leading digit.
+expect_report --until +.5e-7 --seed 3 --start hip --temperature 800 --hops 500 --top 1 \
+  --diffusion --verbose --method single --trace path.csv --every 1000000 <<END
+History from hip to idl
+  segments                     472
+  hops                     236,000
+  time                   5.001e-08 s
+Distance
+  along the path          70,800.0 nm
+  start to end                11.8 nm
+Visits
+  sites visited              2,942 of 4,096
+  hem                          541 (0.2%)
+Diffusion
+  time                   5.001e-08 s
+  coefficient            9.046e-06 cm2/s (rough: run longer)
+  error                  8.958e-07 cm2/s
+  window                         8 segments
+Mean squared displacement, by segments in a window
+  1                      7.742e-01 nm2 in 1.060e-10 s (472 windows)
+  2                      1.387e+00 nm2 in 2.119e-10 s (236 windows)
+  4                      2.480e+00 nm2 in 4.238e-10 s (118 windows)
+  8                      4.601e+00 nm2 in 8.477e-10 s (59 windows)
+  16                     7.473e+00 nm2 in 1.695e-09 s (29 windows)
+Work, in segments, by 1 worker
+  simulated                    472
+  unused                         0 (0.0%)
+    discarded                    0
+    left over                    0
+  most stockpiled                0 of 1,024
+Walked, in segments
+  hop by hop                   472
+  in packs                       0
+  in swarms                      0
+  by relay                       0
+END
+
 # However the work is shared, the trace's last row is the first to reach the time, and the run is
 # the one that so many --segments give.
 expect_same_ending() {
