@@ -32,21 +32,26 @@ type SharedDispatcher {
 }
 
 fn SharedDispatcher.trade(edit self, edit tray: Tray, is_busy: Bool) -> Assignment fails io.Error {
-  assignment = @dispatcher.trade(edit tray, is_busy)
-  @trace_rows()
-  assignment
+  @trade_and_trace(edit tray, is_busy)
 }
 
 // Also returns the bell to ring. A worker that gets an assignment wakes one more, and so on until
 // one is told to wait. Waking them all at once would have them fight over the lock.
 fn SharedDispatcher.trade_in_line(edit self, bell: Notify, edit tray: Tray) -> (Assignment, Notify?)
     fails io.Error {
-  assignment = @dispatcher.trade(edit tray)
-  @trace_rows()
+  assignment = @trade_and_trace(edit tray, is_busy: false)
   @idle.retain(other => other != bell)
   if assignment is not :wait { return (assignment, @idle.pop()) }
   @idle.push(bell)
   (assignment, none)
+}
+
+// Both kinds of trade go through this. `trade_in_line` can't just call `trade`, since the claims of
+// `work` count the calls of that.
+fn SharedDispatcher.trade_and_trace(edit self, edit tray: Tray, is_busy: Bool) -> Assignment {
+  assignment = @dispatcher.trade(edit tray, is_busy)
+  @trace_rows()
+  assignment
 }
 
 // This holds the lock as it writes. That keeps the rows in order, and makes the workers wait for a
@@ -97,7 +102,8 @@ pub fn run(
   with Desk = SharedDispatcher { dispatcher, trace }, Mail = bells.map(_ => Mailbox.new()) {
     cores.each(bells.size, worker => {
       role: Role = if not has_foreman { :trader } else if worker == 0 { :foreman } else { :helper }
-      work(Post { role, bells, tray: Tray { worker: u8(worker) } }, walker, hop_table, method)
+      post = Post { role, bells, tray: Tray { worker: u8(worker) } }
+      work(post, walker, hop_table, method) catch e { quit_over(e) }
     })
 
     // No proof follows the threads themselves, so this checks that they've handed everything in.
@@ -128,7 +134,7 @@ fn has_ended(history: History, gauge: Gauge?, goal: Size, deadline: Deadline?) -
     and (history.segment_count == goal or measured.is_out_of_time())
 }
 
-// Failing would mean waiting for the other workers, whose segments can take a minute.
+// Failing out of `run` would mean waiting for the other workers, whose segments can take a minute.
 fn quit_over(failure: io.Error) -> never {
   tasks.quit(io.report(1, "splice: the trace was lost: {failure}"))
 }
@@ -138,9 +144,10 @@ type Role = trader | foreman | helper
 // How one worker gets its work. The foreman carries the others' trades in `spare`.
 type Post { role: Role, bells: [Notify], tray: Tray, spare: Tray = Tray {} }
 
+// One worker's whole job. It only fails if one of its trades couldn't write the trace.
 fn work(take post: Post, take walker: Walker, hop_table: HopTable, method: Method) {
   // It hands in its totals once, and only after it has filed the receipts of its last trade.
-  claim Desk.hand_in.calls.size == 1
+  claim Desk.hand_in.calls.size == if succeeds { 1 } else { 0 }
   claim before Desk.hand_in(totals, _) {
     Desk.trade called
       and (after Desk.trade returned _ { Walker.work_on called })
@@ -158,13 +165,13 @@ fn work(take post: Post, take walker: Walker, hop_table: HopTable, method: Metho
   if post.role is :foreman { post.close_mail() }
 
   // This delivers the last results, and collects the last receipts.
-  _ = Desk.trade(edit post.tray, is_busy: false) catch e { quit_over(e) }
+  _ = Desk.trade(edit post.tray, is_busy: false)
   walker.work_on(hop_table, method, edit post.tray)
   Desk.hand_in(walker.shelf.totals, walker.walks)
 }
 
 fn Post.wait_for_assignment(edit self) -> Assignment {
-  claim result is not :wait
+  claim if succeeds { result is not :wait }
 
   first = @ask(wants_bell: false)
   if first is not :wait { return first }
@@ -184,10 +191,7 @@ fn Post.ask(edit self, wants_bell: Bool) -> Assignment {
 
   match @role {
     :trader => {
-      (assignment, to_wake) = Desk.trade_in_line(@bells[@tray.worker], edit @tray) catch e {
-        quit_over(e)
-      }
-
+      (assignment, to_wake) = Desk.trade_in_line(@bells[@tray.worker], edit @tray)
       if to_wake is some(other) { other.wake_all() }
       assignment
     }
@@ -213,7 +217,7 @@ fn Post.make_rounds(edit self, wants_bell: Bool) -> Assignment {
       }
     }
 
-    assignment = Desk.trade(edit @tray, is_busy) catch e { quit_over(e) }
+    assignment = Desk.trade(edit @tray, is_busy)
     if not (is_busy and assignment is :wait) { return assignment }
   }
 }
@@ -227,11 +231,11 @@ fn Post.trade_for(edit self, helper: u8, wants_bell: Bool) -> Bool {
     worker == helper and any Desk.trade(traded, _) returned _ { posted == traded }
   }
 
-  claim result == (Mail.post returned true)
+  claim if succeeds { result == (Mail.post returned true) }
 
   @spare.worker = helper
   if not Mail.collect(helper, edit @spare, wants_bell) { return false }
-  _ = Desk.trade(edit @spare, is_busy: false) catch e { quit_over(e) }
+  _ = Desk.trade(edit @spare, is_busy: false)
   Mail.post(helper, edit @spare)
 }
 
