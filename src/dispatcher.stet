@@ -123,13 +123,13 @@ pub spec fn Dispatcher.has_no_receipts_for(self, worker: u8) -> Bool {
   worker < @receipts.size and @receipts[worker].size() == 0
 }
 
-// What became of the segments that were simulated. `running` are still with workers.
+// What became of the segments that were simulated.
 pub data Work {
   workers: Int,
   simulated: Size,
   discarded: Size,
   left_over: Size,
-  running: Int,
+  running: Int,  // still with workers. Only tests read it, to see that a run leaves none.
   fullest: Int,
   capacity: Size,
 }

@@ -10,6 +10,7 @@ import ./gauge { Gauge, Interval }
 import ./hops { HopTable }
 import ./lattice
 import ./material { Material, WarmKelvin }
+import ./outcome { Outcome }
 import ./plan { Job, Plan, Way }
 import ./relay
 import ./report
@@ -81,9 +82,10 @@ fn main() -> u8 {
     any cli.read<Options>(_, _, _, _, _) returned asked {
       if asked.until is some(text) {
         any deadline.parse(parsed) returned some(time) {
-          any workers.run returned (_, _, _, some(gauge)) {
+          any workers.run returned outcome {
             count = history.segment_count
             parsed == text
+              and outcome.gauge is some(gauge)
               and count == gauge.counted.size
               and 1 <= count <= asked.goal()
               and (gauge.clock_after(count) >= time or count == asked.goal())
@@ -207,7 +209,8 @@ fn main() -> u8 {
   Plan { method, crew } = Plan.new(way, job, hop_table)
   dispatcher = Dispatcher.new(start, goal, options.stockpile, crew, gauge)
   walker = Walker.new(options.luck else options.seed, options.hops, timing)
-  (history, work, walks, measured) = workers.run(dispatcher, walker, hop_table, method, trace_file)
+  Outcome { history, work, walks, gauge: measured } =
+    workers.run(dispatcher, walker, hop_table, method, trace_file)
 
   clock = if until is none { none } else { measured?.now.clock }
   var text = report.of_history(history, options.top, clock)

@@ -7,12 +7,11 @@
 import cores
 import io
 import tasks { Notify }
-import ./deadline { Deadline }
-import ./dispatcher { Assignment, Dispatcher, Work }
-import ./gauge { Gauge }
-import ./history { History, Totals }
+import ./dispatcher { Assignment, Dispatcher }
+import ./history { Totals }
 import ./hops { HopTable }
 import ./mail { Mail, Mailbox }
+import ./outcome { Outcome }
 import ./plan { Method }
 import ./segments { Tray }
 import ./trace { Trace }
@@ -79,8 +78,13 @@ fn SharedDispatcher.hand_in(edit self, totals: Totals, walks: Walks) {
   for way, count in walks { @walks[way] += count }
 }
 
-fn SharedDispatcher.outcome(self) -> (History, Work, Walks, Gauge?) {
-  (@dispatcher.history, @dispatcher.work(), @walks, @dispatcher.gauge)
+fn SharedDispatcher.outcome(self) -> Outcome {
+  Outcome {
+    history: @dispatcher.history,
+    work: @dispatcher.work(),
+    walks: @walks,
+    gauge: @dispatcher.gauge,
+  }
 }
 
 // Returns once the history is complete, and all orders have been delivered. If the trace can't be
@@ -91,9 +95,9 @@ pub fn run(
   hop_table: HopTable,
   method: Method,
   take trace: Trace? = none,
-) -> (History, Work, Walks, Gauge?) {
-  claim has_ended(result.0, result.3, dispatcher.goal, dispatcher.gauge?.deadline)
-  claim result.0.totals.all_visits() == result.0.segment_count * walker.length
+) -> Outcome {
+  claim result.has_ended(dispatcher.goal, dispatcher.gauge?.deadline)
+  claim result.history.totals.all_visits() == result.history.segment_count * walker.length
 
   goal = dispatcher.goal
   deadline = dispatcher.gauge?.deadline
@@ -106,32 +110,11 @@ pub fn run(
       work(post, walker, hop_table, method) catch e { quit_over(e) }
     })
 
-    // No proof follows the threads themselves, so this checks that they've handed everything in.
-    (history, work_done, walks, gauge) = Desk.outcome()
-    if not has_ended(history, gauge, goal, deadline) {
-      panic("the history isn't as long as was asked for")
-    }
-
-    if history.totals.hop_count() != history.segment_count * walker.length {
-      panic("the visits don't add up to the hops that were asked for")
-    }
-
-    if gauge is some(measured) and measured.now.moved != history.displacement() {
-      panic("the gauge has lost track of the ion")
-    }
-
+    outcome = Desk.outcome()
+    outcome.check(goal, deadline, walker.length)
     Desk.close_trace() catch e { quit_over(e) }
-    (history, work_done, walks, gauge)
+    outcome
   }
-}
-
-// Whether the history has come to its goal, or to its deadline before that.
-fn has_ended(history: History, gauge: Gauge?, goal: Size, deadline: Deadline?) -> Bool {
-  if deadline is none { return history.segment_count == goal }
-  measured = gauge else return false
-  measured.deadline == deadline
-    and measured.now.segments == history.segment_count <= goal
-    and (history.segment_count == goal or measured.is_out_of_time())
 }
 
 // Failing out of `run` would mean waiting for the other workers, whose segments can take a minute.

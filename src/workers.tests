@@ -1,5 +1,6 @@
 import sim
 import tasks
+import ./gauge { Gauge }
 import ./material { Material }
 import ./plain
 import ./plan { Way }
@@ -16,7 +17,7 @@ test "workers that act at once splice the plain version's history" {
   walker = Walker.new(3, 100)
   expected = plain.history_from(0, 24, walker, hop_table)
   simulate(only: [], () => {
-    (history, work, _, _) =
+    Outcome { history, work, .. } =
       run(Dispatcher.new(0, 24, capacity, crew), walker, hop_table, :hop_by_hop)
     expect history == expected
 
@@ -46,7 +47,8 @@ test "so do workers that race with packs, swarms or relays" {
   walker = Walker.new(3, length)
   expected = plain.history_from(0, 40, walker, hop_table)
   simulate(only: [], () => {
-    (history, work, walks, _) = run(Dispatcher.new(0, 40, 32, crew), walker, hop_table, method)
+    Outcome { history, work, walks, .. } =
+      run(Dispatcher.new(0, 40, 32, crew), walker, hop_table, method)
     expect history == expected and work.running == 0
     expect walks[Int(way)] > 0 and walks.sum() == work.simulated
   })
@@ -61,7 +63,8 @@ test "workers that race measure the plain version's history, and nothing else" {
   stops = plain.stops_from(0, count: 40, length, seed: 1, luck: 3, temperature: 650)
   simulate(only: [], () => {
     dispatcher = Dispatcher.new(0, 40, 32, crew, Gauge.new(0, 40))
-    (history, _, _, gauge) = run(dispatcher, Walker.new(3, length, timed_stays), hop_table, method)
+    Outcome { history, gauge, .. } =
+      run(dispatcher, Walker.new(3, length, timed_stays), hop_table, method)
     expect history == expected
     expect gauge is some(measured) and stops[40].is_at(measured.now)
   })
@@ -76,7 +79,7 @@ test "workers that race stop at the deadline, and deliver what they had begun" {
   simulate(only: [], () => {
     dispatcher = Dispatcher.new(0, 1 << 50, 32, crew, gauge)
     walker = Walker.new(3, length, timed_stays)
-    (history, work, _, measured) = run(dispatcher, walker, hop_table, method)
+    Outcome { history, work, gauge: measured, .. } = run(dispatcher, walker, hop_table, method)
     expect history == expected and measured is some(found) and stops[40].is_at(found.now)
     expect work.running == 0 and work.simulated == 40 + work.discarded + work.left_over
   })
@@ -94,7 +97,7 @@ test "a lost receipt ends the run, and doesn't shorten the report" {
   if not is_lost { walker.work_on(hop_table, :hop_by_hop, edit tray) }
   sim.allow_panics(1)
   hop_count = tasks.isolated(() => {
-    some(run(dispatcher, walker, hop_table, :hop_by_hop).0.totals.hop_count())
+    some(run(dispatcher, walker, hop_table, :hop_by_hop).history.totals.hop_count())
   }) catch _ {
     none
   }
