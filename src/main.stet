@@ -4,67 +4,21 @@
 import cli
 import cores
 import io
+import ./command { Command, Options }
 import ./deadline { Deadline }
 import ./dispatcher { Dispatcher }
-import ./gauge { Gauge, Interval }
+import ./gauge { Gauge }
 import ./hops { HopTable }
 import ./lattice
-import ./material { Material, WarmKelvin }
+import ./material { Material }
 import ./outcome { Outcome }
 import ./plan { Job, Plan, Way }
-import ./relay
 import ./report
-import ./segments { SegmentHops, max_segments }
 import ./stays { Stays }
 import ./trace { Trace }
 import ./trial { Gains }
 import ./walker { Walker }
-import ./workers { WorkerCount }
-
-type SegmentCount = Int where 1 <= it <= max_segments
-
-// Splices one long history of an ion hopping through a made-up material.
-data Options {
-  // how many segments to splice (10000 by default, unless there's --until)
-  segments: SegmentCount?,
-  // stop once the history's clock reads this, as in 2e-6, or at --segments if that's first
-  until: Text?,
-  hops: SegmentHops = 100_000,    // how many hops each segment has
-  start: Text = "aaa",            // the first site, from aaa to ppp
-  temperature: WarmKelvin = 300,  // in kelvins
-  seed: Int = 1,                  // chooses the material
-  luck: Int?,                     // chooses the ion's random draws (--seed's value by default)
-  workers: WorkerCount?,          // the most threads to use, if fewer than one for each core
-  stockpile: Size = 1024,         // the most segments that may be ordered ahead of need
-  top: Size = 8,                  // how many of the busiest sites to list
-  method: Way?,                   // how to walk the segments, if not the quickest way
-  verbose: Bool,                  // also report how the segments were walked
-  diffusion: Bool,                // also report how fast the ion diffuses
-  trace: cli.File?,               // write the ion's path to this file, as CSV
-  interval: Interval?,            // give the trace a row for every Nth segment (1 by default)
-}
-  where (segments else 1) <= Int.max_value() / hops,
-    "--segments times --hops must be less than 2^63"
-
-Options is cli.Cli {
-  until as "--until SECONDS",
-  start as "--start SITE",
-  method as "--method",
-  trace as "--trace FILE",
-  interval as "--every N"
-}
-
-// The most segments that the history may have.
-fn Options.goal(self) -> SegmentCount {
-  claim if @segments is some(count) { result == count }
-
-  // --until alone allows as many as --segments would.
-  claim if @segments is none and @until is not none {
-    result * @hops < 1 << 63 and (result == 1 << 50 or (result + 1) * @hops >= 1 << 63)
-  }
-
-  @segments else if @until is none { 10_000 } else { min(max_segments, Int.max_value() / @hops) }
-}
+import ./workers
 
 fn main() -> u8 {
   // No history is reported unless its visits come to its segments times --hops. Without --until, it
@@ -155,86 +109,79 @@ fn main() -> u8 {
   }
 
   options = cli.read<Options>("splice", prints_help: false) catch e {
-    return if e.reason is :help { print_help(e.help) } else { cli.report(e) }
+    // cli.report would print the help too, but exits with 101 if it can't.
+    return if e.reason is :help { print("help", text_of(e.help)) } else { cli.report(e) }
   }
 
-  start = lattice.site_named(options.start)
-    else return cli.report(cli.invalid("splice", "--start must be three letters from a to p"))
-
-  until = if options.until is some(text) { deadline.parse(text) } else { none }
-  if options.until is not none and until is none {
-    return cli.report(cli.invalid("splice", "--until must be a number of seconds above 0"))
-  }
-
-  if options.method == :relays and options.hops < relay.shortest {
-    return cli.report(cli.invalid("splice", "--method relays needs --hops of at least 128"))
-  }
-
-  if options.interval is not none and options.trace is none {
-    return cli.report(cli.invalid("splice", "--every needs --trace"))
-  }
-
-  trace_file = {
-    path = options.trace?.path()
-    if path is some(named) and trace.is_report_file(named) {
-      clash = cli.invalid("splice", "--trace must not be the file that the report goes to")
-      return cli.report(clash)
+  command = Command.accept(options) catch e {
+    return match e {
+      cli.Error(refusal) => cli.report(refusal)
+      io.Error(failure) => report_unwritable_trace(failure)
     }
-
-    path.map(named => Trace.create(named, options.hops))
-  } catch e {
-    return io.report(1, "splice: the trace can't be written: {e}")
   }
 
-  crystal = Material.new(options.seed)
-  hop_table = HopTable.new(crystal, options.temperature)
-  is_measured = options.diffusion or options.trace is not none or until is not none
-  timing = if is_measured { Stays.new(crystal, options.temperature) } else { none }
-  goal = options.goal()
-  interval = if options.trace is none { none } else { some(options.interval else 1) }
-  gauge = timing.map(known => {
-    Gauge.new(start, goal, interval, until.map(time => Deadline.new(time, known, options.hops)))
-  })
-
-  // More threads than cores would only queue for the dispatcher's lock.
-  if options.workers is some(most) { cores.at_most(most) }
-  job = Job {
-    segments: gauge?.likely_length() else goal,
-    hops: options.hops,
-    stockpile: options.stockpile,
-    workers: cores.count(),
+  trace_file = options.trace.map(file => Trace.create(file.path(), options.hops)) catch e {
+    return report_unwritable_trace(e)
   }
 
-  way = options.method else timed_way(job, hop_table)
-  Plan { method, crew } = Plan.new(way, job, hop_table)
-  dispatcher = Dispatcher.new(start, goal, options.stockpile, crew, gauge)
-  walker = Walker.new(options.luck else options.seed, options.hops, timing)
-  Outcome { history, work, walks, gauge: measured } =
-    workers.run(dispatcher, walker, hop_table, method, trace_file)
-
-  clock = if until is none { none } else { measured?.now.clock }
-  var text = report.of_history(history, options.top, clock)
-  if options.diffusion and measured is some(found) {
-    text += report.of_diffusion(found.diffusion, stays.seconds(found.now.clock))
-  }
-
-  text += report.of_work(work)
-  if options.verbose { text += report.of_walks(walks) }
-  io.write_stdout(text) catch e { return io.report(1, "splice: the report was lost: {e}") }
-
-  0
+  print("report", report_on(simulate(command, trace_file), options))
 }
 
-// cli.report would print it too, but exits with 101 if it can't.
-fn print_help(lines: [LogLine]) -> u8 {
-  var text = ""
-  for line in lines { text.add("{line}\n") }
-  io.write_stdout(text) catch e { return io.report(1, "splice: the help was lost: {e}") }
+fn simulate(command: Command, take trace_file: Trace?) -> Outcome {
+  Command { options, start, .. } = command
+  crystal = Material.new(options.seed)
+  hop_table = HopTable.new(crystal, options.temperature)
+  (stays, gauge) = instruments_for(command, crystal)
+  Plan { method, crew } = plan_for(options, gauge?.likely_length() else options.goal(), hop_table)
+  dispatcher = Dispatcher.new(start, options.goal(), options.stockpile, crew, gauge)
+  walker = Walker.new(options.luck else options.seed, options.hops, stays)
+  workers.run(dispatcher, walker, hop_table, method, trace_file)
+}
 
-  0
+// A measured run has both of these, and any other has neither. The walkers time their segments by
+// the stays, and the dispatcher's gauge adds those times up.
+fn instruments_for(command: Command, crystal: Material) -> (Stays?, Gauge?) {
+  Command { options, start, until } = command
+  if not options.is_measured() { return (none, none) }
+  stays = Stays.new(crystal, options.temperature)
+  deadline = until.map(time => Deadline.new(time, stays, options.hops))
+  (stays, Gauge.new(start, options.goal(), options.row_interval(), deadline))
+}
+
+// `segments` is how many the history is likely to have.
+fn plan_for(options: Options, segments: Size, hop_table: HopTable) -> Plan {
+  // More threads than cores would only queue for the dispatcher's lock.
+  if options.workers is some(most) { cores.at_most(most) }
+  job = Job { segments, hops: options.hops, stockpile: options.stockpile, workers: cores.count() }
+  Plan.new(options.method else timed_way(job, hop_table), job, hop_table)
 }
 
 fn timed_way(job: Job, hop_table: HopTable) -> Way {
   gains = if job.is_worth_a_trial() { trial.measure(hop_table) } else { Gains {} }
   plan.quickest_way(job, gains, hop_table)
+}
+
+fn report_on(outcome: Outcome, options: Options) -> Text {
+  clock = if options.until is none { none } else { outcome.gauge?.now.clock }
+  var text = report.of_history(outcome.history, options.top, clock)
+  if options.diffusion and outcome.gauge is some(gauge) {
+    text += report.of_diffusion(gauge.diffusion, stays.seconds(gauge.now.clock))
+  }
+
+  text += report.of_work(outcome.work)
+  if options.verbose { text += report.of_walks(outcome.walks) }
+  text
+}
+
+fn text_of(lines: [LogLine]) -> Text { lines.map(line => "{line}\n").join("") }
+
+// Returns the exit code. `what` names the text, in the message if it can't be written.
+fn print(what: LogLine, text: Str) -> u8 {
+  io.write_stdout(text) catch e { return io.report(1, "splice: the {what} was lost: {e}") }
+
+  0
+}
+
+fn report_unwritable_trace<E: Shown>(reason: E) -> u8 {
+  io.report(1, "splice: the trace can't be written: {reason}")
 }

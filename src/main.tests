@@ -213,25 +213,6 @@ test "a time that takes only a few segments is planned as they would be" with sc
   })
 }
 
-test "--until alone is only limited by the most --segments that would be accepted" {
-  (hops, most) =
-    each((1, 1 << 50), (8191, 1 << 50), (8192, (1 << 50) - 1), ((1 << 32) - 1, 1 << 31))
-  options = Options {
-    segments: none,
-    until: "1",
-    hops,
-    luck: none,
-    workers: none,
-    method: none,
-    verbose: false,
-    diffusion: false,
-    trace: none,
-    interval: none,
-  }
-
-  expect options.goal() == most
-}
-
 test "a trace that can't be created ends the run before it starts" with scenarios {
   message = "splice: the trace can't be written: \"missing/path.csv\": no such file or folder\n"
   with_tool(() => {
