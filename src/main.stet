@@ -8,105 +8,23 @@ import ./command { Command, Options }
 import ./deadline { Deadline }
 import ./dispatcher { Dispatcher }
 import ./gauge { Gauge }
+import ./history { History }
 import ./hops { HopTable }
 import ./lattice
 import ./material { Material }
 import ./outcome { Outcome }
 import ./plan { Job, Plan, Way }
 import ./report
-import ./stays { Stays }
+import ./stays { Stays, Ticks }
 import ./trace { Trace }
 import ./trial { Gains }
 import ./walker { Walker }
 import ./workers
 
 fn main() -> u8 {
-  // No history is reported unless its visits come to its segments times --hops. Without --until, it
-  // has --segments of them.
-  claim before report.of_history(history, _, _) {
-    any cli.read<Options>(_, _, _, _, _) returned asked {
-      (asked.until is not none or history.segment_count == (asked.segments else 10_000))
-        and history.totals.all_visits() == history.segment_count * asked.hops
-    }
-  }
-
-  // With --until, the history lasts at least that long unless it has as many segments as it may,
-  // and wouldn't without its last. The report is given its time.
-  claim before report.of_history(history, _, clock) {
-    any cli.read<Options>(_, _, _, _, _) returned asked {
-      if asked.until is some(text) {
-        any deadline.parse(parsed) returned some(time) {
-          any workers.run returned outcome {
-            count = history.segment_count
-            parsed == text
-              and outcome.gauge is some(gauge)
-              and count == gauge.counted.size
-              and 1 <= count <= asked.goal()
-              and (gauge.clock_after(count) >= time or count == asked.goal())
-              and gauge.clock_after(count - 1) < time
-              and clock is some(ticks)
-              and ticks == gauge.clock_after(count)
-          }
-        }
-      } else {
-        clock is none
-      }
-    }
-  }
-
-  // The bound that the splicer keeps to is --stockpile, and its history begins at --start.
-  claim before workers.run(given, _, _, _, _) {
-    any cli.read<Options>(_, _, _, _, _) returned asked {
-      given.splicer.capacity == asked.stockpile
-        and lattice.site_named(asked.start) == given.splicer.start
-    }
-  }
-
-  // No history is reported for a run below 230 K.
-  claim before report.of_history {
-    any cli.read<Options>(_, _, _, _, _) returned asked { asked.temperature >= 230 }
-  }
-
-  // The ion hops through the material of --seed, at --temperature.
-  claim before workers.run(_, _, given, _, _) {
-    any cli.read<Options>(_, _, _, _, _) returned asked {
-      any Material.new(seed) returned made {
-        any HopTable.new(used, temperature) returned built {
-          seed == asked.seed
-            and identical(used, made)
-            and temperature == asked.temperature
-            and given == built
-        }
-      }
-    }
-  }
-
-  // Its draws come from --luck, or from --seed if there's none.
-  claim before workers.run(_, given, _, _, _) {
-    any cli.read<Options>(_, _, _, _, _) returned asked {
-      given.luck == if asked.luck is some(luck) { luck } else { asked.seed }
-    }
-  }
-
   // A run with a bad option leaves the trace's file alone, and nothing else touches a file.
   claim if cli.report called { Trace.create never called }
   claim never uses files except [trace.is_report_file, Trace.create, Trace.add, Trace.close]
-
-  // The trace only gets a file that has been found not to be the report's.
-  claim before Trace.create(path, _) { trace.is_report_file(path) returned false }
-
-  // A traced run simulates nothing until it has its file.
-  claim before timed_way {
-    any cli.read<Options>(_, _, _, _, _) returned asked {
-      asked.trace is none or Trace.create returned _
-    }
-  }
-
-  claim before workers.run {
-    any cli.read<Options>(_, _, _, _, _) returned asked {
-      asked.trace is none or Trace.create returned _
-    }
-  }
 
   options = cli.read<Options>("splice", prints_help: false) catch e {
     // cli.report would print the help too, but exits with 101 if it can't.
@@ -185,3 +103,72 @@ fn print(what: LogLine, text: Str) -> u8 {
 fn report_unwritable_trace<E: Shown>(reason: E) -> u8 {
   io.report(1, "splice: the trace can't be written: {reason}")
 }
+
+// The claims below are main's, and cover all that it calls. `asked` is the options that it read.
+
+// No history is reported for a run below 230 K, or unless it's as long as was asked for. Its visits
+// come to its segments times --hops.
+claim before report.of_history(history, _, clock) {
+  any cli.read<Options> returned asked {
+    asked.temperature >= 230
+      and has_asked_length(history, clock, asked)
+      and history.totals.all_visits() == history.segment_count * asked.hops
+  }
+}
+
+// Without --until, the history has --segments segments. With it, the history lasts at least that
+// long unless it has as many segments as it may, and wouldn't without its last. Only then is the
+// report given a `clock`, which is the history's time.
+spec fn has_asked_length(history: History, clock: Ticks?, asked: Options) -> Bool {
+  count = history.segment_count
+  if asked.until is some(text) {
+    any deadline.parse(parsed) returned some(time) {
+      any workers.run returned outcome {
+        parsed == text
+          and outcome.gauge is some(gauge)
+          and count == gauge.counted.size
+          and 1 <= count <= asked.goal()
+          and (gauge.clock_after(count) >= time or count == asked.goal())
+          and gauge.clock_after(count - 1) < time
+          and clock is some(ticks)
+          and ticks == gauge.clock_after(count)
+      }
+    }
+  } else {
+    count == (asked.segments else 10_000) and clock is none
+  }
+}
+
+// The bound that the splicer keeps to is --stockpile, and its history begins at --start. The ion's
+// draws come from --luck, or from --seed if there's none.
+claim before workers.run(dispatcher, walker, hop_table, _, _) {
+  any cli.read<Options> returned asked {
+    dispatcher.splicer.capacity == asked.stockpile
+      and lattice.site_named(asked.start) == dispatcher.splicer.start
+      and walker.luck == (if asked.luck is some(luck) { luck } else { asked.seed })
+      and has_asked_material(hop_table, asked)
+  }
+}
+
+// The ion hops through the material of --seed, at --temperature.
+spec fn has_asked_material(hop_table: HopTable, asked: Options) -> Bool {
+  any Material.new(seed) returned made {
+    any HopTable.new(used, temperature) returned built {
+      seed == asked.seed
+        and identical(used, made)
+        and temperature == asked.temperature
+        and hop_table == built
+    }
+  }
+}
+
+// A traced run simulates nothing, even for a timing, until it has its file.
+claim before timed_way { is_trace_ready() }
+claim before workers.run { is_trace_ready() }
+
+spec fn is_trace_ready() -> Bool {
+  any cli.read<Options> returned asked { asked.trace is none or Trace.create returned _ }
+}
+
+// The trace only gets a file that has been found not to be the report's.
+claim before Trace.create(path, _) { trace.is_report_file(path) returned false }
