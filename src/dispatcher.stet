@@ -266,7 +266,7 @@ fn Dispatcher.hand_receipts(edit self, edit tray: Tray) {
   tray.receipts.take_all(edit @receipts[tray.worker])
 }
 
-// A scout needs no place in the stockpile, but it's ordered ahead of need, and so it counts.
+// A scout is never kept in the stockpile, but it's ordered ahead of need, and so it counts.
 fn Dispatcher.room(self) -> Int { @splicer.capacity - @splicer.stockpiled() - @scouting }
 
 fn Dispatcher.order_ahead(edit self, edit tray: Tray) {

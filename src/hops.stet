@@ -81,7 +81,7 @@ fn row(site: Site, take chances: List<Int>) -> List<Column> {
 }
 
 // About how many hops the ion makes in a cage before it leaves. It's infinite if it never does.
-pub fn HopTable.mean_stay(self) -> F64 {
+pub fn HopTable.mean_hops_in_cage(self) -> F64 {
   var escapes = 0
   for i, cell in @cells {
     cage = cages.cage_of(i / columns)

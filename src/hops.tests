@@ -49,7 +49,7 @@ test "a hop lands on a neighbor, and says if it left the cube" (last: Hop, draw:
 }
 
 test "the hotter the ion, the sooner it leaves its cage" {
-  expect HopTable.new(crystal, 1).mean_stay() == F64.infinity()
-  expect 800.0 < HopTable.new(crystal, 650).mean_stay() < 1200.0
-  expect (HopTable.new(crystal, Int.max_value()).mean_stay() - 2.0).abs() < 0.001
+  expect HopTable.new(crystal, 1).mean_hops_in_cage() == F64.infinity()
+  expect 800.0 < HopTable.new(crystal, 650).mean_hops_in_cage() < 1200.0
+  expect (HopTable.new(crystal, Int.max_value()).mean_hops_in_cage() - 2.0).abs() < 0.001
 }

@@ -22,13 +22,13 @@ pub fn coordinates(site: Site) -> [Int; 3] {
   [site / (side * side), site / side % side, site % side]
 }
 
-pub fn site_at(place: [Int; 3]) -> Site { (place[0] * side + place[1]) * side + place[2] }
+pub fn site_at(xyz: [Int; 3]) -> Site { (xyz[0] * side + xyz[1]) * side + xyz[2] }
 
 // A step through one face of the cube comes back in through the opposite face.
 pub fn neighbor(site: Site, direction: Direction) -> Site {
-  var place = coordinates(site)
-  place[direction.axis] = (place[direction.axis] + direction.step).floor_mod(side)
-  site_at(place)
+  var xyz = coordinates(site)
+  xyz[direction.axis] = (xyz[direction.axis] + direction.step).floor_mod(side)
+  site_at(xyz)
 }
 
 // A site's name is its coordinates as letters, from "aaa" to "ppp".
@@ -40,6 +40,6 @@ pub fn name(site: Site) -> Text {
 
 pub fn site_named(letters: Str) -> Site? {
   [x, y, z] = letters.bytes else return none
-  place = [Int(x) - 'a', Int(y) - 'a', Int(z) - 'a']
-  if place.all(coordinate => 0 <= coordinate < side) { site_at(place) } else { none }
+  xyz = [Int(x) - 'a', Int(y) - 'a', Int(z) - 'a']
+  if xyz.all(coordinate => 0 <= coordinate < side) { site_at(xyz) } else { none }
 }

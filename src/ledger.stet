@@ -136,7 +136,7 @@ pub inline fn Ledger.record(edit self, hop: Hop) {
   if hops.exit_of(hop) != hops.no_exit { @exits[hops.exit_of(hop)] += 1 }
 }
 
-// Records a path that stays in one cage.
+// Records a path that never leaves its cage.
 pub inline fn Ledger.record_path(
   edit self,
   cage: Cage,
@@ -144,27 +144,27 @@ pub inline fn Ledger.record_path(
   path: ProofOnly<List<Hop>>,
 ) {
   claim every start: Place, end: Place {
-    if start / spots_per_cage == cage and paths.stays_with(start, path, end, visits) {
+    if start / spots_per_cage == cage and paths.rattles_with(start, path, end, visits) {
       @goes_on(old self, start, end, path.size)
     }
   }
 
-  @record_stay(cage, visits)
+  @add_visits(cage, visits)
   @path = proof_only(@path + path)
   prove every start: Place, end: Place, origin: Place {
     if start / spots_per_cage == cage
-        and paths.stays_with(start, path, end, visits)
+        and paths.rattles_with(start, path, end, visits)
         and (old self).leads(origin, start) {
       @leads(origin, end)
     }
   } by {
-    paths.stay_is_all_in_its_cage(start, path, end)
+    paths.rattling_is_all_in_its_cage(start, path, end)
     prove visits.sum() == path.size
     paths.joins(origin, old @path, start, path, end)
   }
 }
 
-inline fn Ledger.record_stay(edit self, cage: Cage, visits: [u32; spots_per_cage]) {
+inline fn Ledger.add_visits(edit self, cage: Cage, visits: [u32; spots_per_cage]) {
   claim every place, count in old @visits {
     @visits[place]
       == count + if place / spots_per_cage == cage { visits[place % spots_per_cage] } else { 0 }
@@ -201,19 +201,19 @@ pub inline fn Ledger.record_trail(
 ) {
   claim @path.size == old @path.size + path.size
   claim every origin: Place, end: Place {
-    if (old self).has_left(origin, start, false) and paths.stays_from(start, path, end, visits) {
+    if (old self).has_left(origin, start, false) and paths.rattles_from(start, path, end, visits) {
       @has_left(origin, end, true)
     }
   }
 
-  @record_stay(cages.cage_of(start), visits)
+  @add_visits(cages.cage_of(start), visits)
   @path = proof_only(@path + path)
   prove every origin: Place, end: Place {
-    if (old self).has_left(origin, start, false) and paths.stays_from(start, path, end, visits) {
+    if (old self).has_left(origin, start, false) and paths.rattles_from(start, path, end, visits) {
       @has_left(origin, end, true)
     }
   } by {
-    paths.stay_is_all_in_its_cage(start, path, end)
+    paths.rattling_is_all_in_its_cage(start, path, end)
     paths.joins(origin, old @path, start, path, end)
   }
 }

@@ -1,6 +1,6 @@
 // Walks a pack of up to 16 ions, one in each lane, for a processor that has AVX-512.
 //
-// The ions get a window of draws together. Then they take turns at a block of it: each goes as far
+// The ions get a chunk of draws together. Then they take turns at a block of it: each goes as far
 // as the sketch is sure, and makes one more hop by the hop table. So there's no branch for an
 // escape, and one ion's waits are filled with the others' work.
 part proofs/pack
@@ -18,15 +18,15 @@ import ./sketch {
 import ./streams { Lane, Streams, lane_count }
 
 // How many draws each ion gets at a time. They're dealt in whole strips.
-const window = 256
+const chunk = 256
 const strip = 32
 
-// A lane has a plane of keys and then a plane of heights. The last block may run past the window.
-const plane_size = window + 64
+// A lane has a plane of keys and then a plane of heights. The last block may run past the chunk.
+const plane_size = chunk + 64
 
 type Planes = [u8; lane_count * 2 * plane_size]
 
-type Position = u32 where it <= window
+type Position = u32 where it <= chunk
 pub type SmallPlace = u32 where it < lattice.site_count
 
 // A bit for each lane.
@@ -34,7 +34,7 @@ pub type Lanes = u16
 
 // The rows come first, which keeps them aligned.
 pub type Pack {
-  draws: [u32; window * lane_count] = [0; window * lane_count],  // by position, and then by lane
+  draws: [u32; chunk * lane_count] = [0; chunk * lane_count],  // by position, and then by lane
   planes: Planes = [0; lane_count * 2 * plane_size],
   forks: [[u8; forks_size]; lane_count] = [[0; forks_size]; lane_count],
   trails: [Row; lane_count] = [[0; 64]; lane_count],
@@ -74,7 +74,7 @@ pub fn Pack.walk(
   claim leaves_alone(ledgers, old ledgers, walking, counted)
 
   starts = @places
-  for done in 0..length by window {
+  for done in 0..length by chunk {
     invariant every lane in 0..lane_count {
       if has_bit(counted, lane) and (old ledgers)[lane].is_blank() {
         ledgers[lane].has_left(starts[lane], @places[lane], false)
@@ -82,10 +82,10 @@ pub fn Pack.walk(
       }
     }
 
-    limit = min(length - done, window)
+    limit = min(length - done, chunk)
     streams.fill(edit @streams, edit @draws[..limit.round_up(strip) * lane_count])
     @deal(limit.ceil_div(strip))
-    @walk_window(hop_table, sketch, limit, walking, counted, edit ledgers)
+    @walk_chunk(hop_table, sketch, limit, walking, counted, edit ledgers)
   }
 
   // A trail has the places that hops left, and visits are where they landed.
@@ -128,7 +128,7 @@ EachLane is Iterator {
 
 // Sorts the draws' keys and heights into each lane's planes.
 simd fn Pack.deal(edit self, strips: Int) {
-  require strips <= window / strip
+  require strips <= chunk / strip
   claim every lane: Lane { has_keys(@planes, lane, @places[lane], strips * strip) }
 
   var parities = [u32(0); lane_count]
@@ -171,8 +171,8 @@ simd fn Pack.deal(edit self, strips: Int) {
 }
 
 inline fn store_strip(words: [u32; strip / 2], lane: Lane, at: Size, edit planes: Planes) {
-  require at < window / strip
-  claim every count in 0..=window, k: Lane, place: Place {
+  require at < chunk / strip
+  claim every count in 0..=chunk, k: Lane, place: Place {
     if k != lane and has_keys(old planes, k, place, count) { has_keys(planes, k, place, count) }
   }
 
@@ -196,7 +196,7 @@ inline fn Pack.draws_at(self, position: Int) -> Row {
 }
 
 // Each stage is a loop of its own, which keeps the chains of waiting instructions short.
-simd fn Pack.walk_window(
+simd fn Pack.walk_chunk(
   edit self,
   hop_table: HopTable,
   sketch: Sketch,
@@ -205,7 +205,7 @@ simd fn Pack.walk_window(
   counted: Lanes,
   edit ledgers: [Ledger],
 ) {
-  require 1 <= limit <= window, ledgers.size == lane_count
+  require 1 <= limit <= chunk, ledgers.size == lane_count
   proved require counted & ~walking == 0
   proved require every lane: Lane { has_keys(@planes, lane, @places[lane], limit) }
   claim leaves_alone(ledgers, old ledgers, walking, counted)

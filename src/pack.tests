@@ -5,7 +5,7 @@ const hop_tables = [1, 300, 1000, 5000].map(temperature => HopTable.new(crystal,
 const sketches = hop_tables.map(hop_table => Sketch.new(hop_table))
 
 type Heat = Int where 0 <= it < 4
-type Length = Int where 1 <= it <= 2 * window + 1
+type Length = Int where 1 <= it <= 2 * chunk + 1
 
 fn check_pack(heat: Heat, seed: Int, length: Int, walking: Lanes, counted: Lanes) {
   var pack = Box.of(Pack.new()), ledgers = List.filled(lane_count, Ledger.new())
@@ -35,7 +35,7 @@ test "each lane walks as its ion does alone" (
   check_pack(heat, seed, length, walking, counted & walking)
 }
 
-test "a segment can end at any edge of a block, a strip or a window" {
-  length = each(1, 2, strip, 63, 64, 65, window - 1, window, window + 1, 5 * window + 7)
+test "a segment can end at any edge of a block, a strip or a chunk" {
+  length = each(1, 2, strip, 63, 64, 65, chunk - 1, chunk, chunk + 1, 5 * chunk + 7)
   check_pack(each(0..4), seed: 1, length, walking: 0xffff, counted: 0xffff)
 }

@@ -42,28 +42,28 @@ pub proof fn joins(start: Int, first: [Hop], middle: Int, second: [Hop], end: In
   claim leads(start, first + second, end)
 }
 
-// A path that never leaves its cage.
-pub spec fn stays(start: Int, path: [Hop], end: Int) -> Bool {
+// An ion rattles if its path never leaves its cage.
+pub spec fn rattles(start: Int, path: [Hop], end: Int) -> Bool {
   leads(start, path, end) and every hop in path {
     landing(hop) / 8 == start / 8 and Int(hop) % columns == no_exit
   }
 }
 
 // The same, with its visits to each spot of that cage.
-pub spec fn stays_with(start: Int, path: [Hop], end: Int, counts: [u32; 8]) -> Bool {
-  stays(start, path, end)
+pub spec fn rattles_with(start: Int, path: [Hop], end: Int, counts: [u32; 8]) -> Bool {
+  rattles(start, path, end)
     and every spot, count in counts { count == visits(path, start / 8 * 8 + spot) }
 }
 
 // The same, but its start counts too.
-pub spec fn stays_from(start: Int, path: [Hop], end: Int, counts: [u32; 8]) -> Bool {
-  stays(start, path, end) and every spot, count in counts {
+pub spec fn rattles_from(start: Int, path: [Hop], end: Int, counts: [u32; 8]) -> Bool {
+  rattles(start, path, end) and every spot, count in counts {
     count == visits(path, start / 8 * 8 + spot) + Int(spot == start % 8)
   }
 }
 
-pub proof fn stay_is_all_in_its_cage(start: Place, path: [Hop], end: Int) {
-  require stays(start, path, end)
+pub proof fn rattling_is_all_in_its_cage(start: Place, path: [Hop], end: Int) {
+  require rattles(start, path, end)
 
   spec first = start / 8 * 8
   claim every place: Place { place / 8 == start / 8 or visits(path, place) == 0 }

@@ -35,8 +35,8 @@ const least_for_relays = 2000.0
 const least_for_rival_relays = 20_000.0
 const large_gain = 6.0
 
-// Swarms need the ion to stay in its cage for this many segments.
-const least_stay_for_swarms = 200.0
+// Swarms need the ion to linger in its cage for this many segments.
+const least_segments_in_cage_for_swarms = 200.0
 
 // With shorter segments than these, the workers would spend their time queuing to trade.
 const least_hops_to_trade_packs = 10_000
@@ -45,14 +45,14 @@ const least_hops_to_trade_singly = 3000
 const mailed_batch_size = 2 * lane_count
 
 pub fn quickest_way(job: Job, gains: Gains, hop_table: HopTable) -> Way {
-  (hop_count, stay) = (F64(job.hops), hop_table.mean_stay())
+  (hop_count, hops_in_cage) = (F64(job.hops), hop_table.mean_hops_in_cage())
   can_pack = gains.pack >= least_gain and most_lanes(job) >= 4
   can_swarm = gains.swarm >= least_gain
   is_unrivaled = gains.swarm >= large_gain and not can_pack
   least_for_relay = if is_unrivaled { least_for_relays } else { least_for_rival_relays }
-  lingers = stay >= least_stay_for_swarms * hop_count
+  lingers = hops_in_cage >= least_segments_in_cage_for_swarms * hop_count
 
-  if can_swarm and min(hop_count, stay / 2.0) >= least_for_relay { return :relays }
+  if can_swarm and min(hop_count, hops_in_cage / 2.0) >= least_for_relay { return :relays }
   if can_swarm and lingers and most_lanes(job) >= 2 * swarm_size { return :swarms }
   if can_pack { :packs } else { :single }
 }
@@ -60,7 +60,7 @@ pub fn quickest_way(job: Job, gains: Gains, hop_table: HopTable) -> Way {
 pub fn Plan.new(way: Way, job: Job, hop_table: HopTable) -> Plan {
   match way {
     :relays => {
-      longest_race = best_race(hop_table.mean_stay())
+      longest_race = best_race(hop_table.mean_hops_in_cage())
       Plan { method: :by_relay(Relay.new(job.hops, longest_race)), crew: trading(job, 1) }
     }
     :swarms => Plan { method: :in_swarms, crew: by_mail(job, foreman_batch_size: swarm_size) }
@@ -77,7 +77,9 @@ pub fn Plan.new(way: Way, job: Job, hop_table: HopTable) -> Plan {
 }
 
 // This balances the time to set a race up against the time that its escapes cost.
-fn best_race(stay: F64) -> Size { (10_000.0 * stay).sqrt().to_int_clamped(1000, 250_000) }
+fn best_race(hops_in_cage: F64) -> Size {
+  (10_000.0 * hops_in_cage).sqrt().to_int_clamped(1000, 250_000)
+}
 
 fn trading(job: Job, batch_size: Int) -> Crew {
   Crew { workers: job.workers, batch_size: min(batch_size, most_lanes(job)) }

@@ -77,7 +77,7 @@ pub spec fn Swarm.path(self, member: Member) -> [Hop] { @walked.get(member) else
 // Whether the member's visits are those of a path from `start` to its place. If it has escaped,
 // that's no longer the path that its draws would give.
 pub spec fn Swarm.leads(self, member: Member, start: Int) -> Bool {
-  paths.stays(start, @path(member), @place(member)) and every spot in 0..spots_per_cage {
+  paths.rattles(start, @path(member), @place(member)) and every spot in 0..spots_per_cage {
     @visits[spot][member / lane_count][member % lane_count]
       == paths.visits(@path(member), start / 8 * 8 + spot)
   }
@@ -140,7 +140,7 @@ pub fn Swarm.place(self, member: Member) -> Place {
 pub fn Swarm.visits_of(self, member: Member) -> [u32; spots_per_cage] {
   claim every start: Place {
     if @leads(member, start) {
-      paths.stays_with(start, @path(member), @place(member), result)
+      paths.rattles_with(start, @path(member), @place(member), result)
     }
   }
 

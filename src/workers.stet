@@ -106,8 +106,8 @@ pub fn run(
   with Desk = SharedDispatcher { dispatcher, trace }, Mail = bells.map(_ => Mailbox.new()) {
     cores.each(bells.size, worker => {
       role: Role = if not has_foreman { :trader } else if worker == 0 { :foreman } else { :helper }
-      post = Post { role, bells, tray: Tray { worker: u8(worker) } }
-      work(post, walker, hop_table, method) catch e { quit_over(e) }
+      station = Station { role, bells, tray: Tray { worker: u8(worker) } }
+      work(station, walker, hop_table, method) catch e { quit_over(e) }
     })
 
     outcome = Desk.outcome()
@@ -125,10 +125,10 @@ fn quit_over(failure: io.Error) -> never {
 type Role = trader | foreman | helper
 
 // How one worker gets its work. The foreman carries the others' trades in `spare`.
-type Post { role: Role, bells: [Notify], tray: Tray, spare: Tray = Tray {} }
+type Station { role: Role, bells: [Notify], tray: Tray, spare: Tray = Tray {} }
 
 // One worker's whole job. It only fails if one of its trades couldn't write the trace.
-fn work(take post: Post, take walker: Walker, hop_table: HopTable, method: Method) {
+fn work(take station: Station, take walker: Walker, hop_table: HopTable, method: Method) {
   // It hands in its totals once, and only after it has filed the receipts of its last trade.
   claim Desk.hand_in.calls.size == if succeeds { 1 } else { 0 }
   claim before Desk.hand_in(totals, _) {
@@ -139,21 +139,21 @@ fn work(take post: Post, take walker: Walker, hop_table: HopTable, method: Metho
   }
 
   // It doesn't leave while it's only waiting, when more receipts may be on their way.
-  claim before Desk.hand_in { last Post.wait_for_assignment returned :stop }
+  claim before Desk.hand_in { last Station.wait_for_assignment returned :stop }
 
-  while post.wait_for_assignment() is :simulate {
-    walker.work_on(hop_table, method, edit post.tray)
+  while station.wait_for_assignment() is :simulate {
+    walker.work_on(hop_table, method, edit station.tray)
   }
 
-  if post.role is :foreman { post.close_mail() }
+  if station.role is :foreman { station.close_mail() }
 
   // This delivers the last results, and collects the last receipts.
-  _ = Desk.trade(edit post.tray, is_busy: false)
-  walker.work_on(hop_table, method, edit post.tray)
+  _ = Desk.trade(edit station.tray, is_busy: false)
+  walker.work_on(hop_table, method, edit station.tray)
   Desk.hand_in(walker.shelf.totals, walker.walks)
 }
 
-fn Post.wait_for_assignment(edit self) -> Assignment {
+fn Station.wait_for_assignment(edit self) -> Assignment {
   claim if succeeds { result is not :wait }
 
   first = @ask(wants_bell: false)
@@ -169,8 +169,8 @@ fn Post.wait_for_assignment(edit self) -> Assignment {
 }
 
 // Bells are rung outside the locks, since the thread that wakes may take this one's core.
-fn Post.ask(edit self, wants_bell: Bool) -> Assignment {
-  claim after Mail.exchange returned (_, true) { Post.ring(_, 0) called }
+fn Station.ask(edit self, wants_bell: Bool) -> Assignment {
+  claim after Mail.exchange returned (_, true) { Station.ring(_, 0) called }
 
   match @role {
     :trader => {
@@ -188,8 +188,8 @@ fn Post.ask(edit self, wants_bell: Bool) -> Assignment {
 }
 
 // The foreman takes no orders of its own for as long as it finds helpers waiting.
-fn Post.make_rounds(edit self, wants_bell: Bool) -> Assignment {
-  claim after Mail.post(helper, _) returned true { Post.ring(_, helper) called }
+fn Station.make_rounds(edit self, wants_bell: Bool) -> Assignment {
+  claim after Mail.post(helper, _) returned true { Station.ring(_, helper) called }
 
   loop {
     var is_busy = false
@@ -206,7 +206,7 @@ fn Post.make_rounds(edit self, wants_bell: Bool) -> Assignment {
 }
 
 // Returns true if the helper was waiting for the orders that it got.
-fn Post.trade_for(edit self, helper: u8, wants_bell: Bool) -> Bool {
+fn Station.trade_for(edit self, helper: u8, wants_bell: Bool) -> Bool {
   // Whatever the dispatcher hands over for a helper goes into that helper's mailbox.
   claim before Desk.trade(tray, _) { tray.worker == helper }
   claim after Desk.trade returned _ { Mail.post called }
@@ -222,11 +222,11 @@ fn Post.trade_for(edit self, helper: u8, wants_bell: Bool) -> Bool {
   Mail.post(helper, edit @spare)
 }
 
-fn Post.close_mail(self) {
+fn Station.close_mail(self) {
   for helper in 1..@bells.size {
     Mail.close(helper)
     @ring(helper)
   }
 }
 
-fn Post.ring(self, worker: Int) { @bells[worker].wake_all() }
+fn Station.ring(self, worker: Int) { @bells[worker].wake_all() }

@@ -38,9 +38,9 @@ proof fn masked_word_has_keys(word: u32, place: SmallPlace, parity: u32) {
   claim are_two_keys((word & 0xffff_0707) | parity, place)
 }
 
-// Whether the lane's first `count` keys suit an ion that starts the window with that parity.
+// Whether the lane's first `count` keys suit an ion that starts the chunk with that parity.
 spec fn has_keys(planes: Planes, lane: Lane, parity: Int, count: Int) -> Bool {
-  every k in 0..min(count, window) { is_key(planes[lane * 2 * plane_size + k], parity + k) }
+  every k in 0..min(count, chunk) { is_key(planes[lane * 2 * plane_size + k], parity + k) }
 }
 
 proof fn same_keys(planes: Planes, lane: Lane, parity: Int, other: Int, count: Int) {
@@ -49,10 +49,10 @@ proof fn same_keys(planes: Planes, lane: Lane, parity: Int, other: Int, count: I
 }
 
 spec fn Pack.has_keys(self, lane: Lane, limit: Int) -> Bool {
-  limit <= window and has_keys(@planes, lane, Int(@places[lane]) + @positions[lane], limit)
+  limit <= chunk and has_keys(@planes, lane, Int(@places[lane]) + @positions[lane], limit)
 }
 
-// How many of the block's hops are in the window.
+// How many of the block's hops are in the chunk.
 spec fn Pack.block_size(self, lane: Lane, limit: Int) -> Int {
   (limit - @positions[lane]).clamp(0, 64)
 }
@@ -96,7 +96,7 @@ proof fn taken_is_a_path(trail: Row, place: Place, unsure: u64, taken: u64) {
   require sure < 64, sketch.is_trail(trail, place, sure + 1), taken == unsure ^ (unsure -% 1)
 
   claim 0 <= sketch.place_on(trail, place, sure) < lattice.site_count
-  claim path.size == sure and paths.stays(place, path, sketch.place_on(trail, place, sure))
+  claim path.size == sure and paths.rattles(place, path, sketch.place_on(trail, place, sure))
   claim every spot in 0..8 {
     sketch.taken_at(trail, place, taken, spot, 64)
       == paths.visits(path, place / 8 * 8 + spot) + Int(spot == place % 8)

@@ -252,7 +252,7 @@ pub proof fn trail_is_a_path(trail: Row, place: Place, taken: u64, last: Int) {
   require every k in 0..64 { has_bit(taken, k) == (k <= last) }
 
   spec path = path_along(trail, place, last)
-  claim path.size == last and paths.stays(place, path, place_on(trail, place, last))
+  claim path.size == last and paths.rattles(place, path, place_on(trail, place, last))
   claim every spot in 0..spots_per_cage {
     taken_at(trail, place, taken, spot, 64)
       == paths.visits(path, place / 8 * 8 + spot) + Int(spot == place % 8)
@@ -270,7 +270,7 @@ proof fn part_is_a_path(trail: Row, place: Place, taken: u64, last: Int, k: Int)
   decreases k
 
   spec path = path_along(trail, place, k)
-  claim path.size == k and paths.stays(place, path, place_on(trail, place, k))
+  claim path.size == k and paths.rattles(place, path, place_on(trail, place, k))
   claim every spot in 0..spots_per_cage {
     taken_at(trail, place, taken, spot, k + 1)
       == paths.visits(path, place / 8 * 8 + spot) + Int(spot == place % 8)

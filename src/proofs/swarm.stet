@@ -35,7 +35,7 @@ spec fn packs(word: u32, path: [Hop], first: Int, total: Int) -> Bool {
 // and one for the rest.
 spec fn is_leg(home: Place, first: u32, path: [Hop], state: u32, odd: u32, even: u32) -> Bool {
   opaque
-  paths.stays(place_for(home, home, first), path, place_for(home, home + path.size, state))
+  paths.rattles(place_for(home, home, first), path, place_for(home, home + path.size, state))
     and packs(odd, path, place_for(home, home + 1, 0), (path.size + 1) / 2)
     and packs(even, path, place_for(home, home, 0), path.size / 2)
 }
@@ -198,7 +198,7 @@ proof fn leg_ends(home: Place, first: u32, path: [Hop], state: u32, odd: u32, ev
   require is_leg(home, first, path, state, odd, even),
     path.size <= 2 * most_pairs,
     path.size % 2 == 0
-  claim paths.stays(place_for(home, home, first), path, place_for(home, home, state))
+  claim paths.rattles(place_for(home, home, first), path, place_for(home, home, state))
   claim every spot in 0..spots_per_cage {
     paths.visits(path, home / 8 * 8 + spot)
       == byte_of(if spot % 2 == home % 2 { even } else { odd }, spot / 2)
