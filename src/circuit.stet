@@ -8,7 +8,7 @@ import ./gauge { Gauge }
 import ./hops { HopTable }
 import ./lattice { Site }
 import ./mail { Mailbox }
-import ./plan { Method }
+import ./plan { PreparedMethod }
 import ./scheduler { Crew }
 import ./segments { Segment, SegmentHops, Tray }
 import ./stays { Stays }
@@ -72,7 +72,7 @@ pub fn Circuit.new(
   }
 }
 
-pub fn Circuit.work(edit self, hop_table: HopTable, method: Method) {
+pub fn Circuit.work(edit self, hop_table: HopTable, method: PreparedMethod) {
   @walker.work_on(hop_table, method, edit @tray)
 }
 
@@ -110,7 +110,7 @@ pub fn Circuit.trade_for_another(edit self, take other: Tray, is_busy: Bool) {
 
 // A worker's last trade. Nothing is spliced once the history is complete, so this is what it hands
 // in: each of its segments that the history used, once, and no other.
-pub fn Circuit.finish(edit self, hop_table: HopTable, method: Method) {
+pub fn Circuit.finish(edit self, hop_table: HopTable, method: PreparedMethod) {
   proved require @has_no_mail()
   claim every segment: Segment {
     is_used = segment.ticket.worker == @worker and @dispatcher.splicer.spliced.has(segment)

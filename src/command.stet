@@ -4,7 +4,7 @@ import ./deadline { Span }
 import ./gauge { Interval }
 import ./lattice { Site }
 import ./material { WarmKelvin }
-import ./plan { Way }
+import ./plan { Method }
 import ./relay
 import ./segments { SegmentHops, max_segments }
 import ./trace
@@ -26,7 +26,7 @@ pub data Options {
   workers: WorkerCount?,          // the most threads to use, if fewer than one for each core
   stockpile: Size = 1024,         // the most segments that may be ordered ahead of need
   top: Size = 8,                  // how many of the busiest sites to list
-  method: Way?,                   // how to walk the segments, if not the quickest way
+  method: Method?,                // how to walk the segments, if not the quickest way
   verbose: Bool,                  // also report how the segments were walked
   diffusion: Bool,                // also report how fast the ion diffuses
   trace: cli.File?,               // write the ion's path to this file, as CSV

@@ -202,7 +202,7 @@ test "eight workers stay useful, long after the stockpile has first filled" {
   expect team.history() == plain.history_from(0, 4000, team.walkers[0], hop_table)
 }
 
-// The ion hardly ever stays in its cage here, so few guesses come true.
+// The ion hardly ever keeps to its cage here, so few guesses come true.
 test "packs stay useful when the ion roams, by scouting" {
   crew = Crew { workers: 2, batch_size: 16 }
   var team = Team.new(goal: 30_000, capacity: 1024, crew, Walker.new(1, 30)), rounds = 0

@@ -13,7 +13,7 @@ import ./hops { HopTable }
 import ./lattice
 import ./material { Material }
 import ./outcome { Outcome }
-import ./plan { Job, Plan, Way }
+import ./plan { Job, Method, Plan }
 import ./report
 import ./stays { Stays, Ticks }
 import ./trace { Trace }
@@ -71,12 +71,12 @@ fn plan_for(options: Options, segments: Size, hop_table: HopTable) -> Plan {
   // More threads than cores would only queue for the dispatcher's lock.
   if options.workers is some(most) { cores.at_most(most) }
   job = Job { segments, hops: options.hops, stockpile: options.stockpile, workers: cores.count() }
-  Plan.new(options.method else timed_way(job, hop_table), job, hop_table)
+  Plan.new(options.method else timed_method(job, hop_table), job, hop_table)
 }
 
-fn timed_way(job: Job, hop_table: HopTable) -> Way {
+fn timed_method(job: Job, hop_table: HopTable) -> Method {
   gains = if job.is_worth_a_trial() { trial.measure(hop_table) } else { Gains {} }
-  plan.quickest_way(job, gains, hop_table)
+  plan.quickest_method(job, gains, hop_table)
 }
 
 fn report_on(outcome: Outcome, options: Options) -> Text {
@@ -163,7 +163,7 @@ spec fn has_asked_material(hop_table: HopTable, asked: Options) -> Bool {
 }
 
 // A traced run simulates nothing, even for a timing, until it has its file.
-claim before timed_way { is_trace_ready() }
+claim before timed_method { is_trace_ready() }
 claim before workers.run { is_trace_ready() }
 
 spec fn is_trace_ready() -> Bool {

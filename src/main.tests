@@ -50,14 +50,14 @@ test "several workers report the same history" with scenarios {
   })
 }
 
-// Returns how many segments a verbose report says were walked in that way.
-fn walked(stdout: Str, way: Way) -> Int {
-  rest = stdout.cut_text(way.label).1 else panic("the report has no such row")
+// Returns how many segments a verbose report says were walked by that method.
+fn walked(stdout: Str, method: Method) -> Int {
+  rest = stdout.cut_text(method.label).1 else panic("the report has no such row")
   rest.cut('\n').0.trim().replace(",", "").to_int() else panic("the row has no number")
 }
 
-// Runs a history that's long enough for a foreman, and checks that `way` walked most of it.
-fn check_way(way: Way, temperature: Kelvin, segments: Int, hops: Int, options: Str) {
+// Runs a history that's long enough for a foreman, and checks that `method` walked most of it.
+fn check_method(method: Method, temperature: Kelvin, segments: Int, hops: Int, options: Str) {
   hop_table = HopTable.new(Material.new(1), temperature)
   expected = plain.history_from(0, segments, Walker.new(1, hops), hop_table)
   job = "--segments {segments} --hops {hops} --temperature {temperature}"
@@ -65,20 +65,20 @@ fn check_way(way: Way, temperature: Kelvin, segments: Int, hops: Int, options: S
     outcome = run_command("{job} --top 4096 --verbose {options}")
     expect outcome.exit_code == 0 and outcome.stderr == ""
     expect outcome.stdout.cut_text("Work").0 == report.of_history(expected, 4096)
-    expect walked(outcome.stdout, way) > segments / 2
+    expect walked(outcome.stdout, method) > segments / 2
   })
 }
 
 test "every method reports the plain version's history" with scenarios {
-  way = each(Way.all)
-  check_way(way, temperature: 500, segments: 2400, hops: 129, "--method {way.name}")
+  method = each(Method.all)
+  check_method(method, temperature: 500, segments: 2400, hops: 129, "--method {method.name}")
 }
 
 // The simulated clock stands still during a trial, so packs and swarms seem to gain all they can.
 test "so does each method that a trial chooses" with scenarios {
-  (way, temperature, segments, hops) =
-    each((Way.packs, 900, 1000, 1001), (:swarms, 300, 2100, 501), (:relays, 300, 50, 20_001))
-  check_way(way, temperature, segments, hops, "--workers 2")
+  (method, temperature, segments, hops) =
+    each((Method.packs, 900, 1000, 1001), (:swarms, 300, 2100, 501), (:relays, 300, 50, 20_001))
+  check_method(method, temperature, segments, hops, "--workers 2")
 }
 
 type FewWorkers = Int where 1 <= it <= 4
@@ -88,13 +88,13 @@ test "--seed chooses the material and --luck the draws, with any workers, stockp
   luck: Int?,
   workers: FewWorkers,
   stockpile: u8,
-  way: Way,
+  method: Method,
 ) with scenarios {
   hop_table = HopTable.new(Material.new(seed), 700)
   expected = plain.history_from(0, 60, Walker.new(luck else seed, 129), hop_table)
   job = "--segments 60 --hops 129 --temperature 700 --top 4096 --seed {seed}"
   chosen_luck = if luck is some(number) { "--luck {number}" } else { "" }
-  crew = "--workers {workers} --stockpile {stockpile} --method {way.name}"
+  crew = "--workers {workers} --stockpile {stockpile} --method {method.name}"
   with_tool(() => {
     outcome = run_command("{job} {crew} {chosen_luck}")
     expect outcome.exit_code == 0 and outcome.stderr == ""
@@ -108,7 +108,7 @@ test "--diffusion adds the plain version's measures, with any workers, stockpile
   start: lattice.Site,
   workers: FewWorkers,
   stockpile: u8,
-  way: Way,
+  method: Method,
 ) with scenarios {
   history =
     plain.history_from(start, 90, Walker.new(luck, 129), HopTable.new(Material.new(seed), 2000))
@@ -118,7 +118,7 @@ test "--diffusion adds the plain version's measures, with any workers, stockpile
   expected = report.of_history(history, 8) + report.of_diffusion(diffusion, stops[90].seconds)
 
   job = "--segments 90 --hops 129 --temperature 2000 --start {lattice.name(start)}"
-  crew = "--workers {workers} --stockpile {stockpile} --method {way.name}"
+  crew = "--workers {workers} --stockpile {stockpile} --method {method.name}"
   with_tool(() => {
     outcome = run_command("{job} --seed {seed} --luck {luck} {crew} --diffusion")
     expect outcome.exit_code == 0 and outcome.stderr == ""
@@ -158,13 +158,13 @@ test "the trace is the plain version's, and the same with any workers, stockpile
   interval: SmallInterval?,
   workers: FewWorkers,
   stockpile: u8,
-  way: Way,
+  method: Method,
 ) with scenarios {
   stops = plain.stops_from(start, count: 60, length: 129, seed, luck: seed, temperature: 900)
   expected = List.filled_by(61, n => n).filter(n => n % (interval else 1) == 0 or n == 60)
   spacing = if interval is some(number) { "--every {number}" } else { "" }
   job = "--segments 60 --hops 129 --temperature 900 --seed {seed} --start {lattice.name(start)}"
-  crew = "--workers {workers} --stockpile {stockpile} --method {way.name}"
+  crew = "--workers {workers} --stockpile {stockpile} --method {method.name}"
   with_tool(() => {
     expect run_command("{job} {spacing} --trace alone.csv --workers 1").exit_code == 0
     expect run_command("{job} {spacing} --trace crew.csv --diffusion {crew}").exit_code == 0
@@ -185,14 +185,14 @@ test "--until gives the report and trace of as many --segments as it takes, and 
   interval: SmallInterval,
   workers: FewWorkers,
   stockpile: u8,
-  way: Way,
+  method: Method,
 ) with scenarios {
   stops = plain.stops_from(0, timely, length: 129, seed: 1, luck, temperature: 2000)
   count = min(timely, limit else timely)
   until = "--until {plain.seconds_during(stops, timely)}"
   segments = if limit is some(number) { "--segments {number}" } else { "" }
   job = "--hops 129 --temperature 2000 --luck {luck} --diffusion --every {interval}"
-  crew = "--workers {workers} --stockpile {stockpile} --method {way.name}"
+  crew = "--workers {workers} --stockpile {stockpile} --method {method.name}"
   time = "  time                   {printf.format_double(stops[count].seconds, 'e', 3)} s\n"
   with_tool(() => {
     counted = run_command("{job} --trace counted.csv --segments {count} --workers 1")

@@ -16,7 +16,7 @@ pub const certain = 1 << 32
 pub type Kelvin = Int where it >= 1
 
 // What a run may ask for. Any colder, and too many of a cage's escapes are lost when their chances
-// are rounded. Tests go colder, to try the ways of walking at their extremes.
+// are rounded. Tests go colder, to try the methods of walking at their extremes.
 pub type WarmKelvin = Int where it >= 230
 
 table Bond      | lowest_ev: F64 | spread_ev: F64 {

@@ -7,18 +7,19 @@ import ./streams { lane_count }
 import ./swarm { swarm_size }
 import ./trial { Gains }
 
+// How segments are walked, by the name that `--method` takes and the label that the report shows.
 // Packs and swarms walk a batch's segments side by side, and a relay the parts of one segment.
-pub type Method = hop_by_hop | in_packs(Sketch) | in_swarms | by_relay(Relay)
-
-// A method's name, as `--method` takes it and as the report shows it.
-pub table Way | label: Str {
-  single      | "hop by hop"
-  packs       | "in packs"
-  swarms      | "in swarms"
-  relays      | "by relay"
+pub table Method | label: Str {
+  single         | "hop by hop"
+  packs          | "in packs"
+  swarms         | "in swarms"
+  relays         | "by relay"
 }
 
-pub data Plan { method: Method, crew: Crew }
+// A method, together with what has to be worked out for it before the run.
+pub type PreparedMethod = hop_by_hop | in_packs(Sketch) | in_swarms | by_relay(Relay)
+
+pub data Plan { method: PreparedMethod, crew: Crew }
 
 // What a plan depends on, besides the material. With a deadline, `segments` is a guess.
 pub data Job { segments: Int, hops: Int, stockpile: Size, workers: Int }
@@ -44,7 +45,7 @@ const least_hops_to_trade_singly = 3000
 
 const mailed_batch_size = 2 * lane_count
 
-pub fn quickest_way(job: Job, gains: Gains, hop_table: HopTable) -> Way {
+pub fn quickest_method(job: Job, gains: Gains, hop_table: HopTable) -> Method {
   (hop_count, hops_in_cage) = (F64(job.hops), hop_table.mean_hops_in_cage())
   can_pack = gains.pack >= least_gain and most_lanes(job) >= 4
   can_swarm = gains.swarm >= least_gain
@@ -57,8 +58,8 @@ pub fn quickest_way(job: Job, gains: Gains, hop_table: HopTable) -> Way {
   if can_pack { :packs } else { :single }
 }
 
-pub fn Plan.new(way: Way, job: Job, hop_table: HopTable) -> Plan {
-  match way {
+pub fn Plan.new(method: Method, job: Job, hop_table: HopTable) -> Plan {
+  match method {
     :relays => {
       longest_race = best_race(hop_table.mean_hops_in_cage())
       Plan { method: :by_relay(Relay.new(job.hops, longest_race)), crew: trading(job, 1) }

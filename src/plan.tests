@@ -6,7 +6,7 @@ const avx2 = Gains { pack: 1.0, swarm: 2.7 }
 
 fn summary(job: Job, temperature: Int = 1000, gains: Gains = avx512) -> Text {
   hop_table = HopTable.new(Material.new(1), temperature)
-  Plan { method, crew } = Plan.new(quickest_way(job, gains, hop_table), job, hop_table)
+  Plan { method, crew } = Plan.new(quickest_method(job, gains, hop_table), job, hop_table)
   how = match method {
     :hop_by_hop => "singly"
     :in_packs(_) => "in packs"

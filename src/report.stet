@@ -5,7 +5,7 @@ import ./dispatcher { Work }
 import ./history { History }
 import ./lattice { site_count }
 import ./material { hop_nanometers }
-import ./plan { Way }
+import ./plan { Method }
 import ./stays { Ticks }
 import ./walker { Walks }
 
@@ -75,7 +75,7 @@ pub fn of_work(work: Work) -> Text {
 
 pub fn of_walks(walks: Walks) -> Text {
   var text = "Walked, in segments\n"
-  for way in Way.all { text += row(way.label, walks[Int(way)].with_commas()) }
+  for method in Method.all { text += row(method.label, walks[Int(method)].with_commas()) }
   text
 }
 

@@ -6,7 +6,7 @@ import ./hops { HopTable }
 import ./lattice { Site, site_count }
 import ./ledger { Contents, Ledger }
 import ./pack { Pack }
-import ./plan { Method, Way }
+import ./plan { Method, PreparedMethod }
 import ./segments { Order, Segment, SegmentHops, Tray, max_segments }
 import ./shelf { Shelf, is_whole }
 import ./sketch { Sketch }
@@ -14,7 +14,8 @@ import ./stays { Stays }
 import ./streams { lane_count }
 import ./swarm { Member, Swarm, swarm_size }
 
-// How many segments were walked in each Way. A tray that doesn't suit its method goes hop by hop.
+// How many segments were walked by each Method. A tray that doesn't suit its method goes hop by
+// hop.
 pub type Walks = [Size; 4]
 
 // Each worker has one. Its scratch space is made when it's first needed.
@@ -55,7 +56,7 @@ claim every a: Order, b: Order {
 }
 
 // Files the tray's receipts, and turns its orders and scouts into segments and sightings.
-pub fn Walker.work_on(edit self, hop_table: HopTable, method: Method, edit tray: Tray) {
+pub fn Walker.work_on(edit self, hop_table: HopTable, method: PreparedMethod, edit tray: Tray) {
   // Each order becomes one segment that carries it, and each scout one sighting.
   claim tray.has_answered(old tray, 0, (old tray).load()) and tray.has_no_orders()
   claim every segment: Segment {
@@ -82,7 +83,7 @@ pub fn Walker.work_on(edit self, hop_table: HopTable, method: Method, edit tray:
   }
 }
 
-fn Walker.answer(edit self, hop_table: HopTable, method: Method, edit tray: Tray) {
+fn Walker.answer(edit self, hop_table: HopTable, method: PreparedMethod, edit tray: Tray) {
   claim tray.has_answered(old tray, 0, tray.load())
   claim @shelf.has_grown(old @shelf, tray.finished.size - old tray.finished.size)
 
@@ -118,7 +119,7 @@ pub fn Walker.simulate(
   edit self,
   hop_table: HopTable,
   order: Order,
-  method: Method = :hop_by_hop,
+  method: PreparedMethod = :hop_by_hop,
 ) -> (Site, Contents) {
   require if method is :by_relay(relay) { relay.length == @length }
   claim is_whole(order, result.0, result.1, @length)
@@ -132,7 +133,7 @@ pub fn Walker.simulate(
     :by_relay(relay) => relay.walk(hop_table, start, edit rng, edit @ledgers[0])
   }
 
-  @walks[Int(if method is :by_relay(_) { Way.relays } else { :single })] += 1
+  @walks[Int(if method is :by_relay(_) { Method.relays } else { :single })] += 1
   (cages.site_at(end), @ledgers[0].close())
 }
 
@@ -161,7 +162,7 @@ fn Walker.fill_pack(edit self, hop_table: HopTable, sketch: Sketch, first: Size,
 
   pack.walk(hop_table, sketch, @length, first_lanes(count), first_lanes(kept), edit @ledgers)
   places = pack.places
-  @walks[Int(Way.packs)] += count
+  @walks[Int(Method.packs)] += count
   for lane in 0..count {
     invariant tray.has_answered(old tray, first, first + lane)
     invariant @shelf.has_whole_parcels(@length) and @ledgers.size == lane_count
@@ -276,7 +277,7 @@ fn Walker.sum_up(
   proved require walked.leads(member, start) and walked.path(member).size == @length / 2 * 2
   claim result.1.lead(start, cages.place_of(result.0), @length) and result.1.hop_count() == @length
 
-  @walks[Int(Way.swarms)] += 1
+  @walks[Int(Method.swarms)] += 1
   edit ledger = @ledgers[0]
   var end = walked.place(member), rng = walked.stream(member)
   prove ledger.leads(start, start)

@@ -12,7 +12,7 @@ import ./history { Totals }
 import ./hops { HopTable }
 import ./mail { Mail, Mailbox }
 import ./outcome { Outcome }
-import ./plan { Method }
+import ./plan { PreparedMethod }
 import ./segments { Tray }
 import ./trace { Trace }
 import ./walker { Walker, Walks }
@@ -75,7 +75,7 @@ fn SharedDispatcher.hand_in(edit self, totals: Totals, walks: Walks) {
   claim @dispatcher.history.totals.is_sum_of(old @dispatcher.history.totals, totals)
 
   @dispatcher.add_totals(totals)
-  for way, count in walks { @walks[way] += count }
+  for method, count in walks { @walks[method] += count }
 }
 
 fn SharedDispatcher.outcome(self) -> Outcome {
@@ -93,7 +93,7 @@ pub fn run(
   take dispatcher: Dispatcher,
   walker: Walker,
   hop_table: HopTable,
-  method: Method,
+  method: PreparedMethod,
   take trace: Trace? = none,
 ) -> Outcome {
   claim result.has_ended(dispatcher.goal, dispatcher.gauge?.deadline)
@@ -128,7 +128,7 @@ type Role = trader | foreman | helper
 type Station { role: Role, bells: [Notify], tray: Tray, spare: Tray = Tray {} }
 
 // One worker's whole job. It only fails if one of its trades couldn't write the trace.
-fn work(take station: Station, take walker: Walker, hop_table: HopTable, method: Method) {
+fn work(take station: Station, take walker: Walker, hop_table: HopTable, method: PreparedMethod) {
   // It hands in its totals once, and only after it has filed the receipts of its last trade.
   claim Desk.hand_in.calls.size == if succeeds { 1 } else { 0 }
   claim before Desk.hand_in(totals, _) {

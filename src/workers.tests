@@ -3,7 +3,7 @@ import tasks
 import ./gauge { Gauge }
 import ./material { Material }
 import ./plain
-import ./plan { Way }
+import ./plan { Method }
 import ./relay { Relay }
 import ./scheduler { Crew }
 import ./sketch { Sketch }
@@ -31,8 +31,8 @@ const table_sketch = Sketch.new(hop_table)
 // The ion escapes from about one in eight of these segments.
 const length = 129
 
-fn method_for(way: Way) -> Method {
-  match way {
+fn prepare(method: Method) -> PreparedMethod {
+  match method {
     :single => :hop_by_hop
     :packs => :in_packs(table_sketch)
     :swarms => :in_swarms
@@ -41,37 +41,37 @@ fn method_for(way: Way) -> Method {
 }
 
 test "so do workers that race with packs, swarms or relays" {
-  way = each(Way.packs, :swarms, :relays)
-  method = method_for(way)
+  method = each(Method.packs, :swarms, :relays)
+  prepared = prepare(method)
   crew = Crew { workers: 3, batch_size: 8, foreman_batch_size: each(none, 6) }
   walker = Walker.new(3, length)
   expected = plain.history_from(0, 40, walker, hop_table)
   simulate(only: [], () => {
     Outcome { history, work, walks, .. } =
-      run(Dispatcher.new(0, 40, 32, crew), walker, hop_table, method)
+      run(Dispatcher.new(0, 40, 32, crew), walker, hop_table, prepared)
     expect history == expected and work.running == 0
-    expect walks[Int(way)] > 0 and walks.sum() == work.simulated
+    expect walks[Int(method)] > 0 and walks.sum() == work.simulated
   })
 }
 
 const timed_stays = Stays.new(Material.new(1), 650)
 
 test "workers that race measure the plain version's history, and nothing else" {
-  method = method_for(each(Way.all))
+  prepared = prepare(each(Method.all))
   crew = Crew { workers: 3, batch_size: 8, foreman_batch_size: each(none, 6) }
   expected = plain.history_from(0, 40, Walker.new(3, length), hop_table)
   stops = plain.stops_from(0, count: 40, length, seed: 1, luck: 3, temperature: 650)
   simulate(only: [], () => {
     dispatcher = Dispatcher.new(0, 40, 32, crew, Gauge.new(0, 40))
     Outcome { history, gauge, .. } =
-      run(dispatcher, Walker.new(3, length, timed_stays), hop_table, method)
+      run(dispatcher, Walker.new(3, length, timed_stays), hop_table, prepared)
     expect history == expected
     expect gauge is some(measured) and stops[40].is_at(measured.now)
   })
 }
 
 test "workers that race stop at the deadline, and deliver what they had begun" {
-  method = method_for(each(Way.all))
+  prepared = prepare(each(Method.all))
   crew = Crew { workers: 3, batch_size: 8, foreman_batch_size: each(none, 6) }
   expected = plain.history_from(0, 40, Walker.new(3, length), hop_table)
   stops = plain.stops_from(0, count: 40, length, seed: 1, luck: 3, temperature: 650)
@@ -79,7 +79,7 @@ test "workers that race stop at the deadline, and deliver what they had begun" {
   simulate(only: [], () => {
     dispatcher = Dispatcher.new(0, 1 << 50, 32, crew, gauge)
     walker = Walker.new(3, length, timed_stays)
-    Outcome { history, work, gauge: measured, .. } = run(dispatcher, walker, hop_table, method)
+    Outcome { history, work, gauge: measured, .. } = run(dispatcher, walker, hop_table, prepared)
     expect history == expected and measured is some(found) and stops[40].is_at(found.now)
     expect work.running == 0 and work.simulated == 40 + work.discarded + work.left_over
   })
