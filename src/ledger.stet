@@ -180,14 +180,16 @@ inline fn Ledger.add_visits(edit self, cage: Cage, visits: [u32; spots_per_cage]
 }
 
 // A pack counts the places that hops left, and not where they landed. This says that the ledger has
-// done so for a path from `origin` to `end`, and has counted `end` as well if it `has_end`.
-pub spec fn Ledger.has_left(self, origin: Int, end: Int, has_end: Bool) -> Bool {
+// done so for a path from `origin` to `end`. It also `counts_end` between a trail, which includes
+// its last place, and the hop that leaves that place.
+pub spec fn Ledger.has_left(self, origin: Int, end: Int, counts_end: Bool) -> Bool {
   opaque
   @is_marked()
     and paths.leads(origin, @path, end)
-    and @visits.sum() == @path.size + Int(has_end)
+    and @visits.sum() == @path.size + Int(counts_end)
     and (every place, count in @visits {
-      count == paths.visits(@path, place) + Int(place == origin) - Int(place == end and not has_end)
+      count
+        == paths.visits(@path, place) + Int(place == origin) - Int(place == end and not counts_end)
     })
     and every axis in 0..3 { @laps(axis) == paths.laps(@path, axis) }
 }
@@ -201,16 +203,18 @@ pub inline fn Ledger.record_trail(
 ) {
   claim @path.size == old @path.size + path.size
   claim every origin: Place, end: Place {
-    if (old self).has_left(origin, start, false) and paths.rattles_from(start, path, end, visits) {
-      @has_left(origin, end, true)
+    if (old self).has_left(origin, start, counts_end: false)
+        and paths.rattles_from(start, path, end, visits) {
+      @has_left(origin, end, counts_end: true)
     }
   }
 
   @add_visits(cages.cage_of(start), visits)
   @path = proof_only(@path + path)
   prove every origin: Place, end: Place {
-    if (old self).has_left(origin, start, false) and paths.rattles_from(start, path, end, visits) {
-      @has_left(origin, end, true)
+    if (old self).has_left(origin, start, counts_end: false)
+        and paths.rattles_from(start, path, end, visits) {
+      @has_left(origin, end, counts_end: true)
     }
   } by {
     paths.rattling_is_all_in_its_cage(start, path, end)
@@ -222,8 +226,8 @@ pub inline fn Ledger.record_trail(
 pub inline fn Ledger.record_exit(edit self, hop: Hop) {
   claim @path == old @path + [hop] and @visits == old @visits
   claim every origin: Place, from: Place {
-    if (old self).has_left(origin, from, true) and paths.is_hop(from, hop) {
-      @has_left(origin, hops.destination(hop), false)
+    if (old self).has_left(origin, from, counts_end: true) and paths.is_hop(from, hop) {
+      @has_left(origin, hops.destination(hop), counts_end: false)
     }
   }
 
@@ -232,7 +236,7 @@ pub inline fn Ledger.record_exit(edit self, hop: Hop) {
 }
 
 pub fn Ledger.move_visit(edit self, from: Place, to: Place) {
-  claim if (old self).has_left(from, to, false) { @leads(from, to) }
+  claim if (old self).has_left(from, to, counts_end: false) { @leads(from, to) }
 
   @visits[from] -= 1
   @visits[to] += 1

@@ -24,6 +24,10 @@ const strip = 32
 // A lane has a plane of keys and then a plane of heights. The last block may run past the chunk.
 const plane_size = chunk + 64
 
+// Of a dealt word, this keeps the column's three bits in the two low bytes, which leaves room there
+// for `parity_bit`, and all of the two heights.
+const columns_and_heights = 0xffff_0707
+
 type Planes = [u8; lane_count * 2 * plane_size]
 
 type Position = u32 where it <= chunk
@@ -77,7 +81,7 @@ pub fn Pack.walk(
   for done in 0..length by chunk {
     invariant every lane in 0..lane_count {
       if has_bit(counted, lane) and (old ledgers)[lane].is_blank() {
-        ledgers[lane].has_left(starts[lane], @places[lane], false)
+        ledgers[lane].has_left(starts[lane], @places[lane], counts_end: false)
           and ledgers[lane].path.size == min(done, length)
       }
     }
@@ -94,7 +98,7 @@ pub fn Pack.walk(
     invariant ledgers.size == lane_count and every k in 0..lane_count {
       if _rest.has_done(counted, k) {
         ledgers[k].path == walked[k].path
-          and if walked[k].has_left(starts[k], @places[k], false) {
+          and if walked[k].has_left(starts[k], @places[k], counts_end: false) {
             ledgers[k].leads(starts[k], @places[k])
           }
       } else {
@@ -126,11 +130,16 @@ EachLane is Iterator {
   }
 }
 
-// Sorts the draws' keys and heights into each lane's planes.
+// Sorts the draws into each lane's planes. The sketch only needs the two end bytes of a draw: the
+// bottom one, whose low three bits are the column, and the top one, which is the height.
+//
+// The draws are stored hop by hop, and the planes lane by lane. Four of those bytes are packed into
+// each word first, so that a whole strip is turned round as one square of 16 by 16 words.
 simd fn Pack.deal(edit self, strips: Int) {
   require strips <= chunk / strip
   claim every lane: Lane { has_keys(@planes, lane, @places[lane], strips * strip) }
 
+  // Every hop flips the parity, so just one of a word's two keys is for an odd spot.
   var parities = [u32(0); lane_count]
   for k in 0..lane_count {
     parities[k] = if @places[k] & 1 == 1 { parity_bit } else { parity_bit << 8 }
@@ -144,6 +153,9 @@ simd fn Pack.deal(edit self, strips: Int) {
 
       first = @draws_at(at * strip + pair * 2)
       second = @draws_at(at * strip + pair * 2 + 1)
+
+      // This compiles to a shuffle of bytes. Each lane's word gets byte 0 of its first draw and of
+      // its second, and then byte 3 of each.
       var ends = [u8(0); 64]
       for k in 0..64 {
         end = k / 4 * 4 + k / 2 % 2 * 3
@@ -152,7 +164,10 @@ simd fn Pack.deal(edit self, strips: Int) {
 
       var words = [u32(0); lane_count]
       for k in 0..lane_count { words[k] = ends.load_le32(4 * k) }
-      for k in 0..lane_count { by_hop[pair][k] = (words[k] & 0xffff_0707) | parities[k] }
+      for k in 0..lane_count {
+        by_hop[pair][k] = (words[k] & columns_and_heights) | parities[k]
+      }
+
       prove every k: Lane { are_two_keys(by_hop[pair][k], @places[k]) } by {
         masked_word_has_keys(words[k], @places[k], parities[k])
       }

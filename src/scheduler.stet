@@ -45,6 +45,10 @@ fn Crew.most_sure(self) -> Int { 4 * site_count + 16 * @lanes() }
 // Shares are counted in millionths.
 const whole = 1_000_000
 
+// The share of segments that leave their cages is a moving average, over about this many. Each new
+// one pulls it 1/64 of the way to all or none, so it follows the ion with no list of old segments.
+const roaming_memory = 64
+
 // Below this share of segments that leave their cages, it pays to stock up on what's forecast. A
 // foreman's big batches fill the stockpile so fast that each escape leaves it full of stale ones.
 fn Crew.most_roaming(self) -> Int {
@@ -151,7 +155,8 @@ pub fn Scheduler.learn(edit self, order: Order, end: Site) {
   notes.ahead[order.number - notes.routed] = u16(end)
   notes.ends.add(end)
   @moves.add(order.site ^ end)
-  @roaming += (Int(not cages.share_a_cage(order.site, end)) * whole - @roaming) / 64
+  has_roamed = not cages.share_a_cage(order.site, end)
+  @roaming += (Int(has_roamed) * whole - @roaming) / roaming_memory
 }
 
 // Takes the route as far as the known ends go, and starts the forecast again from there.

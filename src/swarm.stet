@@ -265,6 +265,9 @@ inline fn count_states(states: [Words; 2], edit all_states: [Words; 2], edit cou
   }
 }
 
+// Returns a 1 in the state's byte of a word of counts. This is a shift by the state's low five
+// bits, since those above them may hold `escaped` or another state. It's written as a rotation
+// because the processor's own rotation ignores those bits, so the mask costs no instruction.
 inline fn one_visit(state: u32) -> u32 { u32(1).rotate_left(Int(state & 31)) }
 
 inline fn add_counts(edit visits: [[Words; 2]; spots_per_cage], parity: Int, counts: [Words; 2]) {

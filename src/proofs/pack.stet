@@ -25,7 +25,9 @@ pub spec fn leaves_alone(
 // Whether the ledger is `before` and then `length` more hops, which go from `start` to `end`.
 spec fn goes_on(ledger: Ledger, before: Ledger, start: Int, end: Int, length: Int) -> Bool {
   ledger.path.size == before.path.size + length and every origin: Place {
-    if before.has_left(origin, start, false) { ledger.has_left(origin, end, false) }
+    if before.has_left(origin, start, counts_end: false) {
+      ledger.has_left(origin, end, counts_end: false)
+    }
   }
 }
 
@@ -35,7 +37,7 @@ spec fn are_two_keys(word: u32, place: Int) -> Bool {
 
 proof fn masked_word_has_keys(word: u32, place: SmallPlace, parity: u32) {
   require parity == if place & 1 == 1 { parity_bit } else { parity_bit << 8 }
-  claim are_two_keys((word & 0xffff_0707) | parity, place)
+  claim are_two_keys((word & columns_and_heights) | parity, place)
 }
 
 // Whether the lane's first `count` keys suit an ion that starts the chunk with that parity.
@@ -108,8 +110,8 @@ proof fn taken_is_a_path(trail: Row, place: Place, unsure: u64, taken: u64) {
 // Whether the ledger is `before` and then the lane's sure hops.
 spec fn Pack.is_counted(self, lane: Lane, ledger: Ledger, before: Ledger) -> Bool {
   ledger.path.size == before.path.size + @sure(lane) and every origin: Place {
-    if before.has_left(origin, @places[lane], false) {
-      ledger.has_left(origin, @sure_place(lane), true)
+    if before.has_left(origin, @places[lane], counts_end: false) {
+      ledger.has_left(origin, @sure_place(lane), counts_end: true)
     }
   }
 }
@@ -147,8 +149,8 @@ spec fn Pack.has_hopped(
     and ledger.visits == before.visits
     and ledger.path.size == before.path.size + 1
     and every origin: Place {
-      if before.has_left(origin, was.sure_place(lane), true) {
-        ledger.has_left(origin, @places[lane], false)
+      if before.has_left(origin, was.sure_place(lane), counts_end: true) {
+        ledger.has_left(origin, @places[lane], counts_end: false)
       }
     }
 }
