@@ -16,7 +16,8 @@ import ./swarm { Member, Swarm, swarm_size }
 
 // How many segments were walked by each Method. A tray that doesn't suit its method goes hop by
 // hop.
-pub type Walks = [Size; 4]
+pub type Walks = [Size; Method.all.size]
+pub const no_walks: Walks = [0; Method.all.size]
 
 // Each worker has one. Its scratch space is made when it's first needed.
 pub type Walker {
@@ -24,7 +25,7 @@ pub type Walker {
   pub readonly length: SegmentHops,
   pub readonly stays: Stays?,  // if the run is measured
   pub readonly shelf: Shelf = Shelf.new(),
-  pub readonly walks: Walks = [0; 4],
+  pub readonly walks: Walks = no_walks,
   ledgers: List<Ledger> = [],
   pack: Box<Pack>? = none,
 }
@@ -37,6 +38,13 @@ pub type Walker {
 
 pub fn Walker.new(luck: Int, length: SegmentHops, take stays: Stays? = none) -> Walker {
   Walker { luck, length, stays }
+}
+
+// A pack needs a ledger for each lane, and the other methods need just one. Each takes 17 KB, so a
+// walker only makes as many as it needs. They're blank between segments, so replacing loses
+// nothing.
+inline fn Walker.make_ledgers(edit self, count: Size) {
+  if @ledgers.size < count { @ledgers = List.filled(count, Ledger.new()) }
 }
 
 fn stream_of(luck: Int, order: Order) -> random.Rng { random.stream(luck, stream_number(order)) }
@@ -124,7 +132,7 @@ pub fn Walker.simulate(
   require if method is :by_relay(relay) { relay.length == @length }
   claim is_whole(order, result.0, result.1, @length)
 
-  if @ledgers.is_empty() { @ledgers.push(Ledger.new()) }
+  @make_ledgers(1)
   start = cages.place_of(order.site)
   var rng = stream_of(@luck, order)
   prove @ledgers[0].leads(start, start)
@@ -143,11 +151,8 @@ fn Walker.fill_pack(edit self, hop_table: HopTable, sketch: Sketch, first: Size,
   claim tray.has_answered(old tray, first, min(first + lane_count, tray.load()))
   claim @shelf.has_grown(old @shelf, tray.finished.size - old tray.finished.size)
 
-  if @pack is none {
-    @pack = Box.of(Pack.new())
-    @ledgers = List.filled(lane_count, Ledger.new())
-  }
-
+  @make_ledgers(lane_count)
+  if @pack is none { @pack = Box.of(Pack.new()) }
   edit pack = @pack else panic("it was just made")
   count = min(tray.load() - first, lane_count)
   kept = (tray.orders.size - first).clamp(0, count)
@@ -203,7 +208,7 @@ fn Walker.fill_swarm(edit self, hop_table: HopTable, first: Size, edit tray: Tra
   claim tray.has_answered(old tray, first, min(first + swarm_size, tray.load()))
   claim @shelf.has_grown(old @shelf, tray.finished.size - old tray.finished.size)
 
-  if @ledgers.is_empty() { @ledgers.push(Ledger.new()) }
+  @make_ledgers(1)
   count = min(tray.load() - first, swarm_size)
   var starts = [0; swarm_size], generators = [streams.unset; 2], swarms = List<Swarm>()
   for member in 0..count {

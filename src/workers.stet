@@ -15,7 +15,7 @@ import ./outcome { Outcome }
 import ./plan { PreparedMethod }
 import ./segments { Tray }
 import ./trace { Trace }
-import ./walker { Walker, Walks }
+import ./walker { Walker, Walks, no_walks }
 
 // The runtime starts at most this many threads.
 pub type WorkerCount = Int where 1 <= it <= 256
@@ -27,7 +27,7 @@ type SharedDispatcher {
   dispatcher: Dispatcher,
   trace: Trace?,
   idle: List<Notify> = [],
-  walks: Walks = [0; 4],
+  walks: Walks = no_walks,
 }
 
 fn SharedDispatcher.trade(edit self, edit tray: Tray, is_busy: Bool) -> Assignment fails io.Error {
