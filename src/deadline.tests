@@ -18,7 +18,7 @@ test "a time is a decimal number, with or without an exponent" {
   expect parse(text) is some(ticks) and plain.is_close(stays.seconds(ticks), seconds, 1e-15)
 }
 
-test "anything else is refused" {
+test "a time that isn't a decimal number above 0 is refused" {
   text = each(
     "0",
     "0.000",

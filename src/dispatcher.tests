@@ -61,6 +61,30 @@ fn Team.wake(edit self) {
   while @idle.pop() is some(tray) and @trade(tray) {}
 }
 
+// Runs the history to its end, with the trays coming back in an order that `shuffle` picks. It
+// calls `check` after each one.
+fn Team.finish_in_any_order(edit self, shuffle: Int, check: fn(Team)) {
+  var rng = random.new(shuffle)
+  @wake()
+  while not @running.is_empty() {
+    @finish(rng.below(@running.size))
+    check(self)
+  }
+}
+
+// Runs the history to its end as if every tray took the same time, and returns how many of those
+// times that took.
+fn Team.count_rounds(edit self) -> Int {
+  var rounds = 0
+  @wake()
+  while not @dispatcher.is_done() {
+    for _ in 0..@running.size { @finish(0) }
+    rounds += 1
+  }
+
+  rounds
+}
+
 // Each worker trades once more, to collect its last receipts.
 fn Team.history(edit self) -> History {
   while not @running.is_empty() { @finish(0) }
@@ -76,25 +100,37 @@ fn Team.history(edit self) -> History {
 type Few = Int where 1 <= it <= 9
 type SmallCapacity = Int where 0 <= it <= 20
 
-test "the history is the plain version's, whoever finishes first" (
-  seed: Int,
+// How the work is shared out, and the order in which it's finished. None of it may change the
+// history.
+data Sharing {
   workers: Few,
   capacity: SmallCapacity,
   batch_size: Few,
   foreman_batch_size: Few?,
-  is_roaming: Bool,
-  luck: Int,
-) {
-  walker = Walker.new(seed, if is_roaming { 2000 } else { 60 })
-  crew = Crew { workers, batch_size, foreman_batch_size }
-  var team = Team.new(goal: 80, capacity, crew, walker)
-  var rng = random.new(luck)
-  team.wake()
-  while not team.running.is_empty() {
-    team.finish(rng.below(team.running.size))
-    scouts = team.running.sum(tray => tray.scouts.size)
-    expect team.dispatcher.splicer.held + scouts <= capacity + 1
+  shuffle: Int,
+}
+
+fn Sharing.team(self, goal: Size, walker: Walker, deadline: Deadline? = none) -> Team {
+  crew = Crew {
+    workers: @workers,
+    batch_size: @batch_size,
+    foreman_batch_size: @foreman_batch_size,
   }
+
+  Team.new(goal, @capacity, crew, walker, deadline)
+}
+
+test "the history is the plain version's, whoever finishes first" (
+  luck: Int,
+  is_roaming: Bool,
+  sharing: Sharing,
+) {
+  walker = Walker.new(luck, if is_roaming { 2000 } else { 60 })
+  var team = sharing.team(goal: 80, walker)
+  team.finish_in_any_order(sharing.shuffle, now => {
+    scouts = now.running.sum(tray => tray.scouts.size)
+    expect now.dispatcher.splicer.held + scouts <= sharing.capacity + 1
+  })
 
   expect team.history() == plain.history_from(0, 80, walker, hop_table)
 }
@@ -102,51 +138,36 @@ test "the history is the plain version's, whoever finishes first" (
 const timed_stays = Stays.new(Material.new(1), 650)
 
 test "the gauge keeps up with the plain version's hops, whoever finishes first" (
-  seed: Int,
-  workers: Few,
-  capacity: SmallCapacity,
-  batch_size: Few,
-  foreman_batch_size: Few?,
   luck: Int,
+  sharing: Sharing,
 ) {
-  walker = Walker.new(seed, 150, timed_stays)
-  stops = plain.stops_from(0, count: 80, length: 150, seed: 1, luck: seed, temperature: 650)
-  var team = Team.new(goal: 80, capacity, Crew { workers, batch_size, foreman_batch_size }, walker)
-  var rng = random.new(luck)
-  team.wake()
-  while not team.running.is_empty() {
-    team.finish(rng.below(team.running.size))
-    gauge = team.dispatcher.gauge else panic("the run is measured")
-    expect gauge.now.segments == team.dispatcher.history.segment_count
+  stops = plain.stops_from(0, count: 80, length: 150, seed: 1, luck, temperature: 650)
+  var team = sharing.team(goal: 80, Walker.new(luck, 150, timed_stays))
+  team.finish_in_any_order(sharing.shuffle, now => {
+    gauge = now.dispatcher.gauge else panic("the run is measured")
+    expect gauge.now.segments == now.dispatcher.history.segment_count
     expect stops[gauge.now.segments].is_at(gauge.now)
-  }
+  })
 
-  expect team.history() == plain.history_from(0, 80, Walker.new(seed, 150), hop_table)
+  expect team.history() == plain.history_from(0, 80, Walker.new(luck, 150), hop_table)
 }
 
 type SmallCount = Int where 1 <= it <= 80
 
 test "the deadline or the goal ends the history, whichever comes first and whoever finishes first" (
-  seed: Int,
+  luck: Int,
   goal: SmallCount,
   timely: SmallCount,
   guess: SmallCount,
-  workers: Few,
-  capacity: SmallCapacity,
-  batch_size: Few,
-  foreman_batch_size: Few?,
-  luck: Int,
+  sharing: Sharing,
 ) {
-  stops = plain.stops_from(0, timely, length: 150, seed: 1, luck: seed, temperature: 650)
-  crew = Crew { workers, batch_size, foreman_batch_size }
-  walker = Walker.new(seed, 150, timed_stays)
-  var team = Team.new(goal, capacity, crew, walker, plain.deadline_during(stops, timely, guess))
-  var rng = random.new(luck)
-  team.wake()
-  while not team.running.is_empty() { team.finish(rng.below(team.running.size)) }
+  stops = plain.stops_from(0, timely, length: 150, seed: 1, luck, temperature: 650)
+  deadline = plain.deadline_during(stops, timely, guess)
+  var team = sharing.team(goal, Walker.new(luck, 150, timed_stays), deadline)
+  team.finish_in_any_order(sharing.shuffle, _ => {})
 
   count = min(goal, timely)
-  expect team.history() == plain.history_from(0, count, Walker.new(seed, 150), hop_table)
+  expect team.history() == plain.history_from(0, count, Walker.new(luck, 150), hop_table)
   expect team.dispatcher.gauge is some(gauge) and stops[count].is_at(gauge.now)
 }
 
@@ -164,7 +185,7 @@ test "nothing is ordered beyond the goal" {
   expect team.running.size == 3
 }
 
-test "nor beyond a deadline that's as far off as it seems" {
+test "nothing is ordered beyond a deadline that's as far off as it seems" {
   stops = plain.stops_from(0, count: 3, length: 20, seed: 1, luck: 1, temperature: 650)
   deadline = plain.deadline_during(stops, 3, guess: 3)
   var team = Team.new(1 << 50, 10, one_at_a_time(8), Walker.new(1, 20, timed_stays), deadline)
@@ -177,27 +198,14 @@ test "workers stay useful when a deadline is further off or nearer than it seeme
   stops = plain.stops_from(0, count: 1000, length: 10, seed: 1, luck: 1, temperature: 650)
   deadline = plain.deadline_during(stops, 1000, guess: each(250, 4000))
   var team = Team.new(1 << 50, 64, one_at_a_time(8), Walker.new(1, 10, timed_stays), deadline)
-  var rounds = 0
-  team.wake()
-  while not team.dispatcher.is_done() {
-    for _ in 0..team.running.size { team.finish(0) }
-    rounds += 1
-  }
-
-  expect rounds < 250 and team.dispatcher.history.segment_count == 1000
+  expect team.count_rounds() < 250
+  expect team.dispatcher.history.segment_count == 1000
 }
 
-// Segments take equal times here, so one worker would need 4,000 rounds.
+// One worker would need 4,000 rounds.
 test "eight workers stay useful, long after the stockpile has first filled" {
   var team = Team.new(goal: 4000, capacity: 64, one_at_a_time(8), Walker.new(1, 10))
-  var rounds = 0
-  team.wake()
-  while not team.dispatcher.is_done() {
-    for _ in 0..team.running.size { team.finish(0) }
-    rounds += 1
-  }
-
-  expect rounds < 800
+  expect team.count_rounds() < 800
   expect team.dispatcher.discarded > 64
   expect team.history() == plain.history_from(0, 4000, team.walkers[0], hop_table)
 }
@@ -205,15 +213,9 @@ test "eight workers stay useful, long after the stockpile has first filled" {
 // The ion hardly ever keeps to its cage here, so few guesses come true.
 test "packs stay useful when the ion roams, by scouting" {
   crew = Crew { workers: 2, batch_size: 16 }
-  var team = Team.new(goal: 30_000, capacity: 1024, crew, Walker.new(1, 30)), rounds = 0
+  var team = Team.new(goal: 30_000, capacity: 1024, crew, Walker.new(1, 30))
   team.hop_table = hot_table
-  team.wake()
-  while not team.dispatcher.is_done() {
-    for _ in 0..team.running.size { team.finish(0) }
-    rounds += 1
-  }
-
-  expect rounds < 2000
+  expect team.count_rounds() < 2000
   expect team.history() == plain.history_from(0, 30_000, team.walkers[0], hot_table)
 }
 

@@ -75,7 +75,7 @@ test "every method reports the plain version's history" with scenarios {
 }
 
 // The simulated clock stands still during a trial, so packs and swarms seem to gain all they can.
-test "so does each method that a trial chooses" with scenarios {
+test "each method that a trial chooses reports the plain version's history" with scenarios {
   (method, temperature, segments, hops) =
     each((Method.packs, 900, 1000, 1001), (:swarms, 300, 2100, 501), (:relays, 300, 50, 20_001))
   check_method(method, temperature, segments, hops, "--workers 2")

@@ -25,7 +25,7 @@ test "a relay gives what going hop by hop does" (
   check_relay(hop_tables[warmth], start, seed, length, longest_race)
 }
 
-test "so does the shortest relay, and one with long legs" {
+test "the shortest relay, and one with long legs, give what going hop by hop does" {
   (length, longest_race) =
     each((shortest, 9999), (2 * shortest + 1, 2 * shortest), (70_001, 40_000))
   check_relay(hop_tables[each(0..4)], start: 9, seed: 1, length, longest_race)

@@ -10,8 +10,8 @@ type ShortLength = Int where 1 <= it <= 300
 data SmallOrder { site: Site, number: u16 }
 
 // The plain version lists the site after every hop.
-fn plain_path(seed: Int, order: Order, length: Int) -> List<Site> {
-  var rng = random.stream(seed, 1 + order.number * 4096 + order.site)
+fn plain_path(luck: Int, order: Order, length: Int) -> List<Site> {
+  var rng = random.stream(luck, 1 + order.number * 4096 + order.site)
   var site = order.site, path = List<Site>()
   for _ in 0..length {
     hop = warm.next(hops.arriving(cages.place_of(site)), u32(rng.next() >> 32))
@@ -35,15 +35,15 @@ fn plain_displacement(start: Site, path: [Site]) -> [Int; 3] {
 }
 
 test "a segment sums up the plain path, whatever its walker did before" (
-  seed: Int,
+  luck: Int,
   length: ShortLength,
   requests: [SmallOrder; 3],
 ) {
-  var walker = Walker.new(seed, length)
+  var walker = Walker.new(luck, length)
   for request in requests {
     order = widened(request)
     history = plain.history_of(order.site, walker.simulate(warm, order))
-    path = plain_path(seed, order, length)
+    path = plain_path(luck, order, length)
     expect history.end == path[length - 1]
     expect history.displacement() == plain_displacement(order.site, path)
     expect history.totals.hop_count() == length
@@ -84,11 +84,11 @@ const warm_sketch = Sketch.new(warm)
 type FewOrders = List<SmallOrder> where it.size <= 20
 
 test "packs fill a tray as going hop by hop does, whatever they did before" (
-  seed: Int,
+  luck: Int,
   length: ShortLength,
   trays: [(FewOrders, FewOrders); 2],
 ) {
-  var packed = Walker.new(seed, length), single = Walker.new(seed, length)
+  var packed = Walker.new(luck, length), single = Walker.new(luck, length)
   for (orders, scouts) in trays {
     var tray = Tray { orders: orders.map(widened), scouts: scouts.map(widened) }
     var expected = copy tray
@@ -107,7 +107,7 @@ type NearSite = Int where 0 <= it < 4
 type ManyOrders = List<(NearSite, u8)> where it.size <= 40
 
 test "swarms fill a tray as going hop by hop does" (
-  seed: Int,
+  luck: Int,
   length: ShortLength,
   orders: ManyOrders,
   scouts: ManyOrders,
@@ -117,7 +117,7 @@ test "swarms fill a tray as going hop by hop does" (
     scouts: scouts.map(((site, number)) => Order { site, number }),
   }
 
-  var expected = copy tray, swarming = Walker.new(seed, length), single = Walker.new(seed, length)
+  var expected = copy tray, swarming = Walker.new(luck, length), single = Walker.new(luck, length)
   swarming.work_on(tepid, :in_swarms, edit tray)
   single.work_on(tepid, :hop_by_hop, edit expected)
   expect tray == expected and swarming.shelf.slots == single.shelf.slots

@@ -40,7 +40,7 @@ fn prepare(method: Method) -> PreparedMethod {
   }
 }
 
-test "so do workers that race with packs, swarms or relays" {
+test "workers that race with packs, swarms or relays splice the plain version's history" {
   method = each(Method.packs, :swarms, :relays)
   prepared = prepare(method)
   crew = Crew { workers: 3, batch_size: 8, foreman_batch_size: each(none, 6) }
