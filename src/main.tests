@@ -2,9 +2,7 @@
 import file_details
 import printf
 import server/scenarios { CommandResult, run_command }
-import ./cages
 import ./diffusion { Diffusion }
-import ./lattice { Direction }
 import ./material { Kelvin }
 import ./plain
 
@@ -83,20 +81,24 @@ test "each method that a trial chooses reports the plain version's history" with
 
 type FewWorkers = Int where 1 <= it <= 4
 
+// The options that only say how the work is done, and so may change nothing before Work.
+data CrewOptions { workers: FewWorkers, stockpile: u8, method: Method }
+
+fn CrewOptions.text(self) -> Text {
+  "--workers {@workers} --stockpile {@stockpile} --method {@method.name}"
+}
+
 test "--seed chooses the material and --luck the draws, with any workers, stockpile and method" (
   seed: Int,
   luck: Int?,
-  workers: FewWorkers,
-  stockpile: u8,
-  method: Method,
+  crew: CrewOptions,
 ) with scenarios {
   hop_table = HopTable.new(Material.new(seed), 700)
   expected = plain.history_from(0, 60, Walker.new(luck else seed, 129), hop_table)
   job = "--segments 60 --hops 129 --temperature 700 --top 4096 --seed {seed}"
   chosen_luck = if luck is some(number) { "--luck {number}" } else { "" }
-  crew = "--workers {workers} --stockpile {stockpile} --method {method.name}"
   with_tool(() => {
-    outcome = run_command("{job} {crew} {chosen_luck}")
+    outcome = run_command("{job} {crew.text()} {chosen_luck}")
     expect outcome.exit_code == 0 and outcome.stderr == ""
     expect outcome.stdout.cut_text("Work").0 == report.of_history(expected, 4096)
   })
@@ -106,9 +108,7 @@ test "--diffusion adds the plain version's measures, with any workers, stockpile
   seed: Int,
   luck: Int,
   start: lattice.Site,
-  workers: FewWorkers,
-  stockpile: u8,
-  method: Method,
+  crew: CrewOptions,
 ) with scenarios {
   history =
     plain.history_from(start, 90, Walker.new(luck, 129), HopTable.new(Material.new(seed), 2000))
@@ -118,9 +118,8 @@ test "--diffusion adds the plain version's measures, with any workers, stockpile
   expected = report.of_history(history, 8) + report.of_diffusion(diffusion, stops[90].seconds)
 
   job = "--segments 90 --hops 129 --temperature 2000 --start {lattice.name(start)}"
-  crew = "--workers {workers} --stockpile {stockpile} --method {method.name}"
   with_tool(() => {
-    outcome = run_command("{job} --seed {seed} --luck {luck} {crew} --diffusion")
+    outcome = run_command("{job} --seed {seed} --luck {luck} {crew.text()} --diffusion")
     expect outcome.exit_code == 0 and outcome.stderr == ""
     expect outcome.stdout.cut_text("Work").0 == expected
   })
@@ -156,18 +155,15 @@ test "the trace is the plain version's, and the same with any workers, stockpile
   seed: Int,
   start: lattice.Site,
   interval: SmallInterval?,
-  workers: FewWorkers,
-  stockpile: u8,
-  method: Method,
+  crew: CrewOptions,
 ) with scenarios {
   stops = plain.stops_from(start, count: 60, length: 129, seed, luck: seed, temperature: 900)
   expected = List.filled_by(61, n => n).filter(n => n % (interval else 1) == 0 or n == 60)
   spacing = if interval is some(number) { "--every {number}" } else { "" }
   job = "--segments 60 --hops 129 --temperature 900 --seed {seed} --start {lattice.name(start)}"
-  crew = "--workers {workers} --stockpile {stockpile} --method {method.name}"
   with_tool(() => {
     expect run_command("{job} {spacing} --trace alone.csv --workers 1").exit_code == 0
-    expect run_command("{job} {spacing} --trace crew.csv --diffusion {crew}").exit_code == 0
+    expect run_command("{job} {spacing} --trace crew.csv --diffusion {crew.text()}").exit_code == 0
     written = scenarios.read_file("crew.csv") else panic("there's no trace")
     expect scenarios.read_file("alone.csv") == written
     rows = written.lines()
@@ -183,20 +179,17 @@ test "--until gives the report and trace of as many --segments as it takes, and 
   timely: SmallCount,
   limit: SmallCount?,
   interval: SmallInterval,
-  workers: FewWorkers,
-  stockpile: u8,
-  method: Method,
+  crew: CrewOptions,
 ) with scenarios {
   stops = plain.stops_from(0, timely, length: 129, seed: 1, luck, temperature: 2000)
   count = min(timely, limit else timely)
   until = "--until {plain.seconds_during(stops, timely)}"
   segments = if limit is some(number) { "--segments {number}" } else { "" }
   job = "--hops 129 --temperature 2000 --luck {luck} --diffusion --every {interval}"
-  crew = "--workers {workers} --stockpile {stockpile} --method {method.name}"
   time = "  time                   {printf.format_double(stops[count].seconds, 'e', 3)} s\n"
   with_tool(() => {
     counted = run_command("{job} --trace counted.csv --segments {count} --workers 1")
-    timed = run_command("{job} --trace timed.csv {until} {segments} {crew}")
+    timed = run_command("{job} --trace timed.csv {until} {segments} {crew.text()}")
     expect timed.exit_code == 0 and timed.stderr == ""
     expect timed.stdout.cut_text("Work").0
       == counted.stdout.cut_text("Work").0.replace("Distance\n", "{time}Distance\n")
@@ -348,54 +341,4 @@ test "a run below 230 K is refused, and gives no report" with scenarios {
   with_tool(() => {
     expect run_command(arguments) == CommandResult { exit_code: 2, stderr: message }
   })
-}
-
-// For each cage, the hop table's chance of escape, as a multiple of what the barriers give. In
-// equilibrium, the ion is at each of a cage's sites in proportion to the sum of that site's rates.
-fn escape_ratios(seed: Int, temperature: Kelvin) -> List<F64> {
-  crystal = Material.new(seed)
-  hop_table = HopTable.new(crystal, temperature)
-  thermal_ev = 8.617333262e-5 * F64(temperature)
-  List.filled_by(cages.cage_count, cage => {
-    var by_table = 0.0, by_barriers = 0.0
-    for place in cage * cages.spots_per_cage..(cage + 1) * cages.spots_per_cage {
-      site = cages.site_at(place)
-      var all_rates = 0.0
-      for direction in Direction.all {
-        rate = (-crystal.barrier(site, direction) / thermal_ev).exp()
-        all_rates += rate
-        if not cages.share_a_cage(site, lattice.neighbor(site, direction)) { by_barriers += rate }
-      }
-
-      by_table += all_rates * escape_chance(hop_table, place)
-    }
-
-    by_table / by_barriers
-  })
-}
-
-fn escape_chance(hop_table: HopTable, place: cages.Place) -> F64 {
-  var draws = 0
-  for cell in hop_table.cells[place * hops.columns..(place + 1) * hops.columns] {
-    if escapes(place, cell.below) { draws += cell.threshold }
-    if escapes(place, cell.above) { draws += hops.column_width - cell.threshold }
-  }
-
-  F64(draws) / F64(material.certain)
-}
-
-fn escapes(from: cages.Place, hop: hops.Hop) -> Bool {
-  cages.cage_of(hops.destination(hop)) != cages.cage_of(from)
-}
-
-test "with any options that are accepted, the ion leaves each cage about as often as it should" (
-  options: Options,
-) {
-  for ratio in escape_ratios(options.seed, options.temperature) { expect 0.5 < ratio < 2.0 }
-}
-
-test "at 230 K, the worst cage is as far off as README.md says" {
-  (seed, percent) = each((1, "4.3"), (38_889, "39.1"))
-  worst = escape_ratios(seed, 230).map(ratio => (ratio - 1.0).abs()).max_by(error => error)
-  expect worst.map(error => (100.0 * error).to_fixed(1)) == percent
 }

@@ -13,7 +13,7 @@ test "each lane gives its generator's draws" (seed: Int) {
 
 // In its next output, the seven bits that come round are all set, and the product's bottom half is
 // as far from a carry as they can reach.
-fn about_to_carry() -> random.Rng {
+pub fn about_to_carry() -> random.Rng {
   random.Rng.from_stand_in((1, 0x3300_0000_002d_82d8, 2, 3)) else panic("that's a valid state")
 }
 

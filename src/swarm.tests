@@ -43,7 +43,6 @@ test "a byte holds the visits of an ion that's stuck on one bond" {
 
 test "a carry in a draw isn't missed" {
   var rngs = List.filled(32, random.new(1))
-  rngs[each(0, 31)] =
-    random.Rng.from_stand_in((1, 0x3300_0000_002d_82d8, 2, 3)) else panic("it's valid")
+  rngs[each(0, 31)] = streams.about_to_carry()
   for home in 0..32 { check_swarm(hop_tables[1], home, rngs, 1) }
 }
