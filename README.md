@@ -94,7 +94,7 @@ These are the times on four otherwise idle cores with AVX-512. With only AVX2, t
 
 **A hotter ion leaves more work unused,** since it's harder to foresee, and a larger `--stockpile` wins some back. Some segments are only *scouts*, which are simulated to learn where they end and are reported as discarded. So a run with short segments may simulate twice as many as it splices.
 
-**Each of those runs takes 4 to 11 MB.** Memory grows while the ion is reaching new sites, and with the usual stockpile it then levels off, at about 13 MB for 30 million short segments. With a large one it keeps creeping up for much longer: from 16 MB at 30 million segments to 42 MB at 300 million, with `--stockpile 20000`. In a very hot crystal, each stockpiled segment can take about 6 KB, or twice that if it has millions of hops.
+**The runs in the table take 4 to 11 MB each.** Memory grows while the ion is reaching new sites, and with the usual stockpile it then levels off, at about 13 MB for 30 million short segments. With a large one it keeps creeping up for much longer: from 16 MB at 30 million segments to 42 MB at 300 million, with `--stockpile 20000`. In a very hot crystal, each stockpiled segment can take about 6 KB, or twice that if it has millions of hops.
 
 **Measuring only slows down short segments.** With the usual 100,000 hops, `--diffusion`, `--until` and `--trace` cost too little to notice.
 - Any of them adds about 10% at 1,000 hops, and 30 to 60% at 30. `--until` can add 10% more if segments have only a few hops. Each stockpiled segment takes about 100 bytes more.
@@ -112,7 +112,7 @@ The program times its methods of simulating many hops at once, and picks the qui
 - **The current site can always get a worker,** even with the stockpile full. When a worker's results come in, its first new request is the segment that the history needs, unless a worker already has that. With short segments, one worker fetches the others' requests, and it's only tested that it keeps doing so.
 - **The stockpile never exceeds `--stockpile`.** That counts segments that are still being simulated, but not the one that the history is waiting for. Scouts count too, but that none is left out is only tested. A worker keeps the visits of at most one more segment than that, and the lists that guide the guesses have fixed limits too. These bounds count entries, and leave out the rest of the program's memory.
 - **The clock and the ion's position add up what the workers give** for each spliced segment, once and in order. That they give the true time and displacement is only tested.
-- **`--until` stops at the right segment.** A reported history has at least one, the clock was short of the time before its last, and it has reached that time unless the limit on segments came first. The report is given that clock. Turning SECONDS into a time on the clock is only tested.
+- **`--until` ends with the segment that reaches its time.** A reported history has at least one segment, the clock was short of the time before its last, and the report is given the clock at its end. Workers are only told to stop at that time, or at the limit on segments. That the history really got there is checked on every run. Turning SECONDS into a time on the clock is only tested.
 - **A row is made for the trace after every Nth segment and the last,** and after no other. That N is `--every`, and that the rows reach FILE, is only tested.
 - **Only the trace's code touches a file.** A refused run doesn't create the trace, and a traced run simulates nothing until it has. FILE is only opened once it's found not to be the report's file. An ordinary FILE isn't emptied or written until it's locked, or its file system is found to have no locks. Telling which file is the report's, telling which are ordinary, and keeping the lock to the end are only tested.
 

@@ -15,7 +15,8 @@ while read -r expected methods options; do
   expect_checksum
   for method in $(echo "$methods" | tr ,- '  '); do
     expect_checksum --method "$method" --verbose
-    grep -Eq "^  (in|by) ${method%s}s? +[1-9]" report || { echo "no $method ran: $options"; exit 1; }
+    grep -Eq "^  (in|by) ${method%s}s? +[1-9]" report \
+      || { echo "no $method ran: $options"; exit 1; }
   done
 done <<END
 1162724037 - --temperature 300 --segments 50000 --hops 100000
